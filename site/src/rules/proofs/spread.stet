@@ -1,0 +1,83 @@
+part of spread
+
+// Every tile that has been found can really be reached, and is in the queue.
+spec fn Search.is_sound(self, grid: Grid, passages: [Passage]) -> Bool {
+  @came_from.size == grid.size
+    and passages.size == grid.size
+    and (every tile in @queue { grid.has(tile) and is_reached(grid, passages, tile) })
+    and (every tile in 0..grid.size {
+      if @came_from[tile] is not none { @queue.has(tile) }
+    })
+}
+
+spec fn Search.has_sources(self, passages: [Passage]) -> Bool {
+  every tile in 0..passages.size {
+    if passages[tile] == :source { @came_from[tile] is not none }
+  }
+}
+
+spec fn Search.has_looked(self, grid: Grid, passages: [Passage], from: Int) -> Bool {
+  every to in 0..grid.size {
+    if passages[from].leads_on() and grid.are_neighbors(from, to) {
+      @came_from[to] is not none or passages[to] == :closed
+    }
+  }
+}
+
+spec fn Search.extends(self, earlier: Search) -> Bool {
+  @queue.size >= earlier.queue.size
+    and (every at in 0..earlier.queue.size { @queue[at] == earlier.queue[at] })
+    and (every tile in 0..earlier.came_from.size {
+      if earlier.came_from[tile] is not none { @came_from[tile] is not none }
+    })
+}
+
+proof fn reaches_within(grid: Grid, passages: [Passage], tile: Int, distance: Distance) {
+  require is_within(grid, passages, tile, distance.steps)
+  claim is_reached(grid, passages, tile)
+}
+
+proof fn reaches_source(grid: Grid, passages: [Passage], tile: Int) {
+  require passages.size == grid.size and grid.has(tile) and passages[tile] == :source
+  claim is_reached(grid, passages, tile)
+
+  reaches_within(grid, passages, tile, Distance { steps: 0 })
+}
+
+proof fn reaches_neighbor(grid: Grid, passages: [Passage], from: Int, to: Int) {
+  require passages.size == grid.size and grid.are_neighbors(from, to)
+  require is_reached(grid, passages, from) and passages[from].leads_on() and passages[to] != :closed
+  claim is_reached(grid, passages, to)
+
+  prove every distance: Distance {
+    if is_within(grid, passages, from, distance.steps) { is_reached(grid, passages, to) }
+  } by {
+    reaches_within(grid, passages, to, Distance { steps: distance.steps + 1 })
+  }
+}
+
+proof fn stays_inside_within(grid: Grid, passages: [Passage], inside: [Bool], steps: Int) {
+  require encloses(grid, passages, inside)
+  claim every tile in 0..grid.size {
+    if is_within(grid, passages, tile, steps) { inside[tile] }
+  }
+
+  if steps >= 0 { stays_inside_within(grid, passages, inside, steps - 1) }
+}
+
+// Nothing is reached outside of an enclosure. Every fact about where water can't go comes from
+// this.
+pub proof fn stays_inside(grid: Grid, passages: [Passage], inside: [Bool]) {
+  require encloses(grid, passages, inside)
+  claim every tile in 0..grid.size {
+    if is_reached(grid, passages, tile) { inside[tile] }
+  }
+
+  prove every distance: Distance {
+    every tile in 0..grid.size {
+      if is_within(grid, passages, tile, distance.steps) { inside[tile] }
+    }
+  } by {
+    stays_inside_within(grid, passages, inside, distance.steps)
+  }
+}

@@ -1,0 +1,116 @@
+// Finds all that can be reached from somewhere. Water and dolphins both get about in this way.
+import ./grid { Grid }
+
+part proofs/spread
+
+// What a tile does to whatever is spreading. A dead end can be entered, but leads no further.
+pub type Passage = source | open | dead_end | closed
+
+pub fn Passage.leads_on(self) -> Bool { self is :source | :open }
+
+pub spec data Distance { steps: Int }
+
+// A tile is reached if some chain of neighbors leads to it from a source.
+pub spec fn is_reached(grid: Grid, passages: [Passage], tile: Int) -> Bool {
+  any distance: Distance { is_within(grid, passages, tile, distance.steps) }
+}
+
+pub spec fn is_within(grid: Grid, passages: [Passage], tile: Int, steps: Int) -> Bool {
+  if steps < 0 or passages.size != grid.size or not grid.has(tile) { return false }
+  if passages[tile] == :source { return true }
+  passages[tile] != :closed and any from in 0..grid.size {
+    grid.are_neighbors(from, tile)
+      and passages[from].leads_on()
+      and is_within(grid, passages, from, steps - 1)
+  }
+}
+
+// Whether `inside` has every source, and every tile that one of its own leads on to.
+pub spec fn encloses(grid: Grid, passages: [Passage], inside: [Bool]) -> Bool {
+  passages.size == grid.size and inside.size == grid.size and every from in 0..grid.size {
+    (if passages[from] == :source { inside[from] }) and every to in 0..grid.size {
+      if inside[from] and passages[from].leads_on() and grid.are_neighbors(from, to) {
+        inside[to] or passages[to] == :closed
+      }
+    }
+  }
+}
+
+// A breadth-first search. Its queue holds every tile that has been found, in the order of finding.
+data Search { came_from: List<Int?>, queue: List<Int> = [] }
+
+fn Search.find(edit self, tile: Int, from: Int) {
+  @came_from[tile] = from
+  @queue.push(tile)
+}
+
+fn Search.new(grid: Grid, passages: [Passage]) -> Search {
+  proved require passages.size == grid.size
+  claim result.is_sound(grid, passages) and result.has_sources(passages)
+
+  var search = Search { came_from: List.filled(grid.size, none) }
+  for tile, passage in passages {
+    invariant search.is_sound(grid, passages) and search.has_sources(passages[..tile])
+
+    if passage == :source {
+      proof reaches_source(grid, passages, tile)
+      search.find(tile, tile)
+    }
+  }
+
+  search
+}
+
+fn Search.look_around(edit self, grid: Grid, passages: [Passage], from: Int) {
+  proved require @is_sound(grid, passages) and @queue.has(from)
+  claim @is_sound(grid, passages) and @extends(old self) and @has_looked(grid, passages, from)
+
+  if not passages[from].leads_on() { return }
+  neighbors = grid.neighbors(from)
+  for at, to in neighbors {
+    invariant @is_sound(grid, passages) and @extends(old self)
+    invariant every seen in neighbors[..at] {
+      @came_from[seen] is not none or passages[seen] == :closed
+    }
+
+    if @came_from[to] is none and passages[to] != :closed {
+      proof reaches_neighbor(grid, passages, from, to)
+      @find(to, from)
+    }
+  }
+}
+
+// Gives, for each tile that's reached, the tile before it on a shortest way there. A source comes
+// from itself.
+pub fn ways(grid: Grid, passages: [Passage]) -> List<Int?> {
+  proved require passages.size == grid.size
+  claim result.size == grid.size
+  claim every tile in 0..grid.size {
+    if result[tile] is not none { is_reached(grid, passages, tile) }
+  }
+
+  claim encloses(grid, passages, result.map(from => from is not none))
+
+  var search = Search(grid, passages), done = 0
+  while done < search.queue.size {
+    invariant search.is_sound(grid, passages) and search.has_sources(passages)
+    invariant 0 <= done <= search.queue.size
+    invariant every at in 0..done { search.has_looked(grid, passages, search.queue[at]) }
+
+    from = copy search.queue[done]
+    search.look_around(grid, passages, from)
+    done += 1
+  }
+
+  search.came_from
+}
+
+pub fn reached(grid: Grid, passages: [Passage]) -> List<Bool> {
+  proved require passages.size == grid.size
+  claim encloses(grid, passages, result)
+  claim every tile in 0..grid.size { result[tile] == is_reached(grid, passages, tile) }
+
+  found = ways(grid, passages).map(from => from is not none)
+  proof stays_inside(grid, passages, found)
+  found
+}
