@@ -36,6 +36,14 @@ pub spec fn encloses(grid: Grid, passages: [Passage], inside: [Bool]) -> Bool {
   }
 }
 
+pub spec fn is_no_wider(narrow: [Passage], wide: [Passage]) -> Bool {
+  narrow.size == wide.size and every tile in 0..narrow.size {
+    (if narrow[tile] == :source { wide[tile] == :source })
+      and (if narrow[tile].leads_on() { wide[tile].leads_on() })
+      and (if wide[tile] == :closed { narrow[tile] == :closed })
+  }
+}
+
 // A breadth-first search. Its queue holds every tile that has been found, in the order of finding.
 data Search { came_from: List<Int?>, queue: List<Int> = [] }
 
@@ -108,6 +116,10 @@ pub fn ways(grid: Grid, passages: [Passage]) -> List<Int?> {
 pub fn reached(grid: Grid, passages: [Passage]) -> List<Bool> {
   proved require passages.size == grid.size
   claim encloses(grid, passages, result)
+  claim every tile in 0..grid.size {
+    if result[tile] { passages[tile] != :closed }
+  }
+
   claim every tile in 0..grid.size { result[tile] == is_reached(grid, passages, tile) }
 
   found = ways(grid, passages).map(from => from is not none)

@@ -81,3 +81,43 @@ pub proof fn stays_inside(grid: Grid, passages: [Passage], inside: [Bool]) {
     stays_inside_within(grid, passages, inside, distance.steps)
   }
 }
+
+proof fn reaches_more_within(grid: Grid, narrow: [Passage], wide: [Passage], steps: Int) {
+  require is_no_wider(narrow, wide)
+  claim every tile in 0..grid.size {
+    if is_within(grid, narrow, tile, steps) { is_within(grid, wide, tile, steps) }
+  }
+
+  if steps >= 0 { reaches_more_within(grid, narrow, wide, steps - 1) }
+}
+
+// Opening a way never cuts anything off.
+pub proof fn reaches_more(grid: Grid, narrow: [Passage], wide: [Passage]) {
+  require is_no_wider(narrow, wide)
+  claim every tile in 0..grid.size {
+    if is_reached(grid, narrow, tile) { is_reached(grid, wide, tile) }
+  }
+
+  prove every distance: Distance {
+    every tile in 0..grid.size {
+      if is_within(grid, narrow, tile, distance.steps) {
+        is_within(grid, wide, tile, distance.steps)
+      }
+    }
+  } by {
+    reaches_more_within(grid, narrow, wide, distance.steps)
+  }
+}
+
+pub proof fn reaches_sources(grid: Grid, passages: [Passage]) {
+  require passages.size == grid.size
+  claim every tile, passage in passages {
+    if passage == :source { is_reached(grid, passages, tile) }
+  }
+
+  prove every tile in 0..grid.size {
+    if passages[tile] == :source { is_reached(grid, passages, tile) }
+  } by {
+    reaches_source(grid, passages, tile)
+  }
+}
