@@ -138,6 +138,22 @@ pub fn Flood.lowered(self) -> Flood {
   Flood { ..self, level, is_river, surfaces: with_level(@surfaces, drains, level) }
 }
 
+// Whether `logs` differs from this flood's own only by moves from one river tile to another.
+pub spec fn Flood.only_floats(self, logs: [Int]) -> Bool {
+  are_on_separate_tiles(@forest, logs)
+    and every tile in 0..@forest.grid.size { @is_river[tile] or logs.has(tile) == @logs.has(tile) }
+}
+
+// A log that's afloat holds nothing back, so moving it leaves the water as it is.
+pub fn Flood.with_logs(self, take logs: List<Int>) -> Flood {
+  proved require @only_floats(logs)
+  claim result.logs == logs and result.surfaces == @surfaces
+  claim result.level == @level and result.forest == @forest
+
+  proof floating_logs_keep_outlets(self, logs)
+  Flood { ..self, logs }
+}
+
 fn with_level(surfaces: [Int], is_changed: [Bool], level: Int) -> List<Int> {
   List.filled_by(surfaces.size, tile => if is_changed[tile] { level } else { surfaces[tile] })
 }

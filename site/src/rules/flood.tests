@@ -1,17 +1,6 @@
-import ./chart
 import ./forest { Tile }
 import ./grid { Grid }
-
-fn flood_of(row: Str) -> Flood {
-  drawn = chart.read(row, 5) catch _ { panic("the chart is wrong") }
-  Flood(Frozen.of(drawn.forest), drawn.logs)
-}
-
-fn at_level(take flood: Flood, level: Int) -> Flood {
-  while flood.level < level { flood = flood.raised() }
-  while flood.level > level { flood = flood.lowered() }
-  flood
-}
+import ./helpers { at_level, flood_of }
 
 test "a hollow stays dry until the river tops the bank in front of it" {
   flood = flood_of("0~MC 1 3 0 0 5")

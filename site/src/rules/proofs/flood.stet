@@ -46,3 +46,20 @@ proof fn rising_takes_in_lower_water(flood: Flood) {
   river_has_outlet(flood.forest, flood.logs, flood.level + 1)
   nothing_stands_above_outlet(flood, flood.level + 1)
 }
+
+proof fn floating_logs_keep_outlets(flood: Flood, logs: [Int]) {
+  require flood.only_floats(logs)
+  claim every tile, surface in flood.surfaces {
+    if flood.is_wet(tile) { has_outlet(flood.forest, logs, surface, tile) }
+  }
+
+  prove every tile, surface in flood.surfaces {
+    if flood.is_wet(tile) { has_outlet(flood.forest, logs, surface, tile) }
+  } by {
+    spread.reaches_more(
+      flood.forest.grid,
+      ways_out(flood.forest, flood.logs, surface),
+      ways_out(flood.forest, logs, surface),
+    )
+  }
+}

@@ -1,0 +1,88 @@
+// How logs drift on the currents after the river has moved.
+import ./flood { Flood, are_on_separate_tiles }
+
+// Currents run only in the river, and a log needs clear water both where it is and where it's
+// going.
+pub fn can_drift_through(water: Flood, tile: Int) -> Bool {
+  water.is_river[tile] and water.forest.tiles[tile].is_clear(water.surfaces[tile])
+}
+
+// The next tile downstream, if the current can carry a log there.
+pub fn downstream(water: Flood, tile: Int) -> Int? {
+  require water.forest.grid.has(tile)
+  claim if result is some(next) {
+    water.forest.grid.are_neighbors(tile, next)
+      and can_drift_through(water, tile)
+      and can_drift_through(water, next)
+  }
+
+  next = try water.forest.grid.step(tile, try water.forest.tiles[tile].current)
+  if can_drift_through(water, tile) and can_drift_through(water, next) { next } else { none }
+}
+
+// Each log has either stayed where it was, or gone one tile downstream.
+pub spec fn is_one_step(water: Flood, before: [Int], after: [Int]) -> Bool {
+  after.size == before.size
+    and every at, log in before { after[at] == log or downstream(water, log) == after[at] }
+}
+
+// Each log is where it was, or has been afloat in clear water at both ends of its way.
+pub spec fn has_only_drifted(water: Flood, logs: [Int], dolphins: [Int]) -> Bool {
+  are_on_separate_tiles(water.forest, logs)
+    and logs.size == water.logs.size
+    and every at, log in logs {
+      log == water.logs[at]
+        or (can_drift_through(water, water.logs[at])
+          and can_drift_through(water, log)
+          and not dolphins.has(log))
+    }
+}
+
+// Moves each log one tile, unless another log or a dolphin is in its way.
+fn step(water: Flood, logs: [Int], dolphins: [Int]) -> List<Int> {
+  proved require has_only_drifted(water, logs, dolphins)
+  claim has_only_drifted(water, result, dolphins) and is_one_step(water, logs, result)
+
+  var moved: List<Int> = logs
+  for at, log in logs {
+    invariant has_only_drifted(water, moved, dolphins) and is_one_step(water, logs, moved)
+    invariant every later in at..logs.size { moved[later] == logs[later] }
+
+    next = downstream(water, log) else continue
+    if not moved.has(next) and not dolphins.has(next) { moved[at] = next }
+  }
+
+  moved
+}
+
+// Where the logs are at first, and then after each step until they all stop.
+pub fn course(water: Flood, dolphins: [Int]) -> List<List<Int>> {
+  claim result.size >= 1 and result[0] == water.logs
+  claim every at in 1..result.size { is_one_step(water, result[at - 1], result[at]) }
+  claim has_only_drifted(water, result[result.size - 1], dolphins)
+
+  var steps: List<List<Int>> = [water.logs]
+
+  // A current that ran in a ring would never let go of a log, so the steps are limited.
+  for _ in 0..water.forest.grid.size {
+    invariant steps.size >= 1 and steps[0] == water.logs
+    invariant every at in 1..steps.size { is_one_step(water, steps[at - 1], steps[at]) }
+    invariant has_only_drifted(water, steps[steps.size - 1], dolphins)
+
+    moved = step(water, steps[steps.size - 1], dolphins)
+    if moved == steps[steps.size - 1] { break }
+    steps.push(moved)
+  }
+
+  steps
+}
+
+// The water as it is once the logs have stopped.
+pub fn settled(water: Flood, dolphins: [Int]) -> Flood {
+  claim has_only_drifted(water, result.logs, dolphins)
+  claim result.surfaces == water.surfaces and result.level == water.level
+  claim result.forest == water.forest
+
+  steps = course(water, dolphins)
+  water.with_logs(steps[steps.size - 1])
+}
