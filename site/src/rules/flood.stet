@@ -115,7 +115,7 @@ pub fn Flood.raised(self) -> Flood {
   is_river = spread.reached(@forest.grid, ways_in(@forest, level))
   proof rising_takes_in_lower_water(self)
   proof river_has_outlet(@forest, @logs, level)
-  Flood { ..self, level, is_river, surfaces: with_level(@surfaces, is_river, level) }
+  Flood { ..copy self, level, is_river, surfaces: with_level(@surfaces, is_river, level) }
 }
 
 pub fn Flood.lowered(self) -> Flood {
@@ -135,7 +135,7 @@ pub fn Flood.lowered(self) -> Flood {
   is_river = spread.reached(@forest.grid, ways_in(@forest, level))
   proof river_has_outlet(@forest, @logs, level)
   proof outlet_floods_next(@forest, @logs, level)
-  Flood { ..self, level, is_river, surfaces: with_level(@surfaces, drains, level) }
+  Flood { ..copy self, level, is_river, surfaces: with_level(@surfaces, drains, level) }
 }
 
 // Whether `logs` differs from this flood's own only by moves from one river tile to another.

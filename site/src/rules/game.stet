@@ -1,0 +1,149 @@
+// One attempt at a forest: the two dolphins, and what the player may do.
+import ./chart { Chart }
+import ./drift
+import ./flood { Flood, are_on_separate_tiles }
+import ./forest { lowest_level }
+import ./spread { Passage }
+
+pub table Tide | by: Int {
+  rise         | 1
+  fall         | -1
+}
+
+pub type Dolphin = mother | calf
+pub type Refusal = no_such_level | aground(Dolphin) | under_branch(Dolphin)
+
+pub type Game {
+  pub readonly water: Flood,
+  pub readonly mother: Int,
+  // Once the two have met, the calf is always on its mother's tile.
+  pub readonly calf: Int,
+  pub readonly changes: Int,
+}
+  // Neither dolphin is ever stranded.
+  claim can_swim(@water, @mother) and can_swim(@water, @calf)
+
+// A dolphin needs water below her and air above her, and can't share a tile with a tree or a log.
+pub fn can_swim(water: Flood, tile: Int) -> Bool {
+  claim if result {
+    water.surfaces[tile] > water.forest.tiles[tile].ground
+      and (if water.forest.tiles[tile].branch is some(branch) { water.surfaces[tile] < branch })
+  }
+
+  water.forest.grid.has(tile)
+    and water.forest.tiles[tile].is_clear(water.surfaces[tile])
+    and not water.logs.has(tile)
+}
+
+// The water one level higher or lower, before any log has drifted.
+pub fn moved_water(water: Flood, tide: Tide) -> Flood? {
+  claim (result is not none)
+    == (lowest_level <= water.level + tide.by <= water.forest.highest_level)
+
+  match tide {
+    :rise if water.level < water.forest.highest_level => water.raised()
+    :fall if water.level > lowest_level => water.lowered()
+    else => none
+  }
+}
+
+// A forest starts as an earlier flood has left it. That came up to `last_flood`, and went down to
+// `level`. The result is none if those levels don't suit the chart.
+pub fn Game.start(chart: Chart, last_flood: Int, level: Int) -> Game? {
+  if not are_on_separate_tiles(chart.forest, chart.logs) { return none }
+  var water = Flood(Frozen.of(chart.forest), chart.logs)
+  while water.level < last_flood { water = try moved_water(water, :rise) }
+  while water.level > level { water = try moved_water(water, :fall) }
+  if water.level != level or not can_swim(water, chart.mother) or not can_swim(water, chart.calf) {
+    return none
+  }
+
+  Game { water, mother: chart.mother, calf: chart.calf, changes: 0 }
+}
+
+pub fn Game.have_met(self) -> Bool { @mother == @calf }
+pub fn Game.is_won(self) -> Bool { @have_met() and @water.forest.tiles[@mother].is_channel }
+
+pub fn Game.tile_of(self, dolphin: Dolphin) -> Int {
+  match dolphin {
+    :mother => @mother
+    :calf => @calf
+  }
+}
+
+pub fn Game.change(edit self, tide: Tide) {
+  // A change is refused just when there's no such level, or it would strand one of the dolphins.
+  claim succeeds
+    == (moved_water(old @water, tide) is some(moved)
+      and can_swim(moved, old @mother)
+      and can_swim(moved, old @calf))
+  claim if fails { identical(self, old self) }
+  claim if succeeds {
+    @water.level == old @water.level + tide.by and @changes == old @changes + 1
+  }
+
+  claim if succeeds and moved_water(old @water, tide) is some(moved) {
+    @water.surfaces == moved.surfaces
+  }
+
+  claim @mother == old @mother and @calf == old @calf and @water.forest == old @water.forest
+
+  // A log that a branch is holding down stays below that branch.
+  claim every at, log in old @water.logs {
+    @water.forest.tiles[log].has_headroom(@water.surfaces[log]) or @water.logs[at] == log
+  }
+
+  moved = moved_water(@water, tide) else fail Refusal.no_such_level
+  check_safe(moved, :mother, @mother)
+  check_safe(moved, :calf, @calf)
+  @water = drift.settled(moved, [@mother, @calf])
+  @changes += 1
+}
+
+fn check_safe(water: Flood, dolphin: Dolphin, tile: Int) {
+  if not water.is_wet(tile) { fail Refusal.aground(dolphin) }
+  if not can_swim(water, tile) { fail Refusal.under_branch(dolphin) }
+}
+
+// Takes the mother to the next tile, if she can swim there. Swimming is free.
+pub fn Game.swim(edit self, tile: Int) -> Bool {
+  claim result == (@water.forest.grid.are_neighbors(old @mother, tile) and can_swim(@water, tile))
+  claim if result { @mother == tile } else { identical(self, old self) }
+  claim @calf == if (old self).have_met() { @mother } else { old @calf }
+  claim identical(@water, old @water) and @changes == old @changes
+
+  if not (@water.forest.grid.are_neighbors(@mother, tile) and can_swim(@water, tile)) {
+    return false
+  }
+
+  if @have_met() { @calf = tile }
+  @mother = tile
+  true
+}
+
+// For each tile, whether a dolphin at `from` could swim there.
+pub fn swimming_range(water: Flood, from: Int) -> List<Bool> {
+  spread.reached(water.forest.grid, swimming_ways(water, from))
+}
+
+// The tiles of a shortest swim to `goal`, leaving out the one that the mother is on.
+pub fn Game.route_to(self, goal: Int) -> List<Int>? {
+  came_from = spread.ways(@water.forest.grid, swimming_ways(@water, @mother))
+  var route = List<Int>(), tile = goal
+  while tile != @mother {
+    route.push(tile)
+    tile = try came_from[tile]
+  }
+
+  route.reversed()
+}
+
+fn swimming_ways(water: Flood, from: Int) -> List<Passage> {
+  List.filled_by(water.forest.grid.size, tile => if tile == from {
+    :source
+  } else if can_swim(water, tile) {
+    :open
+  } else {
+    :closed
+  })
+}

@@ -1,0 +1,66 @@
+fn game_of(rows: Str, level: Int = 1, last_flood: Int = 1) -> Game {
+  drawn = chart.read(rows, 4) catch _ { panic("the chart is wrong") }
+  Game.start(drawn, max(last_flood, level), level) else panic("the forest can't start like that")
+}
+
+test "the mother crosses a bank at high water, and brings the calf home" {
+  var game = game_of("0~M 1 0C", last_flood: 2)
+  expect game.route_to(2) is none and not game.swim(1)
+  game.change(:rise)
+  expect game.route_to(2) == some([1, 2])
+  expect game.swim(1) and game.swim(2) and game.have_met() and not game.is_won()
+  expect game.swim(1) and game.swim(0) and game.is_won()
+  expect (game.calf, game.changes) == (0, 1)
+}
+
+test "she passes under a branch only at low water" {
+  var game = game_of("0~M 0/2 0C", level: 2)
+  expect swimming_range(game.water, 0) == [true, false, false]
+  game.change(:fall)
+  expect swimming_range(game.water, 0) == [true, true, true]
+}
+
+test "she can't jump a tile, or swim through a log or a tree" {
+  var game = game_of("0~M 0o 0C\n0T 0 0")
+  expect not game.swim(each(-1, 0, 1, 2, 3, 4, 6))
+}
+
+test "the river has a highest and a lowest level" {
+  var low = game_of("0~M 0C"), high = game_of("0~M 0C", level: 4)
+  expect low.change(:fall) fails Refusal.no_such_level
+  expect high.change(:rise) fails Refusal.no_such_level
+}
+
+test "a fall that would leave either dolphin aground is refused" {
+  var mother_on_bank = game_of("0~C 1M", level: 2), calf_on_bank = game_of("0~M 1C", level: 2)
+  expect mother_on_bank.change(:fall) fails Refusal.aground(:mother)
+  expect calf_on_bank.change(:fall) fails Refusal.aground(:calf)
+}
+
+test "a rise that would hold either dolphin under a branch is refused" {
+  var mother_below = game_of("0~C 0M/2"), calf_below = game_of("0~M 0C/2")
+  expect mother_below.change(:rise) fails Refusal.under_branch(:mother)
+  expect calf_below.change(:rise) fails Refusal.under_branch(:calf)
+}
+
+test "a dam keeps the calf afloat while the river falls" {
+  var game = game_of("0~M 1o 1C", level: 2)
+  game.change(:fall)
+  expect game.water.surfaces == [1, 1, 2]
+}
+
+test "a falling log comes down where it is, and doesn't drift first" {
+  var game = game_of("0~M 1o> 0 0C", level: 2)
+  game.change(:fall)
+  expect game.water.logs == [1]
+}
+
+test "either dolphin stops a drifting log" {
+  var game = game_of("0~ 0o> 0> 0M> 0\n0~ 0o> 0C> 0> 0")
+  game.change(:rise)
+  expect game.water.logs == [2, 6]
+}
+
+test "a forest can't start with a dolphin on dry ground" {
+  expect Game.start(chart.read("0~M 1C", 3), 1, 1) is none
+}
