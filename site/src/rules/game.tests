@@ -1,7 +1,4 @@
-fn game_of(rows: Str, level: Int = 1, last_flood: Int = 1) -> Game {
-  drawn = chart.read(rows, 4) catch _ { panic("the chart is wrong") }
-  Game.start(drawn, max(last_flood, level), level) else panic("the forest can't start like that")
-}
+import ./helpers { game_of }
 
 test "the mother crosses a bank at high water, and brings the calf home" {
   var game = game_of("0~M 1 0C", last_flood: 2)

@@ -20,6 +20,10 @@ pub fn Grid.tile_at(self, column: Int, row: Int) -> Int? {
   if @has(tile) { tile } else { none }
 }
 
+pub fn Grid.distance(self, a: Int, b: Int) -> Int {
+  (@column(a) - @column(b)).abs() + (@row(a) - @row(b)).abs()
+}
+
 // Two tiles are neighbors if they share a side. Nothing passes across a corner.
 pub fn Grid.are_neighbors(self, a: Int, b: Int) -> Bool {
   if not (@has(a) and @has(b)) { return false }
