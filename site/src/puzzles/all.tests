@@ -1,0 +1,75 @@
+import ../rules/drift
+import ../rules/game { Game, Tide }
+import ../rules/solver
+
+// Tries everything that a player could do, one stroke at a time, with none of the solver's
+// shortcuts.
+fn fewest_changes(start: Game) -> Int? {
+  var seen = Set<(List<Int>, List<Int>, Int, Int)>(), queue = Deque<Game>()
+  queue.push_back(start)
+  while queue.pop_front() is some(attempt) {
+    key = (attempt.water.surfaces, attempt.water.logs, attempt.mother, attempt.calf)
+    if seen.has(key) { continue }
+    seen.add(key)
+    if attempt.is_won() { return attempt.changes }
+    for tile in attempt.water.forest.grid.neighbors(attempt.mother) {
+      var swum = copy attempt
+      if swum.swim(tile) { queue.push_front(swum) }
+    }
+
+    for tide in Tide.all {
+      var changed = copy attempt
+      changed.change(tide) catch _ { continue }
+      queue.push_back(changed)
+    }
+  }
+
+  none
+}
+
+fn swim_to(edit attempt: Game, goal: Int) {
+  for tile in attempt.route_to(goal) else panic("a hint points out of reach") {
+    expect attempt.swim(tile)
+  }
+}
+
+test "no way of playing beats a forest's par" {
+  set_time_limit(120s)
+  puzzle = puzzles[each(0..puzzles.size)]
+  expect fewest_changes(puzzle.start()) == puzzle.par
+}
+
+test "following the hints wins in par" {
+  set_time_limit(120s)
+  puzzle = puzzles[each(0..puzzles.size)]
+  var attempt = puzzle.start()
+  while not attempt.is_won() {
+    match solver.hint(attempt) {
+      :fetch_calf => swim_to(edit attempt, copy attempt.calf)
+      :swim_home(tile) => swim_to(edit attempt, tile)
+      :change(move) => {
+        swim_to(edit attempt, move.tile)
+        attempt.change(move.tide)
+      }
+      :dead_end => panic("the hints led to a dead end")
+    }
+  }
+
+  expect attempt.changes == puzzle.par
+}
+
+test "the logs are at rest when a forest begins" {
+  start = puzzles[each(0..puzzles.size)].start()
+  expect drift.course(start.water, []).size == 1
+}
+
+// The solver always fetches the calf as soon as it can, which would be a mistake otherwise.
+test "no calf waits where it could stop a log" {
+  start = puzzles[each(0..puzzles.size)].start()
+  forest = start.water.forest
+  for tile, place in forest.tiles {
+    if place.current is some(direction) { expect forest.grid.step(tile, direction) != start.calf }
+  }
+}
+
+expect Set.of(puzzles.map(puzzle => puzzle.name)).size == puzzles.size

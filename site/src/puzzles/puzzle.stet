@@ -1,0 +1,20 @@
+import ../rules/chart
+import ../rules/forest { Height }
+import ../rules/game { Game }
+
+pub data Puzzle {
+  // Best scores are saved under the name, so a puzzle that's redrawn needs a new one.
+  name: Text,
+  advice: Text,
+  // The fewest changes that win.
+  par: Int,
+  level: Height,
+  highest_level: Height,
+  chart: Text,
+}
+
+// Every forest begins as last year's flood left it, with its pools full.
+pub fn Puzzle.start(self) -> Game {
+  drawn = chart.read(@chart, @highest_level) catch _ { panic("a puzzle's chart can't be read") }
+  Game.start(drawn, @highest_level, @level) else panic("a puzzle starts with a dolphin stranded")
+}
