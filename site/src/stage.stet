@@ -1,0 +1,39 @@
+// The canvas on which the forest is drawn.
+import browser
+import ./picture/brush { Pen }
+import ./picture/scene { Scenery }
+import ./picture/space { Camera, Point, point }
+import ./picture/water { Waters }
+import ./puzzles/all { puzzles }
+
+pub view Stage() {
+  <canvas id="forest" role="img" aria-label="The forest" on.mount={await paint(element)}></canvas>
+}
+
+fn paint(canvas: HTMLCanvasElement) {
+  pen = canvas.get_context("2d") else return
+  start = puzzles[0].start()
+  scenery = Scenery(start.water.forest)
+  loop {
+    now = await Window.next_frame()
+    camera = Camera.fitting(start.water.forest.grid, clear(canvas, pen))
+    pen.transform(camera.scale, 0, 0, camera.scale, camera.origin.x, camera.origin.y)
+    scene.draw(pen, scenery, Waters.still(start.water), now / 1000.0)
+  }
+}
+
+// Gives the canvas a pixel for each of the screen's, wipes it, and returns its size in CSS pixels.
+fn clear(canvas: HTMLCanvasElement, pen: Pen) -> Point {
+  size = point(F64(canvas.client_width), F64(canvas.client_height))
+  density = min(window.device_pixel_ratio, 2.0)
+  width = (size.x * density).to_int_clamped(1, 8192)
+  height = (size.y * density).to_int_clamped(1, 8192)
+  if canvas.width != width or canvas.height != height {
+    canvas.width = width
+    canvas.height = height
+  }
+
+  pen.set_transform(density, 0, 0, density, 0, 0)
+  pen.clear_rect(0, 0, size.x, size.y)
+  size
+}
