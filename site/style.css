@@ -10,9 +10,18 @@ body {
 .game {
   display: grid;
   height: 100dvh;
+  isolation: isolate;
 }
 
 #forest {
+  width: 100%;
+  height: 100%;
+}
+
+#backdrop {
+  position: fixed;
+  inset: 0;
+  z-index: -1;
   width: 100%;
   height: 100%;
 }

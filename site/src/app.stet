@@ -1,7 +1,8 @@
-import ./stage { Stage }
+import ./stage { Backdrop, Stage }
 
 view Page() {
   <main class="game dark">
+    <Backdrop/>
     <Stage/>
   </main>
 }

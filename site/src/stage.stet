@@ -1,5 +1,6 @@
 // The canvas on which the forest is drawn.
 import browser
+import ./picture/backdrop
 import ./picture/brush { Pen }
 import ./picture/scene { Scenery }
 import ./picture/space { Camera, Point, point }
@@ -10,9 +11,21 @@ pub view Stage() {
   <canvas id="forest" role="img" aria-label="The forest" on.mount={await paint(element)}></canvas>
 }
 
+pub view Backdrop() {
+  <canvas id="backdrop" aria-hidden="true" on.mount={await paint_backdrop(element)}></canvas>
+}
+
+fn paint_backdrop(canvas: HTMLCanvasElement) {
+  pen = canvas.get_context("2d") else return
+  loop {
+    backdrop.draw(pen, clear(canvas, pen))
+    await Window.wait_for(["resize"])
+  }
+}
+
 fn paint(canvas: HTMLCanvasElement) {
   pen = canvas.get_context("2d") else return
-  start = puzzles[0].start()
+  start = puzzles[4].start()
   scenery = Scenery(start.water.forest)
   loop {
     now = await Window.next_frame()

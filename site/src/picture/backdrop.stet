@@ -1,0 +1,92 @@
+// The misty forest behind the whole page. It's drawn in CSS pixels, and only when the window
+// changes.
+import browser
+import math { pi }
+import ./brush { Pen }
+import ./foliage
+import ./space { Point, point, scatter }
+
+pub fn draw(pen: Pen, size: Point) {
+  air = pen.create_radial_gradient(size.x * 0.42, 0, 0, size.x * 0.42, 0, size.length() * 0.72)
+  air.add_color_stop(0, "#d6dd9a")
+  air.add_color_stop(0.28, "#6fae8a")
+  air.add_color_stop(0.62, "#1f6663")
+  air.add_color_stop(1, "#0a3038")
+  pen.fill_style = air
+  pen.fill_rect(0, 0, size.x, size.y)
+
+  for depth in 0..3 { draw_rank_of_trees(pen, size, depth) }
+  draw_sunbeams(pen, size)
+  draw_dusk(pen, size)
+  draw_near_fronds(pen, size)
+}
+
+// Each rank is nearer, darker and taller than the one before.
+fn draw_rank_of_trees(pen: Pen, size: Point, depth: Int) {
+  nearness = F64(depth)
+  spacing = size.y * (0.13 + 0.11 * nearness)
+  pen.begin_path()
+  for index in 0..(size.x / spacing).to_int_clamped(0, 60) + 2 {
+    seed = depth * 100 + index
+    x = (F64(index) - scatter(seed, 0) * 0.7) * spacing
+    top = point(x, size.y * (0.3 - 0.15 * nearness + 0.12 * scatter(seed, 1)))
+    radius = spacing * 0.04
+    foot = point(x + (scatter(seed, 2) - 0.5) * spacing * 0.3, size.y)
+    across = point(radius, 0.0)
+    brush.add_shape(pen, [top - across, top + across, foot + across * 1.8, foot - across * 1.8])
+    foliage.add_cloud(pen, top, spacing * 0.55, seed)
+    foliage.add_cloud(pen, top + point(spacing * 0.3, spacing * 0.3), spacing * 0.32, seed + 1)
+  }
+
+  brush.fill(pen, "rgb(10 66 66 / {0.13 + 0.07 * nearness})")
+}
+
+fn draw_sunbeams(pen: Pen, size: Point) {
+  light = pen.create_linear_gradient(0, 0, 0, size.y * 0.85)
+  light.add_color_stop(0, "rgb(255 248 200 / 0.2)")
+  light.add_color_stop(1, "rgb(255 248 200 / 0)")
+  pen.fill_style = light
+  for index in 0..6 {
+    x = size.x * (0.24 + 0.075 * F64(index))
+    width = size.x * (0.008 + 0.025 * scatter(index, 9))
+    far = x + (x - size.x * 0.3) * 1.6
+    pen.begin_path()
+    brush.add_shape(pen, [
+      point(x, 0.0),
+      point(x + width, 0.0),
+      point(far + width * 4.0, size.y),
+      point(far, size.y),
+    ])
+    pen.fill()
+  }
+}
+
+fn draw_dusk(pen: Pen, size: Point) {
+  dusk = pen.create_linear_gradient(0, size.y * 0.4, 0, size.y)
+  dusk.add_color_stop(0, "rgb(6 34 40 / 0)")
+  dusk.add_color_stop(1, "rgb(6 34 40 / 0.92)")
+  pen.fill_style = dusk
+  pen.fill_rect(0, 0, size.x, size.y)
+}
+
+fn draw_near_fronds(pen: Pen, size: Point) {
+  length = min(size.x, size.y) * 0.36
+  pen.begin_path()
+  for index in 0..4 {
+    angle = 0.55 + 0.3 * F64(index)
+    foliage.add_frond(
+      pen,
+      point(-length * 0.1, size.y),
+      -angle,
+      length * (1.0 + scatter(index, 1) * 0.4),
+    )
+    foliage.add_frond(
+      pen,
+      point(size.x + length * 0.1, size.y),
+      angle - pi,
+      length * (0.9 + scatter(index, 2) * 0.4),
+    )
+  }
+
+  brush.fill(pen, "#052227")
+}

@@ -1,0 +1,86 @@
+// A branch across the water, with a tag that gives the level at which it closes the way.
+import browser
+import math { pi }
+import ../rules/forest { Forest }
+import ../rules/grid { Direction }
+import ./brush { Pen }
+import ./foliage { Leaves }
+import ./space { Point, center_of, heading, point, project, scatter }
+import ./water { Waters }
+
+// `base` and `tip` are the limb's two ends, as places on the ground.
+pub data Branch { tile: Int, height: Int, base: Point, tip: Point }
+
+pub fn branches_of(land: Forest) -> List<Branch> {
+  var branches = List<Branch>()
+  for tile, spot in land.tiles {
+    height = spot.branch else continue
+    side = Direction.all.max_by(direction => support(land, tile, direction)) else Direction.west
+    center = center_of(land.grid, tile)
+    outward = point(F64(side.east_by), F64(side.south_by))
+    branches.push(Branch { tile, height, base: center + outward, tip: center - outward * 0.62 })
+  }
+
+  branches
+}
+
+// A branch grows from the tree beside it, or failing that from the highest bank.
+fn support(land: Forest, tile: Int, direction: Direction) -> Int {
+  beside = land.grid.step(tile, direction) else return -1
+  if land.tiles[beside].has_tree { 10 } else { land.tiles[beside].ground }
+}
+
+pub fn draw(pen: Pen, branch: Branch, waters: Waters, time: F64) {
+  surface = waters.top(branch.tile)
+  height = F64(branch.height)
+  shadow = [project(branch.base.toward(branch.tip, 0.35), surface), project(branch.tip, surface)]
+  brush.line(pen, shadow, "rgb(5 35 45 / 0.22)", 0.26)
+
+  // The limb grows dim as the water closes over it.
+  pen.global_alpha = 1.0 - 0.45 * (surface - height).clamp(0.0, 1.0)
+  draw_limb(pen, branch)
+  pen.global_alpha = 1
+
+  is_closed = waters.nearest().surfaces[branch.tile] >= branch.height
+  draw_shoots(pen, branch, max(surface, height), time)
+  draw_tag(pen, branch, max(surface, height), is_closed, time)
+}
+
+// The limb arches over the middle of its tile.
+fn along(branch: Branch, part: F64, height: F64) -> Point {
+  project(branch.base.toward(branch.tip, part), height - 0.25 + 0.75 * (part * pi * 0.9).sin())
+}
+
+fn draw_limb(pen: Pen, branch: Branch) {
+  joints = List.filled_by(9, step => along(branch, F64(step) / 8.0, F64(branch.height)))
+  for (lift, thickness, color) in [(0.0, 1.0, "#3d2a24"), (-0.025, 0.55, "#8a6a52")] {
+    for step in 1..joints.size {
+      piece = [joints[step - 1] + point(0.0, lift), joints[step] + point(0.0, lift)]
+      brush.line(pen, piece, color, thickness * (0.2 - 0.013 * F64(step)))
+    }
+  }
+}
+
+// The shoots always stand clear of the water, since a drowned branch still bars the way.
+fn draw_shoots(pen: Pen, branch: Branch, height: F64, time: F64) {
+  for (size, color) in [(0.33, Leaves.emerald.shade), (0.24, Leaves.lime.light)] {
+    pen.begin_path()
+    for step in 0..4 {
+      stem = along(branch, 0.34 + 0.21 * F64(step), height)
+      lean = (scatter(branch.tile, step) - 0.5) * 0.9 + (time + F64(step)).sin() * 0.06
+      for spread in [-0.8, 0.0, 0.8] {
+        brush.add_leaf(pen, stem, stem + heading(lean + spread - pi / 2.0) * size, 0.32)
+      }
+    }
+
+    brush.fill(pen, color)
+  }
+}
+
+fn draw_tag(pen: Pen, branch: Branch, height: F64, is_closed: Bool, time: F64) {
+  hook = along(branch, 0.62, height)
+  tag = hook + point((time * 1.1 + F64(branch.tile)).sin() * 0.012, 0.1)
+  brush.oval(pen, tag, 0.145, 0.145, if is_closed { "#c8402e" } else { "#fff6dc" })
+  brush.stroke(pen, "#3d2a24", 0.025)
+  brush.label(pen, "{branch.height}", tag, 0.21, if is_closed { "#fff6dc" } else { "#3d2a24" })
+}

@@ -1,0 +1,176 @@
+// Trees, and the undergrowth of the ground that never floods.
+import browser
+import math { pi }
+import ../rules/forest { Forest }
+import ./brush { Pen }
+import ./foliage { Leaves }
+import ./space { Point, center_of, point, project, scatter }
+import ./water { Waters }
+
+pub type Species = giant | sapling | palm | bush | fern
+
+pub data Plant { species: Species, tile: Int, place: Point }
+
+const bark = "#8a6a52"
+const dark_bark = "#523a30"
+
+// Tall plants grow only along the back, where there's nothing for them to hide. Anything that isn't
+// one of the chart's trees is decoration, and keeps to ground that no dolphin can reach.
+pub fn plants_of(land: Forest) -> List<Plant> {
+  var plants = List<Plant>()
+  for tile, spot in land.tiles {
+    center = center_of(land.grid, tile)
+    is_at_back = land.grid.row(tile) == 0
+    if spot.has_tree {
+      plants.push(Plant {
+        species: if is_at_back { :giant } else { :sapling },
+        tile,
+        place: center,
+      })
+    } else if spot.ground >= land.highest_level and undergrowth(land, tile) is some(species) {
+      place = center + point(scatter(tile, 51) - 0.5, scatter(tile, 52) - 0.7) * 0.4
+      plants.push(Plant { species, tile, place })
+    }
+  }
+
+  plants
+}
+
+fn undergrowth(land: Forest, tile: Int) -> Species? {
+  chance = scatter(tile + land.tiles.size, 50)
+  behind = land.grid.step(tile, :north) else return if chance < 0.45 { :palm } else { :bush }
+  if land.tiles[behind].ground < land.highest_level { return none }
+  if chance < 0.35 { :bush } else if chance < 0.7 { :fern } else { none }
+}
+
+// A sapling's crown turns faint when one of the `watched` points of the picture is behind it.
+pub fn draw(pen: Pen, plant: Plant, waters: Waters, watched: [Point], time: F64) {
+  foot = project(plant.place, waters.top(plant.tile))
+  root = project(plant.place, F64(waters.after.forest.tiles[plant.tile].ground))
+  sway = (time * 0.8 + F64(plant.tile)).sin() * 0.02
+  match plant.species {
+    :giant => draw_giant(pen, foot, plant.tile, sway)
+    :sapling => {
+      if waters.nearest().is_wet(plant.tile) { draw_lapping(pen, foot, time) }
+      flood_mark = project(plant.place, F64(waters.after.forest.highest_level))
+      top = point(root.x + sway, min(root.y - 0.75, flood_mark.y - 0.6))
+      draw_trunk(pen, foot, top, 0.1)
+      if watched.any(seen => (seen - top).length() < 0.6) { pen.global_alpha = 0.35 }
+      foliage.draw_crown(pen, top, 0.5, foliage.leaves_for(plant.tile), plant.tile)
+      pen.global_alpha = 1
+    }
+    :palm => draw_palm(pen, foot, plant.tile, sway)
+    :bush => {
+      brush.oval(pen, foot + point(0.05, 0.06), 0.42, 0.17, "rgb(5 35 25 / 0.25)")
+      foliage.draw_crown(
+        pen,
+        foot + point(0.0, -0.12),
+        0.38,
+        Leaves.all[plant.tile % 3],
+        plant.tile,
+      )
+    }
+    :fern => draw_fern(pen, foot, plant.tile, sway)
+  }
+}
+
+fn draw_lapping(pen: Pen, foot: Point, time: F64) {
+  pen.begin_path()
+  brush.add_oval(pen, foot, 0.42 + 0.02 * (time * 1.3).sin(), 0.24)
+  brush.stroke(pen, "rgb(240 255 250 / 0.55)", 0.03)
+}
+
+// The trunk flares into buttress roots, which fill enough of the tile to show that it's blocked.
+fn draw_trunk(pen: Pen, foot: Point, top: Point, radius: F64) {
+  brush.oval(pen, foot + point(0.05, 0.04), radius * 4.0, radius * 2.0, "rgb(5 35 25 / 0.25)")
+  for (left, right, color) in [(-3.6, 3.6, dark_bark), (-3.6, 0.6, bark)] {
+    pen.begin_path()
+    pen.move_to(top.x - radius * 0.8, top.y)
+    pen.quadratic_curve_to(
+      foot.x - radius,
+      foot.y - radius,
+      foot.x + left * radius,
+      foot.y + radius * 0.4,
+    )
+    pen.quadratic_curve_to(foot.x - radius, foot.y, foot.x - radius * 0.4, foot.y + radius * 1.8)
+    pen.quadratic_curve_to(
+      foot.x + radius * 0.4,
+      foot.y,
+      foot.x + right * radius,
+      foot.y + radius * 0.5,
+    )
+    waist = radius * min(right * 0.4, 1.0)
+    pen.quadratic_curve_to(foot.x + waist, foot.y - radius, top.x + waist * 0.8, top.y)
+    brush.fill(pen, color)
+  }
+}
+
+fn draw_giant(pen: Pen, foot: Point, seed: Int, sway: F64) {
+  leaves = foliage.leaves_for(seed)
+  top = foot + point(sway + (scatter(seed, 2) - 0.5) * 0.3, -1.25 - scatter(seed, 3) * 0.3)
+  for side in [-1.0, 1.0] {
+    end = top + point(side * 0.6, 0.22 + side * 0.1)
+    brush.curve(pen, foot.toward(top, 0.45), point(end.x, end.y + 0.3), end, dark_bark, 0.07)
+    vine = end + point(side * 0.15, 0.0)
+    brush.curve(pen, vine, vine + point(0.0, 0.3), vine + point(sway * 2.0, 0.6), leaves.body, 0.02)
+    foliage.draw_crown(pen, end, 0.52, leaves, seed + 1)
+  }
+
+  draw_trunk(pen, foot, top, 0.12)
+  foliage.draw_crown(pen, top + point(0.0, -0.1), 0.78, leaves, seed)
+}
+
+fn draw_palm(pen: Pen, foot: Point, seed: Int, sway: F64) {
+  top = foot + point((scatter(seed, 4) - 0.5) * 0.5 + sway * 2.0, -0.75 - scatter(seed, 5) * 0.5)
+  brush.curve(pen, foot, point(foot.x, top.y + 0.3), top, "#b09a74", 0.06)
+  for (first, color) in [(0, Leaves.emerald.body), (1, Leaves.lime.light)] {
+    pen.begin_path()
+    for index in first..7 by 2 {
+      foliage.add_frond(pen, top, -pi * (F64(index) / 6.0 * 1.1 - 0.05) + sway, 0.55)
+    }
+
+    brush.fill(pen, color)
+  }
+}
+
+// Some of the ferns have a heliconia flowering in them.
+fn draw_fern(pen: Pen, foot: Point, seed: Int, sway: F64) {
+  pen.begin_path()
+  foliage.add_fan(pen, foot, 0.38, 7, sway * 3.0)
+  brush.fill(pen, Leaves.emerald.shade)
+  pen.begin_path()
+  foliage.add_fan(pen, foot, 0.28, 4, sway * 4.0)
+  brush.fill(pen, Leaves.lime.light)
+  if scatter(seed, 6) < 0.6 { return }
+
+  pen.begin_path()
+  for step in 0..4 {
+    joint = foot + point(sway, -0.12 - 0.06 * F64(step))
+    brush.add_leaf(pen, joint, joint + point(if step % 2 == 0 { 0.12 } else { -0.12 }, -0.07), 0.4)
+  }
+
+  brush.fill(pen, "#f0603a")
+}
+
+// Giant water lilies open on the pools, off to one side of their tiles.
+pub fn draw_lilies(pen: Pen, waters: Waters, time: F64) {
+  water = waters.nearest()
+  pen.global_alpha = (waters.progress * 2.0 - 1.0).abs()
+  for tile, spot in water.forest.tiles {
+    if not water.is_pool(tile) or spot.current is not none or scatter(tile, 60) > 0.45 { continue }
+    drift =
+      point(0.24 * (scatter(tile, 61) - 0.5).sign(), -0.16 + (time * 0.5 + F64(tile)).sin() * 0.015)
+    pad = project(center_of(water.forest.grid, tile) + drift, waters.top(tile))
+    radius = 0.11 + scatter(tile, 62) * 0.06
+    brush.oval(pen, pad + point(0.0, 0.025), radius, radius * 0.72, "#8a4a52")
+    brush.oval(pen, pad, radius, radius * 0.72, "#7cc462")
+    brush.stroke(pen, "#c4ea8a", 0.018)
+    if scatter(tile, 63) < 0.4 {
+      pen.begin_path()
+      foliage.add_fan(pen, pad + point(0.02, 0.01), 0.11, 5, 0.0)
+      brush.fill(pen, "#fff3f4")
+    }
+  }
+
+  pen.global_alpha = 1
+}
