@@ -2,9 +2,9 @@
 import browser
 import ./picture/backdrop
 import ./picture/brush { Pen }
+import ./picture/reel { Reel }
 import ./picture/scene { Scenery }
 import ./picture/space { Camera, Point, point }
-import ./picture/water { Waters }
 import ./puzzles/all { puzzles }
 
 pub view Stage() {
@@ -31,7 +31,7 @@ fn paint(canvas: HTMLCanvasElement) {
     now = await Window.next_frame()
     camera = Camera.fitting(start.water.forest.grid, clear(canvas, pen))
     pen.transform(camera.scale, 0, 0, camera.scale, camera.origin.x, camera.origin.y)
-    scene.draw(pen, scenery, Waters.still(start.water), now / 1000.0)
+    scene.draw(pen, scenery, Reel(start), now / 1000.0)
   }
 }
 

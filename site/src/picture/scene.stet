@@ -1,10 +1,15 @@
 // Puts the whole picture together, from the bottom up and from the back to the front.
 import browser
 import ../rules/forest { Forest }
+import ../rules/game { Dolphin }
 import ./branches { Branch }
 import ./brush { Pen }
+import ./dolphin { Pose }
 import ./land { Terrace }
+import ./logs { Log }
 import ./plants { Plant }
+import ./reel { Reel }
+import ./space { project }
 import ./water { Waters }
 
 // What can be worked out once for each forest.
@@ -18,13 +23,44 @@ pub fn Scenery.new(place: Forest) -> Scenery {
   }
 }
 
-pub fn draw(pen: Pen, scenery: Scenery, waters: Waters, time: F64) {
+pub fn draw(pen: Pen, scenery: Scenery, film: Reel, time: F64) {
+  waters = film.waters()
   pen.line_join = :round
   pen.line_cap = :round
   draw_ground_and_water(pen, scenery, waters, time)
   plants.draw_lilies(pen, waters, time)
-  for branch in scenery.branches { branches.draw(pen, branch, waters, time) }
-  for plant in scenery.plants { plants.draw(pen, plant, waters, [], time) }
+  draw_props(pen, scenery, film, waters, time)
+}
+
+type Prop = plant(Plant) | branch(Branch) | log(Log) | dolphin(Pose)
+
+// How far south a prop stands. A branch counts as nearer than whatever passes under it.
+fn Prop.nearness(self) -> F64 {
+  match self {
+    :plant(plant) => plant.place.y
+    :branch(branch) => max(branch.base.y, branch.tip.y).floor() + 0.49
+    :log(log) => log.place.y - 0.1
+    :dolphin(pose) => pose.swimmer.place.y - 0.4
+  }
+}
+
+fn draw_props(pen: Pen, scenery: Scenery, film: Reel, waters: Waters, time: F64) {
+  (poses, floating) = (Dolphin.all.map(who => film.pose(who, waters)), film.logs(waters))
+  watched = poses.map(pose => project(pose.swimmer.place, pose.surface))
+    + floating.map(log => project(log.place, log.height))
+  props = scenery.plants.map(plant => Prop.plant(plant))
+    + scenery.branches.map(branch => Prop.branch(branch))
+    + floating.map(log => Prop.log(log))
+    + poses.map(pose => Prop.dolphin(pose))
+
+  for prop in props.sorted_by(prop => prop.nearness()) {
+    match prop {
+      :plant(plant) => plants.draw(pen, plant, waters, watched, time)
+      :branch(branch) => branches.draw(pen, branch, waters, time)
+      :log(log) => logs.draw(pen, log, time)
+      :dolphin(pose) => dolphin.draw(pen, pose, time)
+    }
+  }
 }
 
 // Each level's water goes over the foot of that level's walls, and under the rest of them.
