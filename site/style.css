@@ -2,20 +2,38 @@
 
 @palette { color: #f58fb0; gray: cool }
 
+:root {
+  --radius: 0.8rem;
+  --font-heading: "Iowan Old Style", "Palatino Linotype", Palatino, Georgia, "Liberation Serif", serif;
+  --cream: #fff6dc;
+  --mist: #bfe0d2;
+  --pink: #f9a8c2;
+  --gold: #ffd866;
+  --deep: #09292f;
+  --glass: rgb(6 32 38 / 0.78);
+  --hairline: rgb(200 255 235 / 0.16);
+}
+
 body {
   margin: 0;
-  background: #0b2b2c;
+  background: var(--deep);
 }
+
+/* The frame */
 
 .game {
   display: grid;
+  grid-template:
+    "heading forest" minmax(0, 1fr)
+    "controls forest" auto
+    "controls message" 3.6rem
+    / 19.5rem minmax(0, 1fr);
+  box-sizing: border-box;
   height: 100dvh;
+  padding: 1rem;
+  column-gap: 0.5rem;
+  color: var(--cream);
   isolation: isolate;
-}
-
-#forest {
-  width: 100%;
-  height: 100%;
 }
 
 #backdrop {
@@ -24,4 +42,194 @@ body {
   z-index: -1;
   width: 100%;
   height: 100%;
+}
+
+#forest {
+  grid-area: forest;
+  width: 100%;
+  height: 100%;
+  min-height: 0;
+  touch-action: manipulation;
+}
+
+.heading,
+.controls {
+  padding: 1.25rem;
+  border: 1px solid var(--hairline);
+  background: var(--glass);
+}
+
+/* The heading */
+
+.heading {
+  grid-area: heading;
+  overflow-y: auto;
+  border-bottom: 0;
+  border-radius: 1.2rem 1.2rem 0 0;
+}
+
+.heading h1 {
+  margin: 0 0 1.25rem;
+  padding-bottom: 1.1rem;
+  border-bottom: 1px solid var(--hairline);
+  color: var(--pink);
+  font-size: 2.5rem;
+  line-height: 1.05;
+}
+
+.heading h1 span {
+  display: block;
+  color: var(--cream);
+  font-size: 1.25rem;
+  font-style: italic;
+  font-weight: 400;
+  letter-spacing: 0;
+  line-height: 1.4;
+}
+
+.place,
+.tally dt {
+  margin: 0;
+  color: var(--mist);
+  font-size: 0.72rem;
+  font-weight: 600;
+  letter-spacing: 0.1em;
+  text-transform: uppercase;
+}
+
+.heading h2 {
+  margin: 0.15rem 0 0.5rem;
+  font: 700 1.7rem / 1.2 var(--font-heading);
+}
+
+.advice {
+  margin: 0;
+  color: var(--mist);
+  font-size: 0.98rem;
+  line-height: 1.5;
+}
+
+/* The controls */
+
+.controls {
+  display: grid;
+  grid-area: controls;
+  grid-template:
+    "tally tally" auto
+    "gauge rise" 4rem
+    "gauge fall" 4rem
+    "actions actions" auto
+    / 4.6rem 1fr;
+  gap: 0.6rem;
+  padding-top: 0.5rem;
+  border-top: 0;
+  border-radius: 0 0 1.2rem 1.2rem;
+}
+
+.tide {
+  height: auto;
+  justify-content: start;
+  gap: 0.6rem;
+  padding: 0 1rem;
+  border: 0;
+  color: #06303a;
+  font-size: 1.2rem;
+  font-weight: 700;
+  touch-action: manipulation;
+}
+
+.tide:hover { filter: brightness(1.08) }
+.tide:active { translate: 0 2px }
+.tide.spent { opacity: 0.45 }
+.tide svg { width: 1.6rem; height: 1.6rem }
+.tide-rise { grid-area: rise; background: #6fd6e0; box-shadow: inset 0 -4px #3ba9bb }
+.tide-fall { grid-area: fall; background: #ecd596; box-shadow: inset 0 -4px #c7a662 }
+
+.tide kbd {
+  margin-left: auto;
+  border: 0;
+  background: rgb(6 48 58 / 0.14);
+  box-shadow: none;
+  color: inherit;
+}
+
+.gauge {
+  position: relative;
+  display: grid;
+  grid-area: gauge;
+  grid-auto-rows: 1fr;
+  overflow: hidden;
+  border-radius: var(--radius);
+  background: rgb(0 0 0 / 0.3);
+}
+
+.gauge-water {
+  position: absolute;
+  inset: auto 0 0;
+  box-sizing: border-box;
+  border-top: 2px solid #d7fffa;
+  background: linear-gradient(#1b9fb8, #0b5f80);
+  transition: height 0.65s ease-in-out;
+}
+
+.gauge-mark {
+  position: relative;
+  display: flex;
+  align-items: center;
+  color: var(--mist);
+  font-size: 0.85rem;
+}
+
+.gauge-mark i { width: 1rem; height: 100% }
+.gauge-mark span { flex: 1; line-height: 1; text-align: center }
+.gauge-mark.current { color: white; font-size: 1.35rem; font-weight: 800 }
+
+.tally {
+  display: flex;
+  grid-area: tally;
+  justify-content: space-between;
+  margin: 0;
+}
+
+.tally div { display: flex; align-items: baseline; gap: 0.6rem }
+.tally dd { margin: 0; font: 700 1.9rem var(--font-heading); font-variant-numeric: lining-nums }
+.tally .over dd { color: #ffb08a }
+
+.actions {
+  display: flex;
+  grid-area: actions;
+  gap: 0.4rem;
+}
+
+.actions button {
+  flex: auto;
+  gap: 0.35rem;
+  min-height: 2.6rem;
+  padding: 0 0.4rem;
+  border-color: var(--hairline);
+  background: rgb(255 255 255 / 0.06);
+  color: var(--cream);
+  touch-action: manipulation;
+}
+
+.actions button:hover:enabled { background: rgb(255 255 255 / 0.16) }
+
+/* The message */
+
+.message {
+  grid-area: message;
+  place-self: center;
+  margin: 0;
+  padding: 0.55rem 1.3rem;
+  border: 1px solid var(--hairline);
+  border-radius: 1.4rem;
+  background: var(--glass);
+  font-size: 1.05rem;
+  line-height: 1.25;
+  text-align: center;
+}
+
+.message.refused {
+  border-color: #ff9a7a;
+  background: #6b2620;
 }

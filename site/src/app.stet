@@ -1,8 +1,13 @@
-import ./stage { Backdrop, Stage }
+import ./commands
+import ./panel
+import ./stage
 
 view Page() {
-  <main class="game dark">
-    <Backdrop/>
-    <Stage/>
+  <main class="game dark" on.keydown={commands.press(event)}>
+    <stage.Backdrop/>
+    <panel.Heading/>
+    <stage.Stage/>
+    <panel.Message/>
+    <panel.Controls/>
   </main>
 }

@@ -2,10 +2,9 @@
 import browser
 import ./picture/backdrop
 import ./picture/brush { Pen }
-import ./picture/reel { Reel }
-import ./picture/scene { Scenery }
+import ./picture/scene
 import ./picture/space { Camera, Point, point }
-import ./puzzles/all { puzzles }
+import ./play
 
 pub view Stage() {
   <canvas id="forest" role="img" aria-label="The forest" on.mount={await paint(element)}></canvas>
@@ -25,13 +24,15 @@ fn paint_backdrop(canvas: HTMLCanvasElement) {
 
 fn paint(canvas: HTMLCanvasElement) {
   pen = canvas.get_context("2d") else return
-  start = puzzles[4].start()
-  scenery = Scenery(start.water.forest)
+  var last_frame = await Window.next_frame()
   loop {
-    now = await Window.next_frame()
-    camera = Camera.fitting(start.water.forest.grid, clear(canvas, pen))
+    camera = Camera.fitting(play.attempt.water.forest.grid, clear(canvas, pen))
     pen.transform(camera.scale, 0, 0, camera.scale, camera.origin.x, camera.origin.y)
-    scene.draw(pen, scenery, Reel(start), now / 1000.0)
+    scene.draw(pen, play.scenery, play.film, last_frame / 1000.0)
+
+    now = await Window.next_frame()
+    play.advance((now - last_frame) / 1000.0)
+    last_frame = now
   }
 }
 

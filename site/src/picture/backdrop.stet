@@ -70,22 +70,12 @@ fn draw_dusk(pen: Pen, size: Point) {
 }
 
 fn draw_near_fronds(pen: Pen, size: Point) {
-  length = min(size.x, size.y) * 0.36
   pen.begin_path()
-  for index in 0..4 {
-    angle = 0.55 + 0.3 * F64(index)
-    foliage.add_frond(
-      pen,
-      point(-length * 0.1, size.y),
-      -angle,
-      length * (1.0 + scatter(index, 1) * 0.4),
-    )
-    foliage.add_frond(
-      pen,
-      point(size.x + length * 0.1, size.y),
-      angle - pi,
-      length * (0.9 + scatter(index, 2) * 0.4),
-    )
+  for index in 0..3 {
+    angle = 0.5 + 0.45 * F64(index)
+    length = min(size.x, size.y) * (0.3 + 0.12 * scatter(index, 1))
+    foliage.add_frond(pen, point(-20.0, size.y), -angle, length, leaflets: 20)
+    foliage.add_frond(pen, point(size.x + 20.0, size.y), angle - pi, length, leaflets: 20)
   }
 
   brush.fill(pen, "#052227")

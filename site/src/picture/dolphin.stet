@@ -7,8 +7,8 @@ import ./space { Point, blend, heading, point, project }
 import ./swimmer { Swimmer }
 
 pub table Looks | size: F64 | line: Literal | skin: Literal | fin: Literal | shine: Literal {
-  mother        | 1.12      | "#9c3f68"     | "#f99cba"     | "#ec7da5"    | "#ffd0dc"
-  calf          | 0.72      | "#7a4f86"     | "#e5b4d8"     | "#cc95c6"    | "#fbe2f2"
+  mother        | 1.25      | "#9c3f68"     | "#f99cba"     | "#ec7da5"    | "#ffd0dc"
+  calf          | 0.85      | "#7a4f86"     | "#e5b4d8"     | "#cc95c6"    | "#fbe2f2"
 }
 
 // The body's radius at even steps from the tail to the forehead.

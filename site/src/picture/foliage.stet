@@ -50,14 +50,14 @@ pub fn draw_crown(pen: Pen, center: Point, radius: F64, leaves: Leaves, seed: In
 }
 
 // An arching palm frond, with leaflets down both sides.
-pub fn add_frond(pen: Pen, stem: Point, angle: F64, length: F64) {
-  for step in 1..=8 {
-    part = F64(step) / 8.0
+pub fn add_frond(pen: Pen, stem: Point, angle: F64, length: F64, leaflets: Int = 8) {
+  for step in 1..=leaflets {
+    part = F64(step) / F64(leaflets)
     spot = stem + heading(angle) * (length * part * 0.85) + point(0.0, length * 0.4 * part * part)
     along = (heading(angle) + point(0.0, 0.9 * part)).angle()
     size = length * 0.3 * (0.45 + (part * pi * 0.85).sin() * 0.55)
     for side in [-0.7, 0.7] {
-      brush.add_leaf(pen, spot, spot + heading(along + side) * size, 0.3)
+      brush.add_leaf(pen, spot, spot + heading(along + side) * size, 2.2 / F64(leaflets))
     }
   }
 }

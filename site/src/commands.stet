@@ -1,0 +1,33 @@
+// The keyboard's commands.
+import widgets/shortcuts { Command }
+import ./play
+import ./rules/game { Tide }
+import ./rules/grid { Direction }
+
+pub type Action = swim(Direction) | change(Tide) | step_back | restart
+
+pub const commands: List<Command<Action>> = [
+  Command { id: :swim(:north), label: "Swim north", keys: "up" },
+  Command { id: :swim(:south), label: "Swim south", keys: "down" },
+  Command { id: :swim(:west), label: "Swim west", keys: "left" },
+  Command { id: :swim(:east), label: "Swim east", keys: "right" },
+  Command { id: :change(:rise), label: "Raise the river", keys: "w" },
+  Command { id: :change(:fall), label: "Lower the river", keys: "s" },
+  Command { id: :step_back, label: "Undo", keys: "z" },
+  Command { id: :restart, label: "Start over", keys: "r" },
+]
+
+var listener = shortcuts.Listener()
+
+pub fn press(key: KeyEvent) {
+  chosen = @listener.press(key, commands) else return
+
+  // A key that's held keeps the mother swimming, but doesn't spend one change after another.
+  if key.repeat and chosen is not :swim(_) { return }
+  match chosen {
+    :swim(direction) => play.swim(direction)
+    :change(tide) => play.change(tide)
+    :step_back => play.step_back()
+    :restart => play.restart()
+  }
+}

@@ -1,0 +1,78 @@
+// The words and controls that stand beside the forest.
+import icons { Icon }
+import ./picture/land
+import ./play
+import ./puzzles/all { puzzles }
+import ./rules/game { Tide }
+
+pub view Heading() {
+  <header class="heading">
+    <h1>"Dolphin " <span>"in the Flooded Forest"</span></h1>
+    <p class="place">"Forest {play.index + 1} of {puzzles.size}"</p>
+    <h2>{play.puzzle.name}</h2>
+    <p class="advice">{play.puzzle.advice}</p>
+  </header>
+}
+
+pub view Controls() {
+  <section class="controls" aria-label="The river">
+    <Gauge/>
+    <TideButton tide={:rise}><Icon name={icons.chevrons_up}/>"Raise"<kbd>"W"</kbd></TideButton>
+    <TideButton tide={:fall}><Icon name={icons.chevrons_down}/>"Lower"<kbd>"S"</kbd></TideButton>
+    <dl class="tally">
+      <div class.over={play.attempt.changes > play.puzzle.par}>
+        <dt>"Changes"</dt>
+        <dd id="changes">{play.attempt.changes}</dd>
+      </div>
+      <div><dt>"Par"</dt><dd id="par">{play.puzzle.par}</dd></div>
+    </dl>
+    <div class="actions">
+      <button disabled={not play.can_undo} on.click={play.step_back()}>
+        <Icon name={icons.undo_2}/>"Undo"
+      </button>
+      <button disabled={not play.can_restart} on.click={play.restart()}>
+        <Icon name={icons.rotate_ccw}/>"Restart"
+      </button>
+    </div>
+  </section>
+}
+
+// The button stays enabled when its change would be refused, so that pressing it explains why.
+view TideButton(tide: Tide, children: view()) {
+  <button
+    class="tide tide-{tide.name}"
+    class.spent={not (1 <= play.attempt.water.level + tide.by <= play.puzzle.highest_level)}
+    aria-label={if tide == :rise { "Raise the river" } else { "Lower the river" }}
+    disabled={play.attempt.is_won()}
+    on.click={play.change(tide)}
+  >
+    children()
+  </button>
+}
+
+// A flood marker. Each band has the color of the ground that its level covers.
+view Gauge() {
+  live level = play.attempt.water.level
+  live highest = play.puzzle.highest_level
+
+  <div
+    class="gauge"
+    role="meter"
+    aria-label="River level"
+    aria-valuemin="1"
+    aria-valuemax={@highest}
+    aria-valuenow={@level}
+  >
+    <div class="gauge-water" style.height="{100 * @level / @highest}%"></div>
+    for mark in reverse 1..=@highest {
+      <div class="gauge-mark" class.current={mark == @level}>
+        <i style.background-color={land.soil_at(mark - 1).top}></i>
+        <span>{mark}</span>
+      </div>
+    }
+  </div>
+}
+
+pub view Message() {
+  <p class="message" class.refused={play.notice is :refused(_)} role="status">{play.message}</p>
+}
