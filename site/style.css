@@ -52,6 +52,8 @@ body {
   touch-action: manipulation;
 }
 
+#forest.swimmable { cursor: pointer }
+
 .heading,
 .controls {
   padding: 1.25rem;
@@ -107,6 +109,15 @@ body {
   color: var(--mist);
   font-size: 0.98rem;
   line-height: 1.5;
+}
+
+.survey {
+  margin: 1rem 0 0;
+  padding: 0.6rem 0.8rem;
+  border-radius: var(--radius);
+  background: rgb(255 255 255 / 0.07);
+  font-size: 0.88rem;
+  line-height: 1.4;
 }
 
 /* The controls */

@@ -1,4 +1,6 @@
 import test_tabs { BrowserTab, css, open_tab }
+import ./picture/space { Camera, Point, point, project }
+import ./rules/grid { Grid }
 
 // Every frame is really painted, so the tests ask for few of them.
 pub fn open_game() -> BrowserTab {
@@ -22,3 +24,19 @@ pub fn level(tab: BrowserTab) -> Text {
 // These win the first forest, once the river is at 3.
 pub const to_first_calf = "up up up up right right right right right up"
 pub const from_first_calf = "down down down down down"
+
+pub const canvas = css("#forest")
+pub const small_forest = Grid { width: 11, size: 88 }
+
+// Where on the canvas the middle of a tile appears, if its top is at this height.
+pub fn pixel_of(tab: BrowserTab, grid: Grid, column: Int, row: Int, height: F64) -> Point {
+  box = tab.bounding_box(canvas)
+  seen = project(point(F64(column) + 0.5, F64(row) + 0.5), height)
+  Camera.fitting(grid, point(box.width, box.height)).to_canvas(seen)
+}
+
+pub fn click_at(tab: BrowserTab, pixel: Point) {
+  tab.point_at(canvas, pixel.x, pixel.y)
+  tab.pointer_down()
+  tab.pointer_up()
+}

@@ -2,8 +2,10 @@
 import icons { Icon }
 import ./picture/land
 import ./play
+import ./pointing
 import ./puzzles/all { puzzles }
 import ./rules/game { Tide }
+import ./words
 
 pub view Heading() {
   <header class="heading">
@@ -11,6 +13,9 @@ pub view Heading() {
     <p class="place">"Forest {play.index + 1} of {puzzles.size}"</p>
     <h2>{play.puzzle.name}</h2>
     <p class="advice">{play.puzzle.advice}</p>
+    if pointing.pointed is some(tile) {
+      <p class="survey">{words.survey(play.attempt.water, tile)}</p>
+    }
   </header>
 }
 

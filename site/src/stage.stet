@@ -5,9 +5,20 @@ import ./picture/brush { Pen }
 import ./picture/scene
 import ./picture/space { Camera, Point, point }
 import ./play
+import ./pointing
+import ./words
 
 pub view Stage() {
-  <canvas id="forest" role="img" aria-label="The forest" on.mount={await paint(element)}></canvas>
+  <canvas
+    id="forest"
+    class.swimmable={pointing.pointed is some(tile) and pointing.marks.range[tile]}
+    role="img"
+    aria-label={words.picture(play.attempt)}
+    on.mount={await paint(element)}
+    on.pointermove={pointing.point_at(event)}
+    on.pointerleave={pointing.leave()}
+    on.pointerdown={pointing.press(event)}
+  ></canvas>
 }
 
 pub view Backdrop() {
@@ -28,7 +39,7 @@ fn paint(canvas: HTMLCanvasElement) {
   loop {
     camera = Camera.fitting(play.attempt.water.forest.grid, clear(canvas, pen))
     pen.transform(camera.scale, 0, 0, camera.scale, camera.origin.x, camera.origin.y)
-    scene.draw(pen, play.scenery, play.film, last_frame / 1000.0)
+    scene.draw(pen, play.scenery, play.film, pointing.marks, last_frame / 1000.0)
 
     now = await Window.next_frame()
     play.advance((now - last_frame) / 1000.0)

@@ -40,3 +40,43 @@ pub fn obstacle(water: Flood, tile: Int) -> Text {
 
   "There's no way through to that water."
 }
+
+// What a tile is like, for someone who's pointing at it.
+pub fn survey(water: Flood, tile: Int) -> Text {
+  spot = water.forest.tiles[tile]
+  var facts: List<Text> = [
+    if spot.is_channel {
+      "The main channel."
+    } else if water.is_river[tile] {
+      "River, over ground of height {spot.ground}."
+    } else if water.is_pool(tile) {
+      "A pool at level {water.surfaces[tile]}, over ground of height {spot.ground}."
+    } else {
+      "Dry ground of height {spot.ground}."
+    },
+  ]
+
+  if spot.has_tree { facts.push("Only water gets past the tree.") }
+  if spot.branch is some(branch) { facts.push("The branch closes at level {branch}.") }
+  if water.logs.has(tile) { facts.push(log_state(water, tile)) }
+  facts.join(" ")
+}
+
+fn log_state(water: Flood, tile: Int) -> Text {
+  spot = water.forest.tiles[tile]
+  if not water.is_wet(tile) {
+    return "The log can hold water up to level {spot.ground + 1}."
+  }
+
+  if spot.has_headroom(water.surfaces[tile]) { "The log is afloat." } else { "The log is caught." }
+}
+
+// Stands in for the canvas, for someone who can't see it.
+pub fn picture(attempt: Game) -> Text {
+  grid = attempt.water.forest.grid
+  places = [attempt.mother, attempt.calf].map(
+    tile => "column {grid.column(tile) + 1}, row {grid.row(tile) + 1}"
+  )
+  calf = if attempt.have_met() { "with her" } else { "at {places[1]}" }
+  "The forest. The mother is at {places[0]}, and the calf is {calf}."
+}

@@ -5,30 +5,42 @@ import ../rules/game { Dolphin }
 import ./branches { Branch }
 import ./brush { Pen }
 import ./dolphin { Pose }
+import ./flow
+import ./guides { Guides }
 import ./land { Terrace }
 import ./logs { Log }
+import ./outline { Outline }
 import ./plants { Plant }
 import ./reel { Reel }
 import ./space { project }
 import ./water { Waters }
 
 // What can be worked out once for each forest.
-pub data Scenery { terraces: List<Terrace>, plants: List<Plant>, branches: List<Branch> }
+pub data Scenery {
+  terraces: List<Terrace>,
+  channel: Outline,
+  plants: List<Plant>,
+  branches: List<Branch>,
+}
 
 pub fn Scenery.new(place: Forest) -> Scenery {
   Scenery {
     terraces: land.terraces_of(place),
+    channel: flow.channel_of(place),
     plants: plants.plants_of(place),
     branches: branches.branches_of(place),
   }
 }
 
-pub fn draw(pen: Pen, scenery: Scenery, film: Reel, time: F64) {
+pub fn draw(pen: Pen, scenery: Scenery, film: Reel, marks: Guides, time: F64) {
   waters = film.waters()
   pen.line_join = :round
   pen.line_cap = :round
   draw_ground_and_water(pen, scenery, waters, time)
+  flow.draw_channel(pen, scenery.channel, waters, film.shown.have_met(), time)
+  flow.draw_currents(pen, waters, time)
   plants.draw_lilies(pen, waters, time)
+  if waters.progress == 1.0 { guides.draw_below(pen, marks, waters) }
   draw_props(pen, scenery, film, waters, time)
 }
 

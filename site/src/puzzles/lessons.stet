@@ -62,11 +62,11 @@ pub const lessons: List<Puzzle> = [
     highest_level: 3,
     chart: """
       4T 4  4   4T 4  4   4   4T 4  4  4
-      4  2  0C  0  1  3T  3   3  3  3  4T
-      4  1  0   0  0  0/2 0o> 2> 2> 2v 3
-      4T 2  1   1  2  3   0   2  2  2  3
-      3  3  3   3  3  3   0   1  2  3  3
-      2  2  2T  2  2  2T  0/2 2T 3  3  3T
+      4  2  0C  0  0  0   0   1  3  3  4T
+      4  2  1   1  2  2T  0/2 2T 3  3  3
+      4T 3  2   2  3  3   0o> 2> 2> 2v 3
+      3  3  3   3  3  2   0   1  2  2  3
+      2  2  2T  2  3  2T  0/2 2T 3  3  3T
       1  0~ 0~  1  1  1   0   1  1  2  2
       0~ 0~ 0~M 0~ 0~ 0~  0~  0~ 0~ 0~ 0~
       """,

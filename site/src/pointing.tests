@@ -1,0 +1,40 @@
+import test_tabs { css }
+import ./helpers { canvas, click_at, message, open_game, pixel_of, press_all, small_forest }
+
+with test_tabs
+
+test "a click swims to the tile that's under the pointer" {
+  tab = open_game()
+  expect tab.name_of(canvas)
+    == "The forest. The mother is at column 3, row 8, and the calf is at column 8, row 3."
+  press_all(tab, "w w")
+  click_at(tab, pixel_of(tab, small_forest, 7, 2, 2.65))
+  expect tab.name_of(canvas)
+    == "The forest. The mother is at column 8, row 3, and the calf is with her."
+}
+
+test "the swim ends as soon as both are in the channel" {
+  tab = open_game()
+  press_all(tab, "w w")
+  click_at(tab, pixel_of(tab, small_forest, 7, 2, 2.65))
+  click_at(tab, pixel_of(tab, small_forest, 0, 7, 2.65))
+  expect message(tab) == "Mother and calf are home."
+  expect not tab.name_of(canvas).contains("column 1, row 8")
+}
+
+test "a click out of reach says why, and one beside the forest does nothing" {
+  tab = open_game()
+  click_at(tab, point(3.0, 3.0))
+  expect message(tab) == "Swim to your calf." and tab.count(css(".survey")) == 0
+  click_at(tab, pixel_of(tab, small_forest, 7, 2, 1.65))
+  expect message(tab) == "There's no way through to that water."
+  expect tab.texts(css(".survey")) == ["A pool at level 2, over ground of height 0."]
+}
+
+test "a finger can swim too" {
+  tab = open_game()
+  pixel = pixel_of(tab, small_forest, 9, 7, 0.65)
+  tab.finger_down(canvas, pixel.x, pixel.y)
+  tab.finger_up()
+  expect tab.name_of(canvas).contains("mother is at column 10, row 8")
+}
