@@ -25,6 +25,7 @@ body {
   display: grid;
   grid-template:
     "heading forest" minmax(0, 1fr)
+    "tools forest" auto
     "controls forest" auto
     "controls message" 3.6rem
     / 19.5rem minmax(0, 1fr);
@@ -55,6 +56,7 @@ body {
 #forest.swimmable { cursor: pointer }
 
 .heading,
+.tools,
 .controls {
   padding: 1.25rem;
   border: 1px solid var(--hairline);
@@ -212,7 +214,8 @@ body {
   gap: 0.4rem;
 }
 
-.actions button {
+.actions button,
+.tools button {
   flex: auto;
   gap: 0.35rem;
   min-height: 2.6rem;
@@ -223,13 +226,28 @@ body {
   touch-action: manipulation;
 }
 
-.actions button:hover:enabled { background: rgb(255 255 255 / 0.16) }
+.actions button:hover:enabled,
+.tools button:hover { background: rgb(255 255 255 / 0.16) }
+
+.tools {
+  display: flex;
+  grid-area: tools;
+  gap: 0.4rem;
+  padding-block: 0 0.6rem;
+  border-block: 0;
+}
 
 /* The message */
 
-.message {
+.message-bar {
+  display: flex;
   grid-area: message;
-  place-self: center;
+  align-items: center;
+  justify-content: center;
+  gap: 0.6rem;
+}
+
+.message {
   margin: 0;
   padding: 0.55rem 1.3rem;
   border: 1px solid var(--hairline);
@@ -244,3 +262,68 @@ body {
   border-color: #ff9a7a;
   background: #6b2620;
 }
+
+/* Dialogs */
+
+.game dialog {
+  border: 1px solid var(--hairline);
+  border-radius: 1.2rem;
+  background: #0b3138;
+  color: var(--cream);
+}
+
+.game dialog h2 { margin: 0; font: 700 1.9rem / 1.2 var(--font-heading) }
+.game dialog > header { display: flex; align-items: center; gap: 1rem }
+.game dialog > header > :nth-child(2) { margin: 0 0 0 auto; color: var(--mist) }
+
+.stars { display: inline-flex; gap: 0.1em; color: rgb(200 255 235 / 0.3) }
+.stars span { display: flex }
+.stars svg { width: 1em; height: 1em }
+.stars .earned svg { fill: var(--gold); color: var(--gold) }
+
+.victory { width: min(23rem, 92vw); text-align: center }
+.victory::backdrop { background: rgb(4 24 28 / 0.35); backdrop-filter: none }
+.victory .stars { justify-content: center; margin-bottom: 0.5rem; font-size: 3rem }
+.victory .verdict { margin: 0.4rem 0 0; color: var(--mist); font-size: 1rem }
+.victory footer { justify-content: center; margin-top: 1.4rem }
+
+@media (prefers-reduced-motion: no-preference) {
+  .victory .earned { animation: pop 0.45s backwards cubic-bezier(0.3, 1.8, 0.6, 1) }
+  .victory .earned:nth-child(2) { animation-delay: 0.15s }
+  .victory .earned:nth-child(3) { animation-delay: 0.3s }
+}
+
+@keyframes pop {
+  from { opacity: 0; scale: 0.2 }
+}
+
+.atlas { width: min(58rem, 94vw); max-width: none }
+
+.atlas ol {
+  display: grid;
+  grid-template-columns: repeat(auto-fill, minmax(min(11.5rem, 36vw), 1fr));
+  gap: 0.7rem;
+  margin: 1rem 0 0;
+  padding: 0;
+  list-style: none;
+}
+
+.atlas li { display: grid; margin: 0 }
+
+.atlas li button {
+  display: grid;
+  grid-template-columns: 1fr auto;
+  align-content: start;
+  gap: 0.15rem 0;
+  padding: 0.5rem 0.7rem 0.7rem;
+  border: 1px solid transparent;
+  border-radius: var(--radius);
+  background: rgb(160 230 200 / 0.1);
+  text-align: start;
+}
+
+.atlas li button:hover { background: rgb(160 230 200 / 0.2) }
+.atlas li button[aria-current="true"] { border-color: var(--pink) }
+.atlas canvas { grid-column: span 2; width: 100%; height: 7.5rem }
+.atlas strong { grid-column: span 2 }
+.atlas small { color: var(--mist) }

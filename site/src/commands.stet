@@ -3,8 +3,9 @@ import widgets/shortcuts { Command }
 import ./play
 import ./rules/game { Tide }
 import ./rules/grid { Direction }
+import ./screens { Screen }
 
-pub type Action = swim(Direction) | change(Tide) | step_back | restart
+pub type Action = swim(Direction) | change(Tide) | step_back | restart | show(Screen)
 
 pub const commands: List<Command<Action>> = [
   Command { id: :swim(:north), label: "Swim north", keys: "up" },
@@ -15,6 +16,7 @@ pub const commands: List<Command<Action>> = [
   Command { id: :change(:fall), label: "Lower the river", keys: "s" },
   Command { id: :step_back, label: "Undo", keys: "z" },
   Command { id: :restart, label: "Start over", keys: "r" },
+  Command { id: :show(:atlas), label: "Choose a forest", keys: "f" },
 ]
 
 var listener = shortcuts.Listener()
@@ -29,5 +31,6 @@ pub fn press(key: KeyEvent) {
     :change(tide) => play.change(tide)
     :step_back => play.step_back()
     :restart => play.restart()
+    :show(screen) => screens.show(screen)
   }
 }

@@ -1,4 +1,4 @@
-import test_tabs { BrowserTab, css, open_tab }
+import test_tabs { BrowserTab, css, open_tab, wait }
 import ./picture/space { Camera, Point, point, project }
 import ./rules/grid { Grid }
 
@@ -39,4 +39,12 @@ pub fn click_at(tab: BrowserTab, pixel: Point) {
   tab.point_at(canvas, pixel.x, pixel.y)
   tab.pointer_down()
   tab.pointer_up()
+}
+
+// Wins the first forest after these keys, and waits for the dialog.
+pub fn win_first_forest(tab: BrowserTab, keys: Str) {
+  press_all(tab, keys)
+  click_at(tab, pixel_of(tab, small_forest, 7, 2, 2.65))
+  click_at(tab, pixel_of(tab, small_forest, 7, 7, 2.65))
+  wait(5s)
 }

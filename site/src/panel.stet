@@ -5,6 +5,8 @@ import ./play
 import ./pointing
 import ./puzzles/all { puzzles }
 import ./rules/game { Tide }
+import ./screens
+import ./victory { Onward }
 import ./words
 
 pub view Heading() {
@@ -79,5 +81,21 @@ view Gauge() {
 }
 
 pub view Message() {
-  <p class="message" class.refused={play.notice is :refused(_)} role="status">{play.message}</p>
+  <div class="message-bar">
+    <p class="message" class.refused={play.notice is :refused(_)} role="status">{play.message}</p>
+    if play.attempt.is_won() and screens.current == :forest { <Onward/> }
+  </div>
+}
+
+pub view Tools() {
+  <nav class="tools" aria-label="Tools">
+    <button
+      aria-label="Forests"
+      data-tip="Choose a forest"
+      data-tip-keys="F"
+      on.click={screens.show(:atlas)}
+    >
+      <Icon name={icons.map}/><span>"Forests"</span>
+    </button>
+  </nav>
 }

@@ -2,6 +2,7 @@
 import extra/undo
 import ./picture/reel { Reel }
 import ./picture/scene { Scenery }
+import ./progress
 import ./puzzles/all { puzzles }
 import ./rules/game { Game, Tide }
 import ./rules/grid { Direction }
@@ -10,7 +11,7 @@ import ./words
 // What the page has to say about the last thing that the player tried.
 pub type Notice = quiet | refused(Text)
 
-pub var index = 0
+pub var index = progress.last_opened()
 pub var attempt = puzzles[@index].start()
 pub var film = Reel(@attempt)
 pub var notice = Notice.quiet
@@ -24,6 +25,14 @@ pub live can_restart = @attempt != @puzzle.start()
 pub live message: Text = match @notice {
   :quiet => words.goal(@attempt)
   :refused(why) => why
+}
+
+pub fn open(chosen: Int) {
+  @index = chosen
+  @attempt = @puzzle.start()
+  @history.clear()
+  progress.remember_opened(@puzzle.name)
+  cut()
 }
 
 pub fn change(tide: Tide) {
@@ -55,6 +64,8 @@ pub fn swim_to(goal: Int) {
     if @attempt.is_won() or not @attempt.swim(tile) { break }
     @film.add_stroke(@attempt)
   }
+
+  if @attempt.is_won() { progress.record_win(@puzzle.name, @attempt.changes) }
 }
 
 // Swimming is free, so a step back is a whole change of the river.

@@ -2,10 +2,15 @@
 import browser
 import ./picture/backdrop
 import ./picture/brush { Pen }
-import ./picture/scene
+import ./picture/guides { Guides }
+import ./picture/reel { Reel }
+import ./picture/scene { Scenery }
 import ./picture/space { Camera, Point, point }
 import ./play
 import ./pointing
+import ./puzzles/puzzle { Puzzle }
+import ./rules/game { Game }
+import ./rules/grid { Grid }
 import ./words
 
 pub view Stage() {
@@ -25,6 +30,18 @@ pub view Backdrop() {
   <canvas id="backdrop" aria-hidden="true" on.mount={await paint_backdrop(element)}></canvas>
 }
 
+pub view Thumbnail(puzzle: Puzzle) {
+  <canvas aria-hidden="true" on.mount={await paint_thumbnail(element, puzzle.start())}></canvas>
+}
+
+// The canvas has no size until its dialog has opened, which takes a frame.
+fn paint_thumbnail(canvas: HTMLCanvasElement, start: Game) {
+  pen = canvas.get_context("2d") else return
+  _ = await Window.next_frame()
+  aim(canvas, pen, start.water.forest.grid)
+  scene.draw(pen, Scenery(start.water.forest), Reel(start), Guides {}, 0.0)
+}
+
 fn paint_backdrop(canvas: HTMLCanvasElement) {
   pen = canvas.get_context("2d") else return
   loop {
@@ -37,14 +54,19 @@ fn paint(canvas: HTMLCanvasElement) {
   pen = canvas.get_context("2d") else return
   var last_frame = await Window.next_frame()
   loop {
-    camera = Camera.fitting(play.attempt.water.forest.grid, clear(canvas, pen))
-    pen.transform(camera.scale, 0, 0, camera.scale, camera.origin.x, camera.origin.y)
+    aim(canvas, pen, play.attempt.water.forest.grid)
     scene.draw(pen, play.scenery, play.film, pointing.marks, last_frame / 1000.0)
 
     now = await Window.next_frame()
     play.advance((now - last_frame) / 1000.0)
     last_frame = now
   }
+}
+
+// Wipes the canvas, and sets its pen to draw in the picture's units.
+fn aim(canvas: HTMLCanvasElement, pen: Pen, grid: Grid) {
+  camera = Camera.fitting(grid, clear(canvas, pen))
+  pen.transform(camera.scale, 0, 0, camera.scale, camera.origin.x, camera.origin.y)
 }
 
 // Gives the canvas a pixel for each of the screen's, wipes it, and returns its size in CSS pixels.

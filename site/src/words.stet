@@ -20,6 +20,15 @@ pub table refusal(reason: Refusal, tide: Tide) -> Text {
   :under_branch(:calf)   | _     => "That would trap the calf under its branch. Fetch it first."
 }
 
+pub fn verdict(changes: Int, par: Int) -> Text {
+  spent = changes.with_noun("change", "changes")
+  if changes <= par {
+    "{spent}. It can't be done in fewer."
+  } else {
+    "{spent}. It can be done in {par}."
+  }
+}
+
 // Why the mother can't swim to a tile.
 pub fn obstacle(water: Flood, tile: Int) -> Text {
   spot = water.forest.tiles[tile]

@@ -6,9 +6,9 @@ import ./water { Waters }
 
 pub data Guides {
   // For each tile, whether the mother can swim there.
-  range: List<Bool>,
-  pointed: Int?,
-  route: List<Int>,
+  range: List<Bool> = [],
+  pointed: Int? = none,
+  route: List<Int> = [],
 }
 
 pub fn spot_of(waters: Waters, tile: Int) -> Point {

@@ -1,0 +1,52 @@
+// The dialog in which to choose a forest.
+import icons { Icon }
+import widgets/dialog { Dialog }
+import ./play
+import ./progress
+import ./puzzles/all { puzzles }
+import ./rules/scores { most_stars }
+import ./screens
+import ./stage { Thumbnail }
+import ./victory { Stars }
+
+pub view Atlas() {
+  <Dialog class="atlas" aria-label="Forests" on.close={screens.close()}>
+    <header>
+      <h2>"Forests"</h2>
+      <p id="total">"{progress.total_stars} of {puzzles.size * most_stars} stars"</p>
+      <button class="icon ghost" aria-label="Close" on.click={screens.close()}>
+        <Icon name={icons.x}/>
+      </button>
+    </header>
+    <ol>
+      for index in 0..puzzles.size { <li><Card index={index}/></li> }
+    </ol>
+  </Dialog>
+}
+
+view Card(index: Int) {
+  live forest = puzzles[index]
+  live is_open = index == play.index
+
+  // Choosing the forest that's already open goes back to it, and doesn't throw the attempt away.
+  fn choose() {
+    if @is_open and not play.attempt.is_won() {
+      screens.close()
+    } else {
+      screens.enter_forest(index)
+    }
+  }
+
+  <button class="plain" aria-current={@is_open} autofocus={@is_open} on.click={choose()}>
+    <Thumbnail puzzle={@forest}/>
+    <strong>"{index + 1}. {@forest.name}"</strong>
+    <small>
+      if progress.best_in(@forest) is some(best) {
+        "Best {best}, par {@forest.par}"
+      } else {
+        "Par {@forest.par}"
+      }
+    </small>
+    <Stars count={progress.stars_in(@forest)}/>
+  </button>
+}

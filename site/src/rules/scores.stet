@@ -1,0 +1,26 @@
+// The best score in each forest, and the stars that it earns.
+import json { Json }
+
+pub const most_stars = 3
+
+// A win within this many changes of par still earns two stars.
+pub const near_miss = 2
+
+pub fn stars(changes: Int, par: Int) -> Int {
+  claim 1 <= result <= most_stars and (result == most_stars) == (changes <= par)
+
+  if changes <= par { most_stars } else if changes <= par + near_miss { 2 } else { 1 }
+}
+
+// The fewest changes in which each forest has been won, by its name.
+pub data Scores { fewest: Map<Text, Size> = Map() }
+pub Scores is Json
+
+pub fn Scores.record(edit self, name: Str, changes: Size) {
+  claim @fewest.get(name) == min(changes, (old @fewest).get(name) else changes)
+
+  // No score is ever lost or made worse.
+  claim every other, before in old @fewest { @fewest.get(other) is some(now) and now <= before }
+
+  @fewest[name] = min(changes, @fewest.get(name) else changes)
+}

@@ -1,0 +1,22 @@
+// Which dialog is open over the game.
+import ./play
+
+pub type Screen = forest | atlas | victory
+
+pub var current = Screen.forest
+
+pub fn show(screen: Screen) { @current = screen }
+pub fn close() { @current = :forest }
+
+pub fn enter_forest(index: Int) {
+  play.open(index)
+  close()
+}
+
+// The dialog waits until the dolphins have been seen to arrive and leap.
+task announce_victory {
+  run while play.attempt.is_won() and play.film.is_at_rest()
+
+  await sleep(1100ms)
+  if @current == :forest { @current = :victory }
+}
