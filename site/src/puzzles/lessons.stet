@@ -89,4 +89,58 @@ pub const lessons: List<Puzzle> = [
       0~ 0~ 0~  0~ 0~ 0~M 0~ 0~ 0~ 0~ 0~ 0~
       """,
   },
+  Puzzle {
+    name: "Stand in the Current",
+    advice: "Left alone, this log will plug the only way in. A drifting log stops at a dolphin, so choose where you wait.",
+    par: 1,
+    level: 1,
+    highest_level: 3,
+    chart: """
+      4T 4  4   4T 4  4   4  4   4T 4  4  4T
+      4  3  2   3  3  3   1  0   0  1  3  4
+      4  2  1   2  3  2   1  0   0C 1  3  4T
+      4T 1  1ov 1  2  3   2  1   1  2  3  4
+      3  1  1v  1  2  3   3T 1/3 3T 3  3  3
+      3  1  0>  0> 1> 1>  1> 1^  2  2  3  3T
+      2  1  0   0  1  1   1  2   2  2  2  2
+      0~ 0~ 0~  0~ 1  1   1  1   0~ 0~ 0~ 1
+      0~ 0~ 0~  0~ 0~ 0~M 0~ 0~  0~ 0~ 0~ 0~
+      """,
+  },
+  Puzzle {
+    name: "Held Fast",
+    advice: "Logs never rise through branches. This one is caught underwater, and won't drift until the river lets it go.",
+    par: 5,
+    level: 3,
+    highest_level: 3,
+    chart: """
+      4T 4  4   4T 4  4  4     4  4T 4  4  4T
+      4  2  1   0  1  2  1     1  1  2  3  4
+      4  1  0C  0  1  2  0     0  1  3  3  4T
+      4T 2  1   1  2  3  1     2  2  3  3  4
+      3  3  3   3  3  3T 1ov/3 3T 3  3  3  3
+      3  2  2   2  3  2  1>    2> 2> 1  2  3T
+      2T 1  1   2  2  2  1     2  2  2  2  2
+      1  0~ 0~  0~ 1  1  0     1  1  0~ 0~ 0~
+      0~ 0~ 0~M 0~ 0~ 0~ 0~    0~ 0~ 0~ 0~ 0~
+      """,
+  },
+  Puzzle {
+    name: "The Keystone",
+    advice: "The current runs straight through this gap and out to the river. A log comes down wherever it is when the water leaves it.",
+    par: 7,
+    level: 2,
+    highest_level: 3,
+    chart: """
+      4T 4   4  4T 4  4   4  4  4T  4  4  4T
+      4  2   1  1  1  2   1  0  0   1  3  4
+      4  1   1C 1  1  2   1  0  0   1  3  4T
+      4T 2   1  1  2  3   2  1  0   2  3  4
+      3  3   3  1T 3  3   3  2  0   2  3  3
+      3  2o> 2> 1v 3  3   3  2T 0/2 2T 3  3T
+      2  2   2  0v 1  2   2  1  0   1  2  2
+      1  1   0~ 0~ 0~ 1   1  0~ 0~  0~ 0~ 1
+      0~ 0~  0~ 0~ 0~ 0~M 0~ 0~ 0~  0~ 0~ 0~
+      """,
+  },
 ]
