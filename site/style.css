@@ -263,6 +263,11 @@ body {
   background: #6b2620;
 }
 
+.message.hint {
+  border-color: var(--gold);
+  color: var(--gold);
+}
+
 /* Dialogs */
 
 .game dialog {

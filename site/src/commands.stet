@@ -5,7 +5,7 @@ import ./rules/game { Tide }
 import ./rules/grid { Direction }
 import ./screens { Screen }
 
-pub type Action = swim(Direction) | change(Tide) | step_back | restart | show(Screen)
+pub type Action = swim(Direction) | change(Tide) | step_back | restart | hint | show(Screen)
 
 pub const commands: List<Command<Action>> = [
   Command { id: :swim(:north), label: "Swim north", keys: "up" },
@@ -16,6 +16,7 @@ pub const commands: List<Command<Action>> = [
   Command { id: :change(:fall), label: "Lower the river", keys: "s" },
   Command { id: :step_back, label: "Undo", keys: "z" },
   Command { id: :restart, label: "Start over", keys: "r" },
+  Command { id: :hint, label: "Ask for a hint", keys: "h" },
   Command { id: :show(:atlas), label: "Choose a forest", keys: "f" },
 ]
 
@@ -31,6 +32,7 @@ pub fn press(key: KeyEvent) {
     :change(tide) => play.change(tide)
     :step_back => play.step_back()
     :restart => play.restart()
+    :hint => play.ask_for_hint()
     :show(screen) => screens.show(screen)
   }
 }

@@ -1,10 +1,18 @@
-import test_tabs { BrowserTab, css, open_tab, wait }
+import test_tabs { BrowserTab, css, open_blank_tab, open_tab, wait }
 import ./picture/space { Camera, Point, point, project }
 import ./rules/grid { Grid }
 
 // Every frame is really painted, so the tests ask for few of them.
 pub fn open_game() -> BrowserTab {
   tab = open_tab("/")
+  tab.set_frame_rate(2)
+  tab
+}
+
+pub fn open_forest(name: Str) -> BrowserTab {
+  tab = open_blank_tab()
+  tab.store(:local, "forest", "\"{name}\"")
+  tab.visit("/")
   tab.set_frame_rate(2)
   tab
 }
@@ -27,6 +35,7 @@ pub const from_first_calf = "down down down down down"
 
 pub const canvas = css("#forest")
 pub const small_forest = Grid { width: 11, size: 88 }
+pub const large_forest = Grid { width: 12, size: 108 }
 
 // Where on the canvas the middle of a tile appears, if its top is at this height.
 pub fn pixel_of(tab: BrowserTab, grid: Grid, column: Int, row: Int, height: F64) -> Point {

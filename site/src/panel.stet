@@ -40,6 +40,9 @@ pub view Controls() {
       <button disabled={not play.can_restart} on.click={play.restart()}>
         <Icon name={icons.rotate_ccw}/>"Restart"
       </button>
+      <button disabled={play.attempt.is_won()} on.click={play.ask_for_hint()}>
+        <Icon name={icons.lightbulb}/>"Hint"
+      </button>
     </div>
   </section>
 }
@@ -52,6 +55,8 @@ view TideButton(tide: Tide, children: view()) {
     aria-label={if tide == :rise { "Raise the river" } else { "Lower the river" }}
     disabled={play.attempt.is_won()}
     on.click={play.change(tide)}
+    on.pointerenter={pointing.weigh(tide)}
+    on.pointerleave={pointing.weigh(none)}
   >
     children()
   </button>
@@ -82,7 +87,14 @@ view Gauge() {
 
 pub view Message() {
   <div class="message-bar">
-    <p class="message" class.refused={play.notice is :refused(_)} role="status">{play.message}</p>
+    <p
+      class="message"
+      class.refused={play.notice is :refused(_, _) | :blocked(_)}
+      class.hint={play.notice is :hint(_)}
+      role="status"
+    >
+      {play.message}
+    </p>
     if play.attempt.is_won() and screens.current == :forest { <Onward/> }
   </div>
 }

@@ -4,12 +4,13 @@ import ./picture/reel { Reel }
 import ./picture/scene { Scenery }
 import ./progress
 import ./puzzles/all { puzzles }
-import ./rules/game { Game, Tide }
+import ./rules/game { Game, Refusal, Tide }
 import ./rules/grid { Direction }
+import ./rules/solver { Hint }
 import ./words
 
 // What the page has to say about the last thing that the player tried.
-pub type Notice = quiet | refused(Text)
+pub type Notice = quiet | blocked(tile: Int) | refused(Refusal, Tide) | hint(Hint)
 
 pub var index = progress.last_opened()
 pub var attempt = puzzles[@index].start()
@@ -24,7 +25,9 @@ pub live can_restart = @attempt != @puzzle.start()
 
 pub live message: Text = match @notice {
   :quiet => words.goal(@attempt)
-  :refused(why) => why
+  :blocked(tile) => words.obstacle(@attempt.water, tile)
+  :refused(reason, tide) => words.refusal(reason, tide)
+  :hint(advice) => words.hint(advice, @attempt.mother)
 }
 
 pub fn open(chosen: Int) {
@@ -39,7 +42,7 @@ pub fn change(tide: Tide) {
   if @attempt.is_won() { return }
   before = copy @attempt
   @attempt.change(tide) catch reason {
-    @notice = :refused(words.refusal(reason, tide))
+    @notice = :refused(reason, tide)
     return
   }
 
@@ -55,17 +58,26 @@ pub fn swim(direction: Direction) {
 pub fn swim_to(goal: Int) {
   if @attempt.is_won() { return }
   route = @attempt.route_to(goal) else {
-    @notice = :refused(words.obstacle(@attempt.water, goal))
+    @notice = :blocked(goal)
     return
   }
 
-  @notice = :quiet
+  had_met = @attempt.have_met()
   for tile in route {
     if @attempt.is_won() or not @attempt.swim(tile) { break }
     @film.add_stroke(@attempt)
   }
 
+  // A hint stays up while she swims, until she has done what it says.
+  if @notice is not :hint(_) or @attempt.have_met() != had_met or @attempt.is_won() {
+    @notice = :quiet
+  }
+
   if @attempt.is_won() { progress.record_win(@puzzle.name, @attempt.changes) }
+}
+
+pub fn ask_for_hint() {
+  if not @attempt.is_won() { @notice = :hint(solver.hint(@attempt)) }
 }
 
 // Swimming is free, so a step back is a whole change of the river.

@@ -1,5 +1,7 @@
 import test_tabs { css }
-import ./helpers { changes, from_first_calf, level, message, open_game, press_all, to_first_calf }
+import ./helpers {
+  changes, from_first_calf, level, message, open_forest, open_game, press_all, to_first_calf,
+}
 
 with test_tabs
 
@@ -64,4 +66,33 @@ test "a key that's held down makes only one change" {
   tab.key_repeat("w")
   tab.key_up("w")
   expect changes(tab) == "1"
+}
+
+test "a hint says where to wait, and stays up until the river moves" {
+  tab = open_forest("Stand in the Current")
+  tab.click("Hint")
+  expect message(tab) == "Swim to the ring, and then raise the river."
+  press_all(tab, "left left up up up")
+  expect message(tab) == "Stay here, and raise the river."
+  press_all(tab, "w")
+  expect message(tab) == "Swim to your calf."
+  press_all(tab, "h")
+  expect message(tab) == "The way is open. Swim to your calf."
+}
+
+test "a hint owns up to a dead end, until it's undone" {
+  tab = open_forest("Stand in the Current")
+  press_all(tab, "w h")
+  expect message(tab) == "There's no way to win from here. Undo a change or two."
+  press_all(tab, "z")
+  expect message(tab) == "Swim to your calf."
+}
+
+test "the river won't leave the calf aground, but falls once the dam is in place" {
+  tab = open_forest("The Dam")
+  press_all(tab, "s")
+  expect (message(tab), level(tab))
+    == ("That would strand the calf. Its water would drain away.", "2")
+  press_all(tab, "w s s")
+  expect (changes(tab), level(tab)) == ("3", "1")
 }

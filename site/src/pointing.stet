@@ -3,11 +3,15 @@ import ./picture/guides { Guides }
 import ./picture/space { Camera, Point, point }
 import ./picture/water { Waters }
 import ./play
-import ./rules/game
+import ./rules/forecast { Forecast }
+import ./rules/game { Tide }
 
 // This is kept in the picture's units and not as a tile, since the water can move under the
 // pointer.
 var pointer: Point? = none
+
+// The change whose button the pointer is resting on.
+var weighed: Tide? = none
 
 pub live pointed = if @pointer is some(seen) {
   guides.tile_seen_at(Waters.still(play.attempt.water), seen)
@@ -15,10 +19,26 @@ pub live pointed = if @pointer is some(seen) {
   none
 }
 
+live outlook = match (@weighed, play.notice) {
+  _ if play.attempt.is_won() => Forecast {}
+  (some(tide), _) | (none, :refused(_, tide)) => forecast.forecast(play.attempt, tide)
+  else => Forecast {}
+}
+
+live target: Int? = match play.notice {
+  :hint(:fetch_calf) => play.attempt.calf
+  :hint(:swim_home(tile)) => tile
+  :hint(:change(move)) => move.tile
+  else => none
+}
+
 pub live marks = Guides {
   range: game.swimming_range(play.attempt.water, play.attempt.mother),
   pointed: @pointed,
   route: @pointed.map(tile => play.attempt.route_to(tile) else []) else [],
+  target: @target,
+  trails: @outlook.trails,
+  warnings: @outlook.stranded.map(who => play.attempt.tile_of(who)),
 }
 
 pub fn point_at(event: PointerEvent) {
@@ -26,6 +46,7 @@ pub fn point_at(event: PointerEvent) {
   @pointer = camera.from_canvas(point(event.x, event.y))
 }
 
+pub fn weigh(tide: Tide?) { @weighed = tide }
 pub fn leave() { @pointer = none }
 
 pub fn press(event: PointerEvent) {

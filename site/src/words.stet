@@ -1,6 +1,7 @@
 // What the page says about the game.
 import ./rules/flood { Flood }
 import ./rules/game { Game, Refusal, Tide }
+import ./rules/solver { Hint }
 
 pub fn goal(attempt: Game) -> Text {
   if attempt.is_won() { return "Mother and calf are home." }
@@ -18,6 +19,22 @@ pub table refusal(reason: Refusal, tide: Tide) -> Text {
   :aground(:calf)        | _     => "That would strand the calf. Its water would drain away."
   :under_branch(:mother) | _     => "That would trap you under the branch. Swim clear first."
   :under_branch(:calf)   | _     => "That would trap the calf under its branch. Fetch it first."
+}
+
+pub fn hint(advice: Hint, mother: Int) -> Text {
+  match advice {
+    :fetch_calf => "The way is open. Swim to your calf."
+    :swim_home(_) => "The way is open. Swim to the ring."
+    :dead_end => "There's no way to win from here. Undo a change or two."
+    :change(move) => {
+      verb = if move.tide == :rise { "raise" } else { "lower" }
+      if move.tile == mother {
+        "Stay here, and {verb} the river."
+      } else {
+        "Swim to the ring, and then {verb} the river."
+      }
+    }
+  }
 }
 
 pub fn verdict(changes: Int, par: Int) -> Text {

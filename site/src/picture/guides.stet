@@ -9,6 +9,11 @@ pub data Guides {
   range: List<Bool> = [],
   pointed: Int? = none,
   route: List<Int> = [],
+  // Where a hint says to swim.
+  target: Int? = none,
+  trails: List<List<Int>> = [],
+  // The tiles of any dolphins that a change would strand.
+  warnings: List<Int> = [],
 }
 
 pub fn spot_of(waters: Waters, tile: Int) -> Point {
@@ -55,4 +60,51 @@ fn trace_tile(pen: Pen, waters: Waters, tile: Int) {
     pen,
     brush.flat_box(corner + point(0.08, 0.08), corner + point(0.92, 0.92), waters.top(tile)),
   )
+}
+
+// These float over everything, so that no tree can hide them.
+pub fn draw_above(pen: Pen, guides: Guides, waters: Waters, time: F64) {
+  for trail in guides.trails {
+    draw_trail(pen, trail.map(tile => spot_of(waters, tile)), time)
+  }
+
+  if guides.target is some(tile) { draw_target(pen, spot_of(waters, tile), time) }
+  for tile in guides.warnings { draw_warning(pen, spot_of(waters, tile)) }
+}
+
+fn draw_trail(pen: Pen, spots: [Point], time: F64) {
+  pen.save()
+  pen.set_line_dash([0.1, 0.13])
+  pen.line_dash_offset = -time * 0.5
+  brush.line(pen, spots, "#4a2616", 0.1)
+  brush.stroke(pen, "#ffb85c", 0.06)
+  pen.restore()
+
+  end = spots[spots.size - 1]
+  ghost = [end - point(0.28, 0.02), end + point(0.28, 0.02)]
+  brush.line(pen, ghost, "rgb(74 38 22 / 0.5)", 0.36)
+  brush.stroke(pen, "rgb(255 184 92 / 0.8)", 0.29)
+}
+
+fn draw_target(pen: Pen, spot: Point, time: F64) {
+  pen.begin_path()
+  brush.add_oval(pen, spot, 0.38, 0.29)
+  brush.stroke(pen, "#5a3c00", 0.11)
+  brush.stroke(pen, "#ffd866", 0.07)
+
+  tip = spot - point(0.0, 0.36 + 0.06 * (time * 4.0).sin())
+  pen.begin_path()
+  brush.add_shape(pen, [tip, tip + point(-0.15, -0.24), tip + point(0.15, -0.24)])
+  brush.stroke(pen, "#5a3c00", 0.05)
+  brush.fill(pen, "#ffd866")
+}
+
+fn draw_warning(pen: Pen, spot: Point) {
+  pen.begin_path()
+  brush.add_oval(pen, spot - point(0.0, 0.04), 0.6, 0.42)
+  brush.stroke(pen, "#ff5a3c", 0.06)
+  badge = spot - point(0.0, 0.52)
+  brush.oval(pen, badge, 0.19, 0.19, "#e0402a")
+  brush.stroke(pen, "#fff6dc", 0.035)
+  brush.label(pen, "!", badge, 0.28, "#fff6dc")
 }

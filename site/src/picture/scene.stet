@@ -42,6 +42,7 @@ pub fn draw(pen: Pen, scenery: Scenery, film: Reel, marks: Guides, time: F64) {
   plants.draw_lilies(pen, waters, time)
   if waters.progress == 1.0 { guides.draw_below(pen, marks, waters) }
   draw_props(pen, scenery, film, waters, time)
+  if film.is_at_rest() { guides.draw_above(pen, marks, waters, time) }
 }
 
 type Prop = plant(Plant) | branch(Branch) | log(Log) | dolphin(Pose)
