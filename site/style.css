@@ -237,6 +237,9 @@ body {
   border-block: 0;
 }
 
+.tools svg { width: 1.15rem; height: 1.15rem }
+.tools button[aria-pressed="true"] { color: var(--gold) }
+
 /* The message */
 
 .message-bar {
@@ -332,3 +335,13 @@ body {
 .atlas canvas { grid-column: span 2; width: 100%; height: 7.5rem }
 .atlas strong { grid-column: span 2 }
 .atlas small { color: var(--mist) }
+
+.help { width: min(50rem, 94vw); max-width: none; font-size: 0.95rem }
+.help > p { margin: 0.6rem 0 1.2rem; color: var(--mist) }
+.help-columns { display: flex; flex-wrap: wrap; gap: 1.2rem 2.5rem }
+.help ul { display: grid; flex: 2 1 20rem; gap: 0.8rem; margin: 0; padding: 0; list-style: none }
+.help li { display: flex; gap: 0.8rem; margin: 0 }
+.help li p { margin: 0; color: var(--mist) }
+.help li strong { color: var(--cream) }
+.help li svg { flex: none; width: 1.4rem; height: 1.4rem; color: var(--pink) }
+.help dl { flex: 1 1 12rem; margin: 0; font-size: 0.85rem }

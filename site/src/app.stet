@@ -1,9 +1,11 @@
 import widgets/tooltips
 import ./atlas { Atlas }
 import ./commands
+import ./help { Help }
 import ./panel
 import ./screens
 import ./stage
+import ./tools { Tools }
 import ./victory { Victory }
 
 view Page() {
@@ -13,10 +15,11 @@ view Page() {
     <stage.Stage/>
     <panel.Message/>
     <panel.Controls/>
-    <panel.Tools/>
+    <Tools/>
     match screens.current {
       :forest => {}
       :atlas => <Atlas/>
+      :help => <Help/>
       :victory => <Victory/>
     }
     <tooltips.Tooltips/>

@@ -1,11 +1,21 @@
 // The keyboard's commands.
 import widgets/shortcuts { Command }
 import ./play
+import ./pointing
 import ./rules/game { Tide }
 import ./rules/grid { Direction }
 import ./screens { Screen }
+import ./sound
 
-pub type Action = swim(Direction) | change(Tide) | step_back | restart | hint | show(Screen)
+pub type Action =
+  | swim(Direction)
+  | change(Tide)
+  | step_back
+  | restart
+  | hint
+  | toggle_heights
+  | toggle_sound
+  | show(Screen)
 
 pub const commands: List<Command<Action>> = [
   Command { id: :swim(:north), label: "Swim north", keys: "up" },
@@ -18,6 +28,9 @@ pub const commands: List<Command<Action>> = [
   Command { id: :restart, label: "Start over", keys: "r" },
   Command { id: :hint, label: "Ask for a hint", keys: "h" },
   Command { id: :show(:atlas), label: "Choose a forest", keys: "f" },
+  Command { id: :toggle_heights, label: "Show or hide heights", keys: "n" },
+  Command { id: :toggle_sound, label: "Sound on or off", keys: "m" },
+  Command { id: :show(:help), label: "How to play", keys: "?" },
 ]
 
 var listener = shortcuts.Listener()
@@ -33,6 +46,8 @@ pub fn press(key: KeyEvent) {
     :step_back => play.step_back()
     :restart => play.restart()
     :hint => play.ask_for_hint()
+    :toggle_heights => pointing.toggle_heights()
+    :toggle_sound => sound.toggle()
     :show(screen) => screens.show(screen)
   }
 }

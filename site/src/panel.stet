@@ -98,16 +98,3 @@ pub view Message() {
     if play.attempt.is_won() and screens.current == :forest { <Onward/> }
   </div>
 }
-
-pub view Tools() {
-  <nav class="tools" aria-label="Tools">
-    <button
-      aria-label="Forests"
-      data-tip="Choose a forest"
-      data-tip-keys="F"
-      on.click={screens.show(:atlas)}
-    >
-      <Icon name={icons.map}/><span>"Forests"</span>
-    </button>
-  </nav>
-}

@@ -7,6 +7,7 @@ import ./puzzles/all { puzzles }
 import ./rules/game { Game, Refusal, Tide }
 import ./rules/grid { Direction }
 import ./rules/solver { Hint }
+import ./sound
 import ./words
 
 // What the page has to say about the last thing that the player tried.
@@ -43,11 +44,13 @@ pub fn change(tide: Tide) {
   before = copy @attempt
   @attempt.change(tide) catch reason {
     @notice = :refused(reason, tide)
+    sound.make(:refusal)
     return
   }
 
   @film.add_change(before, tide, @attempt)
   @history.record(before)
+  sound.make(if tide == :rise { :rise } else { :fall })
   @notice = :quiet
 }
 
@@ -99,4 +102,18 @@ fn cut() {
   @notice = :quiet
 }
 
-pub fn advance(seconds: F64) { @film.advance(seconds) }
+// The dolphins are heard when they're seen to do something, which is later than the rules have it.
+pub fn advance(seconds: F64) {
+  (tile, had_met) = (copy @film.shown.mother, @film.shown.have_met())
+  @film.advance(seconds)
+  if @film.shown.mother == tile { return }
+  sound.make(
+    if @film.shown.is_won() {
+      :victory
+    } else if @film.shown.have_met() != had_met {
+      :reunion
+    } else {
+      :stroke
+    }
+  )
+}

@@ -1,4 +1,5 @@
 // What the pointer is on, and the guides that follow from that.
+import storage
 import ./picture/guides { Guides }
 import ./picture/space { Camera, Point, point }
 import ./picture/water { Waters }
@@ -12,6 +13,9 @@ var pointer: Point? = none
 
 // The change whose button the pointer is resting on.
 var weighed: Tide? = none
+
+live heights_setting = storage.slot("heights", false)
+pub live shows_heights = @heights_setting.value
 
 pub live pointed = if @pointer is some(seen) {
   guides.tile_seen_at(Waters.still(play.attempt.water), seen)
@@ -36,6 +40,7 @@ pub live marks = Guides {
   range: game.swimming_range(play.attempt.water, play.attempt.mother),
   pointed: @pointed,
   route: @pointed.map(tile => play.attempt.route_to(tile) else []) else [],
+  shows_heights: @shows_heights,
   target: @target,
   trails: @outlook.trails,
   warnings: @outlook.stranded.map(who => play.attempt.tile_of(who)),
@@ -46,6 +51,7 @@ pub fn point_at(event: PointerEvent) {
   @pointer = camera.from_canvas(point(event.x, event.y))
 }
 
+pub fn toggle_heights() { @heights_setting.set(not @shows_heights) }
 pub fn weigh(tide: Tide?) { @weighed = tide }
 pub fn leave() { @pointer = none }
 

@@ -1,7 +1,7 @@
 // Which dialog is open over the game.
 import ./play
 
-pub type Screen = forest | atlas | victory
+pub type Screen = forest | atlas | help | victory
 
 pub var current = Screen.forest
 

@@ -9,6 +9,7 @@ pub data Guides {
   range: List<Bool> = [],
   pointed: Int? = none,
   route: List<Int> = [],
+  shows_heights: Bool = false,
   // Where a hint says to swim.
   target: Int? = none,
   trails: List<List<Int>> = [],
@@ -64,12 +65,24 @@ fn trace_tile(pen: Pen, waters: Waters, tile: Int) {
 
 // These float over everything, so that no tree can hide them.
 pub fn draw_above(pen: Pen, guides: Guides, waters: Waters, time: F64) {
+  if guides.shows_heights { draw_heights(pen, waters) }
   for trail in guides.trails {
     draw_trail(pen, trail.map(tile => spot_of(waters, tile)), time)
   }
 
   if guides.target is some(tile) { draw_target(pen, spot_of(waters, tile), time) }
   for tile in guides.warnings { draw_warning(pen, spot_of(waters, tile)) }
+}
+
+// Each number sits toward a corner of its tile, clear of whatever is in the middle.
+fn draw_heights(pen: Pen, waters: Waters) {
+  land = waters.after.forest
+  for tile, spot in land.tiles {
+    if spot.ground >= land.highest_level or spot.has_tree { continue }
+    corner = spot_of(waters, tile) + point(-0.24, -0.2)
+    color = if waters.after.is_wet(tile) { "#fff" } else { "#33301c" }
+    brush.label(pen, "{spot.ground}", corner, 0.22, color)
+  }
 }
 
 fn draw_trail(pen: Pen, spots: [Point], time: F64) {
