@@ -345,3 +345,82 @@ body {
 .help li strong { color: var(--cream) }
 .help li svg { flex: none; width: 1.4rem; height: 1.4rem; color: var(--pink) }
 .help dl { flex: 1 1 12rem; margin: 0; font-size: 0.85rem }
+.help kbd { color: var(--cream); font-size: 0.95rem; font-weight: 700 }
+
+/* A window that isn't tall keeps the panel, and tightens it. */
+
+@media (max-height: 700px) {
+  .game { padding: 0.5rem }
+  .heading { padding: 0.8rem 1rem }
+  .tools, .controls { padding-inline: 1rem }
+  .controls { grid-template-rows: auto 3rem 3rem auto; gap: 0.4rem; padding-block: 0 0.8rem }
+  .heading h1 { margin-bottom: 0.7rem; padding-bottom: 0.6rem; font-size: 1.3rem }
+  .heading h1 span { display: inline; font-size: 1rem }
+  .heading h2 { font-size: 1.3rem }
+  .advice { font-size: 0.88rem; line-height: 1.35 }
+  .tally dd { font-size: 1.4rem }
+}
+
+/* On a phone that's held sideways, the panel is split between the two thumbs. */
+
+@media (max-height: 480px) and (orientation: landscape) {
+  .game {
+    grid-template:
+      "heading forest controls" minmax(0, 1fr)
+      "tools message controls" 3.2rem
+      / 11rem minmax(0, 1fr) 11.5rem;
+    column-gap: 0.2rem;
+  }
+
+  .heading, .tools, .controls { padding: 0.5rem 0.6rem }
+  .heading h1, .tools span, .tide kbd, .survey { display: none }
+  .tools { padding-top: 0; border-radius: 0 0 1.2rem 1.2rem }
+  .controls { grid-template-columns: 3rem 1fr; grid-template-rows: auto 1fr 1fr auto; border-radius: 1.2rem }
+  .tally div { gap: 0.3rem }
+  .tide { gap: 0.2rem; padding: 0 0.5rem; font-size: 1rem }
+  .actions { flex-wrap: wrap }
+  .message { padding: 0.35rem 0.8rem; font-size: 0.85rem }
+}
+
+/* In an upright window, everything goes in one column. */
+
+@media (orientation: portrait) {
+  .game {
+    grid-template:
+      "heading" auto
+      "forest" minmax(14rem, 1fr)
+      "message" 3.4rem
+      "controls" auto
+      "tools" auto
+      / minmax(0, 1fr);
+    min-height: 36rem;
+    padding: 0;
+  }
+
+  .heading, .tools, .controls { padding: 0.6rem 0.9rem; border: 0; border-radius: 0 }
+  .heading { display: grid; grid-template-columns: 1fr auto; align-items: baseline }
+  .heading h1 { margin: 0; padding: 0; border: 0; font-size: 1.05rem }
+  .heading h1 span { display: inline; font-size: 0.9rem }
+  .heading h2 { grid-column: span 2; margin-bottom: 0.2rem; font-size: 1.4rem }
+  .advice { grid-column: span 2; font-size: 0.9rem; line-height: 1.35 }
+  .survey, .tide kbd { display: none }
+  .message-bar { padding-inline: 0.6rem }
+  .message { padding: 0.4rem 0.9rem; font-size: 0.92rem }
+  .tools { padding-top: 0 }
+
+  .controls {
+    grid-template:
+      "gauge rise tally" 2.9rem
+      "gauge fall tally" 2.9rem
+      "actions actions actions" auto
+      / 3.8rem 1fr auto;
+    gap: 0.4rem 0.6rem;
+    padding-bottom: 0.4rem;
+  }
+
+  .gauge-mark.current { font-size: 1.05rem }
+  .tide { justify-content: center }
+  .tally { flex-direction: column; justify-content: space-around }
+  .tally div { justify-content: space-between }
+  .tally dd { min-width: 1.2em; font-size: 1.5rem; text-align: end }
+}

@@ -55,7 +55,10 @@ fn paint(canvas: HTMLCanvasElement) {
   var last_frame = await Window.next_frame()
   loop {
     aim(canvas, pen, play.attempt.water.forest.grid)
-    scene.draw(pen, play.scenery, play.film, pointing.marks, last_frame / 1000.0)
+
+    // Stopping the clock stills the ripples and the leaves, and leaves the moves to play as usual.
+    time = if Window.matches_media("(prefers-reduced-motion: reduce)") { 0.0 } else { last_frame / 1000.0 }
+    scene.draw(pen, play.scenery, play.film, pointing.marks, time)
 
     now = await Window.next_frame()
     play.advance((now - last_frame) / 1000.0)
