@@ -20,7 +20,7 @@ pub var notice = Notice.quiet
 var history = undo.History<Game>.new()
 
 pub live puzzle = puzzles[@index]
-pub live scenery = Scenery(@puzzle.start().water.forest)
+pub live scenery = Scenery(@puzzle.start().water.forest, @puzzle.hour)
 pub live can_undo = @history.can_undo()
 pub live can_restart = @attempt != @puzzle.start()
 

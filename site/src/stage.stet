@@ -9,7 +9,6 @@ import ./picture/space { Camera, Point, point }
 import ./play
 import ./pointing
 import ./puzzles/puzzle { Puzzle }
-import ./rules/game { Game }
 import ./rules/grid { Grid }
 import ./words
 
@@ -27,25 +26,31 @@ pub view Stage() {
 }
 
 pub view Backdrop() {
-  <canvas id="backdrop" aria-hidden="true" on.mount={await paint_backdrop(element)}></canvas>
+  <canvas
+    id="backdrop"
+    key={play.puzzle.hour.name}
+    aria-hidden="true"
+    on.mount={await paint_backdrop(element)}
+  ></canvas>
 }
 
 pub view Thumbnail(puzzle: Puzzle) {
-  <canvas aria-hidden="true" on.mount={await paint_thumbnail(element, puzzle.start())}></canvas>
+  <canvas aria-hidden="true" on.mount={await paint_thumbnail(element, puzzle)}></canvas>
 }
 
 // The canvas has no size until its dialog has opened, which takes a frame.
-fn paint_thumbnail(canvas: HTMLCanvasElement, start: Game) {
+fn paint_thumbnail(canvas: HTMLCanvasElement, puzzle: Puzzle) {
+  start = puzzle.start()
   pen = canvas.get_context("2d") else return
   _ = await Window.next_frame()
   aim(canvas, pen, start.water.forest.grid)
-  scene.draw(pen, Scenery(start.water.forest), Reel(start), Guides {}, 0.0)
+  scene.draw(pen, Scenery(start.water.forest, puzzle.hour), Reel(start), Guides {}, 0.0)
 }
 
 fn paint_backdrop(canvas: HTMLCanvasElement) {
   pen = canvas.get_context("2d") else return
   loop {
-    backdrop.draw(pen, clear(canvas, pen))
+    backdrop.draw(pen, clear(canvas, pen), play.puzzle.hour)
     await Window.wait_for(["resize"])
   }
 }
@@ -57,7 +62,12 @@ fn paint(canvas: HTMLCanvasElement) {
     aim(canvas, pen, play.attempt.water.forest.grid)
 
     // Stopping the clock stills the ripples and the leaves, and leaves the moves to play as usual.
-    time = if Window.matches_media("(prefers-reduced-motion: reduce)") { 0.0 } else { last_frame / 1000.0 }
+    time = if Window.matches_media("(prefers-reduced-motion: reduce)") {
+      0.0
+    } else {
+      last_frame / 1000.0
+    }
+
     scene.draw(pen, play.scenery, play.film, pointing.marks, time)
 
     now = await Window.next_frame()

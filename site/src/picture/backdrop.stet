@@ -4,20 +4,21 @@ import browser
 import math { pi }
 import ./brush { Pen }
 import ./foliage
+import ./hour { Hour }
 import ./space { Point, point, scatter }
 
-pub fn draw(pen: Pen, size: Point) {
+pub fn draw(pen: Pen, size: Point, light: Hour) {
   air = pen.create_radial_gradient(size.x * 0.42, 0, 0, size.x * 0.42, 0, size.length() * 0.72)
-  air.add_color_stop(0, "#d6dd9a")
-  air.add_color_stop(0.28, "#6fae8a")
-  air.add_color_stop(0.62, "#1f6663")
-  air.add_color_stop(1, "#0a3038")
+  air.add_color_stop(0, light.sun)
+  air.add_color_stop(0.28, light.haze)
+  air.add_color_stop(0.62, light.shade)
+  air.add_color_stop(1, light.depths)
   pen.fill_style = air
   pen.fill_rect(0, 0, size.x, size.y)
 
   for depth in 0..3 { draw_rank_of_trees(pen, size, depth) }
   draw_sunbeams(pen, size)
-  draw_dusk(pen, size)
+  draw_gloom(pen, size)
   draw_near_fronds(pen, size)
 }
 
@@ -38,7 +39,7 @@ fn draw_rank_of_trees(pen: Pen, size: Point, depth: Int) {
     foliage.add_cloud(pen, top + point(spacing * 0.3, spacing * 0.3), spacing * 0.32, seed + 1)
   }
 
-  brush.fill(pen, "rgb(10 66 66 / {0.13 + 0.07 * nearness})")
+  brush.fill(pen, "rgb(10 50 62 / {0.13 + 0.07 * nearness})")
 }
 
 fn draw_sunbeams(pen: Pen, size: Point) {
@@ -61,11 +62,11 @@ fn draw_sunbeams(pen: Pen, size: Point) {
   }
 }
 
-fn draw_dusk(pen: Pen, size: Point) {
-  dusk = pen.create_linear_gradient(0, size.y * 0.4, 0, size.y)
-  dusk.add_color_stop(0, "rgb(6 34 40 / 0)")
-  dusk.add_color_stop(1, "rgb(6 34 40 / 0.92)")
-  pen.fill_style = dusk
+fn draw_gloom(pen: Pen, size: Point) {
+  gloom = pen.create_linear_gradient(0, size.y * 0.4, 0, size.y)
+  gloom.add_color_stop(0, "rgb(6 34 40 / 0)")
+  gloom.add_color_stop(1, "rgb(6 34 40 / 0.92)")
+  pen.fill_style = gloom
   pen.fill_rect(0, 0, size.x, size.y)
 }
 

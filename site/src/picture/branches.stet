@@ -18,7 +18,11 @@ pub fn branches_of(land: Forest) -> List<Branch> {
     side = Direction.all.max_by(direction => support(land, tile, direction)) else Direction.west
     center = center_of(land.grid, tile)
     outward = point(F64(side.east_by), F64(side.south_by))
-    branches.push(Branch { tile, height, base: center + outward, tip: center - outward * 0.62 })
+
+    // A limb that pointed straight at the viewer would be hard to make out, so it's set aslant.
+    slant = point(outward.y * 0.3, 0.0)
+    (base, tip) = (center + outward + slant * 0.5, center - outward * 0.62 - slant)
+    branches.push(Branch { tile, height, base, tip })
   }
 
   branches
@@ -30,7 +34,8 @@ fn support(land: Forest, tile: Int, direction: Direction) -> Int {
   if land.tiles[beside].has_tree { 10 } else { land.tiles[beside].ground }
 }
 
-pub fn draw(pen: Pen, branch: Branch, waters: Waters, time: F64) {
+// The leaves turn faint when one of the `watched` points of the picture is behind them.
+pub fn draw(pen: Pen, branch: Branch, waters: Waters, watched: [Point], time: F64) {
   surface = waters.top(branch.tile)
   height = F64(branch.height)
   shadow = [project(branch.base.toward(branch.tip, 0.35), surface), project(branch.tip, surface)]
@@ -39,11 +44,11 @@ pub fn draw(pen: Pen, branch: Branch, waters: Waters, time: F64) {
   // The limb grows dim as the water closes over it.
   pen.global_alpha = 1.0 - 0.45 * (surface - height).clamp(0.0, 1.0)
   draw_limb(pen, branch)
-  pen.global_alpha = 1
 
-  is_closed = waters.nearest().surfaces[branch.tile] >= branch.height
+  middle = along(branch, 0.62, max(surface, height))
+  pen.global_alpha = if watched.any(seen => (seen - middle).length() < 0.6) { 0.55 } else { 1.0 }
   draw_shoots(pen, branch, max(surface, height), time)
-  draw_tag(pen, branch, max(surface, height), is_closed, time)
+  pen.global_alpha = 1
 }
 
 // The limb arches over the middle of its tile.
@@ -77,10 +82,10 @@ fn draw_shoots(pen: Pen, branch: Branch, height: F64, time: F64) {
   }
 }
 
-fn draw_tag(pen: Pen, branch: Branch, height: F64, is_closed: Bool, time: F64) {
-  hook = along(branch, 0.62, height)
-  tag = hook + point((time * 1.1 + F64(branch.tile)).sin() * 0.012, 0.1)
-  brush.oval(pen, tag, 0.145, 0.145, if is_closed { "#c8402e" } else { "#fff6dc" })
+pub fn draw_tag(pen: Pen, branch: Branch, waters: Waters) {
+  tag = along(branch, 0.62, max(waters.top(branch.tile), F64(branch.height))) - point(0.0, 0.1)
+  is_closed = waters.nearest().surfaces[branch.tile] >= branch.height
+  brush.oval(pen, tag, 0.17, 0.17, if is_closed { "#c8402e" } else { "#fff6dc" })
   brush.stroke(pen, "#3d2a24", 0.025)
-  brush.label(pen, "{branch.height}", tag, 0.21, if is_closed { "#fff6dc" } else { "#3d2a24" })
+  brush.label(pen, "{branch.height}", tag, 0.25, if is_closed { "#fff6dc" } else { "#3d2a24" })
 }

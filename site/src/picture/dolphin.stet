@@ -71,7 +71,7 @@ fn add_fins(pen: Pen, pose: Pose) {
     brush.add_leaf(
       pen,
       pose.at(0.76, side: side * 0.06),
-      pose.at(0.52 + paddle, side: side * 0.33, up: -0.04),
+      pose.at(0.52 + paddle, side: side * 0.29, up: -0.04),
       0.42,
     )
   }
@@ -102,9 +102,52 @@ fn draw_wake(pen: Pen, pose: Pose, time: F64) {
   brush.add_oval(pen, center + point(0.03, 0.11), 0.42 * size, 0.17 * size, tilt: tilt)
   brush.fill(pen, "rgb(5 45 75 / 0.25)")
 
+  back = heading(pose.swimmer.angle) * -size
+  for side in [-1.0, 1.0] {
+    out = point(-back.y, back.x) * side
+    wave = [back * -0.25 + out * 0.14, back * 0.3 + out * 0.27, back * 0.85 + out * 0.33]
+    spots = wave.map(offset => project(pose.swimmer.place + offset, pose.surface))
+    foam = "rgb(240 255 255 / {min(pose.swimmer.speed / 8.0, 0.7)})"
+    brush.curve(pen, spots[0], spots[1], spots[2], foam, 0.045)
+  }
+
   life = (time * 0.4 + size).floor_mod(1.0)
   calm = 1.0 - min(pose.swimmer.speed, 1.0)
   pen.begin_path()
   brush.add_oval(pen, center, (0.3 + 0.22 * life) * size, (0.22 + 0.16 * life) * size)
   brush.stroke(pen, "rgb(240 255 255 / {2.0 * life * (1.0 - life) * calm})", 0.02)
+}
+
+const heart_seconds = 1.8
+
+// `joy` is the time in seconds since the two met or came home.
+pub fn draw_hearts(pen: Pen, pose: Pose, joy: F64) {
+  if joy >= heart_seconds { return }
+  life = joy / heart_seconds
+  center = project(pose.swimmer.place, pose.surface)
+  pen.begin_path()
+  for index in 0..5 {
+    tip = center + heading(-pi / 2.0 + F64(index - 2) * 0.5) * (0.4 + life.sqrt() * 1.1)
+    size = 0.2 * (life * pi).sin()
+    pen.move_to(tip.x, tip.y)
+    pen.bezier_curve_to(
+      tip.x - size * 1.3,
+      tip.y - size,
+      tip.x - size * 0.4,
+      tip.y - size * 1.6,
+      tip.x,
+      tip.y - size,
+    )
+    pen.bezier_curve_to(
+      tip.x + size * 0.4,
+      tip.y - size * 1.6,
+      tip.x + size * 1.3,
+      tip.y - size,
+      tip.x,
+      tip.y,
+    )
+  }
+
+  brush.stroke(pen, "#fff", 0.04)
+  brush.fill(pen, "#ff6f9f")
 }

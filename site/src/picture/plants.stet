@@ -9,7 +9,7 @@ import ./water { Waters }
 
 pub type Species = giant | sapling | palm | bush | fern
 
-pub data Plant { species: Species, tile: Int, place: Point }
+pub data Plant { species: Species, tile: Int, place: Point, seed: Int }
 
 const bark = "#8a6a52"
 const dark_bark = "#523a30"
@@ -18,26 +18,23 @@ const dark_bark = "#523a30"
 // one of the chart's trees is decoration, and keeps to ground that no dolphin can reach.
 pub fn plants_of(land: Forest) -> List<Plant> {
   var plants = List<Plant>()
+  forest_seed = land.tiles.sum(spot => Int(spot.ground)) * 7
   for tile, spot in land.tiles {
-    center = center_of(land.grid, tile)
-    is_at_back = land.grid.row(tile) == 0
+    (center, seed) = (center_of(land.grid, tile), forest_seed + tile)
     if spot.has_tree {
-      plants.push(Plant {
-        species: if is_at_back { :giant } else { :sapling },
-        tile,
-        place: center,
-      })
-    } else if spot.ground >= land.highest_level and undergrowth(land, tile) is some(species) {
-      place = center + point(scatter(tile, 51) - 0.5, scatter(tile, 52) - 0.7) * 0.4
-      plants.push(Plant { species, tile, place })
+      species = if land.grid.row(tile) == 0 { Species.giant } else { Species.sapling }
+      plants.push(Plant { species, tile, place: center, seed })
+    } else if spot.ground >= land.highest_level and undergrowth(land, tile, seed) is some(species) {
+      place = center + point(scatter(seed, 51) - 0.5, scatter(seed, 52) - 0.7) * 0.4
+      plants.push(Plant { species, tile, place, seed })
     }
   }
 
   plants
 }
 
-fn undergrowth(land: Forest, tile: Int) -> Species? {
-  chance = scatter(tile + land.tiles.size, 50)
+fn undergrowth(land: Forest, tile: Int, seed: Int) -> Species? {
+  chance = scatter(seed, 50)
   behind = land.grid.step(tile, :north) else return if chance < 0.45 { :palm } else { :bush }
   if land.tiles[behind].ground < land.highest_level { return none }
   if chance < 0.35 { :bush } else if chance < 0.7 { :fern } else { none }
@@ -49,28 +46,28 @@ pub fn draw(pen: Pen, plant: Plant, waters: Waters, watched: [Point], time: F64)
   root = project(plant.place, F64(waters.after.forest.tiles[plant.tile].ground))
   sway = (time * 0.8 + F64(plant.tile)).sin() * 0.02
   match plant.species {
-    :giant => draw_giant(pen, foot, plant.tile, sway)
+    :giant => draw_giant(pen, foot, plant.seed, sway)
     :sapling => {
       if waters.nearest().is_wet(plant.tile) { draw_lapping(pen, foot, time) }
       flood_mark = project(plant.place, F64(waters.after.forest.highest_level))
       top = point(root.x + sway, min(root.y - 0.75, flood_mark.y - 0.6))
       draw_trunk(pen, foot, top, 0.1)
       if watched.any(seen => (seen - top).length() < 0.6) { pen.global_alpha = 0.35 }
-      foliage.draw_crown(pen, top, 0.5, foliage.leaves_for(plant.tile), plant.tile)
+      foliage.draw_crown(pen, top, 0.5, foliage.leaves_for(plant.seed), plant.seed)
       pen.global_alpha = 1
     }
-    :palm => draw_palm(pen, foot, plant.tile, sway)
+    :palm => draw_palm(pen, foot, plant.seed, sway)
     :bush => {
       brush.oval(pen, foot + point(0.05, 0.06), 0.42, 0.17, "rgb(5 35 25 / 0.25)")
       foliage.draw_crown(
         pen,
         foot + point(0.0, -0.12),
         0.38,
-        Leaves.all[plant.tile % 3],
-        plant.tile,
+        Leaves.all[plant.seed % 3],
+        plant.seed,
       )
     }
-    :fern => draw_fern(pen, foot, plant.tile, sway)
+    :fern => draw_fern(pen, foot, plant.seed, sway)
   }
 }
 
@@ -157,7 +154,13 @@ pub fn draw_lilies(pen: Pen, waters: Waters, time: F64) {
   water = waters.nearest()
   pen.global_alpha = (waters.progress * 2.0 - 1.0).abs()
   for tile, spot in water.forest.tiles {
-    if not water.is_pool(tile) or spot.current is not none or scatter(tile, 60) > 0.45 { continue }
+    if not water.is_pool(tile)
+        or spot.current is not none
+        or spot.has_tree
+        or scatter(tile, 60) > 0.45 {
+      continue
+    }
+
     drift =
       point(0.24 * (scatter(tile, 61) - 0.5).sign(), -0.16 + (time * 0.5 + F64(tile)).sin() * 0.015)
     pad = project(center_of(water.forest.grid, tile) + drift, waters.top(tile))

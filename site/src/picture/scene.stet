@@ -7,24 +7,28 @@ import ./brush { Pen }
 import ./dolphin { Pose }
 import ./flow
 import ./guides { Guides }
+import ./hour { Hour }
 import ./land { Terrace }
 import ./logs { Log }
 import ./outline { Outline }
 import ./plants { Plant }
 import ./reel { Reel }
-import ./space { project }
+import ./space { extent_of, project }
 import ./water { Waters }
+import ./wildlife
 
 // What can be worked out once for each forest.
 pub data Scenery {
+  light: Hour,
   terraces: List<Terrace>,
   channel: Outline,
   plants: List<Plant>,
   branches: List<Branch>,
 }
 
-pub fn Scenery.new(place: Forest) -> Scenery {
+pub fn Scenery.new(place: Forest, light: Hour) -> Scenery {
   Scenery {
+    light,
     terraces: land.terraces_of(place),
     channel: flow.channel_of(place),
     plants: plants.plants_of(place),
@@ -38,11 +42,31 @@ pub fn draw(pen: Pen, scenery: Scenery, film: Reel, marks: Guides, time: F64) {
   pen.line_cap = :round
   draw_ground_and_water(pen, scenery, waters, time)
   flow.draw_channel(pen, scenery.channel, waters, film.shown.have_met(), time)
+  wildlife.draw_fish(pen, waters, time)
   flow.draw_currents(pen, waters, time)
   plants.draw_lilies(pen, waters, time)
   if waters.progress == 1.0 { guides.draw_below(pen, marks, waters) }
   draw_props(pen, scenery, film, waters, time)
+  draw_air(pen, scenery.light, waters.after.forest, time)
+  for branch in scenery.branches { branches.draw_tag(pen, branch, waters) }
+  dolphin.draw_hearts(pen, film.pose(:mother, waters), film.joy)
   if film.is_at_rest() { guides.draw_above(pen, marks, waters, time) }
+}
+
+fn draw_air(pen: Pen, light: Hour, place: Forest, time: F64) {
+  extent = extent_of(place.grid)
+  if light != :morning {
+    pen.global_composite_operation = :source_atop
+    pen.fill_style = light.cast
+    pen.fill_rect(-extent.x, -extent.y, extent.x * 3.0, extent.y * 3.0)
+    pen.global_composite_operation = :source_over
+  }
+
+  if light == :night {
+    wildlife.draw_fireflies(pen, extent, time)
+  } else {
+    wildlife.draw_butterflies(pen, extent, time)
+  }
 }
 
 type Prop = plant(Plant) | branch(Branch) | log(Log) | dolphin(Pose)
@@ -69,7 +93,7 @@ fn draw_props(pen: Pen, scenery: Scenery, film: Reel, waters: Waters, time: F64)
   for prop in props.sorted_by(prop => prop.nearness()) {
     match prop {
       :plant(plant) => plants.draw(pen, plant, waters, watched, time)
-      :branch(branch) => branches.draw(pen, branch, waters, time)
+      :branch(branch) => branches.draw(pen, branch, waters, watched, time)
       :log(log) => logs.draw(pen, log, time)
       :dolphin(pose) => dolphin.draw(pen, pose, time)
     }

@@ -4,7 +4,7 @@ import ./puzzle { Puzzle }
 pub const lessons: List<Puzzle> = [
   Puzzle {
     name: "Over the Bank",
-    advice: "Your calf is cut off in a pool. Raise the river over the bank, swim to it, and bring it back to the main channel.",
+    advice: "Your calf is cut off in a pool. Raise the river over the bank, and bring it back to the main channel. To swim, click the water or use the arrow keys.",
     par: 2,
     level: 1,
     highest_level: 3,
@@ -21,7 +21,7 @@ pub const lessons: List<Puzzle> = [
   },
   Puzzle {
     name: "Under the Boughs",
-    advice: "A branch closes the way once the water reaches the number that hangs from it. Slip under while the river is low.",
+    advice: "A branch closes the way once the water reaches the number on it. Slip under while the river is low.",
     par: 4,
     level: 3,
     highest_level: 3,
@@ -43,15 +43,15 @@ pub const lessons: List<Puzzle> = [
     level: 1,
     highest_level: 3,
     chart: """
-      4T 4  4  4  4T 4  4T  4  4T  4  4  4T
-      4  3  2  1  1  1  1/3 1  1   2  3  4
-      4  2  1  0  0  1  3   1  0   1  2  4
-      4T 2  1  0  0  0  0/2 0  0   1C 2  4T
-      3  2  1  1  1  1  3T  2  1   2  3  3
-      3  2  2  2  2  2  3   3  3   3  3  3
-      1  1  0  1  1  1  2   2  2   2  2  2T
-      0~ 0~ 0~ 0~ 0~ 1  1   0~ 0~  0~ 1  1
-      0~ 0~ 0~ 0~ 0~ 0~ 0~  0~ 0~M 0~ 0~ 0~
+      4T 4  4  4   4T 4  4   4  4T  4  4  4T
+      4  3  2  1   1  0  0C  0  1   1  3  4
+      4  2  1  1   1  1  1   0  0   1  2  4
+      4T 3  3T 1/3 3T 3  3   3T 0/2 3T 3  4T
+      3  2  1  1   1  1  1   0  0   1  2  3
+      3  2  2  1   1  2  2   1  1   2  2  3
+      2T 2  2  2   2  2  2   2  2   2  2  2
+      1  0~ 0~ 1   1  1  1   1  0~  0~ 1  1
+      0~ 0~ 0~ 0~  0~ 0~ 0~  0~ 0~M 0~ 0~ 0~
       """,
   },
   Puzzle {
@@ -77,6 +77,7 @@ pub const lessons: List<Puzzle> = [
     par: 7,
     level: 2,
     highest_level: 3,
+    hour: :evening,
     chart: """
       4T 4  4   4T 4  4   4  4  4T 4  4  4T
       4  3  0   0  1  2   1  1  1  2  3  4
@@ -95,10 +96,11 @@ pub const lessons: List<Puzzle> = [
     par: 1,
     level: 1,
     highest_level: 3,
+    hour: :evening,
     chart: """
       4T 4  4   4T 4  4   4  4   4T 4  4  4T
-      4  3  2   3  3  3   1  0   0  1  3  4
-      4  2  1   2  3  2   1  0   0C 1  3  4T
+      4  3  3   3  3  3   1  0C  0  1  3  4
+      4  2  2   2  3  2   1  0   0  1  3  4T
       4T 1  1ov 1  2  3   2  1   1  2  3  4
       3  1  1v  1  2  3   3T 1/3 3T 3  3  3
       3  1  0>  0> 1> 1>  1> 1^  2  2  3  3T
@@ -113,6 +115,7 @@ pub const lessons: List<Puzzle> = [
     par: 5,
     level: 3,
     highest_level: 3,
+    hour: :evening,
     chart: """
       4T 4  4   4T 4  4  4     4  4T 4  4  4T
       4  2  1   0  1  2  1     1  1  2  3  4
@@ -131,6 +134,7 @@ pub const lessons: List<Puzzle> = [
     par: 7,
     level: 2,
     highest_level: 3,
+    hour: :evening,
     chart: """
       4T 4   4  4T 4  4   4  4  4T  4  4  4T
       4  2   1  1  1  2   1  0  0   1  3  4

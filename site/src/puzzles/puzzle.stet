@@ -1,3 +1,4 @@
+import ../picture/hour { Hour }
 import ../rules/chart
 import ../rules/forest { Height }
 import ../rules/game { Game }
@@ -10,6 +11,7 @@ pub data Puzzle {
   par: Int,
   level: Height,
   highest_level: Height,
+  hour: Hour = :morning,
   chart: Text,
 }
 
