@@ -46,11 +46,15 @@ body {
 }
 
 #forest {
+  position: relative;
   grid-area: forest;
+  touch-action: manipulation;
+}
+
+#forest canvas {
+  position: absolute;
   width: 100%;
   height: 100%;
-  min-height: 0;
-  touch-action: manipulation;
 }
 
 #forest.swimmable { cursor: pointer }

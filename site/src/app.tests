@@ -5,8 +5,8 @@ test "the forest is drawn in the middle of the canvas" with test_tabs {
   tab = open_tab("/")
   wait(100ms)
   box = tab.bounding_box(css("#forest"))
-  expect tab.color_at(css("#forest"), box.width / 2.0, box.height / 2.0).a == 255
-  expect tab.color_at(css("#forest"), 2.0, 2.0).a == 0
+  expect tab.color_at(css(".layer-ground"), box.width / 2.0, box.height / 2.0).a == 255
+  expect tab.color_at(css(".layer-ground"), 2.0, 2.0).a == 0
 }
 
 test "the forest and the controls share the window without overlapping" with test_tabs {

@@ -102,8 +102,17 @@ fn cut() {
   @notice = :quiet
 }
 
+task run_film {
+  var last_frame = await Window.next_frame()
+  loop {
+    now = await Window.next_frame()
+    advance((now - last_frame) / 1000.0)
+    last_frame = now
+  }
+}
+
 // The dolphins are heard when they're seen to do something, which is later than the rules have it.
-pub fn advance(seconds: F64) {
+fn advance(seconds: F64) {
   (tile, had_met) = (copy @film.shown.mother, @film.shown.have_met())
   @film.advance(seconds)
   if @film.shown.mother == tile { return }

@@ -1,11 +1,12 @@
-// The canvas on which the forest is drawn.
+// The canvases, and the loops that paint them.
 import browser
 import ./picture/backdrop
 import ./picture/brush { Pen }
 import ./picture/guides { Guides }
 import ./picture/reel { Reel }
-import ./picture/scene { Scenery }
+import ./picture/scene { Layer, Scenery }
 import ./picture/space { Camera, Point, point }
+import ./picture/water { Waters }
 import ./play
 import ./pointing
 import ./puzzles/puzzle { Puzzle }
@@ -13,16 +14,47 @@ import ./rules/grid { Grid }
 import ./words
 
 pub view Stage() {
-  <canvas
+  <div
     id="forest"
     class.swimmable={pointing.pointed is some(tile) and pointing.marks.range[tile]}
     role="img"
     aria-label={words.picture(play.attempt)}
-    on.mount={await paint(element)}
     on.pointermove={pointing.point_at(event)}
     on.pointerleave={pointing.leave()}
     on.pointerdown={pointing.press(event)}
-  ></canvas>
+  >
+    for layer in Layer.all {
+      <canvas class="layer-{layer.name}" on.mount={await keep_painted(element, layer)}></canvas>
+    }
+  </div>
+}
+
+// All that a layer's look depends on. It's painted again whenever this changes.
+data Subject { size: Point, density: F64, forest: Int, waters: Waters?, frame: F64? }
+
+fn keep_painted(canvas: HTMLCanvasElement, layer: Layer) {
+  pen = canvas.get_context("2d") else return
+  var painted: Subject? = none
+  loop {
+    now = await Window.next_frame()
+    subject = Subject {
+      size: size_of(canvas),
+      density: density(),
+      forest: play.index,
+      waters: if layer == :ground { play.film.waters() } else { none },
+      frame: if layer == :life { now } else { none },
+    }
+
+    if subject == painted { continue }
+    aim(canvas, pen, play.attempt.water.forest.grid)
+    scene.draw(pen, layer, play.scenery, play.film, pointing.marks, ambient_time(now))
+    painted = subject
+  }
+}
+
+// Stopping this clock stills the ripples and the wildlife, and leaves the moves to play as usual.
+fn ambient_time(now: F64) -> F64 {
+  if Window.matches_media("(prefers-reduced-motion: reduce)") { 0.0 } else { now / 1000.0 }
 }
 
 pub view Backdrop() {
@@ -34,66 +66,53 @@ pub view Backdrop() {
   ></canvas>
 }
 
+fn paint_backdrop(canvas: HTMLCanvasElement) {
+  pen = canvas.get_context("2d") else return
+  loop {
+    wipe(canvas, pen)
+    backdrop.draw(pen, size_of(canvas), play.puzzle.hour)
+    await Window.wait_for(["resize"])
+  }
+}
+
 pub view Thumbnail(puzzle: Puzzle) {
   <canvas aria-hidden="true" on.mount={await paint_thumbnail(element, puzzle)}></canvas>
 }
 
 // The canvas has no size until its dialog has opened, which takes a frame.
 fn paint_thumbnail(canvas: HTMLCanvasElement, puzzle: Puzzle) {
-  start = puzzle.start()
   pen = canvas.get_context("2d") else return
+  start = puzzle.start()
   _ = await Window.next_frame()
   aim(canvas, pen, start.water.forest.grid)
-  scene.draw(pen, Scenery(start.water.forest, puzzle.hour), Reel(start), Guides {}, 0.0)
+  (scenery, film) = (Scenery(start.water.forest, puzzle.hour), Reel(start))
+  for layer in Layer.all { scene.draw(pen, layer, scenery, film, Guides {}, 0.0) }
 }
 
-fn paint_backdrop(canvas: HTMLCanvasElement) {
-  pen = canvas.get_context("2d") else return
-  loop {
-    backdrop.draw(pen, clear(canvas, pen), play.puzzle.hour)
-    await Window.wait_for(["resize"])
-  }
+fn size_of(canvas: HTMLCanvasElement) -> Point {
+  point(F64(canvas.client_width), F64(canvas.client_height))
 }
 
-fn paint(canvas: HTMLCanvasElement) {
-  pen = canvas.get_context("2d") else return
-  var last_frame = await Window.next_frame()
-  loop {
-    aim(canvas, pen, play.attempt.water.forest.grid)
-
-    // Stopping the clock stills the ripples and the leaves, and leaves the moves to play as usual.
-    time = if Window.matches_media("(prefers-reduced-motion: reduce)") {
-      0.0
-    } else {
-      last_frame / 1000.0
-    }
-
-    scene.draw(pen, play.scenery, play.film, pointing.marks, time)
-
-    now = await Window.next_frame()
-    play.advance((now - last_frame) / 1000.0)
-    last_frame = now
-  }
-}
+// More than two pixels to a CSS pixel would cost time and show nothing.
+fn density() -> F64 { min(window.device_pixel_ratio, 2.0) }
 
 // Wipes the canvas, and sets its pen to draw in the picture's units.
 fn aim(canvas: HTMLCanvasElement, pen: Pen, grid: Grid) {
-  camera = Camera.fitting(grid, clear(canvas, pen))
+  wipe(canvas, pen)
+  camera = Camera.fitting(grid, size_of(canvas))
   pen.transform(camera.scale, 0, 0, camera.scale, camera.origin.x, camera.origin.y)
 }
 
-// Gives the canvas a pixel for each of the screen's, wipes it, and returns its size in CSS pixels.
-fn clear(canvas: HTMLCanvasElement, pen: Pen) -> Point {
-  size = point(F64(canvas.client_width), F64(canvas.client_height))
-  density = min(window.device_pixel_ratio, 2.0)
-  width = (size.x * density).to_int_clamped(1, 8192)
-  height = (size.y * density).to_int_clamped(1, 8192)
+// Gives the canvas a pixel for each of the screen's, and sets its pen to draw in CSS pixels.
+fn wipe(canvas: HTMLCanvasElement, pen: Pen) {
+  pixels = size_of(canvas) * density()
+  (width, height) = (pixels.x.to_int_clamped(1, 8192), pixels.y.to_int_clamped(1, 8192))
   if canvas.width != width or canvas.height != height {
     canvas.width = width
     canvas.height = height
   }
 
-  pen.set_transform(density, 0, 0, density, 0, 0)
-  pen.clear_rect(0, 0, size.x, size.y)
-  size
+  pen.reset_transform()
+  pen.clear_rect(0, 0, width, height)
+  pen.scale(density(), density())
 }

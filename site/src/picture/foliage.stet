@@ -63,10 +63,10 @@ pub fn add_frond(pen: Pen, stem: Point, angle: F64, length: F64, leaflets: Int =
 }
 
 // Long leaves that fan out upward from one point.
-pub fn add_fan(pen: Pen, stem: Point, length: F64, count: Int, lean: F64) {
+pub fn add_fan(pen: Pen, stem: Point, length: F64, count: Int) {
   for index in 0..count {
     spread = F64(index) / F64(count - 1) - 0.5
-    tip = stem + heading(-pi / 2.0 + spread * 2.5 + lean) * (length * (1.0 - spread.abs() * 0.4))
+    tip = stem + heading(-pi / 2.0 + spread * 2.5) * (length * (1.0 - spread.abs() * 0.4))
     brush.add_leaf(pen, stem, tip, 0.26)
   }
 }

@@ -9,7 +9,8 @@ import ./water { Waters }
 
 pub type Species = giant | sapling | palm | bush | fern
 
-pub data Plant { species: Species, tile: Int, place: Point, seed: Int }
+// A plant is in play if the water or a dolphin can come near it, and so change how it looks.
+pub data Plant { species: Species, tile: Int, place: Point, seed: Int, is_in_play: Bool = false }
 
 const bark = "#8a6a52"
 const dark_bark = "#523a30"
@@ -23,7 +24,7 @@ pub fn plants_of(land: Forest) -> List<Plant> {
     (center, seed) = (center_of(land.grid, tile), forest_seed + tile)
     if spot.has_tree {
       species = if land.grid.row(tile) == 0 { Species.giant } else { Species.sapling }
-      plants.push(Plant { species, tile, place: center, seed })
+      plants.push(Plant { species, tile, place: center, seed, is_in_play: species == :sapling })
     } else if spot.ground >= land.highest_level and undergrowth(land, tile, seed) is some(species) {
       place = center + point(scatter(seed, 51) - 0.5, scatter(seed, 52) - 0.7) * 0.4
       plants.push(Plant { species, tile, place, seed })
@@ -41,22 +42,21 @@ fn undergrowth(land: Forest, tile: Int, seed: Int) -> Species? {
 }
 
 // A sapling's crown turns faint when one of the `watched` points of the picture is behind it.
-pub fn draw(pen: Pen, plant: Plant, waters: Waters, watched: [Point], time: F64) {
+pub fn draw(pen: Pen, plant: Plant, waters: Waters, watched: [Point]) {
   foot = project(plant.place, waters.top(plant.tile))
   root = project(plant.place, F64(waters.after.forest.tiles[plant.tile].ground))
-  sway = (time * 0.8 + F64(plant.tile)).sin() * 0.02
   match plant.species {
-    :giant => draw_giant(pen, foot, plant.seed, sway)
+    :giant => draw_giant(pen, foot, plant.seed)
     :sapling => {
-      if waters.nearest().is_wet(plant.tile) { draw_lapping(pen, foot, time) }
+      if waters.nearest().is_wet(plant.tile) { draw_lapping(pen, foot) }
       flood_mark = project(plant.place, F64(waters.after.forest.highest_level))
-      top = point(root.x + sway, min(root.y - 0.75, flood_mark.y - 0.6))
+      top = point(root.x, min(root.y - 0.75, flood_mark.y - 0.6))
       draw_trunk(pen, foot, top, 0.1)
       if watched.any(seen => (seen - top).length() < 0.6) { pen.global_alpha = 0.35 }
       foliage.draw_crown(pen, top, 0.5, foliage.leaves_for(plant.seed), plant.seed)
       pen.global_alpha = 1
     }
-    :palm => draw_palm(pen, foot, plant.seed, sway)
+    :palm => draw_palm(pen, foot, plant.seed)
     :bush => {
       brush.oval(pen, foot + point(0.05, 0.06), 0.42, 0.17, "rgb(5 35 25 / 0.25)")
       foliage.draw_crown(
@@ -67,13 +67,13 @@ pub fn draw(pen: Pen, plant: Plant, waters: Waters, watched: [Point], time: F64)
         plant.seed,
       )
     }
-    :fern => draw_fern(pen, foot, plant.seed, sway)
+    :fern => draw_fern(pen, foot, plant.seed)
   }
 }
 
-fn draw_lapping(pen: Pen, foot: Point, time: F64) {
+fn draw_lapping(pen: Pen, foot: Point) {
   pen.begin_path()
-  brush.add_oval(pen, foot, 0.42 + 0.02 * (time * 1.3).sin(), 0.24)
+  brush.add_oval(pen, foot, 0.42, 0.24)
   brush.stroke(pen, "rgb(240 255 250 / 0.55)", 0.03)
 }
 
@@ -102,14 +102,14 @@ fn draw_trunk(pen: Pen, foot: Point, top: Point, radius: F64) {
   }
 }
 
-fn draw_giant(pen: Pen, foot: Point, seed: Int, sway: F64) {
+fn draw_giant(pen: Pen, foot: Point, seed: Int) {
   leaves = foliage.leaves_for(seed)
-  top = foot + point(sway + (scatter(seed, 2) - 0.5) * 0.3, -1.25 - scatter(seed, 3) * 0.3)
+  top = foot + point((scatter(seed, 2) - 0.5) * 0.3, -1.25 - scatter(seed, 3) * 0.3)
   for side in [-1.0, 1.0] {
     end = top + point(side * 0.6, 0.22 + side * 0.1)
     brush.curve(pen, foot.toward(top, 0.45), point(end.x, end.y + 0.3), end, dark_bark, 0.07)
     vine = end + point(side * 0.15, 0.0)
-    brush.curve(pen, vine, vine + point(0.0, 0.3), vine + point(sway * 2.0, 0.6), leaves.body, 0.02)
+    brush.curve(pen, vine, vine + point(0.0, 0.3), vine + point(0.03, 0.6), leaves.body, 0.02)
     foliage.draw_crown(pen, end, 0.52, leaves, seed + 1)
   }
 
@@ -117,13 +117,13 @@ fn draw_giant(pen: Pen, foot: Point, seed: Int, sway: F64) {
   foliage.draw_crown(pen, top + point(0.0, -0.1), 0.78, leaves, seed)
 }
 
-fn draw_palm(pen: Pen, foot: Point, seed: Int, sway: F64) {
-  top = foot + point((scatter(seed, 4) - 0.5) * 0.5 + sway * 2.0, -0.75 - scatter(seed, 5) * 0.5)
+fn draw_palm(pen: Pen, foot: Point, seed: Int) {
+  top = foot + point((scatter(seed, 4) - 0.5) * 0.5, -0.75 - scatter(seed, 5) * 0.5)
   brush.curve(pen, foot, point(foot.x, top.y + 0.3), top, "#b09a74", 0.06)
   for (first, color) in [(0, Leaves.emerald.body), (1, Leaves.lime.light)] {
     pen.begin_path()
     for index in first..7 by 2 {
-      foliage.add_frond(pen, top, -pi * (F64(index) / 6.0 * 1.1 - 0.05) + sway, 0.55)
+      foliage.add_frond(pen, top, -pi * (F64(index) / 6.0 * 1.1 - 0.05), 0.55)
     }
 
     brush.fill(pen, color)
@@ -131,18 +131,18 @@ fn draw_palm(pen: Pen, foot: Point, seed: Int, sway: F64) {
 }
 
 // Some of the ferns have a heliconia flowering in them.
-fn draw_fern(pen: Pen, foot: Point, seed: Int, sway: F64) {
+fn draw_fern(pen: Pen, foot: Point, seed: Int) {
   pen.begin_path()
-  foliage.add_fan(pen, foot, 0.38, 7, sway * 3.0)
+  foliage.add_fan(pen, foot, 0.38, 7)
   brush.fill(pen, Leaves.emerald.shade)
   pen.begin_path()
-  foliage.add_fan(pen, foot, 0.28, 4, sway * 4.0)
+  foliage.add_fan(pen, foot, 0.28, 4)
   brush.fill(pen, Leaves.lime.light)
   if scatter(seed, 6) < 0.6 { return }
 
   pen.begin_path()
   for step in 0..4 {
-    joint = foot + point(sway, -0.12 - 0.06 * F64(step))
+    joint = foot + point(0.0, -0.12 - 0.06 * F64(step))
     brush.add_leaf(pen, joint, joint + point(if step % 2 == 0 { 0.12 } else { -0.12 }, -0.07), 0.4)
   }
 
@@ -170,7 +170,7 @@ pub fn draw_lilies(pen: Pen, waters: Waters, time: F64) {
     brush.stroke(pen, "#c4ea8a", 0.018)
     if scatter(tile, 63) < 0.4 {
       pen.begin_path()
-      foliage.add_fan(pen, pad + point(0.02, 0.01), 0.11, 5, 0.0)
+      foliage.add_fan(pen, pad + point(0.02, 0.01), 0.11, 5)
       brush.fill(pen, "#fff3f4")
     }
   }

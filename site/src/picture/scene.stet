@@ -36,37 +36,56 @@ pub fn Scenery.new(place: Forest, light: Hour) -> Scenery {
   }
 }
 
-pub fn draw(pen: Pen, scenery: Scenery, film: Reel, marks: Guides, time: F64) {
+// The picture is three layers, so that the costly ones can be left alone while they don't change.
+pub type Layer = ground | undergrowth | life
+
+pub fn draw(pen: Pen, layer: Layer, scenery: Scenery, film: Reel, marks: Guides, time: F64) {
   waters = film.waters()
   pen.line_join = :round
   pen.line_cap = :round
-  draw_ground_and_water(pen, scenery, waters, time)
+  match layer {
+    :ground => draw_ground_and_water(pen, scenery, waters)
+    :undergrowth => {
+      for plant in scenery.plants {
+        if not plant.is_in_play { plants.draw(pen, plant, waters, []) }
+      }
+    }
+    :life => draw_life(pen, scenery, film, marks, time)
+  }
+
+  if layer != :life { cast_light(pen, scenery.light) }
+}
+
+fn draw_life(pen: Pen, scenery: Scenery, film: Reel, marks: Guides, time: F64) {
+  waters = film.waters()
+  water.draw_glints(pen, waters, time)
   flow.draw_channel(pen, scenery.channel, waters, film.shown.have_met(), time)
   wildlife.draw_fish(pen, waters, time)
   flow.draw_currents(pen, waters, time)
   plants.draw_lilies(pen, waters, time)
   if waters.progress == 1.0 { guides.draw_below(pen, marks, waters) }
   draw_props(pen, scenery, film, waters, time)
-  draw_air(pen, scenery.light, waters.after.forest, time)
+
+  extent = extent_of(waters.after.forest.grid)
+  if scenery.light == :night {
+    wildlife.draw_fireflies(pen, extent, time)
+  } else {
+    wildlife.draw_butterflies(pen, extent, time)
+  }
+
   for branch in scenery.branches { branches.draw_tag(pen, branch, waters) }
   dolphin.draw_hearts(pen, film.pose(:mother, waters), film.joy)
   if film.is_at_rest() { guides.draw_above(pen, marks, waters, time) }
 }
 
-fn draw_air(pen: Pen, light: Hour, place: Forest, time: F64) {
-  extent = extent_of(place.grid)
-  if light != :morning {
-    pen.global_composite_operation = :source_atop
-    pen.fill_style = light.cast
-    pen.fill_rect(-extent.x, -extent.y, extent.x * 3.0, extent.y * 3.0)
-    pen.global_composite_operation = :source_over
-  }
-
-  if light == :night {
-    wildlife.draw_fireflies(pen, extent, time)
-  } else {
-    wildlife.draw_butterflies(pen, extent, time)
-  }
+// Tints all that the layer has so far, for the time of day.
+fn cast_light(pen: Pen, light: Hour) {
+  pen.save()
+  pen.reset_transform()
+  pen.global_composite_operation = :source_atop
+  pen.fill_style = light.cast
+  pen.fill_rect(0, 0, pen.canvas.width, pen.canvas.height)
+  pen.restore()
 }
 
 type Prop = plant(Plant) | branch(Branch) | log(Log) | dolphin(Pose)
@@ -85,14 +104,14 @@ fn draw_props(pen: Pen, scenery: Scenery, film: Reel, waters: Waters, time: F64)
   (poses, floating) = (Dolphin.all.map(who => film.pose(who, waters)), film.logs(waters))
   watched = poses.map(pose => project(pose.swimmer.place, pose.surface))
     + floating.map(log => project(log.place, log.height))
-  props = scenery.plants.map(plant => Prop.plant(plant))
+  props = scenery.plants.filter(plant => plant.is_in_play).map(plant => Prop.plant(plant))
     + scenery.branches.map(branch => Prop.branch(branch))
     + floating.map(log => Prop.log(log))
     + poses.map(pose => Prop.dolphin(pose))
 
   for prop in props.sorted_by(prop => prop.nearness()) {
     match prop {
-      :plant(plant) => plants.draw(pen, plant, waters, watched, time)
+      :plant(plant) => plants.draw(pen, plant, waters, watched)
       :branch(branch) => branches.draw(pen, branch, waters, watched, time)
       :log(log) => logs.draw(pen, log, time)
       :dolphin(pose) => dolphin.draw(pen, pose, time)
@@ -101,7 +120,7 @@ fn draw_props(pen: Pen, scenery: Scenery, film: Reel, waters: Waters, time: F64)
 }
 
 // Each level's water goes over the foot of that level's walls, and under the rest of them.
-fn draw_ground_and_water(pen: Pen, scenery: Scenery, waters: Waters, time: F64) {
+fn draw_ground_and_water(pen: Pen, scenery: Scenery, waters: Waters) {
   place = waters.after.forest
   land.draw_base(pen, place, scenery.terraces[0])
   for terrace in scenery.terraces[1..] {
@@ -109,7 +128,7 @@ fn draw_ground_and_water(pen: Pen, scenery: Scenery, waters: Waters, time: F64) 
     land.draw_foot(pen, place, terrace)
     land.draw_walls(pen, terrace, floor)
     sheets = waters.sheets(terrace.height)
-    for sheet in sheets { water.draw_sheet(pen, place.grid, sheet, terrace, time) }
+    for sheet in sheets { water.draw_sheet(pen, place.grid, sheet, terrace) }
     if sheets.map(sheet => sheet.height).max() is some(waterline) {
       land.draw_walls(pen, terrace, max(waterline, floor))
     }
@@ -117,6 +136,5 @@ fn draw_ground_and_water(pen: Pen, scenery: Scenery, waters: Waters, time: F64) 
     land.draw_top(pen, place, terrace)
   }
 
-  water.draw_glints(pen, waters, time)
   water.draw_cut_faces(pen, waters)
 }

@@ -80,7 +80,7 @@ fn tint(stillness: F64, opacity: F64) -> Text {
 }
 
 // `shore` is the terrace whose walls the sheet laps against.
-pub fn draw_sheet(pen: Pen, grid: Grid, sheet: Sheet, shore: Terrace, time: F64) {
+pub fn draw_sheet(pen: Pen, grid: Grid, sheet: Sheet, shore: Terrace) {
   extent = extent_of(grid)
   pen.save()
   pen.begin_path()
@@ -94,7 +94,7 @@ pub fn draw_sheet(pen: Pen, grid: Grid, sheet: Sheet, shore: Terrace, time: F64)
   brush.fill(pen, tint(sheet.stillness, 0.66 * sheet.opacity))
   pen.clip()
   brush.trace_flat(pen, shore.shape, sheet.height)
-  brush.stroke(pen, "rgb(225 255 250 / {0.16 * sheet.opacity})", 0.24 + 0.05 * (time * 1.3).sin())
+  brush.stroke(pen, "rgb(225 255 250 / {0.16 * sheet.opacity})", 0.26)
   brush.stroke(pen, "rgb(240 255 250 / {0.55 * sheet.opacity})", 0.07)
   pen.restore()
 }
