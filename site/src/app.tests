@@ -21,3 +21,8 @@ test "the forest and the controls share the window without overlapping" with tes
     expect box.x + box.width <= F64(width) and box.y + box.height <= F64(height)
   }
 }
+
+test "random presses never break the page" with test_tabs {
+  set_time_limit(120s)
+  open_forest("The Keystone").run_random_steps(40)
+}

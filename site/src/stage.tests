@@ -1,0 +1,79 @@
+// These read the canvases back, and compare them with what the charts say by hand.
+import test_tabs { BrowserTab, TestColor, css, wait }
+import ./helpers { large_forest, open_forest, pixel_of, press_all }
+
+with test_tabs
+
+fn color_in(tab: BrowserTab, layer: Layer, pixel: Point) -> TestColor {
+  tab.color_at(css(".layer-{layer.name}"), pixel.x, pixel.y)
+}
+
+// Gives ~ for each tile of the row that looks like river, o for a pool, and . for dry ground.
+fn water_in_row(tab: BrowserTab, row: Int, height: F64) -> Text {
+  List
+    .filled_by(large_forest.width, column => {
+      color = color_in(tab, :ground, pixel_of(tab, large_forest, column, row, height))
+      if color.b <= color.r + 20 { "." } else if color.b > color.g + 25 { "o" } else { "~" }
+    })
+    .join("")
+}
+
+// The color just above the middle of a tile, which is where a dolphin's or a log's body is.
+fn body_at(tab: BrowserTab, column: Int, row: Int, height: F64) -> TestColor {
+  color_in(tab, :life, pixel_of(tab, large_forest, column, row, height + 0.4))
+}
+
+fn is_pink(color: TestColor) -> Bool { color.a == 255 and color.r > 200 and color.b > color.g }
+fn is_brown(color: TestColor) -> Bool { color.a == 255 and color.r > color.g > color.b }
+
+test "the water is drawn where it stands, and a dammed pool has its own color" {
+  tab = open_forest("The Dam")
+  wait(1s)
+  expect water_in_row(tab, 1, 1.65) == "..~~~.~~~..."
+  press_all(tab, "w")
+  wait(2s)
+  expect water_in_row(tab, 1, 2.65) == "..~~~~~~~~.."
+  press_all(tab, "s s")
+  wait(2s)
+  expect water_in_row(tab, 1, 1.2) == "..~~..ooo..."
+  press_all(tab, "r")
+  wait(1s)
+  expect water_in_row(tab, 1, 1.65) == "..~~~.~~~..."
+}
+
+test "the log and the dolphins are drawn on their tiles" {
+  tab = open_forest("The Keystone")
+  wait(1s)
+  expect is_brown(body_at(tab, 1, 5, 2.0)) and not is_brown(body_at(tab, 3, 5, 1.0))
+  expect is_pink(body_at(tab, 5, 8, 1.65)) and is_pink(body_at(tab, 2, 2, 1.65))
+  press_all(tab, "left left up up w s s")
+  wait(4s)
+  expect is_brown(body_at(tab, 3, 5, 1.0)) and not is_brown(body_at(tab, 1, 5, 2.0))
+  expect is_pink(body_at(tab, 3, 6, 0.65)) and not is_pink(body_at(tab, 5, 8, 1.65))
+}
+
+test "pointing at Raise shows where the log would stop" {
+  tab = open_forest("The Keystone")
+  end = pixel_of(tab, large_forest, 3, 7, 1.65) + point(12.0, 0.0)
+  wait(1s)
+  expect color_in(tab, :life, end).a < 200
+  tab.hover("Raise the river")
+  wait(1s)
+  ghost = color_in(tab, :life, end)
+  expect ghost.a > 200 and ghost.r > ghost.g > ghost.b
+}
+
+test "a refusal marks the dolphin that it's about, and a hint marks its tile" {
+  tab = open_forest("The Keystone")
+  badge = point(-7.0, -34.0)
+  press_all(tab, "s")
+  wait(1s)
+  red = TestColor { r: 224, g: 64, b: 42, a: 255 }
+  expect color_in(tab, :life, pixel_of(tab, large_forest, 2, 2, 1.65) + badge) == red
+  expect color_in(tab, :life, pixel_of(tab, large_forest, 5, 8, 1.65) + badge) != red
+
+  press_all(tab, "h")
+  wait(1s)
+  gold = TestColor { r: 255, g: 216, b: 102, a: 255 }
+  expect color_in(tab, :life, pixel_of(tab, large_forest, 3, 6, 1.65) + point(23.0, 0.0)) == gold
+}
