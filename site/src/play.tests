@@ -96,3 +96,11 @@ test "the river won't leave the calf aground, but falls once the dam is in place
   press_all(tab, "w s s")
   expect (changes(tab), level(tab)) == ("3", "1")
 }
+
+test "the keys still work after the focused button has been disabled" {
+  tab = open_game()
+  press_all(tab, "w")
+  tab.click("Undo")
+  press_all(tab, "w w")
+  expect level(tab) == "3"
+}

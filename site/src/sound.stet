@@ -17,6 +17,7 @@ pub fn make(effect: Effect) {
   if not @is_on { return }
   if @audio is none and window.supports("AudioContext") { @audio = AudioContext() }
   context = @audio else return
+  if context.state == :suspended { wake(context) }
   match effect {
     :stroke => {
       pitch = 300.0 + F64(Random.below(160))
@@ -35,6 +36,13 @@ pub fn make(effect: Effect) {
       }
     }
   }
+}
+
+// Some browsers keep a context silent until it's resumed during a click or a key press.
+action wake(context: AudioContext) {
+  overlap if running
+
+  await context.resume() catch _ { return }
 }
 
 fn glide(context: AudioContext, from: F64, to: F64, seconds: F64, loudness: F64, delay: F64 = 0.0) {

@@ -4,6 +4,10 @@ import ./flood { Flood, are_on_separate_tiles }
 // Currents run only in the river, and a log needs clear water both where it is and where it's
 // going.
 pub fn can_drift_through(water: Flood, tile: Int) -> Bool {
+  claim if result and water.forest.tiles[tile].branch is some(branch) {
+    water.surfaces[tile] < branch
+  }
+
   water.is_river[tile] and water.forest.tiles[tile].is_clear(water.surfaces[tile])
 }
 
