@@ -84,6 +84,7 @@ pub fn survey(water: Flood, tile: Int) -> Text {
 
   if spot.has_tree { facts.push("Only water gets past the tree.") }
   if spot.branch is some(branch) { facts.push("The branch closes at level {branch}.") }
+  if spot.current is some(direction) { facts.push("The current runs {direction.name}.") }
   if water.logs.has(tile) { facts.push(log_state(water, tile)) }
   facts.join(" ")
 }

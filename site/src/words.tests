@@ -14,11 +14,11 @@ test "each obstacle is named" {
 }
 
 test "a survey gives the ground, the water, the branch and the log" {
-  water = game_of("0~M 0C 0o/2 1o 2o 1 3T", level: 2, last_flood: 4).water
+  water = game_of("0~M 0C 0o/2 1o> 2o 1 3T", level: 2, last_flood: 4).water
   expect [0, 2, 3, 4, 5, 6].map(tile => survey(water, tile)) == [
     "The main channel.",
     "River, over ground of height 0. The branch closes at level 2. The log is caught.",
-    "River, over ground of height 1. The log is afloat.",
+    "River, over ground of height 1. The current runs east. The log is afloat.",
     "Dry ground of height 2. The log can hold water up to level 3.",
     "A pool at level 3, over ground of height 1.",
     "Dry ground of height 3. Only water gets past the tree.",

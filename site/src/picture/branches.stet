@@ -17,7 +17,7 @@ pub fn branches_of(land: Forest) -> List<Branch> {
     height = spot.branch else continue
     side = Direction.all.max_by(direction => support(land, tile, direction)) else Direction.west
     center = center_of(land.grid, tile)
-    outward = point(F64(side.east_by), F64(side.south_by))
+    outward = space.one_tile(side)
 
     // A limb that pointed straight at the viewer would be hard to make out, so it's set aslant.
     slant = point(outward.y * 0.3, 0.0)

@@ -1,7 +1,7 @@
 // A boto: a long beak, a domed forehead, a low ridge for a fin, and broad flippers.
 // Its body is a chain of discs along a spine, so it can face any way and bend as it swims.
 import browser
-import math { pi }
+import math { pi, tau }
 import ./brush { Pen }
 import ./space { Point, blend, heading, point, project }
 import ./swimmer { Swimmer }
@@ -26,8 +26,12 @@ fn Pose.at(self, along: F64, side: F64 = 0.0, up: F64 = 0.0) -> Point {
     + @swimmer.bend * forward * forward * 1.3
     + tailward * tailward * 0.09 * (@swimmer.beat * 0.5).sin()
   arch = (@swimmer.beat + along * 4.0).sin() * (0.012 + 0.07 * tailward) - forward * forward * 0.3
-  jump = (@leap * pi).sin() * (0.8 + forward * 2.2 * (@leap * pi).cos() - forward * forward * 0.8)
-  offset = heading(@swimmer.angle) * forward + heading(@swimmer.angle + pi / 2.0) * sideways
+
+  // She goes up nose first, and comes down nose first.
+  pitch = (@leap * tau).sin() * 0.75
+  jump = (@leap * pi).sin() * (0.7 - forward * forward * 0.7) + forward * pitch.sin() * 0.8
+  offset = heading(@swimmer.angle) * (forward * pitch.cos())
+    + heading(@swimmer.angle + pi / 2.0) * sideways
   project(@swimmer.place + offset * @looks.size, @surface)
     - point(0.0, (0.05 + up + arch + jump) * @looks.size)
 }

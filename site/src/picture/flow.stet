@@ -55,7 +55,7 @@ pub fn draw_currents(pen: Pen, waters: Waters, time: F64) {
   water = waters.nearest()
   for tile, spot in water.forest.tiles {
     direction = spot.current else continue
-    ahead = point(F64(direction.east_by), F64(direction.south_by))
+    ahead = space.one_tile(direction)
     across = point(ahead.y, ahead.x) * 0.17
     is_running = drift.can_drift_through(water, tile)
     slide = if is_running { (time * 0.7).floor_mod(1.0) } else { 0.5 }

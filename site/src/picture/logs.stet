@@ -7,14 +7,21 @@ import ./brush { Pen }
 import ./space { Point, heading, point, project, scatter }
 
 // `depth` is how much water is over it, when a branch is holding it down.
-pub data Log { place: Point, height: F64, angle: F64, is_afloat: Bool, depth: F64 }
+pub data Log {
+  place: Point,
+  height: F64,
+  angle: F64,
+  is_afloat: Bool,
+  depth: F64,
+  current: Direction?,
+}
 
 // A dam lies square across the water that it holds back. Any other log lies at a slant.
 pub fn resting_angle(water: Flood, tile: Int) -> F64 {
   var push = Point {}
   for direction in Direction.all {
     if water.forest.grid.step(tile, direction) is some(beside) and water.is_pool(beside) {
-      push += point(F64(direction.east_by), F64(direction.south_by))
+      push += space.one_tile(direction)
     }
   }
 
@@ -47,6 +54,20 @@ pub fn draw(pen: Pen, log: Log, time: F64) {
     drowned = "rgb(18 164 190 / {min(log.depth * 0.5, 0.5)})"
     brush.line(pen, [far + lift, near + lift], drowned, radius * 2.0 + 0.05)
   }
+
+  if log.current is some(direction) { draw_blaze(pen, far.toward(near, 0.45) + lift, direction) }
+}
+
+// A log covers its tile's arrow, so it wears a copy.
+fn draw_blaze(pen: Pen, center: Point, direction: Direction) {
+  ahead = space.one_tile(direction) * 0.05
+  across = point(ahead.y, ahead.x) * 2.0
+  brush.line(
+    pen,
+    [center - ahead - across, center + ahead, center - ahead + across],
+    "#fff6dc",
+    0.05,
+  )
 }
 
 fn draw_timber(pen: Pen, far: Point, near: Point) {

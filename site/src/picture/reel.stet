@@ -50,7 +50,7 @@ pub fn Reel.new(take shown: Game) -> Reel {
 // Once they've met, the calf keeps to its mother's flank.
 fn calf_place(state: Game, mother_angle: F64) -> Point {
   center = center_of(state.water.forest.grid, state.calf)
-  if state.have_met() { center + heading(mother_angle + pi * 0.6) * 0.33 } else { center }
+  if state.have_met() { center + heading(mother_angle + pi * 0.6) * 0.39 } else { center }
 }
 
 pub fn Reel.add_stroke(edit self, take after: Game) { @clips.push(Clip { after }) }
@@ -61,6 +61,8 @@ pub fn Reel.add_change(edit self, before: Game, tide: Tide, take after: Game) {
 }
 
 pub fn Reel.is_at_rest(self) -> Bool { @clips.is_empty() }
+
+fn Reel.is_changing(self) -> Bool { @clips.first() is some(clip) and clip.is_change() }
 
 pub fn Reel.advance(edit self, seconds: F64) {
   // The picture hurries when the player has got ahead of it.
@@ -133,6 +135,7 @@ pub fn Reel.logs(self, waters: Waters) -> List<Log> {
       angle: @log_angles[at],
       is_afloat: waters.nearest().is_wet(tile),
       depth: waters.top(tile) - height,
+      current: if @is_changing() { none } else { waters.after.forest.tiles[tile].current },
     }
   })
 }

@@ -64,7 +64,7 @@ fn draw_life(pen: Pen, scenery: Scenery, film: Reel, marks: Guides, time: F64) {
   flow.draw_currents(pen, waters, time)
   plants.draw_lilies(pen, waters, time)
   if waters.progress == 1.0 { guides.draw_below(pen, marks, waters) }
-  draw_props(pen, scenery, film, waters, time)
+  draw_props(pen, scenery, film, marks, time)
 
   extent = extent_of(waters.after.forest.grid)
   if scenery.light == :night {
@@ -100,10 +100,12 @@ fn Prop.nearness(self) -> F64 {
   }
 }
 
-fn draw_props(pen: Pen, scenery: Scenery, film: Reel, waters: Waters, time: F64) {
+fn draw_props(pen: Pen, scenery: Scenery, film: Reel, marks: Guides, time: F64) {
+  waters = film.waters()
   (poses, floating) = (Dolphin.all.map(who => film.pose(who, waters)), film.logs(waters))
   watched = poses.map(pose => project(pose.swimmer.place, pose.surface))
     + floating.map(log => project(log.place, log.height))
+    + marks.tiles_to_see(waters).map(tile => guides.spot_of(waters, tile))
   props = scenery.plants.filter(plant => plant.is_in_play).map(plant => Prop.plant(plant))
     + scenery.branches.map(branch => Prop.branch(branch))
     + floating.map(log => Prop.log(log))

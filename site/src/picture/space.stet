@@ -1,5 +1,5 @@
 // Places in the forest, and where they appear in the picture.
-import ../rules/grid { Grid }
+import ../rules/grid { Direction, Grid }
 
 // On the ground, x runs east and y runs south, and a tile is one unit wide. In the picture, x runs
 // right and y runs down, and a tile is about one unit wide too.
@@ -8,6 +8,7 @@ pub Point is vector
 
 pub fn point(x: F64, y: F64) -> Point { Point { x, y } }
 pub fn heading(angle: F64) -> Point { point(angle.cos(), angle.sin()) }
+pub fn one_tile(way: Direction) -> Point { point(F64(way.east_by), F64(way.south_by)) }
 pub fn Point.length(self) -> F64 { @x.hypot(@y) }
 pub fn Point.angle(self) -> F64 { @y.atan2(@x) }
 pub fn Point.toward(self, goal: Point, part: F64) -> Point { self + (goal - self) * part }
