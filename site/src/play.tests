@@ -38,7 +38,7 @@ test "the river won't fall while the mother is over a bank" {
 test "swimming at a bank says what it would take to cross" {
   tab = open_game()
   press_all(tab, "up up up")
-  expect message(tab) == "That ground is dry. It takes level 2 to cover it."
+  expect message(tab) == "That ground is dry. Water at level 2 would cover it."
 }
 
 test "Undo takes back a change, and the swimming since" {

@@ -77,3 +77,29 @@ test "a refusal marks the dolphin that it's about, and a hint marks its tile" {
   gold = TestColor { r: 255, g: 216, b: 102, a: 255 }
   expect color_in(tab, :life, pixel_of(tab, large_forest, 3, 6, 1.65) + point(23.0, 0.0)) == gold
 }
+
+test "a current's arrows point the way that it runs" {
+  tab = open_forest("The Keystone")
+  wait(1s)
+  (eastward, to_tip) = (pixel_of(tab, large_forest, 2, 5, 2.0), point(20.0, 1.0))
+  expect color_in(tab, :life, eastward + to_tip).a > 100
+  expect color_in(tab, :life, eastward - to_tip).a == 0
+}
+
+test "a branch's tag is red only while the branch closes the way" {
+  tab = open_forest("Held Fast")
+  rim = pixel_of(tab, large_forest, 6, 4, 4.0) + point(-8.0, 0.0)
+  wait(1s)
+  expect color_in(tab, :life, rim) == TestColor { r: 200, g: 64, b: 46, a: 255 }
+  press_all(tab, "s")
+  wait(2s)
+  expect color_in(tab, :life, rim) == TestColor { r: 255, g: 246, b: 220, a: 255 }
+}
+
+test "only the water in reach is dotted" {
+  tab = open_forest("The Keystone")
+  tab.set_reduced_motion(true)
+  wait(1s)
+  expect color_in(tab, :life, pixel_of(tab, large_forest, 7, 6, 1.65)).a > 120
+  expect color_in(tab, :life, pixel_of(tab, large_forest, 7, 2, 1.65)).a < 120
+}

@@ -57,7 +57,7 @@ pub fn obstacle(water: Flood, tile: Int) -> Text {
       return "That hollow is dry, because the river can't get into it."
     }
 
-    return "That ground is dry. It takes level {spot.ground + 1} to cover it."
+    return "That ground is dry. Water at level {spot.ground + 1} would cover it."
   }
 
   if spot.branch is some(branch) and not spot.has_headroom(water.surfaces[tile]) {

@@ -7,7 +7,7 @@ test "each obstacle is named" {
     "A log is in the way.",
     "That branch closes the way until the water there is down to 1.",
     "There's no way through to that water.",
-    "That ground is dry. It takes level 3 to cover it.",
+    "That ground is dry. Water at level 3 would cover it.",
     "That hollow is dry, because the river can't get into it.",
     "That ground never floods.",
   ]
