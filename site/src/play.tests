@@ -104,3 +104,10 @@ test "the keys still work after the focused button has been disabled" {
   press_all(tab, "w w")
   expect level(tab) == "3"
 }
+
+test "the gauge has a mark for each of the forest's levels, and is filled to the river's" {
+  tab = open_forest("Two Currents")
+  expect tab.texts(css(".gauge-mark")) == ["4", "3", "2", "1"]
+  (water, gauge) = (tab.bounding_box(css(".gauge-water")), tab.bounding_box(css(".gauge")))
+  expect (water.height / gauge.height).is_near(0.5, 0.01)
+}

@@ -1,6 +1,6 @@
 // These read the canvases back, and compare them with what the charts say by hand.
 import test_tabs { BrowserTab, TestColor, css, wait }
-import ./helpers { large_forest, open_forest, pixel_of, press_all }
+import ./helpers { large_forest, open_forest, pixel_of, press_all, small_forest }
 
 with test_tabs
 
@@ -102,4 +102,17 @@ test "only the water in reach is dotted" {
   wait(1s)
   expect color_in(tab, :life, pixel_of(tab, large_forest, 7, 6, 1.65)).a > 120
   expect color_in(tab, :life, pixel_of(tab, large_forest, 7, 2, 1.65)).a < 120
+}
+
+test "the undergrowth of one forest doesn't stay on in the next" {
+  tab = open_forest("Over the Bank")
+  wait(1s)
+  bushes = List.filled_by(3, column => pixel_of(tab, small_forest, column + 2, 1, 4.3))
+  expect bushes.any(pixel => color_in(tab, :undergrowth, pixel).a > 0)
+
+  // The Keystone has open water there.
+  press_all(tab, "f")
+  tab.click(css(".atlas strong", text: "8. The Keystone"))
+  wait(1s)
+  expect bushes.all(pixel => color_in(tab, :undergrowth, pixel).a == 0)
 }
