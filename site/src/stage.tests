@@ -110,7 +110,7 @@ test "the undergrowth of one forest doesn't stay on in the next" {
   bushes = List.filled_by(3, column => pixel_of(tab, small_forest, column + 2, 1, 4.3))
   expect bushes.any(pixel => color_in(tab, :undergrowth, pixel).a > 0)
 
-  // The Keystone has open water there.
+  // Nothing grows there in The Keystone.
   press_all(tab, "f")
   tab.click(css(".atlas strong", text: "8. The Keystone"))
   wait(1s)

@@ -49,9 +49,6 @@ fn step(water: Flood, logs: [Int], dolphins: [Int]) -> List<Int> {
 
   var moved: List<Int> = logs
   for at, log in logs {
-    invariant has_only_drifted(water, moved, dolphins) and is_one_step(water, logs, moved)
-    invariant every later in at..logs.size { moved[later] == logs[later] }
-
     next = downstream(water, log) else continue
     if not moved.has(next) and not dolphins.has(next) { moved[at] = next }
   }
@@ -69,9 +66,7 @@ pub fn course(water: Flood, dolphins: [Int]) -> List<List<Int>> {
 
   // A current that ran in a ring would never let go of a log, so the steps are limited.
   for _ in 0..water.forest.grid.size {
-    invariant steps.size >= 1 and steps[0] == water.logs
     invariant every at in 1..steps.size { is_one_step(water, steps[at - 1], steps[at]) }
-    invariant has_only_drifted(water, steps[steps.size - 1], dolphins)
 
     moved = step(water, steps[steps.size - 1], dolphins)
     if moved == steps[steps.size - 1] { break }

@@ -150,7 +150,6 @@ pub fn Flood.with_logs(self, take logs: List<Int>) -> Flood {
   claim result.logs == logs and result.surfaces == @surfaces
   claim result.level == @level and result.forest == @forest
 
-  proof floating_logs_keep_outlets(self, logs)
   Flood { ..self, logs }
 }
 

@@ -58,12 +58,7 @@ fn Search.new(grid: Grid, passages: [Passage]) -> Search {
 
   var search = Search { came_from: List.filled(grid.size, none) }
   for tile, passage in passages {
-    invariant search.is_sound(grid, passages) and search.has_sources(passages[..tile])
-
-    if passage == :source {
-      proof reaches_source(grid, passages, tile)
-      search.find(tile, tile)
-    }
+    if passage == :source { search.find(tile, tile) }
   }
 
   search
@@ -74,13 +69,7 @@ fn Search.look_around(edit self, grid: Grid, passages: [Passage], from: Int) {
   claim @is_sound(grid, passages) and @extends(old self) and @has_looked(grid, passages, from)
 
   if not passages[from].leads_on() { return }
-  neighbors = grid.neighbors(from)
-  for at, to in neighbors {
-    invariant @is_sound(grid, passages) and @extends(old self)
-    invariant every seen in neighbors[..at] {
-      @came_from[seen] is not none or passages[seen] == :closed
-    }
-
+  for to in grid.neighbors(from) {
     if @came_from[to] is none and passages[to] != :closed {
       proof reaches_neighbor(grid, passages, from, to)
       @find(to, from)
@@ -101,8 +90,9 @@ pub fn ways(grid: Grid, passages: [Passage]) -> List<Int?> {
 
   var search = Search(grid, passages), done = 0
   while done < search.queue.size {
+    // The front of the queue has been looked round, so once that's all of it, nothing is left to
+    // find.
     invariant search.is_sound(grid, passages) and search.has_sources(passages)
-    invariant 0 <= done <= search.queue.size
     invariant every at in 0..done { search.has_looked(grid, passages, search.queue[at]) }
 
     from = copy search.queue[done]

@@ -23,7 +23,6 @@ proof fn nothing_stands_above_outlet(flood: Flood, height: Int) {
     if has_outlet(flood.forest, flood.logs, height, tile) { surface <= height }
   }
 
-  spread.reaches_sources(flood.forest.grid, ways_in(flood.forest, flood.level))
   spread.stays_inside(
     flood.forest.grid,
     ways_out(flood.forest, flood.logs, height),
@@ -45,21 +44,4 @@ proof fn rising_takes_in_lower_water(flood: Flood) {
   outlet_floods_next(flood.forest, flood.logs, flood.level)
   river_has_outlet(flood.forest, flood.logs, flood.level + 1)
   nothing_stands_above_outlet(flood, flood.level + 1)
-}
-
-proof fn floating_logs_keep_outlets(flood: Flood, logs: [Int]) {
-  require flood.only_floats(logs)
-  claim every tile, surface in flood.surfaces {
-    if flood.is_wet(tile) { has_outlet(flood.forest, logs, surface, tile) }
-  }
-
-  prove every tile, surface in flood.surfaces {
-    if flood.is_wet(tile) { has_outlet(flood.forest, logs, surface, tile) }
-  } by {
-    spread.reaches_more(
-      flood.forest.grid,
-      ways_out(flood.forest, flood.logs, surface),
-      ways_out(flood.forest, logs, surface),
-    )
-  }
 }

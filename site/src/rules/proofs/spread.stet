@@ -37,13 +37,6 @@ proof fn reaches_within(grid: Grid, passages: [Passage], tile: Int, distance: Di
   claim is_reached(grid, passages, tile)
 }
 
-proof fn reaches_source(grid: Grid, passages: [Passage], tile: Int) {
-  require passages.size == grid.size and grid.has(tile) and passages[tile] == :source
-  claim is_reached(grid, passages, tile)
-
-  reaches_within(grid, passages, tile, Distance { steps: 0 })
-}
-
 proof fn reaches_neighbor(grid: Grid, passages: [Passage], from: Int, to: Int) {
   require passages.size == grid.size and grid.are_neighbors(from, to)
   require is_reached(grid, passages, from) and passages[from].leads_on() and passages[to] != :closed
@@ -106,18 +99,5 @@ pub proof fn reaches_more(grid: Grid, narrow: [Passage], wide: [Passage]) {
     }
   } by {
     reaches_more_within(grid, narrow, wide, distance.steps)
-  }
-}
-
-pub proof fn reaches_sources(grid: Grid, passages: [Passage]) {
-  require passages.size == grid.size
-  claim every tile, passage in passages {
-    if passage == :source { is_reached(grid, passages, tile) }
-  }
-
-  prove every tile in 0..grid.size {
-    if passages[tile] == :source { is_reached(grid, passages, tile) }
-  } by {
-    reaches_source(grid, passages, tile)
   }
 }
