@@ -78,6 +78,7 @@ pub fn course(water: Flood, dolphins: [Int]) -> List<List<Int>> {
 
 // The water as it is once the logs have stopped.
 pub fn settled(water: Flood, dolphins: [Int]) -> Flood {
+  claim course(water, dolphins).last() == result.logs
   claim has_only_drifted(water, result.logs, dolphins)
   claim result.surfaces == water.surfaces and result.level == water.level
   claim result.forest == water.forest

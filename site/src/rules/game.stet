@@ -84,6 +84,7 @@ pub fn Game.change(edit self, tide: Tide) {
 
   claim if succeeds and moved_water(old @water, tide) is some(moved) {
     @water.surfaces == moved.surfaces
+      and drift.course(moved, [@mother, @calf]).last() == @water.logs
   }
 
   claim @mother == old @mother and @calf == old @calf and @water.forest == old @water.forest
