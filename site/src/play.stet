@@ -41,15 +41,16 @@ pub fn open(chosen: Int) {
 
 pub fn change(tide: Tide) {
   if @attempt.is_won() { return }
-  before = copy @attempt
-  @attempt.change(tide) catch reason {
+  var changed = copy @attempt
+  course = changed.change(tide) catch reason {
     @notice = :refused(reason, tide)
     sound.make(:refusal)
     return
   }
 
-  @film.add_change(before, tide, @attempt)
-  @history.record(before)
+  @film.add_change(course, changed)
+  @history.record(@attempt)
+  @attempt = changed
   sound.make(if tide == :rise { :rise } else { :fall })
   @notice = :quiet
 }

@@ -1,8 +1,8 @@
 // Plays back what has happened in the game. The rules answer at once, and the picture catches up.
 import math { pi }
-import ../rules/drift
+import ../rules/drift { Course }
 import ../rules/flood { Flood }
-import ../rules/game { Dolphin, Game, Tide }
+import ../rules/game { Dolphin, Game }
 import ./dolphin { Looks, Pose }
 import ./logs { Log }
 import ./space { Point, blend, center_of, heading }
@@ -15,7 +15,8 @@ const drift_seconds = 0.2
 const leap_seconds = 0.9
 
 // One stroke, or one change of the river. Only a change has a course, which is the logs' way.
-data Clip { after: Game, course: List<List<Int>> = [] }
+type Clip { after: Game, course: Course = [] }
+  claim @course.is_empty() or game.ends_in(@course, @after)
 
 fn Clip.is_change(self) -> Bool { not @course.is_empty() }
 
@@ -55,9 +56,10 @@ fn calf_place(state: Game, mother_angle: F64) -> Point {
 
 pub fn Reel.add_stroke(edit self, take after: Game) { @clips.push(Clip { after }) }
 
-pub fn Reel.add_change(edit self, before: Game, tide: Tide, take after: Game) {
-  moved = game.moved_water(before.water, tide) else panic("the change has been made")
-  @clips.push(Clip { after, course: drift.course(moved, [before.mother, before.calf]) })
+pub fn Reel.add_change(edit self, take course: Course, take after: Game) {
+  proved require game.ends_in(course, after)
+
+  @clips.push(Clip { after, course })
 }
 
 pub fn Reel.is_at_rest(self) -> Bool { @clips.is_empty() }

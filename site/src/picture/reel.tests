@@ -3,10 +3,10 @@ import ../rules/helpers { game_of }
 fn is_at(place: Point, x: F64, y: F64) -> Bool { (place - space.point(x, y)).length() < 0.01 }
 
 fn after_rise(rows: Str, level: Int) -> Reel {
-  before = game_of(rows, level: level)
-  var film = Reel(before), after = copy before
-  after.change(:rise) catch _ { panic("the rise is allowed") }
-  film.add_change(before, :rise, after)
+  var attempt = game_of(rows, level: level)
+  var film = Reel(attempt)
+  course = attempt.change(:rise) catch _ { panic("the rise is allowed") }
+  film.add_change(course, attempt)
   film
 }
 
@@ -18,6 +18,18 @@ test "the water rises first, and then the log drifts" {
   expect is_at(film.logs(film.waters())[0].place, 3.5, 0.5) and not film.is_at_rest()
   film.advance(1.0)
   expect is_at(film.logs(film.waters())[0].place, 4.5, 0.5) and film.is_at_rest()
+}
+
+test "a log is shown drifting up to a dolphin, and never through her or back" {
+  var film = after_rise(each("0~C 0o> 0> 0> 0M> 0", "0~M 0o> 0> 0> 0C> 0"), 1), furthest = 1.5
+  while not film.is_at_rest() {
+    film.advance(0.02)
+    place = film.logs(film.waters())[0].place
+    expect furthest <= place.x <= 3.5 and place.x - furthest < 0.2 and place.y == 0.5
+    furthest = place.x
+  }
+
+  expect furthest == 3.5
 }
 
 test "a log is never shown passing through a branch" {

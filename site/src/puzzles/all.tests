@@ -19,7 +19,7 @@ fn fewest_changes(start: Game) -> Int? {
 
     for tide in Tide.all {
       var changed = copy attempt
-      changed.change(tide) catch _ { continue }
+      _ = changed.change(tide) catch _ { continue }
       queue.push_back(changed)
     }
   }
@@ -49,7 +49,7 @@ test "following the hints wins in par" {
       :swim_home(tile) => swim_to(edit attempt, tile)
       :change(move) => {
         swim_to(edit attempt, move.tile)
-        attempt.change(move.tide)
+        _ = attempt.change(move.tide)
       }
       :dead_end => panic("the hints led to a dead end")
     }

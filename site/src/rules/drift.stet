@@ -57,12 +57,14 @@ fn step(water: Flood, logs: [Int], dolphins: [Int]) -> List<Int> {
 }
 
 // Where the logs are at first, and then after each step until they all stop.
-pub fn course(water: Flood, dolphins: [Int]) -> List<List<Int>> {
+pub type Course = List<List<Int>>
+
+pub fn course(water: Flood, dolphins: [Int]) -> Course {
   claim result.size >= 1 and result[0] == water.logs
   claim every at in 1..result.size { is_one_step(water, result[at - 1], result[at]) }
-  claim has_only_drifted(water, result[result.size - 1], dolphins)
+  claim every logs in result { has_only_drifted(water, logs, dolphins) }
 
-  var steps: List<List<Int>> = [water.logs]
+  var steps: Course = [water.logs]
 
   // A current that ran in a ring would never let go of a log, so the steps are limited.
   for _ in 0..water.forest.grid.size {

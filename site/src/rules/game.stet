@@ -1,6 +1,6 @@
 // One attempt at a forest: the two dolphins, and what the player may do.
 import ./chart { Chart }
-import ./drift
+import ./drift { Course }
 import ./flood { Flood, are_on_separate_tiles }
 import ./forest { lowest_level }
 import ./spread { Passage }
@@ -71,7 +71,14 @@ pub fn Game.tile_of(self, dolphin: Dolphin) -> Int {
   }
 }
 
-pub fn Game.change(edit self, tide: Tide) {
+// Whether the logs end up where they are in this game, and are never on a dolphin on the way.
+pub spec fn ends_in(course: Course, after: Game) -> Bool {
+  course.last() == after.water.logs
+    and every logs in course { not logs.has(after.mother) and not logs.has(after.calf) }
+}
+
+// Returns the course that the logs took, so that whatever shows it needn't work it out again.
+pub fn Game.change(edit self, tide: Tide) -> Course {
   // A change is refused just when there's no such level, or it would strand one of the dolphins.
   claim succeeds
     == (moved_water(old @water, tide) is some(moved)
@@ -83,10 +90,10 @@ pub fn Game.change(edit self, tide: Tide) {
   }
 
   claim if succeeds and moved_water(old @water, tide) is some(moved) {
-    @water.surfaces == moved.surfaces
-      and drift.course(moved, [@mother, @calf]).last() == @water.logs
+    @water.surfaces == moved.surfaces and result == drift.course(moved, [@mother, @calf])
   }
 
+  claim if succeeds { result.first() == old @water.logs and ends_in(result, self) }
   claim @mother == old @mother and @calf == old @calf and @water.forest == old @water.forest
 
   // A log that a branch is holding down stays below that branch.
@@ -97,8 +104,10 @@ pub fn Game.change(edit self, tide: Tide) {
   moved = moved_water(@water, tide) else fail Refusal.no_such_level
   check_safe(moved, :mother, @mother)
   check_safe(moved, :calf, @calf)
-  @water = drift.settled(moved, [@mother, @calf])
+  course = drift.course(moved, [@mother, @calf])
+  @water = moved.with_logs(course[course.size - 1])
   @changes += 1
+  course
 }
 
 fn check_safe(water: Flood, dolphin: Dolphin, tile: Int) {

@@ -3,7 +3,7 @@ import ./helpers { game_of }
 test "the mother crosses a bank at high water, and brings the calf home" {
   var game = game_of("0~M 1 0C", last_flood: 2)
   expect game.route_to(2) is none and not game.swim(1)
-  game.change(:rise)
+  _ = game.change(:rise)
   expect game.route_to(2) == some([1, 2])
   expect game.swim(1) and game.swim(2) and game.have_met() and not game.is_won()
   expect game.swim(1) and game.swim(0) and game.is_won()
@@ -13,7 +13,7 @@ test "the mother crosses a bank at high water, and brings the calf home" {
 test "she passes under a branch only at low water" {
   var game = game_of("0~M 0/2 0C", level: 2)
   expect swimming_range(game.water, 0) == [true, false, false]
-  game.change(:fall)
+  _ = game.change(:fall)
   expect swimming_range(game.water, 0) == [true, true, true]
 }
 
@@ -42,19 +42,19 @@ test "a rise that would hold either dolphin under a branch is refused" {
 
 test "a dam keeps the calf afloat while the river falls" {
   var game = game_of("0~M 1o 1C", level: 2)
-  game.change(:fall)
+  _ = game.change(:fall)
   expect game.water.surfaces == [1, 1, 2]
 }
 
 test "a falling log comes down where it is, and doesn't drift first" {
   var game = game_of("0~M 1o> 0 0C", level: 2)
-  game.change(:fall)
+  _ = game.change(:fall)
   expect game.water.logs == [1]
 }
 
 test "either dolphin stops a drifting log" {
   var game = game_of("0~ 0o> 0> 0M> 0\n0~ 0o> 0C> 0> 0")
-  game.change(:rise)
+  expect game.change(:rise) == [[1, 6], [2, 6]]
   expect game.water.logs == [2, 6]
 }
 
