@@ -36,6 +36,8 @@ Where the brief is silent, the page decides like this:
 - Being held under a branch counts as being stranded, just as being left dry does.
 - In a change, the water moves first. Then the logs that are afloat in the river drift along the arrows,
   until they meet still water, a bank, a tree, a branch, another log or a dolphin. Pools have no current.
+- Logs take turns to drift, a tile at a time, in the order in which they lay when the forest began: from
+  north to south, and from west to east in a row. That settles which goes first where two currents merge.
 - A log that's aground is a dam one level high. It floats off once the river covers its tile, so it can
   hold a pool in but never keep the river out.
 - The calf waits until its mother swims onto its tile, and follows her from then on.

@@ -28,7 +28,7 @@ pub view Help() {
           "One closes the way once the water reaches its number. A log that's under it is held down."
         </Rule>
         <Rule icon={icons.chevrons_right} title="Logs">
-          "After each change they drift along the arrows until something stops them, such as you. Aground, a log is a dam one level high."
+          "After each change they drift along the arrows until something stops them, such as you. If two reach a tile together, the one that began further north goes first. Aground, a log is a dam one level high."
         </Rule>
         <Rule icon={icons.heart} title="Nobody is stranded">
           "The river won't move if that would leave either dolphin dry, or trapped under a branch."

@@ -9,11 +9,14 @@
 import ./forest { Forest, Height, Tile, lowest_level }
 import ./grid { Direction, Grid }
 
+// The logs are in reading order, which is also the order in which they take turns to drift.
 pub data Chart { forest: Forest, logs: List<Int>, mother: Int, calf: Int }
 
 pub type ChartError = bad_word(Text) | not_a_rectangle | needs_one_of_each_dolphin | no_river
 
 pub fn read(text: Str, highest_level: Height) -> Chart {
+  claim if succeeds { every at in 1..result.logs.size { result.logs[at - 1] < result.logs[at] } }
+
   rows = text.lines().map(line => line.words().list())
   width = rows.first()?.size else 0
   if width == 0 or rows.any(row => row.size != width) { fail ChartError.not_a_rectangle }

@@ -30,6 +30,27 @@ pub spec fn is_one_step(water: Flood, before: [Int], after: [Int]) -> Bool {
     and every at, log in before { after[at] == log or downstream(water, log) == after[at] }
 }
 
+// The logs take turns, in their order in the list. In its turn a log goes one tile downstream,
+// unless that tile has a dolphin, a log that has had its turn, or one that's still waiting for it.
+pub spec fn is_one_round(water: Flood, dolphins: [Int], before: [Int], after: [Int]) -> Bool {
+  after.size == before.size
+    and every at in 0..before.size { has_had_turn(water, dolphins, before, after, at) }
+}
+
+pub spec fn has_had_turn(
+  water: Flood,
+  dolphins: [Int],
+  before: [Int],
+  after: [Int],
+  at: Int,
+) -> Bool {
+  next = downstream(water, before[at]) else return after[at] == before[at]
+  is_free = not dolphins.has(next)
+    and (every earlier in 0..at { after[earlier] != next })
+    and (every later in at..before.size { before[later] != next })
+  after[at] == if is_free { next } else { before[at] }
+}
+
 // Each log is where it was, or has been afloat in clear water at both ends of its way.
 pub spec fn has_only_drifted(water: Flood, logs: [Int], dolphins: [Int]) -> Bool {
   are_on_separate_tiles(water.forest, logs)
@@ -42,10 +63,20 @@ pub spec fn has_only_drifted(water: Flood, logs: [Int], dolphins: [Int]) -> Bool
     }
 }
 
-// Moves each log one tile, unless another log or a dolphin is in its way.
+// Moves each log in turn by one tile, unless another log or a dolphin is in its way.
 fn step(water: Flood, logs: [Int], dolphins: [Int]) -> List<Int> {
   proved require has_only_drifted(water, logs, dolphins)
   claim has_only_drifted(water, result, dolphins) and is_one_step(water, logs, result)
+  claim is_one_round(water, dolphins, logs, result)
+
+  // Where two currents merge, a log never loses a free tile to one that's later in the list.
+  claim every later in 0..logs.size {
+    every earlier in 0..later {
+      result[later] == logs[later]
+        or downstream(water, logs[earlier]) != result[later]
+        or logs.has(result[later])
+    }
+  }
 
   var moved: List<Int> = logs
   for at, log in logs {
@@ -62,6 +93,7 @@ pub type Course = List<List<Int>>
 pub fn course(water: Flood, dolphins: [Int]) -> Course {
   claim result.size >= 1 and result[0] == water.logs
   claim every at in 1..result.size { is_one_step(water, result[at - 1], result[at]) }
+  claim every at in 1..result.size { is_one_round(water, dolphins, result[at - 1], result[at]) }
   claim every logs in result { has_only_drifted(water, logs, dolphins) }
 
   var steps: Course = [water.logs]
