@@ -15,7 +15,9 @@ pub data Chart { forest: Forest, logs: List<Int>, mother: Int, calf: Int }
 pub type ChartError = bad_word(Text) | not_a_rectangle | needs_one_of_each_dolphin | no_river
 
 pub fn read(text: Str, highest_level: Height) -> Chart {
-  claim if succeeds { every at in 1..result.logs.size { result.logs[at - 1] < result.logs[at] } }
+  claim if succeeds {
+    every at in 1..result.logs.size { result.logs[at - 1] < result.logs[at] }
+  }
 
   rows = text.lines().map(line => line.words().list())
   width = rows.first()?.size else 0

@@ -29,6 +29,9 @@ pub fn Tile.has_headroom(self, surface: Int) -> Bool {
 
 // Whether something that keeps to the surface, as dolphins and logs do, can pass through here.
 pub fn Tile.is_clear(self, surface: Int) -> Bool {
+  claim result
+    == (not @has_tree and @ground < surface and (if @branch is some(branch) { surface < branch }))
+
   @is_covered(surface) and @has_headroom(surface) and not @has_tree
 }
 

@@ -30,6 +30,13 @@ pub fn can_swim(water: Flood, tile: Int) -> Bool {
       and (if water.forest.tiles[tile].branch is some(branch) { water.surfaces[tile] < branch })
   }
 
+  // Nothing else keeps her out.
+  claim if water.forest.grid.has(tile) {
+    result == (water.forest.tiles[tile].is_clear(water.surfaces[tile]) and not water.logs.has(tile))
+  } else {
+    not result
+  }
+
   water.forest.grid.has(tile)
     and water.forest.tiles[tile].is_clear(water.surfaces[tile])
     and not water.logs.has(tile)
@@ -39,6 +46,11 @@ pub fn can_swim(water: Flood, tile: Int) -> Bool {
 pub fn moved_water(water: Flood, tide: Tide) -> Flood? {
   claim (result is not none)
     == (lowest_level <= water.level + tide.by <= water.forest.highest_level)
+  claim if result is some(moved) {
+    moved.level == water.level + tide.by
+      and moved.logs == water.logs
+      and moved.forest == water.forest
+  }
 
   match tide {
     :rise if water.level < water.forest.highest_level => water.raised()
@@ -99,6 +111,17 @@ pub fn Game.change(edit self, tide: Tide) -> Course {
   // A log that a branch is holding down stays below that branch.
   claim every at, log in old @water.logs {
     @water.forest.tiles[log].has_headroom(@water.surfaces[log]) or @water.logs[at] == log
+  }
+
+  // A refusal gives a true reason.
+  claim if fails :no_such_level { moved_water(old @water, tide) is none }
+  claim if fails :aground(who) {
+    moved_water(old @water, tide) is some(moved) and not moved.is_wet(@tile_of(who))
+  }
+
+  claim if fails :under_branch(who) {
+    moved_water(old @water, tide) is some(moved)
+      and not moved.forest.tiles[@tile_of(who)].has_headroom(moved.surfaces[@tile_of(who)])
   }
 
   moved = moved_water(@water, tide) else fail Refusal.no_such_level

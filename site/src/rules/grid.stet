@@ -26,6 +26,8 @@ pub fn Grid.distance(self, a: Int, b: Int) -> Int {
 
 // Two tiles are neighbors if they share a side. Nothing passes across a corner.
 pub fn Grid.are_neighbors(self, a: Int, b: Int) -> Bool {
+  claim result == (@has(a) and @has(b) and @distance(a, b) == 1)
+
   if not (@has(a) and @has(b)) { return false }
   (first, last) = (min(a, b), max(a, b))
   last - first == @width or (last - first == 1 and @column(last) != 0)
@@ -33,6 +35,15 @@ pub fn Grid.are_neighbors(self, a: Int, b: Int) -> Bool {
 
 pub fn Grid.step(self, tile: Int, direction: Direction) -> Int? {
   claim if result is some(next) { @are_neighbors(tile, next) }
+
+  // It gives the tile that lies that way, and none only if the grid has no such tile.
+  claim if @has(tile) {
+    every other in 0..@size {
+      (result == other)
+        == (@column(other) == @column(tile) + direction.east_by
+          and @row(other) == @row(tile) + direction.south_by)
+    }
+  }
 
   next = match direction {
     :north => tile - @width
