@@ -63,6 +63,19 @@ test "the logs are at rest when a forest begins" {
   expect drift.course(start.water, []).size == 1
 }
 
+// The proof that logs drift as far as they can leaves out a forest that has one.
+test "no current runs in a ring" {
+  forest = puzzles[each(0..puzzles.size)].start().water.forest
+  for source in 0..forest.grid.size {
+    var tile = source, passed = Set<Int>()
+    while forest.tiles[tile].current is some(direction) {
+      expect not passed.has(tile)
+      passed.add(tile)
+      tile = forest.grid.step(tile, direction) else break
+    }
+  }
+}
+
 // The solver always fetches the calf as soon as it can, which would be a mistake otherwise.
 test "no calf waits where it could stop a log" {
   start = puzzles[each(0..puzzles.size)].start()

@@ -1,5 +1,8 @@
 // How logs drift on the currents after the river has moved.
 import ./flood { Flood, are_on_separate_tiles }
+import ./forest { Forest }
+
+part proofs/drift
 
 // Currents run only in the river, and a log needs clear water both where it is and where it's
 // going.
@@ -8,7 +11,17 @@ pub fn can_drift_through(water: Flood, tile: Int) -> Bool {
     water.surfaces[tile] < branch
   }
 
+  claim result
+    == (flood.is_connected(water.forest, water.level, tile)
+      and water.forest.tiles[tile].is_clear(water.level))
+
   water.is_river[tile] and water.forest.tiles[tile].is_clear(water.surfaces[tile])
+}
+
+// The tile that this one's arrow points at.
+pub spec fn pointed_at(forest: Forest, tile: Int) -> Int? {
+  if not forest.grid.has(tile) { return none }
+  forest.grid.step(tile, try forest.tiles[tile].current)
 }
 
 // The next tile downstream, if the current can carry a log there.
@@ -18,6 +31,15 @@ pub fn downstream(water: Flood, tile: Int) -> Int? {
     water.forest.grid.are_neighbors(tile, next)
       and can_drift_through(water, tile)
       and can_drift_through(water, next)
+  }
+
+  // It's the tile that the arrow points at, whenever both are clear.
+  claim if pointed_at(water.forest, tile) is some(next)
+      and can_drift_through(water, tile)
+      and can_drift_through(water, next) {
+    result == next
+  } else {
+    result is none
   }
 
   next = try water.forest.grid.step(tile, try water.forest.tiles[tile].current)
@@ -63,6 +85,29 @@ pub spec fn has_only_drifted(water: Flood, logs: [Int], dolphins: [Int]) -> Bool
     }
 }
 
+// No log could go any further.
+pub spec fn is_at_rest(water: Flood, logs: [Int], dolphins: [Int]) -> Bool {
+  every log in logs {
+    if downstream(water, log) is some(next) { logs.has(next) or dolphins.has(next) }
+  }
+}
+
+// How many arrows can be followed from a tile, counting no further than `limit`.
+pub spec fn arrows_from(forest: Forest, tile: Int, limit: Int) -> Int {
+  claim 0 <= result <= max(limit, 0)
+
+  if limit <= 0 { return 0 }
+  next = pointed_at(forest, tile) else return 0
+  1 + arrows_from(forest, next, limit - 1)
+}
+
+// Only a current that runs in a ring can have as many arrows as the forest has tiles.
+pub spec fn has_no_ring(forest: Forest) -> Bool {
+  every tile in 0..forest.grid.size {
+    arrows_from(forest, tile, forest.grid.size) < forest.grid.size
+  }
+}
+
 // Moves each log in turn by one tile, unless another log or a dolphin is in its way.
 fn step(water: Flood, logs: [Int], dolphins: [Int]) -> List<Int> {
   proved require has_only_drifted(water, logs, dolphins)
@@ -96,17 +141,28 @@ pub fn course(water: Flood, dolphins: [Int]) -> Course {
   claim every at in 1..result.size { is_one_round(water, dolphins, result[at - 1], result[at]) }
   claim every logs in result { has_only_drifted(water, logs, dolphins) }
 
+  // The logs drift as far as they can.
+  claim if has_no_ring(water.forest) { is_at_rest(water, result[result.size - 1], dolphins) }
+
   var steps: Course = [water.logs]
 
-  // A current that ran in a ring would never let go of a log, so the steps are limited.
-  for _ in 0..water.forest.grid.size {
+  // A current that ran in a ring would never let go of a log, so the steps are limited. There are
+  // enough for each log by itself to cross every tile.
+  for round in 0..water.logs.size * water.forest.grid.size {
+    invariant if has_no_ring(water.forest) {
+      way_left(water.forest, steps[steps.size - 1]) + round
+        <= water.logs.size * water.forest.grid.size
+    }
+
     invariant every at in 1..steps.size { is_one_step(water, steps[at - 1], steps[at]) }
 
     moved = step(water, steps[steps.size - 1], dolphins)
     if moved == steps[steps.size - 1] { break }
+    proof moving_shortens_way(water, steps[steps.size - 1], moved)
     steps.push(moved)
   }
 
+  proof no_way_left_is_rest(water, steps[steps.size - 1])
   steps
 }
 

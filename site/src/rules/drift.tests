@@ -66,6 +66,15 @@ test "a pool has no current" {
   expect pool.is_pool(2) and settled(pool, []).logs == [2]
 }
 
+test "a long queue gets to the end of a current that winds over the whole forest" {
+  rows = """
+    0~MCo> 0o> 0o> 0ov
+    0v     0<  0<  0<
+    0>     0>  0>  0
+    """
+  expect logs_at(1, rows) == [8, 9, 10, 11]
+}
+
 test "a ring of current doesn't keep a log going forever" {
   expect course(flood_of("0~MC 0o> 0v\n0~ 0^ 0<"), []).size == 7
 }
