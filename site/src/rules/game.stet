@@ -5,6 +5,8 @@ import ./flood { Flood, are_on_separate_tiles }
 import ./forest { lowest_level }
 import ./spread { Passage }
 
+part proofs/game
+
 pub table Tide | by: Int {
   rise         | 1
   fall         | -1
@@ -22,6 +24,13 @@ pub type Game {
 }
   // Neither dolphin is ever stranded.
   claim can_swim(@water, @mother) and can_swim(@water, @calf)
+  // Whatever the player does, the forest stays the same, no change is taken off the count, and a
+  // calf that has been found is never left behind.
+  claim every method {
+    @water.forest == old @water.forest
+      and @changes >= old @changes
+      and (if old @mother == old @calf { @mother == @calf })
+  }
 
 // A dolphin needs water below her and air above her, and can't share a tile with a tree or a log.
 pub fn can_swim(water: Flood, tile: Int) -> Bool {
@@ -59,13 +68,70 @@ pub fn moved_water(water: Flood, tide: Tide) -> Flood? {
   }
 }
 
+// Whether a flood came to this tile, and its water couldn't all run off as the river fell.
+pub spec fn is_left_wet(chart: Chart, last_flood: Int, level: Int, tile: Int) -> Bool {
+  ground = chart.forest.tiles[tile].ground
+  flood.is_connected(chart.forest, max(last_flood, lowest_level), tile)
+    and (ground < level or not flood.has_outlet(chart.forest, chart.logs, ground, tile))
+}
+
+// Whether a dolphin could begin on this tile. Below a branch, the water has to have run off.
+pub spec fn has_room_at_start(chart: Chart, last_flood: Int, level: Int, tile: Int) -> Bool {
+  chart.forest.grid.has(tile)
+    and is_left_wet(chart, last_flood, level, tile)
+    and not chart.forest.tiles[tile].has_tree
+    and not chart.logs.has(tile)
+    and (if chart.forest.tiles[tile].branch is some(branch) {
+      level < branch and flood.has_outlet(chart.forest, chart.logs, branch - 1, tile)
+    })
+}
+
 // A forest starts as an earlier flood has left it. That came up to `last_flood`, and went down to
 // `level`. The result is none if those levels don't suit the chart.
 pub fn Game.start(chart: Chart, last_flood: Int, level: Int) -> Game? {
+  claim if result is some(start) {
+    (start.mother, start.calf, start.changes) == (chart.mother, chart.calf, 0)
+      and start.water.forest == chart.forest
+      and start.water.logs == chart.logs
+      and start.water.level == level
+  }
+
+  claim if result is some(start) {
+    every tile in 0..chart.forest.grid.size {
+      start.water.is_wet(tile) == is_left_wet(chart, last_flood, level, tile)
+    }
+  }
+
+  // No chart is turned down without a reason.
+  claim if are_on_separate_tiles(chart.forest, chart.logs)
+      and lowest_level <= level <= last_flood <= chart.forest.highest_level
+      and has_room_at_start(chart, last_flood, level, chart.mother)
+      and has_room_at_start(chart, last_flood, level, chart.calf) {
+    result is not none
+  }
+
   if not are_on_separate_tiles(chart.forest, chart.logs) { return none }
   var water = Flood(Frozen.of(chart.forest), chart.logs)
-  while water.level < last_flood { water = try moved_water(water, :rise) }
-  while water.level > level { water = try moved_water(water, :fall) }
+  while water.level < last_flood {
+    invariant water.forest == chart.forest and water.logs == chart.logs
+    invariant water.level <= max(last_flood, lowest_level)
+    invariant every tile in 0..chart.forest.grid.size { water.is_wet(tile) == water.is_river[tile] }
+
+    water = try moved_water(water, :rise)
+  }
+
+  while water.level > level {
+    invariant if level <= last_flood { water.level >= level }
+    invariant water.forest == chart.forest and water.logs == chart.logs
+    invariant every tile in 0..chart.forest.grid.size {
+      water.is_wet(tile) == is_left_wet(chart, last_flood, water.level, tile)
+    }
+
+    water = try moved_water(water, :fall)
+  }
+
+  proof outlet_gives_headroom(water, chart.mother)
+  proof outlet_gives_headroom(water, chart.calf)
   if water.level != level or not can_swim(water, chart.mother) or not can_swim(water, chart.calf) {
     return none
   }
@@ -74,7 +140,17 @@ pub fn Game.start(chart: Chart, last_flood: Int, level: Int) -> Game? {
 }
 
 pub fn Game.have_met(self) -> Bool { @mother == @calf }
-pub fn Game.is_won(self) -> Bool { @have_met() and @water.forest.tiles[@mother].is_channel }
+
+pub fn Game.is_won(self) -> Bool {
+  claim result == (@mother == @calf and @water.forest.tiles[@calf].is_channel)
+
+  // Nobody wins in a pool, or with the calf left behind.
+  claim if result {
+    every who: Dolphin { @water.is_river[@tile_of(who)] }
+  }
+
+  @have_met() and @water.forest.tiles[@mother].is_channel
+}
 
 pub fn Game.tile_of(self, dolphin: Dolphin) -> Int {
   match dolphin {
@@ -142,7 +218,7 @@ fn check_safe(water: Flood, dolphin: Dolphin, tile: Int) {
 pub fn Game.swim(edit self, tile: Int) -> Bool {
   claim result == (@water.forest.grid.are_neighbors(old @mother, tile) and can_swim(@water, tile))
   claim if result { @mother == tile } else { identical(self, old self) }
-  claim @calf == if (old self).have_met() { @mother } else { old @calf }
+  claim @calf == if old @mother == old @calf { @mother } else { old @calf }
   claim identical(@water, old @water) and @changes == old @changes
 
   if not (@water.forest.grid.are_neighbors(@mother, tile) and can_swim(@water, tile)) {

@@ -58,6 +58,23 @@ test "either dolphin stops a drifting log" {
   expect game.water.logs == [2, 6]
 }
 
+test "a forest starts with its pools full, and dry where the last flood didn't reach" {
+  game = game_of("0~M 2 0C 3 0", last_flood: 3)
+  expect (game.water.level, game.water.surfaces, game.changes) == (1, [1, 2, 2, 3, 0], 0)
+}
+
+test "a forest can't start at a level that it doesn't have, or above its last flood" {
+  (last_flood, level) = each((4, 1), (3, 0), (2, 3))
+  expect Game.start(chart.read("0~M 0C", 3), last_flood, level) is none
+}
+
+test "it takes both dolphins and the main channel to win" {
+  var game = game_of("0~M 0~C 0")
+  expect not game.is_won()
+  expect game.swim(1) and game.is_won()
+  expect not game_of("0~ 0MC").is_won()
+}
+
 test "a forest can't start with a dolphin on dry ground" {
   expect Game.start(chart.read("0~M 1C", 3), 1, 1) is none
 }
