@@ -3,7 +3,7 @@ import ./chart { Chart }
 import ./drift { Course }
 import ./flood { Flood, are_on_separate_tiles }
 import ./forest { lowest_level }
-import ./spread { Passage }
+import ./spread { Distance, Passage }
 
 part proofs/game
 
@@ -230,16 +230,75 @@ pub fn Game.swim(edit self, tile: Int) -> Bool {
   true
 }
 
+// Whether a chain of tiles that a dolphin can swim on leads from one tile to the other.
+pub spec fn can_reach(water: Flood, from: Int, to: Int) -> Bool {
+  spread.is_reached(water.forest.grid, swimming_ways(water, from), to)
+}
+
+// Whether each tile of a route is one that a dolphin can swim to from the tile before.
+pub spec fn is_swim(water: Flood, from: Int, route: [Int], to: Int) -> Bool {
+  (route.last() else from) == to and every at, tile in route {
+    can_swim(water, tile)
+      and water.forest.grid.are_neighbors(if at == 0 { from } else { route[at - 1] }, tile)
+  }
+}
+
 // For each tile, whether a dolphin at `from` could swim there.
 pub fn swimming_range(water: Flood, from: Int) -> List<Bool> {
+  claim result.size == water.forest.grid.size
+  claim every tile, is_in_range in result { is_in_range == can_reach(water, from, tile) }
+
   spread.reached(water.forest.grid, swimming_ways(water, from))
 }
 
 // The tiles of a shortest swim to `goal`, leaving out the one that the mother is on.
 pub fn Game.route_to(self, goal: Int) -> List<Int>? {
+  require @water.forest.grid.has(goal)
+  claim (result is not none) == can_reach(@water, @mother, goal)
+  claim if result is some(route) { is_swim(@water, @mother, route, goal) }
+
+  // There's no swim that's shorter, and none at all if there's no route.
+  claim every other: List<Int> {
+    if is_swim(@water, @mother, other, goal) { result is some(route) and route.size <= other.size }
+  } by {
+    swim_is_within(@water, @mother, other, goal)
+  }
+
   came_from = spread.ways(@water.forest.grid, swimming_ways(@water, @mother))
   var route = List<Int>(), tile = goal
+  proof spread.stays_inside(
+    @water.forest.grid,
+    swimming_ways(@water, @mother),
+    came_from.map(from => from is not none),
+  )
   while tile != @mother {
+    invariant @water.forest.grid.has(tile)
+    invariant if route.size > 0 { came_from[tile] is not none and came_from[goal] is not none }
+    invariant (route.first() else tile) == goal
+    invariant every at, step in route {
+      can_swim(@water, step)
+        and @water.forest.grid.are_neighbors(
+          if at == route.size - 1 { tile } else { route[at + 1] },
+          step,
+        )
+    }
+
+    invariant every distance: Distance {
+      if spread.is_within(
+        @water.forest.grid,
+        swimming_ways(@water, @mother),
+        goal,
+        distance.steps,
+      ) {
+        spread.is_within(
+          @water.forest.grid,
+          swimming_ways(@water, @mother),
+          tile,
+          distance.steps - route.size,
+        )
+      }
+    }
+
     route.push(tile)
     tile = try came_from[tile]
   }

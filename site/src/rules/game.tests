@@ -10,6 +10,13 @@ test "the mother crosses a bank at high water, and brings the calf home" {
   expect (game.calf, game.changes) == (0, 1)
 }
 
+test "a route takes the shorter way round, and there's none to a tile that she can't be on" {
+  game = game_of("0~ 0M 0 0\n0 0o 0T 0\n0 0C 0 0")
+  expect game.route_to(9) == some([0, 4, 8, 9]) and game.route_to(11) == some([2, 3, 7, 11])
+  expect game.route_to(1) == some([])
+  expect game.route_to(each(5, 6)) is none
+}
+
 test "she passes under a branch only at low water" {
   var game = game_of("0~M 0/2 0C", level: 2)
   expect swimming_range(game.water, 0) == [true, false, false]

@@ -25,6 +25,15 @@ pub spec fn is_within(grid: Grid, passages: [Passage], tile: Int, steps: Int) ->
   }
 }
 
+// Whether `from` is the tile before `tile` on some shortest way there.
+pub spec fn is_just_before(grid: Grid, passages: [Passage], from: Int, tile: Int) -> Bool {
+  grid.are_neighbors(from, tile) and passages[from].leads_on() and every distance: Distance {
+    if is_within(grid, passages, tile, distance.steps) {
+      is_within(grid, passages, from, distance.steps - 1)
+    }
+  }
+}
+
 // Whether `inside` has every source, and every tile that one of its own leads on to.
 pub spec fn encloses(grid: Grid, passages: [Passage], inside: [Bool]) -> Bool {
   passages.size == grid.size and inside.size == grid.size and every from in 0..grid.size {
@@ -45,7 +54,12 @@ pub spec fn is_no_wider(narrow: [Passage], wide: [Passage]) -> Bool {
 }
 
 // A breadth-first search. Its queue holds every tile that has been found, in the order of finding.
-data Search { came_from: List<Int?>, queue: List<Int> = [] }
+data Search {
+  came_from: List<Int?>,
+  queue: List<Int> = [],
+  // For each tile that has been found, the steps that it took to get there.
+  depths: ProofOnly<List<Int>>,
+}
 
 fn Search.find(edit self, tile: Int, from: Int) {
   @came_from[tile] = from
@@ -55,8 +69,13 @@ fn Search.find(edit self, tile: Int, from: Int) {
 fn Search.new(grid: Grid, passages: [Passage]) -> Search {
   proved require passages.size == grid.size
   claim result.is_sound(grid, passages) and result.has_sources(passages)
+  claim result.is_tree(grid, passages) and result.is_in_order() and result.is_no_deeper(0)
 
-  var search = Search { came_from: List.filled(grid.size, none) }
+  var search = Search {
+    came_from: List.filled(grid.size, none),
+    depths: proof_only(passages.map(_ => 0)),
+  }
+
   for tile, passage in passages {
     if passage == :source { search.find(tile, tile) }
   }
@@ -66,13 +85,22 @@ fn Search.new(grid: Grid, passages: [Passage]) -> Search {
 
 fn Search.look_around(edit self, grid: Grid, passages: [Passage], from: Int) {
   proved require @is_sound(grid, passages) and @queue.has(from)
+  proved require @has_sources(passages) and @is_tree(grid, passages) and @is_in_order()
+  proved require @is_no_deeper(@depths[from] + 1)
   claim @is_sound(grid, passages) and @extends(old self) and @has_looked(grid, passages, from)
+  claim @is_tree(grid, passages) and @is_in_order() and @is_no_deeper(@depths[from] + 1)
 
   if not passages[from].leads_on() { return }
   for to in grid.neighbors(from) {
+    invariant @is_sound(grid, passages) and @extends(old self)
+    invariant @is_tree(grid, passages)
+    invariant @is_in_order()
+    invariant @is_no_deeper(@depths[from] + 1)
+
     if @came_from[to] is none and passages[to] != :closed {
       proof reaches_neighbor(grid, passages, from, to)
       @find(to, from)
+      @depths = proof_only(@depths.with_item_at(to, @depths[from] + 1))
     }
   }
 }
@@ -87,6 +115,13 @@ pub fn ways(grid: Grid, passages: [Passage]) -> List<Int?> {
   }
 
   claim encloses(grid, passages, result.map(from => from is not none))
+  claim every tile in 0..grid.size {
+    if result[tile] is some(from) and passages[tile] != :source {
+      is_just_before(grid, passages, from, tile)
+        and result[from] is not none
+        and passages[tile] != :closed
+    }
+  }
 
   var search = Search(grid, passages), done = 0
   while done < search.queue.size {
@@ -94,12 +129,17 @@ pub fn ways(grid: Grid, passages: [Passage]) -> List<Int?> {
     // find.
     invariant search.is_sound(grid, passages) and search.has_sources(passages)
     invariant every at in 0..done { search.has_looked(grid, passages, search.queue[at]) }
+    invariant search.is_tree(grid, passages) and search.is_in_order()
+    invariant if done < search.queue.size {
+      search.is_no_deeper(search.depths[search.queue[done]] + 1)
+    }
 
     from = copy search.queue[done]
     search.look_around(grid, passages, from)
     done += 1
   }
 
+  proof finds_shortest_ways(search, grid, passages)
   search.came_from
 }
 

@@ -16,3 +16,15 @@ proof fn outlet_gives_headroom(water: Flood, tile: Int) {
     flood.pool_is_at_lowest_rim(water, tile, branch - 1)
   }
 }
+
+proof fn swim_is_within(water: Flood, from: Int, route: [Int], to: Int) {
+  require water.forest.grid.has(from)
+  claim if is_swim(water, from, route, to) {
+    spread.is_within(water.forest.grid, swimming_ways(water, from), to, route.size)
+  }
+
+  if route.size > 0 {
+    earlier = route[..route.size - 1]
+    swim_is_within(water, from, earlier, earlier.last() else from)
+  }
+}

@@ -19,7 +19,7 @@ spec fn Search.has_sources(self, passages: [Passage]) -> Bool {
 spec fn Search.has_looked(self, grid: Grid, passages: [Passage], from: Int) -> Bool {
   every to in 0..grid.size {
     if passages[from].leads_on() and grid.are_neighbors(from, to) {
-      @came_from[to] is not none or passages[to] == :closed
+      (@came_from[to] is not none and @depths[to] <= @depths[from] + 1) or passages[to] == :closed
     }
   }
 }
@@ -28,8 +28,99 @@ spec fn Search.extends(self, earlier: Search) -> Bool {
   @queue.size >= earlier.queue.size
     and (every at in 0..earlier.queue.size { @queue[at] == earlier.queue[at] })
     and (every tile in 0..earlier.came_from.size {
-      if earlier.came_from[tile] is not none { @came_from[tile] is not none }
+      if earlier.came_from[tile] is not none {
+        @came_from[tile] is not none and @depths[tile] == earlier.depths[tile]
+      }
     })
+}
+
+// Every tile that has been found is a source, or is one step deeper than the one that it came from.
+spec fn Search.is_tree(self, grid: Grid, passages: [Passage]) -> Bool {
+  @depths.size == grid.size
+    and (every tile in @queue { @came_from[tile] is not none })
+    and every tile in 0..grid.size {
+      if @came_from[tile] is some(from) {
+        0 <= @depths[tile] < @queue.size
+          and is_within(grid, passages, tile, @depths[tile])
+          and if passages[tile] == :source {
+            @depths[tile] == 0
+          } else {
+            grid.are_neighbors(from, tile)
+              and passages[from].leads_on()
+              and @came_from[from] is not none
+              and @depths[tile] == @depths[from] + 1
+          }
+      }
+    }
+}
+
+spec fn Search.is_in_order(self) -> Bool {
+  every later in 0..@queue.size {
+    every earlier in 0..later { @depths[@queue[earlier]] <= @depths[@queue[later]] }
+  }
+}
+
+spec fn Search.is_no_deeper(self, depth: Int) -> Bool {
+  every tile in @queue { @depths[tile] <= depth }
+}
+
+spec fn Search.is_finished(self, grid: Grid, passages: [Passage]) -> Bool {
+  @is_sound(grid, passages)
+    and @has_sources(passages)
+    and @is_tree(grid, passages)
+    and every from in 0..grid.size {
+      if @came_from[from] is not none { @has_looked(grid, passages, from) }
+    }
+}
+
+proof fn no_way_is_shorter(search: Search, grid: Grid, passages: [Passage], steps: Int) {
+  require search.is_finished(grid, passages)
+  claim every tile in 0..grid.size {
+    if is_within(grid, passages, tile, steps) {
+      search.came_from[tile] is not none and search.depths[tile] <= steps
+    }
+  }
+
+  if steps >= 0 { no_way_is_shorter(search, grid, passages, steps - 1) }
+}
+
+proof fn more_steps_reach_too(grid: Grid, passages: [Passage], few: Int, many: Int) {
+  claim every tile in 0..grid.size {
+    if few <= many and is_within(grid, passages, tile, few) {
+      is_within(grid, passages, tile, many)
+    }
+  }
+
+  if few >= 0 { more_steps_reach_too(grid, passages, few - 1, many - 1) }
+}
+
+proof fn finds_shortest_way(search: Search, grid: Grid, passages: [Passage], tile: Int) {
+  require search.is_finished(grid, passages) and grid.has(tile)
+  claim if search.came_from[tile] is some(from) and passages[tile] != :source {
+    is_just_before(grid, passages, from, tile)
+  }
+
+  if search.came_from[tile] is some(from) and passages[tile] != :source {
+    prove every distance: Distance {
+      if is_within(grid, passages, tile, distance.steps) {
+        is_within(grid, passages, from, distance.steps - 1)
+      }
+    } by {
+      no_way_is_shorter(search, grid, passages, distance.steps)
+      more_steps_reach_too(grid, passages, search.depths[from], distance.steps - 1)
+    }
+  }
+}
+
+proof fn finds_shortest_ways(search: Search, grid: Grid, passages: [Passage]) {
+  require search.is_finished(grid, passages)
+  claim every tile in 0..grid.size {
+    if search.came_from[tile] is some(from) and passages[tile] != :source {
+      is_just_before(grid, passages, from, tile)
+    }
+  } by {
+    finds_shortest_way(search, grid, passages, tile)
+  }
 }
 
 proof fn reaches_within(grid: Grid, passages: [Passage], tile: Int, distance: Distance) {
