@@ -1,5 +1,6 @@
 import ../rules/drift
 import ../rules/game { Game, Tide }
+import ../rules/helpers { Survey, swim_to }
 import ../rules/solver
 
 // Tries everything that a player could do, one stroke at a time, with none of the solver's
@@ -27,12 +28,6 @@ fn fewest_changes(start: Game) -> Int? {
   none
 }
 
-fn swim_to(edit attempt: Game, goal: Int) {
-  for tile in attempt.route_to(goal) else panic("a hint points out of reach") {
-    expect attempt.swim(tile)
-  }
-}
-
 test "no way of playing beats a forest's par" {
   set_time_limit(120s)
   puzzle = puzzles[each(0..puzzles.size)]
@@ -56,6 +51,36 @@ test "following the hints wins in par" {
   }
 
   expect attempt.changes == puzzle.par
+}
+
+// Does as the hint says, and expects to be as near to a win as any play could have got.
+fn check_hint(survey: Survey, position: Game) {
+  left = survey.changes_left(position)
+  var attempt = copy position
+  match solver.hint(position) {
+    :dead_end => expect left is none
+    :fetch_calf => {
+      swim_to(edit attempt, position.calf)
+      expect not position.have_met() and left is not none and survey.changes_left(attempt) == left
+    }
+    :swim_home(tile) => {
+      swim_to(edit attempt, tile)
+      expect attempt.is_won()
+    }
+    :change(move) => {
+      swim_to(edit attempt, move.tile)
+      _ = attempt.change(move.tide)
+      expect survey.changes_left(attempt) is some(rest) and left == rest + 1
+    }
+  }
+}
+
+test "wherever play has led, a hint is on a best line, and a dead end really is one" {
+  set_time_limit(300s)
+  survey = Survey(puzzles[each(0..puzzles.size)].start())
+  for position in survey.positions {
+    if not position.is_won() { check_hint(survey, position) }
+  }
 }
 
 test "the logs are at rest when a forest begins" {

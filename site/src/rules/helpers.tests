@@ -1,6 +1,6 @@
 import ./chart
 import ./flood { Flood }
-import ./game { Game }
+import ./game { Game, Tide }
 
 pub fn flood_of(rows: Str) -> Flood {
   drawn = chart.read(rows, 5) catch _ { panic("the chart is wrong") }
@@ -16,4 +16,88 @@ pub fn at_level(take flood: Flood, level: Int) -> Flood {
 pub fn game_of(rows: Str, level: Int = 1, last_flood: Int = 1) -> Game {
   drawn = chart.read(rows, 4) catch _ { panic("the chart is wrong") }
   Game.start(drawn, max(last_flood, level), level) else panic("the forest can't start like that")
+}
+
+type Key = (List<Int>, List<Int>, Int, Int)
+
+fn key_of(attempt: Game) -> Key {
+  (attempt.water.surfaces, attempt.water.logs, attempt.mother, attempt.calf)
+}
+
+// Every position that a player could get into, and the fewest changes that win from each. It's
+// found one stroke at a time, with none of the solver's shortcuts.
+pub type Survey {
+  pub readonly positions: List<Game> = [],
+  numbers: Map<Key, Int> = Map(),
+  // For each position, those that lead to it, and the changes that the move costs.
+  ways_in: List<List<(Int, Int)>> = [],
+  fewest: List<Int?> = [],
+}
+
+pub fn Survey.new(start: Game) -> Survey {
+  var survey = Survey {}, done = 0
+  _ = survey.number_of(start)
+  while done < survey.positions.size {
+    attempt = copy survey.positions[done]
+    for next in moves_from(attempt) {
+      number = survey.number_of(next)
+      survey.ways_in[number].push((done, next.changes - attempt.changes))
+    }
+
+    done += 1
+  }
+
+  survey.work_back_from_wins()
+  survey
+}
+
+fn moves_from(attempt: Game) -> List<Game> {
+  if attempt.is_won() { return [] }
+  var found = List<Game>()
+  for tile in attempt.water.forest.grid.neighbors(attempt.mother) {
+    var swum = copy attempt
+    if swum.swim(tile) { found.push(swum) }
+  }
+
+  for tide in Tide.all {
+    var changed = copy attempt
+    _ = changed.change(tide) catch _ { continue }
+    found.push(changed)
+  }
+
+  found
+}
+
+fn Survey.number_of(edit self, attempt: Game) -> Int {
+  if @numbers.get(key_of(attempt)) is some(number) { return number }
+  @numbers[key_of(attempt)] = @positions.size
+  @positions.push(attempt)
+  @ways_in.push([])
+  @fewest.push(none)
+  @positions.size - 1
+}
+
+fn Survey.work_back_from_wins(edit self) {
+  var queue = Deque<(Int, Int)>()
+  for number, attempt in @positions {
+    if attempt.is_won() { queue.push_back((number, 0)) }
+  }
+
+  while queue.pop_front() is some((number, changes)) {
+    if @fewest[number] is some(known) and known <= changes { continue }
+    @fewest[number] = changes
+    for (earlier, cost) in @ways_in[number] { queue.push_back((earlier, changes + cost)) }
+  }
+}
+
+// This is none at a dead end.
+pub fn Survey.changes_left(self, attempt: Game) -> Int? {
+  @fewest[@numbers.get(key_of(attempt)) else panic("the survey missed a position")]
+}
+
+// Swims as a click on the goal does, which stops at a win.
+pub fn swim_to(edit attempt: Game, goal: Int) {
+  for tile in attempt.route_to(goal) else panic("a hint points out of reach") {
+    if not attempt.is_won() { expect attempt.swim(tile) }
+  }
 }
