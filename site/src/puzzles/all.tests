@@ -101,7 +101,7 @@ test "no current runs in a ring" {
   }
 }
 
-// The solver always fetches the calf as soon as it can, which would be a mistake otherwise.
+// A hint might then have the mother pass the calf by, and a click's route doesn't go round it.
 test "no calf waits where it could stop a log" {
   start = puzzles[each(0..puzzles.size)].start()
   forest = start.water.forest

@@ -1,10 +1,12 @@
 // Finds the fewest changes that win from a position. It gives the hints, and spots dead ends.
 import ./drift
 import ./flood { Flood }
-import ./game { Game, Tide, can_swim, moved_water, swimming_range }
+import ./forest { Forest }
+import ./game { Game, Tide, can_swim, moved_water }
+import ./spread { Passage }
 
-// The mother swims to `tile`, fetching the calf first if she can, and then the river moves.
-pub data Move { tile: Int, tide: Tide }
+// The mother swims to `tile`, and then the river moves.
+pub data Move { tile: Int, tide: Tide, fetches_calf_first: Bool = false }
 
 // Swimming is free, so a position only has to say which stretch of water the mother is in.
 data Position {
@@ -15,14 +17,51 @@ data Position {
   moves: List<Move>,
 }
 
-fn Position.new(take water: Flood, mother: Int, calf: Int?, take moves: List<Move>) -> Position {
-  range = swimming_range(water, mother)
-  waiting_calf = if calf is some(tile) and not range[tile] { calf } else { none }
-  Position { water, mother, range, waiting_calf, moves }
+// Her range ends at a waiting calf, since she can't swim past without its following.
+fn Position.new(
+  take water: Flood,
+  mother: Int,
+  waiting_calf: Int?,
+  take moves: List<Move>,
+) -> Position {
+  passages: List<Passage> = List.filled_by(water.forest.grid.size, tile => if tile == mother {
+    :source
+  } else if tile == waiting_calf {
+    :dead_end
+  } else if can_swim(water, tile) {
+    :open
+  } else {
+    :closed
+  })
+
+  Position {
+    range: spread.reached(water.forest.grid, passages),
+    water,
+    mother,
+    waiting_calf,
+    moves,
+  }
 }
 
-fn Position.key(self) -> (List<Int>, List<Int>, Int?, Int?) {
-  (@water.surfaces, @water.logs, @range.find(true), @waiting_calf)
+fn Position.of(attempt: Game) -> Position {
+  Position(attempt.water, attempt.mother, if attempt.have_met() { none } else { attempt.calf }, [])
+}
+
+fn Position.key(self) -> (List<Int>, List<Int>, List<Bool>, Int?) {
+  (@water.surfaces, @water.logs, @range, @waiting_calf)
+}
+
+// She may fetch a calf that's in reach. The only reason not to is that it could stop a log.
+fn Position.choices(take self) -> List<Position> {
+  calf = @waiting_calf else return [self]
+  if not @range[calf] { return [self] }
+  together = Position(@water, @mother, none, @moves)
+  if is_in_current(@water.forest, calf) { [together, self] } else { [together] }
+}
+
+fn is_in_current(forest: Forest, tile: Int) -> Bool {
+  forest.grid.neighbors(tile)
+    .any(from => forest.tiles[from].current is some(way) and forest.grid.step(from, way) == tile)
 }
 
 fn Position.is_way_home(self) -> Bool {
@@ -33,14 +72,14 @@ fn Position.is_way_home(self) -> Bool {
 fn Position.tiles(self) -> List<Int> {
   var tiles = List<Int>()
   for tile, is_in_range in @range {
-    if is_in_range { tiles.push(tile) }
+    if is_in_range and tile != @waiting_calf { tiles.push(tile) }
   }
 
   tiles.sorted_by(tile => @water.forest.grid.distance(@mother, tile))
 }
 
 // Where the mother waits decides which water she's left in, and where the logs stop.
-fn Position.after(self, tide: Tide) -> List<Position> {
+fn Position.after(self, tide: Tide, fetches_calf_first: Bool) -> List<Position> {
   moved = moved_water(@water, tide) else return []
   if @waiting_calf is some(calf) and not can_swim(moved, calf) { return [] }
 
@@ -49,7 +88,9 @@ fn Position.after(self, tide: Tide) -> List<Position> {
     if not can_swim(moved, tile) { continue }
     water = drift.settled(moved, [tile, @waiting_calf else tile])
     if found.any(other => other.range[tile] and other.water.logs == water.logs) { continue }
-    found.push(Position(water, tile, @waiting_calf, @moves + [Move { tile, tide }]))
+    found.push(
+      Position(water, tile, @waiting_calf, @moves + [Move { tile, tide, fetches_calf_first }])
+    )
   }
 
   found
@@ -57,16 +98,21 @@ fn Position.after(self, tide: Tide) -> List<Position> {
 
 // This is none at a dead end, and empty if the rest is only swimming.
 pub fn solve(attempt: Game) -> List<Move>? {
-  start = Position(attempt.water, attempt.mother, attempt.calf, [])
+  start = Position.of(attempt)
   var seen = Set.of([start.key()]), queue = Deque<Position>()
   queue.push_back(start)
-  while queue.pop_front() is some(position) {
-    if position.is_way_home() { return position.moves }
-    for tide in Tide.all {
-      for next in position.after(tide) {
-        if seen.has(next.key()) { continue }
-        seen.add(next.key())
-        queue.push_back(next)
+  while queue.pop_front() is some(arrival) {
+    waiting_calf = copy arrival.waiting_calf
+    for position in arrival.choices() {
+      if position.is_way_home() { return position.moves }
+      has_fetched = position.waiting_calf != waiting_calf
+      for tide in Tide.all {
+        for next in position.after(tide, has_fetched) {
+          key = next.key()
+          if seen.has(key) { continue }
+          seen.add(key)
+          queue.push_back(next)
+        }
       }
     }
   }
@@ -77,10 +123,13 @@ pub fn solve(attempt: Game) -> List<Move>? {
 pub type Hint = fetch_calf | swim_home(Int) | change(Move) | dead_end
 
 pub fn hint(attempt: Game) -> Hint {
-  here = Position(attempt.water, attempt.mother, attempt.calf, [])
   moves = solve(attempt) else return :dead_end
-  if not attempt.have_met() and here.waiting_calf is none { return :fetch_calf }
-  if moves.first() is some(move) { return :change(move) }
-  home = here.tiles().first_where(tile => attempt.water.forest.tiles[tile].is_channel)
+  if moves.first() is some(move) {
+    return if move.fetches_calf_first { :fetch_calf } else { :change(move) }
+  }
+
+  if not attempt.have_met() { return :fetch_calf }
+  home =
+    Position.of(attempt).tiles().first_where(tile => attempt.water.forest.tiles[tile].is_channel)
   :swim_home(home else panic("a solved position has a way to the channel"))
 }
