@@ -30,3 +30,15 @@ test "saved text that makes no sense is passed over" {
   tab.click("Forests")
   expect tab.is_visible("Over the Bank") and tab.count(css(".earned")) == 0
 }
+
+test "a worse win in a second tab doesn't replace the first tab's score" {
+  (first, second) = (open_game(), open_game())
+  press_all(second, "w s w w")
+  win_first_forest(first, "w w")
+  win_first_forest(second, "")
+  expect second.texts(css(".verdict"))
+    == ["4 changes. It can be done in 2.", "Your best here is 2."]
+  first.reload()
+  first.click("Forests")
+  expect first.texts(css(".atlas small"))[0] == "Best 2, par 2"
+}

@@ -19,6 +19,9 @@ pub var film = Reel(@attempt)
 pub var notice = Notice.quiet
 var history = undo.History<Game>.new()
 
+// The picture always comes to rest on the game that's being played.
+tested claim @film.ending() == @attempt
+
 pub live puzzle = puzzles[@index]
 pub live scenery = Scenery(@puzzle.start().water.forest, @puzzle.hour)
 pub live can_undo = @history.can_undo()
@@ -77,7 +80,8 @@ pub fn swim_to(goal: Int) {
     @notice = :quiet
   }
 
-  if @attempt.is_won() { progress.record_win(@puzzle.name, @attempt.changes) }
+  swum = copy @attempt
+  if swum.is_won() { progress.record_win(@puzzle.name, swum) }
 }
 
 pub fn ask_for_hint() {

@@ -2,6 +2,7 @@
 import storage
 import ./puzzles/all { puzzles }
 import ./puzzles/puzzle { Puzzle }
+import ./rules/game { Game }
 import ./rules/scores { Scores }
 
 live saved_scores = storage.slot("scores", Scores {})
@@ -15,7 +16,11 @@ pub fn stars_in(forest: Puzzle) -> Int {
   best_in(forest).map(best => scores.stars(best, forest.par)) else 0
 }
 
-pub fn record_win(name: Str, changes: Int) { @saved_scores.change(it => it.record(name, changes)) }
+pub fn record_win(name: Str, attempt: Game) {
+  proved require attempt.is_won()
+
+  @saved_scores.change(it => it.record(name, attempt.changes))
+}
 
 pub fn last_opened() -> Int {
   puzzles.find_where(forest => forest.name == @saved_forest.value) else 0

@@ -62,6 +62,9 @@ pub fn Reel.add_change(edit self, take course: Course, take after: Game) {
   @clips.push(Clip { after, course })
 }
 
+// The game as it will be shown once the playback has caught up.
+pub fn Reel.ending(self) -> Game { @clips.last()?.after else @shown }
+
 pub fn Reel.is_at_rest(self) -> Bool { @clips.is_empty() }
 
 fn Reel.is_changing(self) -> Bool { @clips.first() is some(clip) and clip.is_change() }

@@ -8,6 +8,7 @@ pub const near_miss = 2
 
 pub fn stars(changes: Int, par: Int) -> Int {
   claim 1 <= result <= most_stars and (result == most_stars) == (changes <= par)
+  claim (result == 1) == (changes > par + near_miss)
 
   if changes <= par { most_stars } else if changes <= par + near_miss { 2 } else { 1 }
 }
@@ -21,6 +22,9 @@ pub fn Scores.record(edit self, name: Str, changes: Size) {
 
   // No score is ever lost or made worse.
   claim every other, before in old @fewest { @fewest.get(other) is some(now) and now <= before }
+
+  // Nor does a win in one forest count in another.
+  claim every other, now in @fewest { other == name or (old @fewest).get(other) == now }
 
   @fewest[name] = min(changes, @fewest.get(name) else changes)
 }
