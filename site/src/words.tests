@@ -24,3 +24,16 @@ test "a survey gives the ground, the water, the branch and the log" {
     "Dry ground of height 3. Only water gets past the tree.",
   ]
 }
+
+test "a refusal under a branch names the right dolphin" {
+  expect refusal(:under_branch(:mother), :rise).contains("trap you")
+  expect refusal(:under_branch(:calf), :rise).contains("trap the calf")
+}
+
+test "a hint names the change that the solver chose" {
+  (rise, fall) = (solver.Move { tile: 3, tide: :rise }, solver.Move { tile: 3, tide: :fall })
+  expect hint(:change(rise), 0) == "Swim to the ring, and then raise the river."
+  expect hint(:change(fall), 0) == "Swim to the ring, and then lower the river."
+  expect hint(:change(fall), 3) == "Stay here, and lower the river."
+  expect hint(:swim_home(0), 3) == "The way is open. Swim to the ring."
+}

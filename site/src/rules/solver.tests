@@ -45,6 +45,20 @@ test "a calf in reach is left where it is, if it takes both dolphins to stop the
   expect hint(game_of(rows, last_flood: 2)) == :change(Move { tile: 10, tide: :rise })
 }
 
+test "the mother can't swim past the calf and leave it behind" {
+  rows = """
+    4  0ov 4  4
+    0M 0Cv 0  4
+    4  2   0< 0o<
+    4  0~  4  4
+    """
+  expect hint(game_of(rows, last_flood: 3)) == :dead_end
+}
+
+test "a calf that the only way in would trap under a branch is a dead end" {
+  expect hint(game_of("0~M 1 0C/2", last_flood: 2)) == :dead_end
+}
+
 type Ground = Int where 0 <= it <= 2
 type Spot = Int where 0 <= it < 12
 type Feature = tree | branch
