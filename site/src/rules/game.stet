@@ -3,6 +3,7 @@ import ./chart { Chart }
 import ./drift { Course }
 import ./flood { Flood, are_on_separate_tiles }
 import ./forest { lowest_level }
+import ./grid { Grid }
 import ./spread { Distance, Passage }
 
 part proofs/game
@@ -113,8 +114,6 @@ pub fn Game.start(chart: Chart, last_flood: Int, level: Int) -> Game? {
   if not are_on_separate_tiles(chart.forest, chart.logs) { return none }
   var water = Flood(Frozen.of(chart.forest), chart.logs)
   while water.level < last_flood {
-    invariant water.forest == chart.forest and water.logs == chart.logs
-    invariant water.level <= max(last_flood, lowest_level)
     invariant every tile in 0..chart.forest.grid.size { water.is_wet(tile) == water.is_river[tile] }
 
     water = try moved_water(water, :rise)
@@ -264,40 +263,15 @@ pub fn Game.route_to(self, goal: Int) -> List<Int>? {
     swim_is_within(@water, @mother, other, goal)
   }
 
-  came_from = spread.ways(@water.forest.grid, swimming_ways(@water, @mother))
-  var route = List<Int>(), tile = goal
-  proof spread.stays_inside(
-    @water.forest.grid,
-    swimming_ways(@water, @mother),
-    came_from.map(from => from is not none),
-  )
-  while tile != @mother {
-    invariant @water.forest.grid.has(tile)
-    invariant if route.size > 0 { came_from[tile] is not none and came_from[goal] is not none }
-    invariant (route.first() else tile) == goal
-    invariant every at, step in route {
-      can_swim(@water, step)
-        and @water.forest.grid.are_neighbors(
-          if at == route.size - 1 { tile } else { route[at + 1] },
-          step,
-        )
-    }
+  passages = swimming_ways(@water, @mother)
+  came_from = spread.ways(@water.forest.grid, passages)
+  proof spread.stays_inside(@water.forest.grid, passages, came_from.map(from => from is not none))
 
-    invariant every distance: Distance {
-      if spread.is_within(
-        @water.forest.grid,
-        swimming_ways(@water, @mother),
-        goal,
-        distance.steps,
-      ) {
-        spread.is_within(
-          @water.forest.grid,
-          swimming_ways(@water, @mother),
-          tile,
-          distance.steps - route.size,
-        )
-      }
-    }
+  var route = List<Int>(), tile = goal
+  while tile != @mother {
+    invariant if route.size > 0 { came_from[tile] is not none and came_from[goal] is not none }
+    invariant is_swim_backward(@water, tile, route, goal)
+    invariant is_nearer_by(@water.forest.grid, passages, tile, goal, route.size)
 
     route.push(tile)
     tile = try came_from[tile]

@@ -93,8 +93,6 @@ fn Search.look_around(edit self, grid: Grid, passages: [Passage], from: Int) {
   if not passages[from].leads_on() { return }
   for to in grid.neighbors(from) {
     invariant @is_sound(grid, passages) and @extends(old self)
-    invariant @is_tree(grid, passages)
-    invariant @is_in_order()
     invariant @is_no_deeper(@depths[from] + 1)
 
     if @came_from[to] is none and passages[to] != :closed {
@@ -129,6 +127,8 @@ pub fn ways(grid: Grid, passages: [Passage]) -> List<Int?> {
     // find.
     invariant search.is_sound(grid, passages) and search.has_sources(passages)
     invariant every at in 0..done { search.has_looked(grid, passages, search.queue[at]) }
+
+    // The queue goes from near to far, so each tile is first found by a shortest way.
     invariant search.is_tree(grid, passages) and search.is_in_order()
     invariant if done < search.queue.size {
       search.is_no_deeper(search.depths[search.queue[done]] + 1)

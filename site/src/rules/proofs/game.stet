@@ -28,3 +28,23 @@ proof fn swim_is_within(water: Flood, from: Int, route: [Int], to: Int) {
     swim_is_within(water, from, earlier, earlier.last() else from)
   }
 }
+
+// A route is found from its end, so until it's turned round it lists the last tile first.
+spec fn is_swim_backward(water: Flood, from: Int, route: [Int], to: Int) -> Bool {
+  water.forest.grid.has(from) and (route.first() else from) == to and every at, tile in route {
+    can_swim(water, tile)
+      and water.forest.grid.are_neighbors(
+        if at == route.size - 1 { from } else { route[at + 1] },
+        tile,
+      )
+  }
+}
+
+// However few steps reach `far`, this many fewer reach `near`.
+spec fn is_nearer_by(grid: Grid, passages: [Passage], near: Int, far: Int, saved: Int) -> Bool {
+  every distance: Distance {
+    if spread.is_within(grid, passages, far, distance.steps) {
+      spread.is_within(grid, passages, near, distance.steps - saved)
+    }
+  }
+}
