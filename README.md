@@ -51,24 +51,45 @@ These hold for every forest that could be drawn, and every order of moves.
 - **A pool** is exactly as high as its lowest rim, counting dams: its water has a way out to the channel
   at its own height, and none below that. A fall takes water only from tiles that have a way out.
 - **A log** is always below any branch on its tile. One that a branch holds down doesn't move, and none
-  drifts onto a tile whose branch the water has reached. Logs move only downstream, a tile at a time, and
-  never end up on each other or on a dolphin.
+  drifts onto a tile whose branch the water has reached. Logs are never on each other or on a dolphin,
+  even on their way.
+- **Drifting** goes by turns, in the order given above. In its turn a log moves one tile the way that
+  its arrow points if it can, and otherwise stays. Unless a current runs in a ring, this goes on until
+  no log can move.
 - **Both dolphins** always have water under them, and room below any branch. A change is refused just
-  when there's no such level or one of them couldn't stay where she is. A refused change alters nothing,
-  and any other moves the river by one level and counts as one.
-- **Swimming** goes a tile at a time, and changes neither the water nor the count.
-- **Recording a win** never loses a best score or makes one worse.
+  when there's no such level or one of them couldn't stay where she is, and the reason is a true one. A
+  refused change alters nothing, and any other moves the river by one level and counts as one.
+- **Swimming** goes a tile at a time, and changes neither the water nor the count. The calf stays where
+  it is until it's found, and with its mother from then on.
+- **The route to a tile** is found whenever she could swim there, and no swim is shorter.
+- **A forest starts** with the dolphins and logs where its chart has them, no changes counted, and water
+  just where the last flood would have left some. One that has room for all of them does start.
+- **A game is won** just when both dolphins are on one tile of the main channel.
+- **The forecast** marks just the dolphins that a change would strand. Each log that the change would
+  move has a trail, which has that log's tiles and no others, and begins and ends where it does.
+- **The playback** is given only a course that ends where the logs are, and never crosses a dolphin.
+- **A score** is saved only for a game that's won. Recording it never loses a best score, makes one worse,
+  or changes another forest's. The stars are as given above.
 
-The claims use the code's own definitions of which tiles are neighbors, which ground lets water by, and
-how high a dam is. Those are only tested, by examples and against a separate model in which water seeps.
+Where the proofs stop:
+
+- They're about calls that return. None says that a search ends, or that the code never panics.
+- The claims use the code's own definitions of which ground lets water by, and how high a dam is. Those
+  are only tested, by examples and against a separate model in which water seeps.
+- They end at the rules' answers. That the page passes on the right tile, course or forest's name, and
+  draws what it's given, is only tested. So are undo and restart, and what the browser keeps.
 
 ## What's only tested
 
-- That logs drift as far as they can, and which way each arrow points.
-- Reading the charts, finding a route to a click, and noticing a win.
-- That each par is the fewest possible, by a search of every stroke and change, and that following the
-  hints from the start wins in par. Hints from other positions, and dead ends, have a few examples.
-- The page: its controls, messages, dialogs, saving, and layout on small screens.
+- **Hints.** In every position that play can reach in the twelve forests, following the hint keeps to the
+  fewest changes, and "There's no way to win from here" is said just when that's so. The answers come from
+  a search of every stroke and change. The solver is compared with it in small generated forests too.
+- That each par is the fewest possible, by such a search, and that following the hints wins in par.
+- That in the twelve forests no current runs in a ring, or onto the waiting calf. With the calf in a
+  current, a hint could need the mother to go round it, which the route to a click doesn't do.
+- Reading the charts, including which mark is which arrow.
+- That the playback will end on the game that's being played, after every event of the page tests.
+- The page: its controls, messages, dialogs, saving from two tabs, and layout on small screens.
 - The picture, by reading back pixels of the water, logs, dolphins, arrows, tags and guides.
 
 The sounds and the scenery have no tests, and nobody has listened to the sounds. Nor do tests read the
