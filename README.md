@@ -63,7 +63,8 @@ These hold for every forest that could be drawn, and every order of moves.
   it is until it's found, and with its mother from then on.
 - **The route to a tile** is found whenever she could swim there, and no swim is shorter.
 - **A forest starts** with the dolphins and logs where its chart has them, no changes counted, and water
-  just where the last flood would have left some. One that has room for all of them does start.
+  just where the last flood would have left some. It's turned down only if its levels don't suit it,
+  or a dolphin or a log has no room.
 - **A game is won** just when both dolphins are on one tile of the main channel.
 - **The forecast** marks just the dolphins that a change would strand. Each log that the change would
   move has a trail, which has that log's tiles and no others, and begins and ends where it does.

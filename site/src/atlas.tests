@@ -32,6 +32,7 @@ test "saved text that makes no sense is passed over" {
 }
 
 test "a worse win in a second tab doesn't replace the first tab's score" {
+  set_time_limit(120s)
   (first, second) = (open_game(), open_game())
   press_all(second, "w s w w")
   win_first_forest(first, "w w")

@@ -8,7 +8,7 @@ pub const near_miss = 2
 
 pub fn stars(changes: Int, par: Int) -> Int {
   claim 1 <= result <= most_stars and (result == most_stars) == (changes <= par)
-  claim (result == 1) == (changes > par + near_miss)
+  claim (result == 1) == (changes > par + 2)
 
   if changes <= par { most_stars } else if changes <= par + near_miss { 2 } else { 1 }
 }
