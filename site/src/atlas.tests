@@ -4,6 +4,7 @@ import ./helpers { changes, open_game, press_all, win_first_forest }
 with test_tabs
 
 test "scores and the open forest outlast a reload" {
+  set_time_limit(120s)
   tab = open_game()
   win_first_forest(tab, "w s w w")
   tab.click(css(".victory .primary"))

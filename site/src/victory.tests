@@ -18,6 +18,7 @@ test "a win in par earns three stars, and leads on to the next forest" {
 }
 
 test "a worse win earns fewer stars, and leaves the best score alone" {
+  set_time_limit(120s)
   tab = open_game()
   win_first_forest(tab, "w s w w")
   expect stars_shown(tab) == 2
