@@ -38,3 +38,13 @@ test "a finger can swim too" {
   tab.finger_up()
   expect tab.name_of(canvas).contains("mother is at column 10, row 8")
 }
+
+test "the keyboard can find out how high a pool is" {
+  tab = open_game()
+  for key in ["up", "right"] {
+    for _ in 0..5 { tab.press("shift+{key}") }
+  }
+
+  expect message(tab) == "Column 8, row 3. A pool at level 2, over ground of height 0."
+  expect tab.name_of(canvas).contains("mother is at column 3, row 8")
+}
