@@ -1,5 +1,9 @@
 import test_tabs { css }
-import ./helpers { canvas, click_at, message, open_game, pixel_of, press_all, small_forest }
+import ./helpers {
+  canvas, click_at, large_forest, message, open_forest, open_game, pixel_of, press_all,
+  small_forest,
+}
+import ./puzzles/all { puzzles }
 
 with test_tabs
 
@@ -47,4 +51,29 @@ test "the keyboard can find out how high a pool is" {
 
   expect message(tab) == "Column 8, row 3. A pool at level 2, over ground of height 0."
   expect tab.name_of(canvas).contains("mother is at column 3, row 8")
+}
+
+// The last forest has pools, dams, branches and currents, and trees that stand in the water.
+test "the keyboard reaches every tile, and is told just what the pointer is" {
+  set_time_limit(120s)
+  puzzle = puzzles[puzzles.size - 1]
+  (tab, waters) = (open_forest(puzzle.name), Waters.still(puzzle.start().water))
+
+  // From the south-west corner, it goes along each row and back along the next. One press too many
+  // at each end tries the forest's edge.
+  for _ in 0..large_forest.width { tab.press("shift+left") }
+  for row in reverse 0..large_forest.rows() {
+    is_eastward = row % 2 == 0
+    for step in 0..large_forest.width {
+      column = if is_eastward { step } else { large_forest.width - 1 - step }
+      pixel =
+        pixel_of(tab, large_forest, column, row, waters.top(row * large_forest.width + column))
+      tab.point_at(canvas, pixel.x, pixel.y)
+      told = tab.texts(css(".survey")).join("")
+      expect message(tab) == "Column {column + 1}, row {row + 1}. {told}"
+      tab.press(if is_eastward { "shift+right" } else { "shift+left" })
+    }
+
+    tab.press("shift+up")
+  }
 }
