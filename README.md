@@ -13,8 +13,9 @@ It's written in Stet, whose pages are experimental. It has been tried only in Ch
 ## Playing
 
 Click or tap the water to swim, or use the arrow keys. **W** raises the river and **S** lowers it.
-Rest the pointer on Raise or Lower to see where the logs would go. **Z** undoes a change, **R**
-restarts, **H** gives a hint, **N** shows the ground's heights, and **?** lists the rest.
+Rest the pointer on Raise or Lower to see where the logs would go. To be told about a tile, point at it,
+or look about with **Shift** and the arrow keys. **Z** undoes a change, **R** restarts, **H** gives a
+hint, **N** shows the ground's heights, and **?** lists the rest.
 
 Par is the fewest changes that win, and earns three stars. Up to two more earns two. The browser keeps
 your best scores, the open forest and the settings, but not an attempt that's under way.

@@ -9,6 +9,7 @@ import ./sound
 
 pub type Action =
   | swim(Direction)
+  | look(Direction)
   | change(Tide)
   | step_back
   | restart
@@ -22,6 +23,10 @@ pub const commands: List<Command<Action>> = [
   Command { id: :swim(:south), label: "Swim south", keys: "down" },
   Command { id: :swim(:west), label: "Swim west", keys: "left" },
   Command { id: :swim(:east), label: "Swim east", keys: "right" },
+  Command { id: :look(:north), label: "Look north", keys: "shift+up" },
+  Command { id: :look(:south), label: "Look south", keys: "shift+down" },
+  Command { id: :look(:west), label: "Look west", keys: "shift+left" },
+  Command { id: :look(:east), label: "Look east", keys: "shift+right" },
   Command { id: :change(:rise), label: "Raise the river", keys: "w" },
   Command { id: :change(:fall), label: "Lower the river", keys: "s" },
   Command { id: :step_back, label: "Undo", keys: "z" },
@@ -38,10 +43,11 @@ var listener = shortcuts.Listener()
 pub fn press(key: KeyEvent) {
   chosen = @listener.press(key, commands) else return
 
-  // A key that's held keeps the mother swimming, but doesn't spend one change after another.
-  if key.repeat and chosen is not :swim(_) { return }
+  // A key that's held keeps swimming or looking, but doesn't spend one change after another.
+  if key.repeat and chosen is not :swim(_) | :look(_) { return }
   match chosen {
     :swim(direction) => play.swim(direction)
+    :look(direction) => pointing.look(direction)
     :change(tide) => play.change(tide)
     :step_back => play.step_back()
     :restart => play.restart()

@@ -11,7 +11,7 @@ import ./sound
 import ./words
 
 // What the page has to say about the last thing that the player tried.
-pub type Notice = quiet | blocked(tile: Int) | refused(Refusal, Tide) | hint(Hint)
+pub type Notice = quiet | looking(tile: Int) | blocked(tile: Int) | refused(Refusal, Tide) | hint(Hint)
 
 pub var index = progress.last_opened()
 pub var attempt = puzzles[@index].start()
@@ -29,6 +29,7 @@ pub live can_restart = @attempt != @puzzle.start()
 
 pub live message: Text = match @notice {
   :quiet => words.goal(@attempt)
+  :looking(tile) => words.look(@attempt.water, tile)
   :blocked(tile) => words.obstacle(@attempt.water, tile)
   :refused(reason, tide) => words.refusal(reason, tide)
   :hint(advice) => words.hint(advice, @attempt.mother)
@@ -82,6 +83,12 @@ pub fn swim_to(goal: Int) {
 
   swum = copy @attempt
   if swum.is_won() { progress.record_win(@puzzle.name, swum) }
+}
+
+// Looks one tile further, starting from the mother.
+pub fn look(direction: Direction) {
+  from = if @notice is :looking(tile) { copy tile } else { copy @attempt.mother }
+  @notice = :looking(@attempt.water.forest.grid.step(from, direction) else from)
 }
 
 pub fn ask_for_hint() {

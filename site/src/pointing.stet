@@ -1,4 +1,4 @@
-// What the pointer is on, and the guides that follow from that.
+// What the pointer is on or the keyboard is looking at, and the guides that follow from that.
 import storage
 import ./picture/guides { Guides }
 import ./picture/space { Camera, Point, point }
@@ -6,6 +6,7 @@ import ./picture/water { Waters }
 import ./play
 import ./rules/forecast { Forecast }
 import ./rules/game { Tide }
+import ./rules/grid { Direction }
 
 // This is kept in the picture's units and not as a tile, since the water can move under the
 // pointer.
@@ -23,6 +24,8 @@ pub live pointed = if @pointer is some(seen) {
   none
 }
 
+live outlined = if @pointed is none and play.notice is :looking(tile) { tile } else { @pointed }
+
 live outlook = match (@weighed, play.notice) {
   _ if play.attempt.is_won() => Forecast {}
   (some(tide), _) | (none, :refused(_, tide)) => forecast.forecast(play.attempt, tide)
@@ -38,8 +41,8 @@ live target: Int? = match play.notice {
 
 pub live marks = Guides {
   range: game.swimming_range(play.attempt.water, play.attempt.mother),
-  pointed: @pointed,
-  route: @pointed.map(tile => play.attempt.route_to(tile) else []) else [],
+  pointed: @outlined,
+  route: @outlined.map(tile => play.attempt.route_to(tile) else []) else [],
   shows_heights: @shows_heights,
   target: @target,
   trails: @outlook.trails,
@@ -54,6 +57,12 @@ pub fn point_at(event: PointerEvent) {
 pub fn toggle_heights() { @heights_setting.set(not @shows_heights) }
 pub fn weigh(tide: Tide?) { @weighed = tide }
 pub fn leave() { @pointer = none }
+
+// A pointer that's resting on the forest gives up the outline until it next moves.
+pub fn look(direction: Direction) {
+  leave()
+  play.look(direction)
+}
 
 pub fn press(event: PointerEvent) {
   if event.button != 0 { return }

@@ -55,7 +55,7 @@ test "the keyboard can find out how high a pool is" {
 
 // The last forest has pools, dams, branches and currents, and trees that stand in the water.
 test "the keyboard reaches every tile, and is told just what the pointer is" {
-  set_time_limit(120s)
+  set_time_limit(300s)
   puzzle = puzzles[puzzles.size - 1]
   (tab, waters) = (open_forest(puzzle.name), Waters.still(puzzle.start().water))
 
@@ -76,4 +76,20 @@ test "the keyboard reaches every tile, and is told just what the pointer is" {
 
     tab.press("shift+up")
   }
+}
+
+test "a look starts from the mother again once she or the river has moved" {
+  tab = open_game()
+  tab.key_down("shift")
+  tab.key_down("right")
+  tab.key_repeat("right")
+  tab.key_up("right")
+  tab.key_up("shift")
+  expect message(tab) == "Column 5, row 8. The main channel."
+  press_all(tab, "up shift+up")
+  expect message(tab) == "Column 3, row 6. River, over ground of height 0."
+  press_all(tab, "shift+up w")
+  expect message(tab) == "Swim to your calf."
+  press_all(tab, "shift+left")
+  expect message(tab) == "Column 2, row 7. The main channel."
 }

@@ -104,6 +104,19 @@ test "only the water in reach is dotted" {
   expect color_in(tab, :life, pixel_of(tab, large_forest, 7, 2, 1.65)).a < 120
 }
 
+test "the tile that's looked at is lit, though the pointer was left on another" {
+  tab = open_forest("The Keystone")
+  tab.set_reduced_motion(true)
+  pointed = pixel_of(tab, large_forest, 7, 6, 1.65) + point(15.0, 10.0)
+  looked = pixel_of(tab, large_forest, 8, 6, 1.65) + point(15.0, 10.0)
+  tab.point_at(helpers.canvas, pointed.x, pointed.y)
+  wait(1s)
+  expect color_in(tab, :life, pointed).a > 40 and color_in(tab, :life, looked).a == 0
+  press_all(tab, "shift+up shift+up shift+right shift+right shift+right")
+  wait(1s)
+  expect color_in(tab, :life, pointed).a == 0 and color_in(tab, :life, looked).a > 40
+}
+
 test "the undergrowth of one forest doesn't stay on in the next" {
   tab = open_forest("Over the Bank")
   wait(1s)

@@ -89,6 +89,12 @@ pub fn survey(water: Flood, tile: Int) -> Text {
   facts.join(" ")
 }
 
+// The same for the keyboard. It says where too, since a screen reader can't show the outline.
+pub fn look(water: Flood, tile: Int) -> Text {
+  grid = water.forest.grid
+  "Column {grid.column(tile) + 1}, row {grid.row(tile) + 1}. {survey(water, tile)}"
+}
+
 fn log_state(water: Flood, tile: Int) -> Text {
   spot = water.forest.tiles[tile]
   if not water.is_wet(tile) {
