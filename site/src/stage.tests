@@ -117,6 +117,32 @@ test "the tile that's looked at is lit, though the pointer was left on another" 
   expect color_in(tab, :life, pointed).a == 0 and color_in(tab, :life, looked).a > 40
 }
 
+// Whether a digit's ink lies toward the north-west corner of a tile. It's white on water, and dark
+// on dry ground.
+fn has_digit(tab: BrowserTab, middle: Point, is_wet: Bool) -> Bool {
+  (r, g, b) = if is_wet { (255, 255, 255) } else { (51, 48, 28) }
+  for y in [-12.0, -8.0, -16.0] {
+    for x in [-14.0, -12.0, -17.0, -13.0, -15.0, -16.0, -11.0] {
+      color = color_in(tab, :life, middle + point(x, y))
+      gap = (color.r - r).abs() + (color.g - g).abs() + (color.b - b).abs()
+      if color.a > 240 and gap < 24 { return true }
+    }
+  }
+
+  false
+}
+
+test "the heights include the ground under the tree where the calf's pool drains" {
+  tab = open_forest("The Keystone")
+  tab.set_reduced_motion(true)
+  gap = pixel_of(tab, large_forest, 3, 4, 1.65)
+  wait(1s)
+  expect not has_digit(tab, gap, true)
+  press_all(tab, "n")
+  wait(1s)
+  expect has_digit(tab, gap, true)
+}
+
 test "the undergrowth of one forest doesn't stay on in the next" {
   tab = open_forest("Over the Bank")
   wait(1s)
