@@ -1,6 +1,7 @@
 // These read the canvases back, and compare them with what the charts say by hand.
 import test_tabs { BrowserTab, TestColor, css, wait }
 import ./helpers { large_forest, open_forest, pixel_of, press_all, small_forest }
+import ./puzzles/all { puzzles }
 
 with test_tabs
 
@@ -141,6 +142,24 @@ test "the heights include the ground under the tree where the calf's pool drains
   press_all(tab, "n")
   wait(1s)
   expect has_digit(tab, gap, true)
+}
+
+test "the heights have a number on every tile that the river can cover" {
+  set_time_limit(300s)
+  puzzle = puzzles[each(0..puzzles.size)]
+  (tab, start) = (open_forest(puzzle.name), puzzle.start().water)
+  grid = start.forest.grid
+  tab.set_reduced_motion(true)
+  press_all(tab, "n")
+  wait(1s)
+  box = tab.bounding_box(helpers.canvas)
+  camera = Camera.fitting(grid, point(box.width, box.height))
+  var highest = copy start
+  while highest.level < puzzle.highest_level { highest = highest.raised() }
+  for tile in 0..grid.size {
+    middle = camera.to_canvas(guides.spot_of(Waters.still(start), tile))
+    if highest.is_wet(tile) { expect has_digit(tab, middle, start.is_wet(tile)) }
+  }
 }
 
 test "the undergrowth of one forest doesn't stay on in the next" {
