@@ -87,7 +87,7 @@ pub fn draw_above(pen: Pen, guides: Guides, waters: Waters, time: F64) {
 fn draw_heights(pen: Pen, waters: Waters) {
   land = waters.after.forest
   for tile, spot in land.tiles {
-    if spot.ground >= land.highest_level or spot.has_tree { continue }
+    if spot.ground >= land.highest_level { continue }
     corner = spot_of(waters, tile) + point(-0.24, -0.2)
     color = if waters.after.is_wet(tile) { "#fff" } else { "#33301c" }
     brush.label(pen, "{spot.ground}", corner, 0.22, color)
