@@ -1,5 +1,5 @@
-import test_tabs { css, open_tab, wait }
-import ./helpers { open_forest }
+import test_tabs { BoundingBox, css, open_tab, wait }
+import ./helpers { canvas, open_forest, open_game, pixel_of, press_all, small_forest }
 
 test "the forest is drawn in the middle of the canvas" with test_tabs {
   tab = open_tab("/")
@@ -20,6 +20,29 @@ test "the forest and the controls share the window without overlapping" with tes
     expect not box.overlaps(forest)
     expect box.x + box.width <= F64(width) and box.y + box.height <= F64(height)
   }
+}
+
+fn is_inside(inner: BoundingBox, outer: BoundingBox) -> Bool {
+  outer.x <= inner.x
+    and inner.x + inner.width <= outer.x + outer.width
+    and outer.y <= inner.y
+    and inner.y + inner.height <= outer.y + outer.height
+}
+
+// This is a small laptop's window, with the screen scaled up by a quarter.
+test "what's said about a tile isn't cut off in a short window" with test_tabs {
+  tab = open_game()
+  tab.resize(1093, 490)
+  pool = pixel_of(tab, small_forest, 7, 2, 1.65)
+  tab.point_at(canvas, pool.x, pool.y)
+  expect is_inside(tab.bounding_box(css(".survey")), tab.bounding_box(css(".heading")))
+}
+
+test "the news of a win doesn't run off a small phone that's held sideways" with test_tabs {
+  tab = open_game()
+  tab.resize(568, 320)
+  press_all(tab, "w w {helpers.to_first_calf} {helpers.from_first_calf}")
+  expect is_inside(tab.bounding_box(css(".message")), tab.bounding_box(css("main")))
 }
 
 test "random presses never break the page" with test_tabs {
