@@ -1,5 +1,5 @@
 import test_tabs { BoundingBox, css, open_tab, wait }
-import ./helpers { canvas, open_forest, open_game, pixel_of, press_all, small_forest }
+import ./helpers { canvas, large_forest, open_forest, open_game, pixel_of, press_all, small_forest }
 
 test "the forest is drawn in the middle of the canvas" with test_tabs {
   tab = open_tab("/")
@@ -43,6 +43,32 @@ test "the news of a win doesn't run off a small phone that's held sideways" with
   tab.resize(568, 320)
   press_all(tab, "w w {helpers.to_first_calf} {helpers.from_first_calf}")
   expect is_inside(tab.bounding_box(css(".message")), tab.bounding_box(css("main")))
+}
+
+// The heights are on both sides of those at which the layout changes. This forest has long advice,
+// and there's much to be said of its log's tile.
+test "in a window of any shape, the message and the survey can be read in full" with test_tabs {
+  set_time_limit(300s)
+  width = each(320, 568, 760, 1280)
+  tab = open_forest("The Keystone")
+  for height in [320, 480, 481, 540, 700, 701, 900] {
+    if max(width, height) < 568 { continue }
+    tab.resize(width, height)
+    log = pixel_of(tab, large_forest, 1, 5, 2.0)
+    tab.point_at(canvas, log.x, log.y)
+    if tab.is_visible(css(".survey")) {
+      expect is_inside(tab.bounding_box(css(".survey")), tab.bounding_box(css(".heading")))
+    }
+
+    for keys in ["s", "shift+up shift+up shift+up shift+left shift+left shift+left shift+left"] {
+      press_all(tab, keys)
+      told = tab.bounding_box(css(".message"))
+      expect is_inside(told, tab.bounding_box(css("main")))
+      for box in tab.bounding_boxes(css(".heading, .controls, .tools")) {
+        expect not box.overlaps(told)
+      }
+    }
+  }
 }
 
 test "random presses never break the page" with test_tabs {
