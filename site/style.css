@@ -117,11 +117,15 @@ body {
   line-height: 1.5;
 }
 
+/* It goes when the pointer leaves the forest, so nobody could scroll to it. If there's no room, it
+   covers the advice. */
 .survey {
+  position: sticky;
+  bottom: 0;
   margin: 1rem 0 0;
   padding: 0.6rem 0.8rem;
   border-radius: var(--radius);
-  background: rgb(255 255 255 / 0.07);
+  background: #1c3c40;
   font-size: 0.88rem;
   line-height: 1.4;
 }
@@ -246,10 +250,12 @@ body {
 
 /* The message */
 
+/* The bar's height is fixed, so that the forest never moves. A long message grows upward. */
 .message-bar {
+  position: relative;
   display: flex;
   grid-area: message;
-  align-items: center;
+  align-items: end;
   justify-content: center;
   gap: 0.6rem;
 }
@@ -263,6 +269,7 @@ body {
   font-size: 1.05rem;
   line-height: 1.25;
   text-align: center;
+  pointer-events: none;
 }
 
 .message.refused {
@@ -408,7 +415,7 @@ body {
   .heading h2 { grid-column: span 2; margin-bottom: 0.2rem; font-size: 1.4rem }
   .advice { grid-column: span 2; font-size: 0.9rem; line-height: 1.35 }
   .survey, .tide kbd { display: none }
-  .message-bar { padding-inline: 0.6rem }
+  .message-bar { padding: 0 0.6rem 0.4rem }
   .message { padding: 0.4rem 0.9rem; font-size: 0.92rem }
   .tools { padding-top: 0 }
 

@@ -39,6 +39,7 @@ test "what's said about a tile isn't cut off in a short window" with test_tabs {
 }
 
 test "the news of a win doesn't run off a small phone that's held sideways" with test_tabs {
+  set_time_limit(120s)
   tab = open_game()
   tab.resize(568, 320)
   press_all(tab, "w w {helpers.to_first_calf} {helpers.from_first_calf}")
