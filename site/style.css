@@ -350,7 +350,7 @@ body {
 .help { width: min(50rem, 94vw); max-width: none; font-size: 0.95rem }
 .help > p { margin: 0.6rem 0 1.2rem; color: var(--mist) }
 .help-columns { display: flex; flex-wrap: wrap; gap: 1.2rem 2.5rem }
-.help ul { display: grid; flex: 2 1 20rem; gap: 0.8rem; margin: 0; padding: 0; list-style: none }
+.help ul { display: grid; flex: 2 1 20rem; align-content: start; gap: 0.8rem; margin: 0; padding: 0; list-style: none }
 .help li { display: flex; gap: 0.8rem; margin: 0 }
 .help li p { margin: 0; color: var(--mist) }
 .help li strong { color: var(--cream) }

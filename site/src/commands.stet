@@ -23,10 +23,6 @@ pub const commands: List<Command<Action>> = [
   Command { id: :swim(:south), label: "Swim south", keys: "down" },
   Command { id: :swim(:west), label: "Swim west", keys: "left" },
   Command { id: :swim(:east), label: "Swim east", keys: "right" },
-  Command { id: :look(:north), label: "Look north", keys: "shift+up" },
-  Command { id: :look(:south), label: "Look south", keys: "shift+down" },
-  Command { id: :look(:west), label: "Look west", keys: "shift+left" },
-  Command { id: :look(:east), label: "Look east", keys: "shift+right" },
   Command { id: :change(:rise), label: "Raise the river", keys: "w" },
   Command { id: :change(:fall), label: "Lower the river", keys: "s" },
   Command { id: :step_back, label: "Undo", keys: "z" },
@@ -36,6 +32,10 @@ pub const commands: List<Command<Action>> = [
   Command { id: :toggle_heights, label: "Show or hide heights", keys: "n" },
   Command { id: :toggle_sound, label: "Sound on or off", keys: "m" },
   Command { id: :show(:help), label: "How to play", keys: "?" },
+  Command { id: :look(:north), label: "Look north", keys: "shift+up" },
+  Command { id: :look(:south), label: "Look south", keys: "shift+down" },
+  Command { id: :look(:west), label: "Look west", keys: "shift+left" },
+  Command { id: :look(:east), label: "Look east", keys: "shift+right" },
 ]
 
 var listener = shortcuts.Listener()
