@@ -11,7 +11,12 @@ import ./sound
 import ./words
 
 // What the page has to say about the last thing that the player tried.
-pub type Notice = quiet | looking(tile: Int) | blocked(tile: Int) | refused(Refusal, Tide) | hint(Hint)
+pub type Notice =
+  | quiet
+  | looking(tile: Int)
+  | blocked(tile: Int)
+  | refused(Refusal, Tide)
+  | hint(Hint)
 
 pub var index = progress.last_opened()
 pub var attempt = puzzles[@index].start()

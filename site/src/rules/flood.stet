@@ -177,3 +177,50 @@ pub proof fn pool_is_at_lowest_rim(flood: Flood, tile: Int, lower: Int) {
     )
   }
 }
+
+// The claims above get their meaning from `ways_in`, `ways_out` and `crest`, which the code uses
+// too. Those below speak only of the ground, the logs and the channel, so a slip in the three
+// breaks them.
+
+// Whether these tiles leave out the main channel, and have ground of this height all round them. A
+// tile that has one of `dams` on it may be a level lower.
+pub spec fn is_ringed(forest: Forest, hollow: [Bool], height: Int, dams: [Int]) -> Bool {
+  hollow.size == forest.grid.size and every tile in 0..hollow.size {
+    if hollow[tile] {
+      not forest.tiles[tile].is_channel and every beside in 0..hollow.size {
+        if forest.grid.are_neighbors(tile, beside) and not hollow[beside] {
+          forest.tiles[beside].ground >= (if dams.has(beside) { height - 1 } else { height })
+        }
+      }
+    }
+  }
+}
+
+// The river never gets into a hollow whose banks it hasn't topped.
+pub proof fn river_stays_out(flood: Flood, hollow: [Bool]) {
+  require is_ringed(flood.forest, hollow, flood.level, [])
+  claim every tile, is_inside in hollow { not (is_inside and flood.is_river[tile]) }
+
+  spread.stays_inside(
+    flood.forest.grid,
+    ways_in(flood.forest, flood.level),
+    range_list(0, hollow.size)
+      .map(tile => not hollow[tile] and flood.forest.tiles[tile].ground < flood.level),
+  )
+}
+
+// As the river falls, a hollow keeps its water up to the top of its banks and its dams.
+pub proof fn banks_and_dams_hold(flood: Flood, hollow: [Bool], height: Int) {
+  require flood.level > lowest_level and is_ringed(flood.forest, hollow, height, flood.logs)
+  claim every tile, surface in flood.lowered().surfaces {
+    if hollow[tile] { surface >= min(flood.surfaces[tile], height) }
+  }
+
+  if height >= flood.level {
+    spread.stays_inside(
+      flood.forest.grid,
+      ways_out(flood.forest, flood.logs, flood.level - 1),
+      hollow.map(is_inside => not is_inside),
+    )
+  }
+}
