@@ -54,6 +54,9 @@ pub fn forecast(attempt: Game, tide: Tide) -> Forecast {
     }
   }
 
+  // A log that would stay where it is has none.
+  claim every trail in result.trails { trail.size > 1 and trail[1] != trail[0] }
+
   course = rehearse(attempt, tide) else return Forecast { stranded: stranded_by(attempt, tide) }
   trails = List.filled_by(attempt.water.logs.size, log => trail_of(course, log))
   Forecast { trails: trails.filter(trail => trail.size > 1) }
@@ -68,6 +71,7 @@ fn stranded_by(attempt: Game, tide: Tide) -> List<Dolphin> {
 fn trail_of(course: Course, log: Int) -> List<Int> {
   proved require course.size >= 1 and every logs in course { 0 <= log < logs.size }
   claim is_trail_of(result, course, log)
+  claim every at in 1..result.size { result[at] != result[at - 1] }
 
   var trail = List<Int>()
   for logs in course {

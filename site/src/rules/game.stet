@@ -180,6 +180,18 @@ pub fn Game.change(edit self, tide: Tide) -> Course {
     @water.surfaces == moved.surfaces and result == drift.course(moved, [@mother, @calf])
   }
 
+  // The water changes only where the river can get in, or where it can get out.
+  claim if succeeds {
+    every tile, surface in @water.surfaces {
+      is_reached = match tide {
+        :rise => flood.is_connected(@water.forest, @water.level, tile)
+        :fall => flood.has_outlet(@water.forest, old @water.logs, @water.level, tile)
+      }
+
+      surface == if is_reached { @water.level } else { (old @water.surfaces)[tile] }
+    }
+  }
+
   claim if succeeds { result.first() == old @water.logs and ends_in(result, self) }
   claim @mother == old @mother and @calf == old @calf and @water.forest == old @water.forest
 
