@@ -9,13 +9,15 @@ import ./spread { Passage }
 pub data Move { tile: Int, tide: Tide, fetches_calf_first: Bool = false }
 
 // Swimming is free, so a position only has to say which stretch of water the mother is in.
-data Position {
+type Position {
   water: Flood,
   mother: Int,
   range: List<Bool>,
   waiting_calf: Int?,
   moves: List<Move>,
 }
+  // The search never puts her where she couldn't be, or on a calf that's still waiting.
+  claim can_swim(@water, @mother) and @waiting_calf != @mother
 
 // Her range ends at a waiting calf, since she can't swim past without its following.
 fn Position.new(
@@ -24,6 +26,8 @@ fn Position.new(
   waiting_calf: Int?,
   take moves: List<Move>,
 ) -> Position {
+  proved require can_swim(water, mother) and waiting_calf != mother
+
   passages: List<Passage> = List.filled_by(water.forest.grid.size, tile => if tile == mother {
     :source
   } else if tile == waiting_calf {

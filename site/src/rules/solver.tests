@@ -55,6 +55,16 @@ test "the mother can't swim past the calf and leave it behind" {
   expect hint(game_of(rows, last_flood: 3)) == :dead_end
 }
 
+test "nor can she wait on the calf's tile, and leave it behind afterward" {
+  rows = """
+    4    0ov 4  4
+    0M/2 0Cv 0  4
+    0T   2   0< 2o<
+    0~   0~  4  4
+    """
+  expect hint(game_of(rows, last_flood: 3)) == :dead_end
+}
+
 test "a calf that the only way in would trap under a branch is a dead end" {
   expect hint(game_of("0~M 1 0C/2", last_flood: 2)) == :dead_end
 }
