@@ -90,6 +90,7 @@ pub spec fn has_room_at_start(chart: Chart, last_flood: Int, level: Int, tile: I
 // A forest starts as an earlier flood has left it. That came up to `last_flood`, and went down to
 // `level`. The result is none if those levels don't suit the chart.
 pub fn Game.start(chart: Chart, last_flood: Int, level: Int) -> Game? {
+  claim terminates
   claim if result is some(start) {
     (start.mother, start.calf, start.changes) == (chart.mother, chart.calf, 0)
       and start.water.forest == chart.forest
@@ -166,6 +167,8 @@ pub spec fn ends_in(course: Course, after: Game) -> Bool {
 
 // Returns the course that the logs took, so that whatever shows it needn't work it out again.
 pub fn Game.change(edit self, tide: Tide) -> Course {
+  claim terminates
+
   // A change is refused just when there's no such level, or it would strand one of the dolphins.
   claim succeeds
     == (moved_water(old @water, tide) is some(moved)
@@ -265,6 +268,7 @@ pub fn swimming_range(water: Flood, from: Int) -> List<Bool> {
 // The tiles of a shortest swim to `goal`, leaving out the one that the mother is on.
 pub fn Game.route_to(self, goal: Int) -> List<Int>? {
   require @water.forest.grid.has(goal)
+  claim terminates
   claim (result is not none) == can_reach(@water, @mother, goal)
   claim if result is some(route) { is_swim(@water, @mother, route, goal) }
 
@@ -281,9 +285,14 @@ pub fn Game.route_to(self, goal: Int) -> List<Int>? {
 
   var route = List<Int>(), tile = goal
   while tile != @mother {
+    decreases @water.forest.grid.size + 1 - route.size
     invariant if route.size > 0 { came_from[tile] is not none and came_from[goal] is not none }
     invariant is_swim_backward(@water, tile, route, goal)
     invariant is_nearer_by(@water.forest.grid, passages, tile, goal, route.size)
+
+    proof saves_no_more(@water.forest.grid, passages, tile, goal, route.size, Distance {
+      steps: @water.forest.grid.size,
+    })
 
     route.push(tile)
     tile = try came_from[tile]

@@ -70,6 +70,7 @@ fn Search.new(grid: Grid, passages: [Passage]) -> Search {
   proved require passages.size == grid.size
   claim result.is_sound(grid, passages) and result.has_sources(passages)
   claim result.is_tree(grid, passages) and result.is_in_order() and result.is_no_deeper(0)
+  claim result.is_counted()
 
   var search = Search {
     came_from: List.filled(grid.size, none),
@@ -86,14 +87,15 @@ fn Search.new(grid: Grid, passages: [Passage]) -> Search {
 fn Search.look_around(edit self, grid: Grid, passages: [Passage], from: Int) {
   proved require @is_sound(grid, passages) and @queue.has(from)
   proved require @has_sources(passages) and @is_tree(grid, passages) and @is_in_order()
-  proved require @is_no_deeper(@depths[from] + 1)
+  proved require @is_no_deeper(@depths[from] + 1) and @is_counted()
+  claim @is_counted()
   claim @is_sound(grid, passages) and @extends(old self) and @has_looked(grid, passages, from)
   claim @is_tree(grid, passages) and @is_in_order() and @is_no_deeper(@depths[from] + 1)
 
   if not passages[from].leads_on() { return }
   for to in grid.neighbors(from) {
     invariant @is_sound(grid, passages) and @extends(old self)
-    invariant @is_no_deeper(@depths[from] + 1)
+    invariant @is_no_deeper(@depths[from] + 1) and @is_counted()
 
     if @came_from[to] is none and passages[to] != :closed {
       proof reaches_neighbor(grid, passages, from, to)
@@ -112,6 +114,10 @@ pub fn ways(grid: Grid, passages: [Passage]) -> List<Int?> {
     if result[tile] is not none { is_reached(grid, passages, tile) }
   }
 
+  claim every tile in 0..grid.size {
+    if result[tile] is not none { is_within(grid, passages, tile, grid.size) }
+  }
+
   claim encloses(grid, passages, result.map(from => from is not none))
   claim every tile in 0..grid.size {
     if result[tile] is some(from) and passages[tile] != :source {
@@ -123,6 +129,9 @@ pub fn ways(grid: Grid, passages: [Passage]) -> List<Int?> {
 
   var search = Search(grid, passages), done = 0
   while done < search.queue.size {
+    decreases grid.size - done
+    invariant search.is_counted()
+
     // The front of the queue has been looked round, so once that's all of it, nothing is left to
     // find.
     invariant search.is_sound(grid, passages) and search.has_sources(passages)
@@ -140,6 +149,7 @@ pub fn ways(grid: Grid, passages: [Passage]) -> List<Int?> {
   }
 
   proof finds_shortest_ways(search, grid, passages)
+  proof finds_within_size(search, grid, passages)
   search.came_from
 }
 

@@ -48,3 +48,16 @@ spec fn is_nearer_by(grid: Grid, passages: [Passage], near: Int, far: Int, saved
     }
   }
 }
+
+// No more steps can be saved than the whole way takes.
+proof fn saves_no_more(
+  grid: Grid,
+  passages: [Passage],
+  near: Int,
+  far: Int,
+  saved: Int,
+  whole: Distance,
+) {
+  require is_nearer_by(grid, passages, near, far, saved)
+  claim if spread.is_within(grid, passages, far, whole.steps) { saved <= whole.steps }
+}

@@ -10,6 +10,11 @@ spec fn Search.is_sound(self, grid: Grid, passages: [Passage]) -> Bool {
     })
 }
 
+// No tile is in the queue twice, so the search comes to an end.
+spec fn Search.is_counted(self) -> Bool {
+  @queue.size == @came_from.count(from => from is not none)
+}
+
 spec fn Search.has_sources(self, passages: [Passage]) -> Bool {
   every tile in 0..passages.size {
     if passages[tile] == :source { @came_from[tile] is not none }
@@ -120,6 +125,15 @@ proof fn finds_shortest_ways(search: Search, grid: Grid, passages: [Passage]) {
     }
   } by {
     finds_shortest_way(search, grid, passages, tile)
+  }
+}
+
+proof fn finds_within_size(search: Search, grid: Grid, passages: [Passage]) {
+  require search.is_finished(grid, passages) and search.is_counted()
+  claim every tile in 0..grid.size {
+    if search.came_from[tile] is not none { is_within(grid, passages, tile, grid.size) }
+  } by {
+    more_steps_reach_too(grid, passages, search.depths[tile], grid.size)
   }
 }
 
