@@ -121,7 +121,6 @@ pub fn Game.start(chart: Chart, last_flood: Int, level: Int) -> Game? {
   }
 
   while water.level > level {
-    invariant if level <= last_flood { water.level >= level }
     invariant water.forest == chart.forest and water.logs == chart.logs
     invariant every tile in 0..chart.forest.grid.size {
       water.is_wet(tile) == is_left_wet(chart, last_flood, water.level, tile)

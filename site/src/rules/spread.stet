@@ -129,6 +129,7 @@ pub fn ways(grid: Grid, passages: [Passage]) -> List<Int?> {
 
   var search = Search(grid, passages), done = 0
   while done < search.queue.size {
+    // The queue is never longer than the forest has tiles, so the search ends.
     decreases grid.size - done
     invariant search.is_counted()
 

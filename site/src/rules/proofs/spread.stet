@@ -10,7 +10,7 @@ spec fn Search.is_sound(self, grid: Grid, passages: [Passage]) -> Bool {
     })
 }
 
-// No tile is in the queue twice, so the search comes to an end.
+// The queue has one place for each tile that has been found.
 spec fn Search.is_counted(self) -> Bool {
   @queue.size == @came_from.count(from => from is not none)
 }
