@@ -10,6 +10,19 @@ There are twelve forests. The first eight each teach something, and the last fou
 
 It's written in Stet, whose pages are experimental. It has been tried only in Chromium.
 
+## Questions for the owner
+
+The brief doesn't settle these.
+
+- **Should an attempt outlast a reload?** Now it's lost, without a warning, on a reload or on opening
+  another forest. It could be saved for each forest, with a rule for two tabs that play the same one.
+- **Is a dolphin stranded if she has water, but can no longer get home?** Now she isn't. Such a change is
+  allowed, in six of the forests, and Hint says so and Undo takes it back. It could be refused, which
+  would give much of each puzzle away.
+- **Should a click's route go round the waiting calf?** Now it takes the shortest way, and collects the
+  calf if that's on it. That never hurts in the twelve forests. In one whose calf had to stay put to stop
+  a log, a click on a hint's ring could lose the game, so a test rules such forests out.
+
 ## Playing
 
 Click or tap the water to swim, or use the arrow keys. **W** raises the river and **S** lowers it.
@@ -51,6 +64,8 @@ These hold for every forest that could be drawn, and every order of moves.
   rise brings water to no other tile, and takes none away.
 - **A pool** is exactly as high as its lowest rim, counting dams: its water has a way out to the channel
   at its own height, and none below that. A fall takes water only from tiles that have a way out.
+- **Banks and dams hold.** The river stays out of a hollow until it tops the ground round it. As it falls,
+  a hollow keeps its water up to that ground, or to one level more where a log lies on it.
 - **A log** is always below any branch on its tile. One that a branch holds down doesn't move, and none
   drifts onto a tile whose branch the water has reached. Logs are never on each other or on a dolphin,
   even on their way.
@@ -68,16 +83,19 @@ These hold for every forest that could be drawn, and every order of moves.
   or a dolphin or a log has no room.
 - **A game is won** just when both dolphins are on one tile of the main channel.
 - **The forecast** marks just the dolphins that a change would strand. Each log that the change would
-  move has a trail, which has that log's tiles and no others, and begins and ends where it does.
+  move has a trail, which has that log's tiles and no others, and begins and ends where it does. A log
+  that never leaves its tile has none.
 - **The playback** is given only a course that ends where the logs are, and never crosses a dolphin.
 - **A score** is saved only for a game that's won. Recording it never loses a best score, makes one worse,
   or changes another forest's. The stars are as given above.
 
 Where the proofs stop:
 
-- They're about calls that return. None says that a search ends, or that the code never panics.
-- The claims use the code's own definitions of which ground lets water by, and how high a dam is. Those
-  are only tested, by examples and against a separate model in which water seeps.
+- They're about calls that return. Starting a forest, a change and finding a route are proved to end, but
+  the search for a hint isn't. Nothing says that the code never panics.
+- The claims on the river and the pools use the code's own definitions of which ground lets water by, and
+  how high a dam is. The one on banks and dams doesn't, and shows that those hold back at least what they
+  should. That they hold back no more is only tested, by examples and against a model in which water seeps.
 - They end at the rules' answers. That the page passes on the right tile, course or forest's name, and
   draws what it's given, is only tested. So are undo and restart, and what the browser keeps.
 
@@ -87,16 +105,16 @@ Where the proofs stop:
   fewest changes, and "There's no way to win from here" is said just when that's so. The answers come from
   a search of every stroke and change. The solver is compared with it in small generated forests too.
 - That each par is the fewest possible, by such a search, and that following the hints wins in par.
-- That in the twelve forests no current runs in a ring, or onto the waiting calf. With the calf in a
-  current, a hint could need the mother to go round it, which the route to a click doesn't do.
+- That in the twelve forests no current runs in a ring, or onto the waiting calf.
 - Reading the charts, including which mark is which arrow.
 - That the playback will end on the game that's being played, after every event of the page tests.
-- The page: its controls, messages, dialogs, saving from two tabs, and layout on small screens.
+- The page: its controls, messages, dialogs, saving from two tabs, and layout on small screens. In the
+  last forest, the keyboard is told the same of every tile as the pointer is.
 - The picture, by reading back pixels of the water, logs, dolphins, arrows, tags and guides.
 
-The sounds and the scenery have no tests, and nobody has listened to the sounds. Nor do tests read the
-digits that are painted on the canvas. A screen reader is given the messages and the dolphins' places,
-which isn't enough to solve a forest without seeing it.
+The sounds and the scenery have no tests, and nobody has listened to the sounds. Tests see that each
+height has a digit on the canvas, but don't read it. A screen reader is given the messages, the dolphins'
+places and each tile that's looked at, but not where a hint's ring is. Nobody has tried one.
 
 ## The code
 
