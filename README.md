@@ -3,25 +3,13 @@
 A puzzle in a web page. Raise and lower the river over a forest, float logs into place as dams, and
 bring a pink dolphin to her calf and both back to the main channel, in as few changes as you can.
 There are twelve forests. The first eight each teach something, and the last four put it together.
+Players can make more, and send them to each other as links.
 
     stet run --watch    # serves it at http://127.0.0.1:8080
     stet test           # the page tests need Chromium
     stet release        # writes the site to site/dist
 
 It's written in Stet, whose pages are experimental. It has been tried only in Chromium.
-
-## Questions for the owner
-
-The brief doesn't settle these.
-
-- **Should an attempt outlast a reload?** Now it's lost, without a warning, on a reload or on opening
-  another forest. It could be saved for each forest, with a rule for two tabs that play the same one.
-- **Is a dolphin stranded if she has water, but can no longer get home?** Now she isn't. Such a change is
-  allowed, in six of the forests, and Hint says so and Undo takes it back. It could be refused, which
-  would give much of each puzzle away.
-- **Should a click's route go round the waiting calf?** Now it takes the shortest way, and collects the
-  calf if that's on it. That never hurts in the twelve forests. In one whose calf had to stay put to stop
-  a log, a click on a hint's ring could lose the game, so a test rules such forests out.
 
 ## Playing
 
@@ -55,6 +43,40 @@ Where the brief is silent, the page decides like this:
 - A log that's aground is a dam one level high. It floats off once the river covers its tile, so it can
   hold a pool in but never keep the river out.
 - The calf waits until its mother swims onto its tile, and follows her from then on.
+- A click's route goes round the waiting calf, by the shortest such way. If there's none, or the calf is
+  clicked, it's the shortest way of all.
+- A change that leaves the dolphins water, but no way to win, is allowed. Hint says so.
+
+## Making a forest
+
+These always hold:
+
+- A forest that's offered for play can be won in its par and no fewer, and following the hints from its
+  start does so.
+- A shared link opens exactly the forest that was shared.
+- No saved forest or score is lost, except by the player's own editing or deleting.
+
+**My forests** is under Forests. It takes a new forest, of 12 columns by 9 rows, or a copy of any other.
+Each is saved as it's edited. A name has 1 to 40 characters.
+
+**The limits.** A tile's ground is the main channel, or has a height of 0 to 4. A branch is at 2 to 4, and
+at least two above the ground. A tile has at most one tree, log or dolphin, and a forest has at most four
+logs. The river's highest level is 2 to 4, and it starts at 1 to that. An edit that would break these, or
+remove a dolphin, is refused with its reason. Undo takes back an edit, or a whole drag.
+
+**The verdict** is "Par N", or the first of these that holds: there's no main channel, arrows run in a
+ring, a dolphin would start stranded, swimming alone wins, there's no way to win, or it's too tangled to
+check. Only a forest with a par can be played or shared. Off the best line of a made forest, a hint may
+say that it can't tell.
+
+**A best score** belongs to one made forest, with the tiles and levels that it had when it was won. It
+outlasts renaming, and never counts toward the twelve's 36 stars.
+
+**A link** holds a whole forest and its name. Opening it works out the par afresh, and saves nothing until
+Keep, which adds it to My forests once. One that's cut short, breaks the limits or has no par gets a message.
+
+**The picture** gives the main channel an edge and a label wherever it is. Trees and high ground never hide
+a dolphin, a log or the tile that's being edited.
 
 ## What's proved
 
