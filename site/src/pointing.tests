@@ -17,6 +17,16 @@ test "a click swims to the tile that's under the pointer" {
     == "The forest. The mother is at column 8, row 3, and the calf is with her."
 }
 
+test "a click beyond the calf leaves it waiting, and a click on it collects it" {
+  tab = open_game()
+  press_all(tab, "w w")
+  for column in [6, 8] { click_at(tab, pixel_of(tab, small_forest, column, 2, 2.65)) }
+  expect tab.name_of(canvas)
+    == "The forest. The mother is at column 9, row 3, and the calf is at column 8, row 3."
+  click_at(tab, pixel_of(tab, small_forest, 7, 2, 2.65))
+  expect tab.name_of(canvas).ends_with("the calf is with her.")
+}
+
 test "the swim ends as soon as both are in the channel" {
   tab = open_game()
   press_all(tab, "w w")

@@ -101,13 +101,20 @@ test "no current runs in a ring" {
   }
 }
 
-// A hint might then have the mother pass the calf by, and a click's route doesn't go round it.
+// A hint might then have the mother pass the calf by, which no forest's advice explains.
 test "no calf waits where it could stop a log" {
   start = puzzles[each(0..puzzles.size)].start()
   forest = start.water.forest
   for tile, place in forest.tiles {
     if place.current is some(direction) { expect forest.grid.step(tile, direction) != start.calf }
   }
+}
+
+test "in the first forest, it's four strokes from one side of the calf to the other" {
+  var attempt = puzzles[0].start()
+  for _ in 0..2 { _ = attempt.change(:rise) }
+  swim_to(edit attempt, 2 * 11 + 6)
+  expect attempt.route_to(2 * 11 + 8)?.size == 4
 }
 
 expect Set.of(puzzles.map(puzzle => puzzle.name)).size == puzzles.size

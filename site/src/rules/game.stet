@@ -264,33 +264,68 @@ pub fn swimming_range(water: Flood, from: Int) -> List<Bool> {
   spread.reached(water.forest.grid, swimming_ways(water, from))
 }
 
-// The tiles of a shortest swim to `goal`, leaving out the one that the mother is on.
+// The way that a click takes. It leaves a waiting calf alone if it can, since the calf may be
+// needed where it is, to stop a log.
 pub fn Game.route_to(self, goal: Int) -> List<Int>? {
   require @water.forest.grid.has(goal)
   claim terminates
   claim (result is not none) == can_reach(@water, @mother, goal)
   claim if result is some(route) { is_swim(@water, @mother, route, goal) }
 
-  // There's no swim that's shorter, and none at all if there's no route.
+  // If any swim goes round the waiting calf, so does the route, and no such swim is shorter.
   claim every other: List<Int> {
-    if is_swim(@water, @mother, other, goal) { result is some(route) and route.size <= other.size }
-  } by {
-    swim_is_within(@water, @mother, other, goal)
+    if @mother != @calf and is_swim(@water, @mother, other, goal) and not other.has(@calf) {
+      result is some(route) and not route.has(@calf) and route.size <= other.size
+    }
   }
 
-  passages = swimming_ways(@water, @mother)
-  came_from = spread.ways(@water.forest.grid, passages)
-  proof spread.stays_inside(@water.forest.grid, passages, came_from.map(from => from is not none))
+  // A route is the shortest of all swims, unless it's going round the waiting calf. There's no swim
+  // at all if there's no route.
+  claim every other: List<Int> {
+    if is_swim(@water, @mother, other, goal) {
+      result is some(route)
+        and (route.size <= other.size or (@mother != @calf and not route.has(@calf)))
+    }
+  }
+
+  if not @have_met() and shortest_swim(@water, @mother, goal, @calf) is some(detour) {
+    return detour
+  }
+
+  shortest_swim(@water, @mother, goal, none)
+}
+
+// The tiles of a shortest swim that keeps off `shunned`, leaving out the one that it starts from.
+fn shortest_swim(water: Flood, from: Int, goal: Int, shunned: Int?) -> List<Int>? {
+  require water.forest.grid.has(from) and water.forest.grid.has(goal) and shunned != from
+  claim terminates
+  claim (result is not none)
+    == spread.is_reached(water.forest.grid, swimming_ways(water, from, shunned), goal)
+  claim if result is some(route) {
+    is_swim(water, from, route, goal) and every tile in route { tile != shunned }
+  }
+
+  claim every other: List<Int> {
+    if is_swim(water, from, other, goal) and (every tile in other { tile != shunned }) {
+      result is some(route) and route.size <= other.size
+    }
+  } by {
+    swim_is_within(water, from, other, goal, shunned)
+  }
+
+  passages = swimming_ways(water, from, shunned)
+  came_from = spread.ways(water.forest.grid, passages)
+  proof spread.stays_inside(water.forest.grid, passages, came_from.map(way => way is not none))
 
   var route = List<Int>(), tile = goal
-  while tile != @mother {
-    decreases @water.forest.grid.size + 1 - route.size
+  while tile != from {
+    decreases water.forest.grid.size + 1 - route.size
     invariant if route.size > 0 { came_from[tile] is not none and came_from[goal] is not none }
-    invariant is_swim_backward(@water, tile, route, goal)
-    invariant is_nearer_by(@water.forest.grid, passages, tile, goal, route.size)
+    invariant is_swim_backward(water, tile, route, goal)
+    invariant is_nearer_by(water.forest.grid, passages, tile, goal, route.size)
 
-    proof saves_no_more(@water.forest.grid, passages, tile, goal, route.size, Distance {
-      steps: @water.forest.grid.size,
+    proof saves_no_more(water.forest.grid, passages, tile, goal, route.size, Distance {
+      steps: water.forest.grid.size,
     })
 
     route.push(tile)
@@ -300,10 +335,10 @@ pub fn Game.route_to(self, goal: Int) -> List<Int>? {
   route.reversed()
 }
 
-fn swimming_ways(water: Flood, from: Int) -> List<Passage> {
+fn swimming_ways(water: Flood, from: Int, shunned: Int? = none) -> List<Passage> {
   List.filled_by(water.forest.grid.size, tile => if tile == from {
     :source
-  } else if can_swim(water, tile) {
+  } else if tile != shunned and can_swim(water, tile) {
     :open
   } else {
     :closed

@@ -17,6 +17,12 @@ test "a route takes the shorter way round, and there's none to a tile that she c
   expect game.route_to(each(5, 6)) is none
 }
 
+test "a route goes round the waiting calf, unless it's the goal or there's no other way" {
+  open = game_of("0~M 0C 0\n0 0 0")
+  expect open.route_to(2) == some([3, 4, 5, 2]) and open.route_to(1) == some([1])
+  expect game_of("0~M 0C 0\n0 0T 0").route_to(2) == some([1, 2])
+}
+
 test "she passes under a branch only at low water" {
   var game = game_of("0~M 0/2 0C", level: 2)
   expect swimming_range(game.water, 0) == [true, false, false]

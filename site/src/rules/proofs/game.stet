@@ -17,15 +17,15 @@ proof fn outlet_gives_headroom(water: Flood, tile: Int) {
   }
 }
 
-proof fn swim_is_within(water: Flood, from: Int, route: [Int], to: Int) {
+proof fn swim_is_within(water: Flood, from: Int, route: [Int], to: Int, shunned: Int?) {
   require water.forest.grid.has(from)
-  claim if is_swim(water, from, route, to) {
-    spread.is_within(water.forest.grid, swimming_ways(water, from), to, route.size)
+  claim if is_swim(water, from, route, to) and (every tile in route { tile != shunned }) {
+    spread.is_within(water.forest.grid, swimming_ways(water, from, shunned), to, route.size)
   }
 
   if route.size > 0 {
     earlier = route[..route.size - 1]
-    swim_is_within(water, from, earlier, earlier.last() else from)
+    swim_is_within(water, from, earlier, earlier.last() else from, shunned)
   }
 }
 
