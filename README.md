@@ -66,7 +66,8 @@ remove a dolphin, is refused with its reason. Undo takes back an edit, or a whol
 
 **The verdict** is "Par N", or the first of these that holds: there's no main channel, arrows run in a
 ring, a dolphin would start stranded, swimming alone wins, there's no way to win, or it's too tangled to
-check. Only a forest with a par can be played or shared. Off the best line of a made forest, a hint may
+check. That's when the search would have to go on from more than 2,000 positions, on any device. A position
+is the water, the logs, the stretch that the mother can swim in, and whether the calf is waiting. Only a forest with a par can be played or shared. Off the best line of a made forest, a hint may
 say that it can't tell.
 
 **A best score** belongs to one made forest, with the tiles and levels that it had when it was won. It

@@ -26,6 +26,7 @@ pub fn hint(advice: Hint, mother: Int) -> Text {
     :fetch_calf => "The way is open. Swim to your calf."
     :swim_home(_) => "The way is open. Swim to the ring."
     :dead_end => "There's no way to win from here. Undo a change or two."
+    :cannot_tell => "It's too tangled to tell from here. Undo a change or two, and ask again."
     :change(move) => {
       verb = if move.tide == :rise { "raise" } else { "lower" }
       if move.tile == mother {

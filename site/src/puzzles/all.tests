@@ -1,6 +1,6 @@
 import ../rules/drift
 import ../rules/game { Game, Tide }
-import ../rules/helpers { Survey, swim_to }
+import ../rules/helpers { Survey, follow_hints, swim_to }
 import ../rules/solver
 
 // Tries everything that a player could do, one stroke at a time, with none of the solver's
@@ -37,20 +37,23 @@ test "no way of playing beats a forest's par" {
 test "following the hints wins in par" {
   set_time_limit(120s)
   puzzle = puzzles[each(0..puzzles.size)]
-  var attempt = puzzle.start()
-  while not attempt.is_won() {
-    match solver.hint(attempt) {
-      :fetch_calf => swim_to(edit attempt, copy attempt.calf)
-      :swim_home(tile) => swim_to(edit attempt, tile)
-      :change(move) => {
-        swim_to(edit attempt, move.tile)
-        _ = attempt.change(move.tide)
-      }
-      :dead_end => panic("the hints led to a dead end")
+  expect follow_hints(puzzle.start()) == puzzle.par
+}
+
+test "the hints win in par even if the search only just kept within its limit at the start" {
+  set_time_limit(120s)
+  puzzle = puzzles[each(0..puzzles.size)]
+  var too_few = 0, enough = solver.most_positions
+  while enough - too_few > 1 {
+    limit = (too_few + enough) / 2
+    if solver.hint(puzzle.start(), limit: limit) == :cannot_tell {
+      too_few = limit
+    } else {
+      enough = limit
     }
   }
 
-  expect attempt.changes == puzzle.par
+  expect follow_hints(puzzle.start(), limit: enough) == puzzle.par
 }
 
 // Does as the hint says, and expects to be as near to a win as any play could have got.
@@ -59,6 +62,7 @@ fn check_hint(survey: Survey, position: Game) {
   var attempt = copy position
   match solver.hint(position) {
     :dead_end => expect left is none
+    :cannot_tell => panic("a hint can always tell in these forests")
     :fetch_calf => {
       swim_to(edit attempt, position.calf)
       expect not position.have_met() and left is not none and survey.changes_left(attempt) == left

@@ -1,6 +1,7 @@
 import ./chart
 import ./flood { Flood }
 import ./game { Game, Tide }
+import ./solver
 
 pub fn flood_of(rows: Str) -> Flood {
   drawn = chart.read(rows, 5) catch _ { panic("the chart is wrong") }
@@ -100,4 +101,21 @@ pub fn swim_to(edit attempt: Game, goal: Int) {
   for tile in attempt.route_to(goal) else panic("a hint points out of reach") {
     if not attempt.is_won() { expect attempt.swim(tile) }
   }
+}
+
+// Does as the hints say until the game is won, and gives the changes that it took.
+pub fn follow_hints(take attempt: Game, limit: Int = solver.most_positions) -> Int {
+  while not attempt.is_won() {
+    match solver.hint(attempt, limit: limit) {
+      :fetch_calf => swim_to(edit attempt, copy attempt.calf)
+      :swim_home(tile) => swim_to(edit attempt, tile)
+      :change(move) => {
+        swim_to(edit attempt, move.tile)
+        _ = attempt.change(move.tide) catch _ { panic("a hint's change was refused") }
+      }
+      :dead_end | :cannot_tell => panic("the hints gave out")
+    }
+  }
+
+  attempt.changes
 }

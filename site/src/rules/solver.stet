@@ -68,8 +68,13 @@ fn is_in_current(forest: Forest, tile: Int) -> Bool {
     .any(from => forest.tiles[from].current is some(way) and forest.grid.step(from, way) == tile)
 }
 
-fn Position.is_way_home(self) -> Bool {
-  @waiting_calf is none and @tiles().any(tile => @water.forest.tiles[tile].is_channel)
+fn Position.can_win_by_swimming(self) -> Bool {
+  if @waiting_calf is some(calf) and not @range[calf] { return false }
+  for tile, is_in_range in game.swimming_range(@water, @mother) {
+    if is_in_range and @water.forest.tiles[tile].is_channel { return true }
+  }
+
+  false
 }
 
 // The nearest come first, so that a hint never sends the mother further than it has to.
@@ -100,34 +105,63 @@ fn Position.after(self, tide: Tide, fetches_calf_first: Bool) -> List<Position> 
   found
 }
 
+// Every position that one more change leads to.
+fn Position.successors(take self) -> List<Position> {
+  var found = List<Position>()
+  waiting_calf = copy @waiting_calf
+  for position in @choices() {
+    for tide in Tide.all {
+      found.append(position.after(tide, position.waiting_calf != waiting_calf))
+    }
+  }
+
+  found
+}
+
+// The search goes on from no more positions than this. It's a count and not a time, so that every
+// device gives the same answer.
+pub const most_positions = 2000
+
+pub data TooTangled {}
+
 // This is none at a dead end, and empty if the rest is only swimming.
-pub fn solve(attempt: Game) -> List<Move>? {
+//
+// Whether it finds a win depends only on how many positions take fewer changes than the win does,
+// and not on the order that they come in. Each move of the best line leaves fewer of those, so a
+// search that succeeds at the start goes on succeeding for whoever follows the hints.
+pub fn solve(attempt: Game, limit: Int = most_positions) -> List<Move>? {
   start = Position.of(attempt)
-  var seen = Set.of([start.key()]), queue = Deque<Position>()
-  queue.push_back(start)
-  while queue.pop_front() is some(arrival) {
-    waiting_calf = copy arrival.waiting_calf
-    for position in arrival.choices() {
-      if position.is_way_home() { return position.moves }
-      has_fetched = position.waiting_calf != waiting_calf
-      for tide in Tide.all {
-        for next in position.after(tide, has_fetched) {
-          key = next.key()
-          if seen.has(key) { continue }
-          seen.add(key)
-          queue.push_back(next)
+  if start.can_win_by_swimming() { return some([]) }
+  var seen = Set.of([start.key()]), frontier: List<Position> = [start]
+  while not frontier.is_empty() {
+    var further = List<Position>(), is_past_limit = false
+    for arrival in take frontier {
+      for next in arrival.successors() {
+        key = next.key()
+        if seen.has(key) { continue }
+        if next.can_win_by_swimming() { return next.moves }
+        if seen.size >= limit {
+          is_past_limit = true
+          continue
         }
+
+        seen.add(key)
+        further.push(next)
       }
     }
+
+    if is_past_limit { fail TooTangled {} }
+    frontier = further
   }
 
   none
 }
 
-pub type Hint = fetch_calf | swim_home(Int) | change(Move) | dead_end
+pub type Hint = fetch_calf | swim_home(Int) | change(Move) | dead_end | cannot_tell
 
-pub fn hint(attempt: Game) -> Hint {
-  moves = solve(attempt) else return :dead_end
+pub fn hint(attempt: Game, limit: Int = most_positions) -> Hint {
+  found = solve(attempt, limit: limit) catch _ { return :cannot_tell }
+  moves = found else return :dead_end
   if moves.first() is some(move) {
     return if move.fetches_calf_first { :fetch_calf } else { :change(move) }
   }

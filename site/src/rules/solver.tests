@@ -1,7 +1,7 @@
 import ./chart { Chart }
 import ./forest { Forest, Tile }
 import ./grid { Direction, Grid }
-import ./helpers { Survey, game_of }
+import ./helpers { Survey, follow_hints, game_of }
 
 test "nothing needs changing if the calf can be reached already" {
   var attempt = game_of("0~M 0 0C")
@@ -69,6 +69,13 @@ test "a calf that the only way in would trap under a branch is a dead end" {
   expect hint(game_of("0~M 1 0C/2", last_flood: 2)) == :dead_end
 }
 
+test "a search that passes its limit says so, and doesn't call it a dead end" {
+  attempt = game_of("0~M 2 0C", last_flood: 3)
+  expect solve(attempt, limit: 1) fails TooTangled {}
+  expect hint(attempt, limit: 1) == :cannot_tell
+  expect solve(attempt, limit: 2)?.size == 2
+}
+
 type Ground = Int where 0 <= it <= 2
 type Spot = Int where 0 <= it < 12
 type Feature = tree | branch
@@ -117,4 +124,20 @@ test "in any small forest, the solver needs as many changes as the best play doe
   for position in survey.positions {
     expect solve(position).map(moves => moves.size) == survey.changes_left(position)
   }
+}
+
+// The fewest positions that the search has to be allowed, to give any answer.
+fn tightest_limit(attempt: Game) -> Int {
+  var limit = 1
+  while hint(attempt, limit: limit) == :cannot_tell { limit += 1 }
+  limit
+}
+
+test "a limit never changes the answer, and if it's enough at the start, it is for every hint" (
+  sketch: Sketch,
+) {
+  start = sketch.start()
+  limit = tightest_limit(start)
+  expect solve(start, limit: limit) == solve(start)
+  if solve(start) is some(moves) { expect follow_hints(start, limit: limit) == moves.size }
 }
