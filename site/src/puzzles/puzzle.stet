@@ -1,5 +1,6 @@
 import ../picture/hour { Hour }
-import ../rules/chart
+import ../rules/chart { Chart }
+import ../rules/design { Design }
 import ../rules/forest { Height }
 import ../rules/game { Game }
 
@@ -15,8 +16,15 @@ pub data Puzzle {
   chart: Text,
 }
 
+fn Puzzle.drawn(self) -> Chart {
+  chart.read(@chart, @highest_level) catch _ { panic("a puzzle's chart can't be read") }
+}
+
 // Every forest begins as last year's flood left it, with its pools full.
 pub fn Puzzle.start(self) -> Game {
-  drawn = chart.read(@chart, @highest_level) catch _ { panic("a puzzle's chart can't be read") }
-  Game.start(drawn, @highest_level, @level) else panic("a puzzle starts with a dolphin stranded")
+  Game.start(@drawn(), @highest_level, @level) else panic("a puzzle starts with a dolphin stranded")
+}
+
+pub fn Puzzle.design(self) -> Design {
+  Design.from_chart(@drawn(), @level) else panic("a puzzle breaks the maker's limits")
 }

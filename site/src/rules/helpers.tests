@@ -1,4 +1,6 @@
+import ../puzzles/all { puzzles }
 import ./chart
+import ./design { Design }
 import ./flood { Flood }
 import ./game { Game, Tide }
 import ./solver
@@ -18,6 +20,13 @@ pub fn game_of(rows: Str, level: Int = 1, last_flood: Int = 1) -> Game {
   drawn = chart.read(rows, 4) catch _ { panic("the chart is wrong") }
   Game.start(drawn, max(last_flood, level), level) else panic("the forest can't start like that")
 }
+
+pub fn copy_of(name: Str) -> Design {
+  (puzzles.first_where(puzzle => puzzle.name == name) else panic("there's no such forest")).design()
+}
+
+// The tile in this column and row, counted from 1 as a player does.
+pub fn at(made: Design, column: Int, row: Int) -> Int { (row - 1) * made.extent.columns + column - 1 }
 
 type Key = (List<Int>, List<Int>, Int, Int)
 
