@@ -1,8 +1,9 @@
 // A forest as its maker has it. It's always within the limits, but it may be far from playable.
 import json { Json }
 import ./chart { Chart }
+import ./flood { Flood }
 import ./forest { Forest, Tile }
-import ./game { Dolphin }
+import ./game { Dolphin, Game }
 import ./grid { Direction, Grid }
 
 pub const most_logs = 4
@@ -134,6 +135,14 @@ pub fn Design.chart(self) -> Chart {
     calf: @tile_of(:calf),
   }
 }
+
+// Like the twelve, it begins as a flood to its highest level has left it.
+pub fn Design.water(self) -> Flood {
+  game.starting_water(@chart(), @highest_level, @level) else panic("a design's levels suit it")
+}
+
+// This is none if a dolphin would start stranded.
+pub fn Design.start(self) -> Game? { Game.start(@chart(), @highest_level, @level) }
 
 fn Design.tile_of(self, dolphin: Thing) -> Int {
   @cells.find_where(cell => cell.thing == dolphin) else panic("a design has both dolphins")

@@ -19,7 +19,7 @@ pub fn can_drift_through(water: Flood, tile: Int) -> Bool {
 }
 
 // The tile that this one's arrow points at.
-pub spec fn pointed_at(forest: Forest, tile: Int) -> Int? {
+pub fn pointed_at(forest: Forest, tile: Int) -> Int? {
   if not forest.grid.has(tile) { return none }
   forest.grid.step(tile, try forest.tiles[tile].current)
 }
@@ -105,6 +105,30 @@ pub spec fn arrows_from(forest: Forest, tile: Int, limit: Int) -> Int {
 pub spec fn has_no_ring(forest: Forest) -> Bool {
   every tile in 0..forest.grid.size {
     arrows_from(forest, tile, forest.grid.size) < forest.grid.size
+  }
+}
+
+// A tile of some current that runs in a ring, whether or not a log could get round it.
+pub fn find_ring(forest: Forest) -> Int? {
+  claim (result is none) == has_no_ring(forest)
+
+  // After as many arrows as there are tiles, any that only lead into the ring have been left
+  // behind.
+  for source in 0..forest.grid.size {
+    if follow_arrows(forest, source, forest.grid.size) is some(tile) { return tile }
+  }
+
+  none
+}
+
+// Where this many arrows lead, or none if they give out sooner.
+fn follow_arrows(forest: Forest, tile: Int, count: Size) -> Int? {
+  claim (result is none) == (arrows_from(forest, tile, count) < count)
+
+  if count == 0 {
+    tile
+  } else {
+    follow_arrows(forest, try pointed_at(forest, tile), count - 1)
   }
 }
 

@@ -89,6 +89,43 @@ pub spec fn has_room_at_start(chart: Chart, last_flood: Int, level: Int, tile: I
 
 // A forest starts as an earlier flood has left it. That came up to `last_flood`, and went down to
 // `level`. The result is none if those levels don't suit the chart.
+pub fn starting_water(chart: Chart, last_flood: Int, level: Int) -> Flood? {
+  claim terminates
+  claim if result is some(water) {
+    water.forest == chart.forest
+      and water.logs == chart.logs
+      and water.level == level
+      and every tile in 0..chart.forest.grid.size {
+        water.is_wet(tile) == is_left_wet(chart, last_flood, level, tile)
+      }
+  }
+
+  claim if are_on_separate_tiles(chart.forest, chart.logs)
+      and lowest_level <= level <= last_flood <= chart.forest.highest_level {
+    result is not none
+  }
+
+  if not are_on_separate_tiles(chart.forest, chart.logs) { return none }
+  var water = Flood(Frozen.of(chart.forest), chart.logs)
+  while water.level < last_flood {
+    invariant every tile in 0..chart.forest.grid.size { water.is_wet(tile) == water.is_river[tile] }
+
+    water = try moved_water(water, :rise)
+  }
+
+  while water.level > level {
+    invariant water.forest == chart.forest and water.logs == chart.logs
+    invariant every tile in 0..chart.forest.grid.size {
+      water.is_wet(tile) == is_left_wet(chart, last_flood, water.level, tile)
+    }
+
+    water = try moved_water(water, :fall)
+  }
+
+  if water.level == level { water } else { none }
+}
+
+// The result is none if there's no such water, or it has no room for one of the dolphins.
 pub fn Game.start(chart: Chart, last_flood: Int, level: Int) -> Game? {
   claim terminates
   claim if result is some(start) {
@@ -112,28 +149,10 @@ pub fn Game.start(chart: Chart, last_flood: Int, level: Int) -> Game? {
     result is not none
   }
 
-  if not are_on_separate_tiles(chart.forest, chart.logs) { return none }
-  var water = Flood(Frozen.of(chart.forest), chart.logs)
-  while water.level < last_flood {
-    invariant every tile in 0..chart.forest.grid.size { water.is_wet(tile) == water.is_river[tile] }
-
-    water = try moved_water(water, :rise)
-  }
-
-  while water.level > level {
-    invariant water.forest == chart.forest and water.logs == chart.logs
-    invariant every tile in 0..chart.forest.grid.size {
-      water.is_wet(tile) == is_left_wet(chart, last_flood, water.level, tile)
-    }
-
-    water = try moved_water(water, :fall)
-  }
-
+  water = try starting_water(chart, last_flood, level)
   proof outlet_gives_headroom(water, chart.mother)
   proof outlet_gives_headroom(water, chart.calf)
-  if water.level != level or not can_swim(water, chart.mother) or not can_swim(water, chart.calf) {
-    return none
-  }
+  if not can_swim(water, chart.mother) or not can_swim(water, chart.calf) { return none }
 
   Game { water, mother: chart.mother, calf: chart.calf, changes: 0 }
 }

@@ -25,6 +25,43 @@ pub fn copy_of(name: Str) -> Design {
   (puzzles.first_where(puzzle => puzzle.name == name) else panic("there's no such forest")).design()
 }
 
+// Draws these rows in the north-west corner of a large forest, with bare high ground all round.
+pub fn design_of(rows: Str, highest_level: Int = 2, level: Int = 1) -> Design {
+  drawn = rows.lines().map(line => line.words().list())
+  padded = List.filled_by(9, row => List.filled_by(12, column => drawn.get(row)?.get(column) else "4").join(" "))
+  whole = chart.read(padded.join("\n"), highest_level) catch _ { panic("the chart is wrong") }
+  Design.from_chart(whole, level) else panic("the chart breaks the limits")
+}
+
+// It takes both dolphins to stop the logs, so the mother has to swim round her calf.
+pub fn two_logs() -> Design {
+  design_of("""
+    4   0   0    0
+    4   0   0ov  0
+    4   0M  0Cv  0
+    4   4   0v   0
+    0~  1   1    0
+    4   4   0^   0
+    4   4   0o^  4
+    """)
+}
+
+// Four logs ride one long current, and can be stopped almost anywhere along it.
+pub fn tangle() -> Design {
+  rows = """
+    0o> 0>  0o> 0> 0> 0> 0> 0> 1> 0> 0> 0v
+    0v  2o< 2<  0< 0< 0< 0< 0< 0< 0< 0< 0<
+    1>  1o> 0>  0> 0> 0> 0> 0> 2> 0> 0> 0v
+    0v  0<  0<  0< 1< 1< 0< 0< 1< 0< 0< 0<
+    0>  1>  0>  1> 0> 0> 0> 0> 0> 0> 0> 0v
+    0v  2<  1<  0< 0< 1< 1< 0< 2< 0< 0< 0<
+    0>  0>  0>  0> 1> 1> 1> 0> 1> 0> 0> 1v
+    0~M 1<  0<  2< 1< 0< 1< 2< 0< 2< 2< 4
+    0~  0~  0~  0~ 0~ 0~ 0~ 0~ 0~ 0~ 4  0~C
+    """
+  design_of(rows, highest_level: 4)
+}
+
 // The tile in this column and row, counted from 1 as a player does.
 pub fn at(made: Design, column: Int, row: Int) -> Int { (row - 1) * made.extent.columns + column - 1 }
 

@@ -1,0 +1,44 @@
+// Whether a made forest is fit to play, and if it is, its par.
+import ./design { Design }
+import ./drift
+import ./game { Dolphin, can_swim }
+import ./solver
+
+// Of the faults, the verdict is the first that the forest has.
+pub type Verdict =
+  | par(Int)
+  | no_channel
+  | ring(tile: Int)
+  | stranded(Dolphin)
+  | swimming_wins
+  | no_way
+  | too_tangled
+
+pub fn Verdict.as_par(self) -> Int? {
+  if self is :par(changes) { changes } else { none }
+}
+
+pub fn judge(made: Design) -> Verdict {
+  spec has_channel = any cell in made.cells { cell.ground == :channel }
+  spec is_sound = has_channel and drift.has_no_ring(made.chart().forest)
+
+  claim (result == :no_channel) == not has_channel
+  claim (result is :ring(_)) == (has_channel and not is_sound)
+  claim (result is :stranded(_)) == (is_sound and made.start() is none)
+  claim if result is :stranded(who) {
+    not can_swim(made.water(), if who == :mother { made.chart().mother } else { made.chart().calf })
+  }
+
+  // A forest that has a par can be started, needs a change, and has logs that come to rest.
+  claim if result is :par(changes) { changes >= 1 and is_sound and made.start() is not none }
+
+  drawn = made.chart()
+  if not made.cells.any(cell => cell.ground == :channel) { return :no_channel }
+  if drift.find_ring(drawn.forest) is some(tile) { return :ring(tile) }
+  start = made.start()
+    else return :stranded(if can_swim(made.water(), drawn.mother) { :calf } else { :mother })
+
+  found = solver.solve(start) catch _ { return :too_tangled }
+  moves = found else return :no_way
+  if moves.is_empty() { :swimming_wins } else { :par(moves.size) }
+}
