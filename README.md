@@ -75,6 +75,16 @@ outlasts renaming, and never counts toward the twelve's 36 stars.
 
 **A link** holds a whole forest and its name. Opening it works out the par afresh, and saves nothing until
 Keep, which adds it to My forests once. One that's cut short, breaks the limits or has no par gets a message.
+It's the page's address, and then `#forest=NAME.` and these, with nothing between them:
+
+| | |
+|-|-|
+| The size | `L` for 12 columns by 9 rows, or `S` for 11 by 8, which some of the twelve are |
+| The levels | A digit for the highest, and then one for the start |
+| The land | A letter for each tile, row by row from the north-west. Counting `a` as 0, it's the ground + 6 × the branch. The grounds are the main channel and then heights 0 to 4, and the branches are none, 2, 3 and 4 |
+| What's on it | Another letter for each tile: what's there + 5 × the current. Those are nothing, a tree, a log, the mother and the calf, and none, north, east, south and west |
+
+NAME is the name's UTF-8, in URL-safe base64 with no padding.
 
 **The picture** gives the main channel an edge and a label wherever it is. Trees and high ground never hide
 a dolphin, a log or the tile that's being edited.

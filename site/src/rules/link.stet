@@ -1,0 +1,77 @@
+// The part of a link that follows its #. README.md gives the form.
+//
+// The tiles come last, and their number is fixed, so a link that's cut short can't pass for
+// another.
+import codec
+import ./design { BranchHeight, Cell, Design, Extent, Ground, Thing }
+import ./grid { Direction }
+import ./made { Made, Name }
+
+const opening = "forest="
+
+// Links that have been sent depend on the order of these four.
+const grounds: List<Ground> = [:channel, :land(0), :land(1), :land(2), :land(3), :land(4)]
+const branches: List<BranchHeight?> = [none, 2, 3, 4]
+const things: List<Thing> = [:nothing, :tree, :log, :mother, :calf]
+const currents: List<Direction?> = [none, :north, :east, :south, :west]
+
+table extent_letter(extent: Extent) -> u8 {
+  :small => 'S'
+  :large => 'L'
+}
+
+pub fn write(forest: Made) -> Text {
+  claim read(result) == forest
+
+  "{opening}{codec.base64_url(forest.name)}.{write_design(forest.design)}"
+}
+
+// This is none for anything that `write` wouldn't give.
+pub fn read(fragment: Str) -> Made? {
+  (name, some(letters)) = (try fragment.strip_prefix(opening)).cut_last('.') else return none
+  name_bytes = try codec.from_base64_exact(name, codec.base64_url_safe)
+  Made { name: try Name.of(try name_bytes.utf8()), design: try read_design(letters) }
+}
+
+fn write_design(made: Design) -> Text {
+  head: List<u8> = [extent_letter(made.extent), '0' + u8(made.highest_level), '0' + u8(made.level)]
+  letters =
+    head + made.cells.map(cell => land_letter(cell)) + made.cells.map(cell => top_letter(cell))
+  letters.utf8() else panic("the letters are ASCII")
+}
+
+fn read_design(letters: [u8]) -> Design? {
+  mark = try letters.first()
+  extent = try Extent.all.first_where(extent => extent_letter(extent) == mark)
+  size = extent.grid().size
+  if letters.size != 3 + 2 * size { return none }
+  var cells = List<Cell>()
+  for tile in 0..size {
+    cells.push(try read_cell(letters[3 + tile], letters[3 + size + tile]))
+  }
+
+  Design.of(extent, cells, Int(letters[1]) - '0', Int(letters[2]) - '0')
+}
+
+fn land_letter(cell: Cell) -> u8 {
+  'a' + u8(place_in(grounds, cell.ground) + grounds.size * place_in(branches, cell.branch))
+}
+
+fn top_letter(cell: Cell) -> u8 {
+  'a' + u8(place_in(things, cell.thing) + things.size * place_in(currents, cell.current))
+}
+
+fn place_in<T: Equal>(choices: [T], choice: T) -> Int {
+  choices.find(choice) else panic("every choice is listed")
+}
+
+fn read_cell(land_mark: u8, top_mark: u8) -> Cell? {
+  if land_mark is not 'a'..='x' or top_mark is not 'a'..='y' { return none }
+  (land, top) = (Int(land_mark - 'a'), Int(top_mark - 'a'))
+  Cell {
+    ground: grounds[land % grounds.size],
+    branch: branches[land / grounds.size],
+    current: currents[top / things.size],
+    thing: things[top % things.size],
+  }
+}
