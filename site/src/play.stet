@@ -28,7 +28,7 @@ var history = undo.History<Game>.new()
 tested claim @film.ending() == @attempt
 
 pub live puzzle = puzzles[@index]
-pub live scenery = Scenery(@puzzle.start().water.forest, @puzzle.hour)
+pub live scenery = Scenery.of(@puzzle.start(), @puzzle.hour)
 pub live can_undo = @history.can_undo()
 pub live can_restart = @attempt != @puzzle.start()
 

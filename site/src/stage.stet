@@ -85,7 +85,7 @@ fn paint_thumbnail(canvas: HTMLCanvasElement, puzzle: Puzzle) {
   start = puzzle.start()
   _ = await Window.next_frame()
   aim(canvas, pen, start.water.forest.grid)
-  (scenery, film) = (Scenery(start.water.forest, puzzle.hour), Reel(start))
+  (scenery, film) = (Scenery.of(start, puzzle.hour), Reel(start))
   for layer in Layer.all { scene.draw(pen, layer, scenery, film, Guides {}, 0.0) }
 }
 

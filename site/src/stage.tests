@@ -53,6 +53,28 @@ test "the log and the dolphins are drawn on their tiles" {
   expect is_pink(body_at(tab, 3, 6, 0.65)) and not is_pink(body_at(tab, 5, 8, 1.65))
 }
 
+// How many of these pixels are the pale blue of the channel's edge and label.
+fn channel_ink(tab: BrowserTab, from: Point, step: Point, count: Int) -> Int {
+  List
+    .filled_by(count, at => color_in(tab, :life, from + step * F64(at)))
+    .count(color => color.a > 230 and 200 < color.r < 240 and color.g > 230 and color.b > 240)
+}
+
+test "at every level the channel has an edge against other water, and its name is on it" {
+  set_time_limit(120s)
+  tab = open_forest("Over the Bank")
+  tab.set_reduced_motion(true)
+  for surface in [0.65, 1.65, 2.65] {
+    wait(2s)
+    (inlet, down) = (pixel_of(tab, small_forest, 3, 5, surface), point(0.0, 1.0))
+    expect channel_ink(tab, inlet + point(0.0, 15.0), down, 20) >= 2
+    expect channel_ink(tab, pixel_of(tab, small_forest, 3, 6, surface) + point(0.0, 15.0), down, 20)
+      == 0
+    expect channel_ink(tab, pixel_of(tab, small_forest, 6, 7, surface), point(2.0, 0.14), 30) >= 5
+    press_all(tab, "w")
+  }
+}
+
 test "pointing at Raise shows where the log would stop" {
   tab = open_forest("The Keystone")
   end = pixel_of(tab, large_forest, 3, 7, 1.65) + point(12.0, 0.0)

@@ -1,16 +1,16 @@
 // Puts the whole picture together, from the bottom up and from the back to the front.
 import browser
-import ../rules/forest { Forest }
-import ../rules/game { Dolphin }
+import ../rules/flood { Flood }
+import ../rules/game { Dolphin, Game }
 import ./branches { Branch }
 import ./brush { Pen }
+import ./channel { Channel }
 import ./dolphin { Pose }
 import ./flow
 import ./guides { Guides }
 import ./hour { Hour }
 import ./land { Terrace }
 import ./logs { Log }
-import ./outline { Outline }
 import ./plants { Plant }
 import ./reel { Reel }
 import ./space { extent_of, project }
@@ -21,19 +21,24 @@ import ./wildlife
 pub data Scenery {
   light: Hour,
   terraces: List<Terrace>,
-  channel: Outline,
+  channel: Channel,
   plants: List<Plant>,
   branches: List<Branch>,
 }
 
-pub fn Scenery.new(place: Forest, light: Hour) -> Scenery {
+pub fn Scenery.new(start: Flood, dolphins: [Int], light: Hour) -> Scenery {
+  place = start.forest
   Scenery {
     light,
     terraces: land.terraces_of(place),
-    channel: flow.channel_of(place),
+    channel: Channel(start, dolphins),
     plants: plants.plants_of(place),
     branches: branches.branches_of(place),
   }
+}
+
+pub fn Scenery.of(start: Game, light: Hour) -> Scenery {
+  Scenery(start.water, [start.mother, start.calf], light)
 }
 
 // The picture is three layers, so that the costly ones can be left alone while they don't change.
@@ -59,7 +64,7 @@ pub fn draw(pen: Pen, layer: Layer, scenery: Scenery, film: Reel, marks: Guides,
 fn draw_life(pen: Pen, scenery: Scenery, film: Reel, marks: Guides, time: F64) {
   waters = film.waters()
   water.draw_glints(pen, waters, time)
-  flow.draw_channel(pen, scenery.channel, waters, film.shown.have_met(), time)
+  channel.draw(pen, scenery.channel, waters, film.shown.have_met(), time)
   wildlife.draw_fish(pen, waters, time)
   flow.draw_currents(pen, waters, time)
   plants.draw_lilies(pen, waters, time)

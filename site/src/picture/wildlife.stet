@@ -4,9 +4,11 @@ import ./brush { Pen }
 import ./space { Point, extent_of, point, project, scatter }
 import ./water { Waters }
 
-// Fish are seen through the cut face of the main channel.
+// Fish are seen through the cut face of the main channel, if that runs all along the near edge.
 pub fn draw_fish(pen: Pen, waters: Waters, time: F64) {
-  extent = extent_of(waters.after.forest.grid)
+  land = waters.after.forest
+  if not land.tiles[land.grid.size - land.grid.width..].all(tile => tile.is_channel) { return }
+  extent = extent_of(land.grid)
   for index in 0..7 {
     journey = (time * (0.012 + 0.012 * scatter(index, 1)) + scatter(index, 2)).floor_mod(1.0)
     place = point(0.3 + journey * (extent.x - 0.6), extent.y)

@@ -1,0 +1,24 @@
+import ../rules/helpers { flood_of }
+
+fn labels_in(rows: Str, dolphins: [Int] = []) -> List<(Int, Int)> {
+  Channel(flood_of(rows), dolphins).labels.map(label => (label.first, label.length))
+}
+
+test "the label lies on the longest stretch of the channel that has nothing on it" {
+  rows = """
+    0~ 0~ 0~o 0~ 0~ 0~ 0~ 1
+    0M 0C 1   1  1  1  1  1
+    """
+  expect labels_in(rows) == [(3, 4)]
+  expect labels_in(rows, dolphins: [4, 5]) == [(0, 2)]
+}
+
+test "each piece of the channel has a label, even if there's a dolphin on all of it" {
+  rows = """
+    0~M 1  0~
+    0C  0~ 1
+    """
+  expect labels_in(rows, dolphins: [0]).sorted() == [(0, 1), (2, 1), (4, 1)]
+}
+
+expect labels_in("1 0~\n0~ 0~M\n0C 1") == [(2, 2)]
