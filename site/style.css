@@ -108,6 +108,7 @@ body {
 .heading h2 {
   margin: 0.15rem 0 0.5rem;
   font: 700 1.7rem / 1.2 var(--font-heading);
+  overflow-wrap: anywhere;
 }
 
 .advice {
@@ -315,6 +316,10 @@ body {
 @keyframes pop {
   from { opacity: 0; scale: 0.2 }
 }
+
+.brief { width: min(28rem, 92vw) }
+.game .brief h2 { font-size: 1.5rem }
+.brief p { margin: 0.6rem 0 0; color: var(--mist) }
 
 .atlas { width: min(58rem, 94vw); max-width: none }
 

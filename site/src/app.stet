@@ -1,4 +1,5 @@
 import widgets/tooltips
+import ./arrival { Arrival }
 import ./atlas { Atlas }
 import ./commands
 import ./help { Help }
@@ -22,6 +23,7 @@ view Page() {
       :help => <Help/>
       :victory => <Victory/>
     }
+    <Arrival/>
     <tooltips.Tooltips/>
   </main>
 }

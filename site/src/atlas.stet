@@ -7,6 +7,7 @@ import ./puzzles/all { puzzles }
 import ./rules/scores { most_stars }
 import ./screens
 import ./stage { Thumbnail }
+import ./venue { Venue }
 import ./victory { Stars }
 
 pub view Atlas() {
@@ -26,14 +27,14 @@ pub view Atlas() {
 
 view Card(index: Int) {
   live forest = puzzles[index]
-  live is_open = index == play.index
+  live is_open = play.here.origin == :given(index)
 
   // Choosing the forest that's already open goes back to it, and doesn't throw the attempt away.
   fn choose() {
     if @is_open and not play.attempt.is_won() {
       screens.close()
     } else {
-      screens.enter_forest(index)
+      screens.enter(Venue.given(index))
     }
   }
 

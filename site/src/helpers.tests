@@ -1,6 +1,9 @@
 import test_tabs { BrowserTab, css, open_blank_tab, open_tab, wait }
 import ./picture/space { Camera, Point, point, project }
+import ./rules/design { Design }
 import ./rules/grid { Grid }
+import ./rules/link
+import ./rules/made { Made, Name }
 
 // Every frame is really painted, so the tests ask for few of them.
 pub fn open_game() -> BrowserTab {
@@ -16,6 +19,18 @@ pub fn open_forest(name: Str) -> BrowserTab {
   tab.set_frame_rate(2)
   tab
 }
+
+pub fn link_to(drawn: Design, name: Name = "Boto") -> Text { "/#{link.write(Made { name, design: drawn })}" }
+
+// Opens an address, and gives the page time to work out a verdict.
+pub fn open_link(address: Str, browser: Str = "tab") -> BrowserTab {
+  tab = open_tab(address, browser: browser)
+  tab.set_frame_rate(2)
+  wait(200ms)
+  tab
+}
+
+pub fn heading(tab: BrowserTab) -> Text { tab.texts(css(".heading h2")).join("") }
 
 // Presses each of the keys, which have spaces between them.
 pub fn press_all(tab: BrowserTab, keys: Str) {

@@ -12,9 +12,14 @@ import ./words
 pub view Heading() {
   <header class="heading">
     <h1>"Dolphin " <span>"in the Flooded Forest"</span></h1>
-    <p class="place">"Forest {play.index + 1} of {puzzles.size}"</p>
-    <h2>{play.puzzle.name}</h2>
-    <p class="advice">{play.puzzle.advice}</p>
+    <p class="place">
+      match play.here.origin {
+        :given(index) => "Forest {index + 1} of {puzzles.size}"
+        :link(_) => "A shared forest"
+      }
+    </p>
+    <h2>{play.here.name}</h2>
+    <p class="advice">{play.here.advice}</p>
     if pointing.pointed is some(tile) {
       <p class="survey">{words.survey(play.attempt.water, tile)}</p>
     }
@@ -27,11 +32,11 @@ pub view Controls() {
     <TideButton tide={:rise}><Icon name={icons.chevrons_up}/>"Raise"<kbd>"W"</kbd></TideButton>
     <TideButton tide={:fall}><Icon name={icons.chevrons_down}/>"Lower"<kbd>"S"</kbd></TideButton>
     <dl class="tally">
-      <div class.over={play.attempt.changes > play.puzzle.par}>
+      <div class.over={play.attempt.changes > play.here.par}>
         <dt>"Changes"</dt>
         <dd id="changes">{play.attempt.changes}</dd>
       </div>
-      <div><dt>"Par"</dt><dd id="par">{play.puzzle.par}</dd></div>
+      <div><dt>"Par"</dt><dd id="par">{play.here.par}</dd></div>
     </dl>
     <div class="actions">
       <button disabled={not play.can_undo} on.click={play.step_back()}>
@@ -51,7 +56,7 @@ pub view Controls() {
 view TideButton(tide: Tide, children: view()) {
   <button
     class="tide tide-{tide.name}"
-    class.spent={not (1 <= play.attempt.water.level + tide.by <= play.puzzle.highest_level)}
+    class.spent={not (1 <= play.attempt.water.level + tide.by <= play.attempt.water.forest.highest_level)}
     aria-label={if tide == :rise { "Raise the river" } else { "Lower the river" }}
     disabled={play.attempt.is_won()}
     on.click={play.change(tide)}
@@ -65,7 +70,7 @@ view TideButton(tide: Tide, children: view()) {
 // A flood marker. Each band has the color of the ground that its level covers.
 view Gauge() {
   live level = play.attempt.water.level
-  live highest = play.puzzle.highest_level
+  live highest = play.attempt.water.forest.highest_level
 
   <div
     class="gauge"

@@ -1,13 +1,14 @@
 // The game that's being played, and everything that the player can do to it.
+import worker
 import extra/undo
 import ./picture/reel { Reel }
 import ./picture/scene { Scenery }
 import ./progress
-import ./puzzles/all { puzzles }
 import ./rules/game { Game, Refusal, Tide }
 import ./rules/grid { Direction }
 import ./rules/solver { Hint }
 import ./sound
+import ./venue { Venue }
 import ./words
 
 // What the page has to say about the last thing that the player tried.
@@ -16,10 +17,11 @@ pub type Notice =
   | looking(tile: Int)
   | blocked(tile: Int)
   | refused(Refusal, Tide)
+  | seeking_hint
   | hint(Hint)
 
-pub var index = progress.last_opened()
-pub var attempt = puzzles[@index].start()
+pub var here = Venue.given(progress.last_opened())
+pub var attempt = copy @here.start
 pub var film = Reel(@attempt)
 pub var notice = Notice.quiet
 var history = undo.History<Game>.new()
@@ -27,24 +29,24 @@ var history = undo.History<Game>.new()
 // The picture always comes to rest on the game that's being played.
 tested claim @film.ending() == @attempt
 
-pub live puzzle = puzzles[@index]
-pub live scenery = Scenery.of(@puzzle.start(), @puzzle.hour)
+pub live scenery = Scenery.of(@here.start, @here.hour)
 pub live can_undo = @history.can_undo()
-pub live can_restart = @attempt != @puzzle.start()
+pub live can_restart = @attempt != @here.start
 
 pub live message: Text = match @notice {
   :quiet => words.goal(@attempt)
   :looking(tile) => words.look(@attempt.water, tile)
   :blocked(tile) => words.obstacle(@attempt.water, tile)
   :refused(reason, tide) => words.refusal(reason, tide)
+  :seeking_hint => "Looking for a way…"
   :hint(advice) => words.hint(advice, @attempt.mother)
 }
 
-pub fn open(chosen: Int) {
-  @index = chosen
-  @attempt = @puzzle.start()
+pub fn open(take chosen: Venue) {
+  @here = chosen
+  @attempt = @here.start
   @history.clear()
-  progress.remember_opened(@puzzle.name)
+  if @here.origin is :given(_) { progress.remember_opened(@here.name) }
   cut()
 }
 
@@ -82,12 +84,14 @@ pub fn swim_to(goal: Int) {
   }
 
   // A hint stays up while she swims, until she has done what it says.
-  if @notice is not :hint(_) or @attempt.have_met() != had_met or @attempt.is_won() {
+  if @notice is not :seeking_hint | :hint(_)
+      or @attempt.have_met() != had_met
+      or @attempt.is_won() {
     @notice = :quiet
   }
 
   swum = copy @attempt
-  if swum.is_won() { progress.record_win(@puzzle.name, swum) }
+  if swum.is_won() and @here.origin is :given(_) { progress.record_win(@here.name, swum) }
 }
 
 // Looks one tile further, starting from the mother.
@@ -97,7 +101,18 @@ pub fn look(direction: Direction) {
 }
 
 pub fn ask_for_hint() {
-  if not @attempt.is_won() { @notice = :hint(solver.hint(@attempt)) }
+  if @attempt.is_won() { return }
+  @notice = if @here.origin is :given(_) { :hint(solver.hint(@attempt)) } else { :seeking_hint }
+}
+
+// A made forest's search may take seconds, so it's done as a verdict's is.
+task seek_hint {
+  run while @notice == :seeking_hint
+  restart on @attempt
+
+  position = copy @attempt
+  advice = await worker.run(() => solver.hint(position)) else solver.hint(position)
+  @notice = :hint(advice)
 }
 
 // Swimming is free, so a step back is a whole change of the river.
@@ -109,7 +124,7 @@ pub fn step_back() {
 pub fn restart() {
   if not @can_restart { return }
   @history.record(@attempt)
-  @attempt = @puzzle.start()
+  @attempt = @here.start
   cut()
 }
 

@@ -1,5 +1,7 @@
 // Which dialog is open over the game.
+import ./arrival
 import ./play
+import ./venue { Venue }
 
 pub type Screen = forest | atlas | help | victory
 
@@ -8,8 +10,9 @@ pub var current = Screen.forest
 pub fn show(screen: Screen) { @current = screen }
 pub fn close() { @current = :forest }
 
-pub fn enter_forest(index: Int) {
-  play.open(index)
+pub fn enter(take chosen: Venue) {
+  if chosen.origin is not :link(_) { arrival.forget_link() }
+  play.open(chosen)
   close()
 }
 

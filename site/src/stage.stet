@@ -10,6 +10,7 @@ import ./picture/water { Waters }
 import ./play
 import ./pointing
 import ./puzzles/puzzle { Puzzle }
+import ./rules/forest { Forest }
 import ./rules/grid { Grid }
 import ./words
 
@@ -30,7 +31,7 @@ pub view Stage() {
 }
 
 // All that a layer's look depends on. It's painted again whenever this changes.
-data Subject { size: Point, density: F64, forest: Int, waters: Waters?, frame: F64? }
+data Subject { size: Point, density: F64, forest: Frozen<Forest>, waters: Waters?, frame: F64? }
 
 fn keep_painted(canvas: HTMLCanvasElement, layer: Layer) {
   pen = canvas.get_context("2d") else return
@@ -40,7 +41,7 @@ fn keep_painted(canvas: HTMLCanvasElement, layer: Layer) {
     subject = Subject {
       size: size_of(canvas),
       density: density(),
-      forest: play.index,
+      forest: play.attempt.water.forest,
       waters: if layer == :ground { play.film.waters() } else { none },
       frame: if layer == :life { now } else { none },
     }
@@ -60,7 +61,7 @@ fn ambient_time(now: F64) -> F64 {
 pub view Backdrop() {
   <canvas
     id="backdrop"
-    key={play.puzzle.hour.name}
+    key={play.here.hour.name}
     aria-hidden="true"
     on.mount={await paint_backdrop(element)}
   ></canvas>
@@ -70,7 +71,7 @@ fn paint_backdrop(canvas: HTMLCanvasElement) {
   pen = canvas.get_context("2d") else return
   loop {
     wipe(canvas, pen)
-    backdrop.draw(pen, size_of(canvas), play.puzzle.hour)
+    backdrop.draw(pen, size_of(canvas), play.here.hour)
     await Window.wait_for(["resize"])
   }
 }

@@ -6,39 +6,48 @@ import ./progress
 import ./puzzles/all { puzzles }
 import ./rules/scores { most_stars }
 import ./screens
+import ./venue { Venue }
 import ./words
 
 pub view Victory() {
   live changes = play.attempt.changes
 
   <Dialog class="victory" aria-label="Home together" on.close={screens.close()}>
-    <Stars count={scores.stars(@changes, play.puzzle.par)}/>
+    <Stars count={scores.stars(@changes, play.here.par)}/>
     <h2>"Home together"</h2>
-    <p class="verdict">{words.verdict(@changes, play.puzzle.par)}</p>
-    if progress.best_in(play.puzzle) is some(best) and best < @changes {
+    <p class="verdict">{words.verdict(@changes, play.here.par)}</p>
+    if play.here.origin is :given(index)
+        and progress.best_in(puzzles[index]) is some(best)
+        and best < @changes {
       <p class="verdict">"Your best here is {best}."</p>
     }
-    if progress.total_stars == puzzles.size * most_stars {
+    if play.here.origin is :given(_) and progress.total_stars == puzzles.size * most_stars {
       <p class="verdict">"You've won every star. The whole river is yours."</p>
     }
     <footer>
-      <button on.click={screens.enter_forest(play.index)}>"Play again"</button>
-      <Onward autofocus/>
+      <button on.click={screens.enter(play.here)}>"Play again"</button>
+      <Onward takes_focus={true}/>
     </footer>
   </Dialog>
 }
 
-pub view Onward(...button) {
-  live is_last = play.index + 1 == puzzles.size
-
-  <button
-    class="primary"
-    on.click={if @is_last { screens.show(:atlas) } else { screens.enter_forest(play.index + 1) }}
-    ...
-  >
-    if @is_last { "See all the forests" } else { "Next forest" }
-    <Icon name={icons.arrow_right}/>
-  </button>
+pub view Onward(takes_focus: Bool = false) {
+  match play.here.origin {
+    :given(index) if index + 1 < puzzles.size => {
+      <button
+        class="primary"
+        on.click={screens.enter(Venue.given(index + 1))}
+        autofocus={takes_focus}
+      >
+        "Next forest"<Icon name={icons.arrow_right}/>
+      </button>
+    }
+    else => {
+      <button class="primary" on.click={screens.show(:atlas)} autofocus={takes_focus}>
+        "See all the forests"<Icon name={icons.arrow_right}/>
+      </button>
+    }
+  }
 }
 
 pub view Stars(count: Int) {

@@ -1,7 +1,9 @@
 // What the page says about the game.
+import ./rules/design { Design }
 import ./rules/flood { Flood }
 import ./rules/game { Game, Refusal, Tide }
 import ./rules/solver { Hint }
+import ./rules/verdict { Verdict }
 
 pub fn goal(attempt: Game) -> Text {
   if attempt.is_won() { return "Mother and calf are home." }
@@ -44,6 +46,22 @@ pub fn verdict(changes: Int, par: Int) -> Text {
     "{spent}. It can't be done in fewer."
   } else {
     "{spent}. It can be done in {par}."
+  }
+}
+
+// What the maker makes of a forest.
+pub fn judgment(told: Verdict, drawn: Design) -> Text {
+  match told {
+    :par(changes) => "Par {changes}"
+    :no_channel => "There's no main channel."
+    :ring(tile) => {
+      grid = drawn.extent.grid()
+      "Arrows run in a ring, at column {grid.column(tile) + 1}, row {grid.row(tile) + 1}."
+    }
+    :stranded(who) => "The {who.name} would start stranded."
+    :swimming_wins => "Swimming alone wins."
+    :no_way => "There's no way to win."
+    :too_tangled => "It's too tangled to check."
   }
 }
 

@@ -1,0 +1,56 @@
+// Opens the forest in the page's address, or says why it can't.
+import router
+import widgets/dialog { Dialog }
+import ./rules/link
+import ./screens
+import ./venue { Venue }
+import ./verdicts
+import ./words
+
+type Stage = idle | checking | turned_away(reason: Text)
+
+var stage = Stage.idle
+
+task follow_link {
+  restart on router.fragment()
+
+  @stage = :idle
+  if router.fragment().is_empty() { return }
+  screens.close()
+  forest = link.read(router.fragment()) else {
+    @stage = :turned_away("It has been cut short or altered. Ask for it to be sent again.")
+    return
+  }
+
+  @stage = :checking
+  told = await verdicts.work_out(forest.design)
+  par = told.as_par() else {
+    @stage = :turned_away("Its forest has no par. {words.judgment(told, forest.design)}")
+    return
+  }
+
+  @stage = :idle
+  screens.enter(Venue.made(forest, par))
+}
+
+// Otherwise a reload would go back to the link's forest.
+pub fn forget_link() {
+  if not router.fragment().is_empty() { router.replace("/") }
+}
+
+pub view Arrival() {
+  if @stage != :idle {
+    <Dialog class="brief" aria-label="A shared forest" on.close={forget_link()}>
+      <div role="status">
+        if @stage is :turned_away(reason) {
+          <h2>"That link can't be opened"</h2>
+          <p>{reason}</p>
+        } else {
+          <h2>"A shared forest"</h2>
+          <p>"Working out its par…"</p>
+        }
+      </div>
+      <footer><button on.click={forget_link()}>"Close"</button></footer>
+    </Dialog>
+  }
+}

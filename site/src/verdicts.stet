@@ -1,0 +1,19 @@
+// The verdicts on made forests. They're never saved, or taken from a link.
+import worker
+import ./rules/design { Design }
+import ./rules/verdict { Verdict }
+
+// Each is kept under the very design that it's about, so none can be shown for a later edit.
+var known = Map<Design, Verdict>()
+
+// This is none until `work_out` has finished.
+pub fn on(drawn: Design) -> Verdict? { try @known.get(drawn) }
+
+// The search runs in a worker, so that the page goes on responding. Only if the browser can't load
+// one is it done here.
+pub fn work_out(take drawn: Design) -> Verdict {
+  if on(drawn) is some(told) { return told }
+  found = await worker.run(() => verdict.judge(drawn)) else verdict.judge(drawn)
+  @known[drawn] = found
+  found
+}
