@@ -1,6 +1,7 @@
 import test_tabs { css, wait }
 import ./helpers {
-  canvas, changes, heading, level, link_to, message, open_game, open_link, press_all,
+  canvas, changes, click_at, low_pixel_of, heading, level, link_to, message, open_game, open_link,
+  press_all,
 }
 import ./rules/helpers as forests
 
@@ -61,4 +62,22 @@ test "a made forest has hints and undo, and a hint that's overtaken is never sho
   press_all(tab, "r w h z")
   wait(100ms)
   expect (message(tab), changes(tab)) == ("Swim to your calf.", "0")
+}
+
+// In full relief, the ground south of the mother and of the channel would hide them both.
+test "where both dolphins have to stop a log, clicks on the hints' rings win in par" {
+  set_time_limit(120s)
+  tab = open_link(link_to(forests.two_logs()))
+  expect tab.texts(css("#par")) == ["1"]
+  click_at(tab, low_pixel_of(tab, 3, 6, 0.65))
+  expect tab.name_of(canvas)
+    == "The forest. The mother is at column 3, row 6, and the calf is at column 3, row 3."
+  press_all(tab, "h")
+  wait(100ms)
+  expect message(tab) == "Stay here, and raise the river."
+  press_all(tab, "w")
+  click_at(tab, low_pixel_of(tab, 3, 3, 1.65))
+  click_at(tab, low_pixel_of(tab, 1, 5, 1.65))
+  wait(8s)
+  expect tab.texts(css(".verdict")) == ["1 change. It can't be done in fewer."]
 }

@@ -1,5 +1,6 @@
 import test_tabs { BrowserTab, css, open_blank_tab, open_tab, wait }
 import ./picture/space { Camera, Point, point, project }
+import ./picture/water
 import ./rules/design { Design }
 import ./rules/grid { Grid }
 import ./rules/link
@@ -57,6 +58,11 @@ pub fn pixel_of(tab: BrowserTab, grid: Grid, column: Int, row: Int, height: F64)
   box = tab.bounding_box(canvas)
   seen = project(point(F64(column) + 0.5, F64(row) + 0.5), height)
   Camera.fitting(grid, point(box.width, box.height)).to_canvas(seen)
+}
+
+// The same in low relief, for a tile that's counted from 1 as a player does.
+pub fn low_pixel_of(tab: BrowserTab, column: Int, row: Int, height: F64, grid: Grid = large_forest) -> Point {
+  pixel_of(tab, grid, column - 1, row - 1, height * water.low_relief)
 }
 
 pub fn click_at(tab: BrowserTab, pixel: Point) {

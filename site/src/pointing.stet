@@ -19,7 +19,7 @@ live heights_setting = storage.slot("heights", false)
 pub live shows_heights = @heights_setting.value
 
 pub live pointed = if @pointer is some(seen) {
-  guides.tile_seen_at(Waters.still(play.attempt.water), seen)
+  guides.tile_seen_at(Waters.still(play.attempt.water, relief: play.film.relief), seen)
 } else {
   none
 }

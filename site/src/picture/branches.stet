@@ -37,13 +37,13 @@ fn support(land: Forest, tile: Int, direction: Direction) -> Int {
 // The leaves turn faint when one of the `watched` points of the picture is behind them.
 pub fn draw(pen: Pen, branch: Branch, waters: Waters, watched: [Point], time: F64) {
   surface = waters.top(branch.tile)
-  height = F64(branch.height)
+  height = waters.drawn(branch.height)
   shadow = [project(branch.base.toward(branch.tip, 0.35), surface), project(branch.tip, surface)]
   brush.line(pen, shadow, "rgb(5 35 45 / 0.22)", 0.26)
 
   // The limb grows dim as the water closes over it.
-  pen.global_alpha = 1.0 - 0.45 * (surface - height).clamp(0.0, 1.0)
-  draw_limb(pen, branch)
+  pen.global_alpha = 1.0 - 0.45 * ((surface - height) / waters.relief).clamp(0.0, 1.0)
+  draw_limb(pen, branch, height)
 
   middle = along(branch, 0.62, max(surface, height))
   pen.global_alpha = if watched.any(seen => (seen - middle).length() < 0.6) { 0.55 } else { 1.0 }
@@ -56,8 +56,8 @@ fn along(branch: Branch, part: F64, height: F64) -> Point {
   project(branch.base.toward(branch.tip, part), height - 0.25 + 0.75 * (part * pi * 0.9).sin())
 }
 
-fn draw_limb(pen: Pen, branch: Branch) {
-  joints = List.filled_by(9, step => along(branch, F64(step) / 8.0, F64(branch.height)))
+fn draw_limb(pen: Pen, branch: Branch, height: F64) {
+  joints = List.filled_by(9, step => along(branch, F64(step) / 8.0, height))
   for (lift, thickness, color) in [(0.0, 1.0, "#3d2a24"), (-0.025, 0.55, "#8a6a52")] {
     for step in 1..joints.size {
       piece = [joints[step - 1] + point(0.0, lift), joints[step] + point(0.0, lift)]
@@ -83,7 +83,7 @@ fn draw_shoots(pen: Pen, branch: Branch, height: F64, time: F64) {
 }
 
 pub fn draw_tag(pen: Pen, branch: Branch, waters: Waters) {
-  tag = along(branch, 0.62, max(waters.top(branch.tile), F64(branch.height))) - point(0.0, 0.1)
+  tag = along(branch, 0.62, max(waters.top(branch.tile), waters.drawn(branch.height))) - point(0.0, 0.1)
   is_closed = waters.nearest().surfaces[branch.tile] >= branch.height
   brush.oval(pen, tag, 0.17, 0.17, if is_closed { "#c8402e" } else { "#fff6dc" })
   brush.stroke(pen, "#3d2a24", 0.025)

@@ -97,7 +97,7 @@ fn draw_label(pen: Pen, stretch: Stretch, waters: Waters, color: Str) {
   if stretch.length >= 3 {
     brush.label(pen, "MAIN CHANNEL", point(0.0, 0.0), 0.3, color)
   } else {
-    size = if stretch.length == 1 { 0.165 } else { 0.25 }
+    size = if stretch.length == 1 { 0.15 } else { 0.25 }
     brush.label(pen, "MAIN", point(0.0, -0.55 * size), size, color)
     brush.label(pen, "CHANNEL", point(0.0, 0.55 * size), size, color)
   }

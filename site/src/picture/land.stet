@@ -15,12 +15,14 @@ pub table Soil | top: Literal | edge: Literal | wall: Literal | speck: Literal {
 
 pub fn soil_at(height: Int) -> Soil { Soil.all[min(height, Soil.all.size - 1)] }
 
-pub data Terrace { height: Int, shape: Outline, bare_tiles: List<Int> }
+// `top` is the height at which it's drawn.
+pub data Terrace { height: Int, top: F64, shape: Outline, bare_tiles: List<Int> }
 
-pub fn terraces_of(land: Forest) -> List<Terrace> {
+pub fn terraces_of(land: Forest, relief: F64) -> List<Terrace> {
   highest = land.tiles.map(tile => Int(tile.ground)).max() else 0
   List.filled_by(max(highest, land.highest_level) + 1, height => Terrace {
     height,
+    top: F64(height) * relief,
     shape: outline.trace(land.grid, land.tiles.map(tile => tile.ground >= height), height),
     bare_tiles: List
       .filled_by(land.grid.size, tile => tile)
@@ -29,8 +31,7 @@ pub fn terraces_of(land: Forest) -> List<Terrace> {
 }
 
 // The shade at the foot of a terrace's walls.
-pub fn draw_foot(pen: Pen, land: Forest, terrace: Terrace) {
-  floor = F64(terrace.height - 1)
+pub fn draw_foot(pen: Pen, land: Forest, terrace: Terrace, floor: F64) {
   pen.save()
   pen.begin_path()
   brush.add_shape(pen, brush.flat_box(Point {}, extent_of(land.grid), floor))
@@ -44,7 +45,7 @@ pub fn draw_foot(pen: Pen, land: Forest, terrace: Terrace) {
 // Draws the walls from the height `from` up to the terrace's top. Only those that run leftward face
 // the viewer.
 pub fn draw_walls(pen: Pen, terrace: Terrace, from: F64) {
-  top = F64(terrace.height)
+  top = terrace.top
   for is_shaded in [false, true] {
     pen.begin_path()
     for ring in terrace.shape {
@@ -63,7 +64,7 @@ pub fn draw_walls(pen: Pen, terrace: Terrace, from: F64) {
 
 pub fn draw_top(pen: Pen, land: Forest, terrace: Terrace) {
   soil = soil_at(terrace.height)
-  brush.trace_flat(pen, terrace.shape, F64(terrace.height))
+  brush.trace_flat(pen, terrace.shape, terrace.top)
   brush.fill(pen, soil.top)
   brush.stroke(pen, soil.edge, 0.03)
 
@@ -71,7 +72,7 @@ pub fn draw_top(pen: Pen, land: Forest, terrace: Terrace) {
   for tile in terrace.bare_tiles {
     for index in 0..3 {
       offset = point(scatter(tile, index), scatter(tile, index + 7)) * 0.64 + point(0.18, 0.2)
-      spot = project(corner_of(land.grid, tile) + offset, F64(terrace.height))
+      spot = project(corner_of(land.grid, tile) + offset, terrace.top)
       add_speck(pen, soil, spot, 0.6 + scatter(tile, index + 3) * 0.6)
     }
   }

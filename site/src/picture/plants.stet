@@ -44,12 +44,12 @@ fn undergrowth(land: Forest, tile: Int, seed: Int) -> Species? {
 // A sapling's crown turns faint when one of the `watched` points of the picture is behind it.
 pub fn draw(pen: Pen, plant: Plant, waters: Waters, watched: [Point]) {
   foot = project(plant.place, waters.top(plant.tile))
-  root = project(plant.place, F64(waters.after.forest.tiles[plant.tile].ground))
+  root = project(plant.place, waters.drawn(waters.after.forest.tiles[plant.tile].ground))
   match plant.species {
     :giant => draw_giant(pen, foot, plant.seed)
     :sapling => {
       if waters.nearest().is_wet(plant.tile) { draw_lapping(pen, foot) }
-      flood_mark = project(plant.place, F64(waters.after.forest.highest_level))
+      flood_mark = project(plant.place, waters.drawn(waters.after.forest.highest_level))
       top = point(root.x, min(root.y - 0.75, flood_mark.y - 0.6))
       draw_trunk(pen, foot, top, 0.1)
       if watched.any(seen => (seen - top).length() < 0.6) { pen.global_alpha = 0.35 }

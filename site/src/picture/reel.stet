@@ -27,6 +27,7 @@ fn Clip.seconds(self) -> F64 {
 pub type Reel {
   // The game as it was before the clip that's playing.
   pub readonly shown: Game,
+  pub readonly relief: F64,
   clips: List<Clip> = [],
   elapsed: F64 = 0.0,
   mother: Swimmer,
@@ -45,7 +46,7 @@ pub fn Reel.new(take shown: Game) -> Reel {
   }
 
   log_angles = shown.water.logs.map(tile => logs.resting_angle(shown.water, tile))
-  Reel { shown, mother, calf, log_angles }
+  Reel { relief: water.relief_of(shown.water.forest), shown, mother, calf, log_angles }
 }
 
 // Once they've met, the calf keeps to its mother's flank.
@@ -102,9 +103,9 @@ fn Reel.follow(edit self, seconds: F64) {
 }
 
 pub fn Reel.waters(self) -> Waters {
-  clip = @clips.first() else return Waters.still(@shown.water)
+  clip = @clips.first() else return Waters.still(@shown.water, relief: @relief)
   progress = if clip.is_change() { smooth(@elapsed / tide_seconds) } else { 1.0 }
-  Waters { before: @shown.water, after: clip.after.water, progress }
+  Waters { before: @shown.water, after: clip.after.water, progress, relief: @relief }
 }
 
 fn smooth(part: F64) -> F64 {
@@ -133,13 +134,13 @@ pub fn Reel.logs(self, waters: Waters) -> List<Log> {
   List.filled_by(@log_angles.size, at => {
     tile = @shown.water.logs[at]
     (before, after) = (log_level(waters.before, tile), log_level(waters.after, tile))
-    height = blend(before, after, waters.progress)
+    height = blend(before, after, waters.progress) * waters.relief
     Log {
       place: @log_place(at),
       height,
       angle: @log_angles[at],
       is_afloat: waters.nearest().is_wet(tile),
-      depth: waters.top(tile) - height,
+      depth: (waters.top(tile) - height) / waters.relief,
       current: if @is_changing() { none } else { waters.after.forest.tiles[tile].current },
     }
   })

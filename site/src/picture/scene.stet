@@ -1,6 +1,5 @@
 // Puts the whole picture together, from the bottom up and from the back to the front.
 import browser
-import ../rules/flood { Flood }
 import ../rules/game { Dolphin, Game }
 import ./branches { Branch }
 import ./brush { Pen }
@@ -26,19 +25,19 @@ pub data Scenery {
   branches: List<Branch>,
 }
 
-pub fn Scenery.new(start: Flood, dolphins: [Int], light: Hour) -> Scenery {
-  place = start.forest
+pub fn Scenery.new(start: Waters, dolphins: [Int], light: Hour) -> Scenery {
+  place = start.after.forest
   Scenery {
     light,
-    terraces: land.terraces_of(place),
-    channel: Channel(start, dolphins),
+    terraces: land.terraces_of(place, start.relief),
+    channel: Channel(start.after, dolphins),
     plants: plants.plants_of(place),
     branches: branches.branches_of(place),
   }
 }
 
 pub fn Scenery.of(start: Game, light: Hour) -> Scenery {
-  Scenery(start.water, [start.mother, start.calf], light)
+  Scenery(Reel(start).waters(), [start.mother, start.calf], light)
 }
 
 // The picture is three layers, so that the costly ones can be left alone while they don't change.
@@ -131,8 +130,8 @@ fn draw_ground_and_water(pen: Pen, scenery: Scenery, waters: Waters) {
   place = waters.after.forest
   land.draw_base(pen, place, scenery.terraces[0])
   for terrace in scenery.terraces[1..] {
-    floor = F64(terrace.height - 1)
-    land.draw_foot(pen, place, terrace)
+    floor = waters.drawn(terrace.height - 1)
+    land.draw_foot(pen, place, terrace, floor)
     land.draw_walls(pen, terrace, floor)
     sheets = waters.sheets(terrace.height)
     for sheet in sheets { water.draw_sheet(pen, place.grid, sheet, terrace) }

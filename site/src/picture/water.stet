@@ -1,6 +1,7 @@
 // The water, drawn as a clear sheet for each level, so that it's darker where it's deeper.
 import browser
 import ../rules/flood { Flood }
+import ../rules/forest { Forest, lowest_level }
 import ../rules/grid { Direction, Grid }
 import ./brush { Pen }
 import ./land { Terrace }
@@ -13,12 +14,33 @@ const freeboard = 0.35
 // A sheet reaches this far under the banks, to fill in behind their rounded corners.
 const overlap = 0.32
 
-// The water while it moves from one level to another. At rest, both floods are the same.
-pub data Waters { before: Flood, after: Flood, progress: F64 }
+// With heights drawn at this fraction of their usual size, no ground hides the middle of any tile.
+pub const low_relief = 0.34
 
-pub fn Waters.still(take water: Flood) -> Waters {
-  Waters { before: water, after: water, progress: 1.0 }
+// Ground that stands two levels above the water just north of it would hide that water, so a forest
+// in which that can happen is drawn low.
+pub fn relief_of(land: Frozen<Forest>) -> F64 {
+  var drained = Flood(land, [])
+  while drained.level < land.highest_level { drained = drained.raised() }
+  while drained.level > lowest_level { drained = drained.lowered() }
+  for tile, spot in land.tiles {
+    nearer = land.grid.step(tile, :south) else continue
+    lowest_water = max(drained.surfaces[tile], spot.ground + 1)
+    if land.tiles[nearer].ground >= lowest_water + 2 { return low_relief }
+  }
+
+  1.0
 }
+
+// The water while it moves from one level to another. At rest, both floods are the same. The heights
+// that its methods give are as they're drawn, which is their true size times `relief`.
+pub data Waters { before: Flood, after: Flood, progress: F64, relief: F64 }
+
+pub fn Waters.still(take water: Flood, relief: F64 = 1.0) -> Waters {
+  Waters { before: water, after: water, progress: 1.0, relief }
+}
+
+pub fn Waters.drawn(self, height: Int) -> F64 { F64(height) * @relief }
 
 // The height at which the top of a tile is seen, whether that's water or ground.
 pub fn top_of(water: Flood, tile: Int) -> F64 {
@@ -26,11 +48,11 @@ pub fn top_of(water: Flood, tile: Int) -> F64 {
 }
 
 pub fn Waters.top(self, tile: Int) -> F64 {
-  blend(top_of(@before, tile), top_of(@after, tile), @progress)
+  blend(top_of(@before, tile), top_of(@after, tile), @progress) * @relief
 }
 
 pub fn Waters.level(self) -> F64 {
-  blend(F64(@before.level), F64(@after.level), @progress) - freeboard
+  (blend(F64(@before.level), F64(@after.level), @progress) - freeboard) * @relief
 }
 
 // Whichever flood the picture looks more like.
@@ -64,7 +86,7 @@ pub fn Waters.sheets(self, level: Int) -> List<Sheet> {
       blend(one_if(was == :pool), one_if(will_be == :pool), @progress)
     }
 
-    height = F64(level - 1) - freeboard + fullness
+    height = (F64(level - 1) - freeboard + fullness) * @relief
     Sheet { tiles, height, opacity: min(fullness * 1.4, 1.0), stillness }
   })
 }
@@ -125,7 +147,7 @@ pub fn draw_cut_faces(pen: Pen, waters: Waters) {
     var waterline = List<List<Point>>()
     pen.begin_path()
     for tile, place in land.tiles {
-      (ground, top) = (F64(place.ground), waters.top(tile))
+      (ground, top) = (waters.drawn(place.ground), waters.top(tile))
       if land.grid.step(tile, direction) is not none or top <= ground { continue }
       (a, b) = (corner_of(land.grid, tile) + from, corner_of(land.grid, tile) + point(1.0, 1.0))
       brush.add_shape(pen, [
