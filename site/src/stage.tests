@@ -2,6 +2,7 @@
 import test_tabs { BrowserTab, TestColor, css, wait }
 import ./helpers { large_forest, open_forest, pixel_of, press_all, small_forest }
 import ./puzzles/all { puzzles }
+import ./rules/helpers as forests
 
 with test_tabs
 
@@ -73,6 +74,27 @@ test "at every level the channel has an edge against other water, and its name i
     expect channel_ink(tab, pixel_of(tab, small_forest, 6, 7, surface), point(2.0, 0.14), 30) >= 5
     press_all(tab, "w")
   }
+}
+
+// The colors of the mother, a log and the calf, with two rows of this tile just south of them.
+fn colors_behind(tile: Str) -> List<TestColor> {
+  row = "{tile} {tile} {tile} {tile} {tile} 1 {tile} {tile}"
+  drawn = forests.design_of("0 0 0 0 0 1 0\n0~ 0M 0o 0 0 1 0C\n{row}\n{row}")
+  tab = helpers.open_link(helpers.link_to(drawn))
+  tab.set_reduced_motion(true)
+  wait(1s)
+  colors = [2, 3, 7].map(
+    column => color_in(tab, :life, helpers.low_pixel_of(tab, column, 2, 0.65) - point(0.0, 4.0))
+  )
+  tab.close()
+  colors
+}
+
+test "no tree hides a dolphin or a log, on ground of any height" {
+  set_time_limit(120s)
+  in_the_open = colors_behind("0")
+  expect is_pink(in_the_open[0]) and is_brown(in_the_open[1]) and is_pink(in_the_open[2])
+  for tile in ["0T", "2T", "4T"] { expect colors_behind(tile) == in_the_open }
 }
 
 test "pointing at Raise shows where the log would stop" {

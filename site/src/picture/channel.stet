@@ -11,7 +11,7 @@ import ./water { Waters }
 data Stretch { first: Int, length: Int }
 
 // Each piece of the channel has one stretch that bears its name.
-pub type Channel { shape: Outline, labels: List<Stretch> }
+pub type Channel { pub readonly tiles: List<Int>, shape: Outline, labels: List<Stretch> }
 
 // The labels keep clear of the dolphins, the logs and the trees as they are at the start.
 pub fn Channel.new(start: Flood, dolphins: [Int]) -> Channel {
@@ -55,7 +55,8 @@ pub fn Channel.new(start: Flood, dolphins: [Int]) -> Channel {
     labels.push(best)
   }
 
-  Channel { shape: outline.trace(land.grid, is_channel, 1), labels }
+  tiles = List.filled_by(land.grid.size, tile => tile).filter(tile => is_channel[tile])
+  Channel { tiles, shape: outline.trace(land.grid, is_channel, 1), labels }
 }
 
 // It's drawn over the ground, so that no bank hides its edge. That turns to gold once the channel

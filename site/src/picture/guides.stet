@@ -17,14 +17,8 @@ pub data Guides {
   warnings: List<Int> = [],
 }
 
-// The tiles that leaves mustn't hide. With the heights showing, that's all of them.
-pub fn Guides.tiles_to_see(self, waters: Waters) -> List<Int> {
-  if @shows_heights {
-    return List.filled_by(waters.after.surfaces.size, tile => tile)
-  }
-
-  [@pointed, @target].filter_map(tile => tile)
-}
+// The tiles that leaves mustn't hide.
+pub fn Guides.tiles_to_see(self) -> List<Int> { [@pointed, @target].filter_map(tile => tile) }
 
 pub fn spot_of(waters: Waters, tile: Int) -> Point {
   project(center_of(waters.after.forest.grid, tile), waters.top(tile))

@@ -23,7 +23,8 @@ pub fn plants_of(land: Forest) -> List<Plant> {
   for tile, spot in land.tiles {
     (center, seed) = (center_of(land.grid, tile), forest_seed + tile)
     if spot.has_tree {
-      species = if land.grid.row(tile) == 0 { Species.giant } else { Species.sapling }
+      is_out_of_play = land.grid.row(tile) == 0 and spot.ground >= land.highest_level
+      species = if is_out_of_play { Species.giant } else { Species.sapling }
       plants.push(Plant { species, tile, place: center, seed, is_in_play: species == :sapling })
     } else if spot.ground >= land.highest_level and undergrowth(land, tile, seed) is some(species) {
       place = center + point(scatter(seed, 51) - 0.5, scatter(seed, 52) - 0.7) * 0.4
@@ -41,19 +42,38 @@ fn undergrowth(land: Forest, tile: Int, seed: Int) -> Species? {
   if chance < 0.35 { :bush } else if chance < 0.7 { :fern } else { none }
 }
 
-// A sapling's crown turns faint when one of the `watched` points of the picture is behind it.
-pub fn draw(pen: Pen, plant: Plant, waters: Waters, watched: [Point]) {
-  foot = project(plant.place, waters.top(plant.tile))
-  root = project(plant.place, waters.drawn(waters.after.forest.tiles[plant.tile].ground))
+fn Plant.foot(self, waters: Waters) -> Point { project(@place, waters.top(@tile)) }
+
+// The middle of a sapling's crown, which stays clear of the highest flood.
+fn Plant.crown(self, waters: Waters) -> Point {
+  land = waters.after.forest
+  root = project(@place, waters.drawn(land.tiles[@tile].ground))
+  flood_mark = project(@place, waters.drawn(land.highest_level))
+  point(root.x, min(root.y - 0.75, flood_mark.y - 0.6))
+}
+
+// Whether a sapling's trunk or crown would cover some of a thing that's seen here, on a tile further
+// north.
+pub fn Plant.would_hide(self, waters: Waters, place: Point, seen: Point) -> Bool {
+  crown = @crown(waters)
+  place.y < @place.y - 0.5
+    and (seen.x - crown.x).abs() < 0.95
+    and crown.y - 0.55 < seen.y < @foot(waters).y + 0.3
+}
+
+// How much of a sapling can be seen through.
+pub type Fading = solid | crown | whole
+
+pub fn draw(pen: Pen, plant: Plant, waters: Waters, fading: Fading) {
+  foot = plant.foot(waters)
   match plant.species {
     :giant => draw_giant(pen, foot, plant.seed)
     :sapling => {
       if waters.nearest().is_wet(plant.tile) { draw_lapping(pen, foot) }
-      flood_mark = project(plant.place, waters.drawn(waters.after.forest.highest_level))
-      top = point(root.x, min(root.y - 0.75, flood_mark.y - 0.6))
-      draw_trunk(pen, foot, top, 0.1)
-      if watched.any(seen => (seen - top).length() < 0.6) { pen.global_alpha = 0.35 }
-      foliage.draw_crown(pen, top, 0.5, foliage.leaves_for(plant.seed), plant.seed)
+      if fading == :whole { pen.global_alpha = 0.6 }
+      draw_trunk(pen, foot, plant.crown(waters), 0.1)
+      if fading != :solid { pen.global_alpha = 0.22 }
+      foliage.draw_crown(pen, plant.crown(waters), 0.5, foliage.leaves_for(plant.seed), plant.seed)
       pen.global_alpha = 1
     }
     :palm => draw_palm(pen, foot, plant.seed)

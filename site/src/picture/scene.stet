@@ -10,9 +10,9 @@ import ./guides { Guides }
 import ./hour { Hour }
 import ./land { Terrace }
 import ./logs { Log }
-import ./plants { Plant }
+import ./plants { Fading, Plant }
 import ./reel { Reel }
-import ./space { extent_of, project }
+import ./space { center_of, extent_of, project }
 import ./water { Waters }
 import ./wildlife
 
@@ -51,7 +51,7 @@ pub fn draw(pen: Pen, layer: Layer, scenery: Scenery, film: Reel, marks: Guides,
     :ground => draw_ground_and_water(pen, scenery, waters)
     :undergrowth => {
       for plant in scenery.plants {
-        if not plant.is_in_play { plants.draw(pen, plant, waters, []) }
+        if not plant.is_in_play { plants.draw(pen, plant, waters, :solid) }
       }
     }
     :life => draw_life(pen, scenery, film, marks, time)
@@ -92,12 +92,14 @@ fn cast_light(pen: Pen, light: Hour) {
   pen.restore()
 }
 
-type Prop = plant(Plant) | branch(Branch) | log(Log) | dolphin(Pose)
+type Prop = plant(Plant, Fading) | branch(Branch) | log(Log) | dolphin(Pose)
 
-// How far south a prop stands. A branch counts as nearer than whatever passes under it.
+// How far south a prop stands. A branch counts as nearer than whatever passes under it, and a tree
+// that's in the way goes behind everything.
 fn Prop.nearness(self) -> F64 {
   match self {
-    :plant(plant) => plant.place.y
+    :plant(_, :whole) => -1.0
+    :plant(plant, _) => plant.place.y
     :branch(branch) => max(branch.base.y, branch.tip.y).floor() + 0.49
     :log(log) => log.place.y - 0.1
     :dolphin(pose) => pose.swimmer.place.y - 0.4
@@ -107,18 +109,32 @@ fn Prop.nearness(self) -> F64 {
 fn draw_props(pen: Pen, scenery: Scenery, film: Reel, marks: Guides, time: F64) {
   waters = film.waters()
   (poses, floating) = (Dolphin.all.map(who => film.pose(who, waters)), film.logs(waters))
-  watched = poses.map(pose => project(pose.swimmer.place, pose.surface))
-    + floating.map(log => project(log.place, log.height))
-    + marks.tiles_to_see(waters).map(tile => guides.spot_of(waters, tile))
-  props = scenery.plants.filter(plant => plant.is_in_play).map(plant => Prop.plant(plant))
-    + scenery.branches.map(branch => Prop.branch(branch))
+  grid = waters.after.forest.grid
+  tiles_to_see = marks.tiles_to_see() + scenery.channel.tiles
+  watched = poses.map(pose => (pose.swimmer.place, project(pose.swimmer.place, pose.surface)))
+    + floating.map(log => (log.place, project(log.place, log.height)))
+    + tiles_to_see.map(tile => (center_of(grid, tile), guides.spot_of(waters, tile)))
+  spots = if marks.shows_heights {
+    List.filled_by(grid.size, tile => guides.spot_of(waters, tile))
+  } else {
+    watched.map(((_, seen)) => seen)
+  }
+
+  var props = List<Prop>()
+  for plant in scenery.plants {
+    if not plant.is_in_play { continue }
+    is_in_the_way = watched.any(((place, seen)) => plant.would_hide(waters, place, seen))
+    props.push(:plant(plant, if is_in_the_way { :whole } else if marks.shows_heights { :crown } else { :solid }))
+  }
+
+  props += scenery.branches.map(branch => Prop.branch(branch))
     + floating.map(log => Prop.log(log))
     + poses.map(pose => Prop.dolphin(pose))
 
   for prop in props.sorted_by(prop => prop.nearness()) {
     match prop {
-      :plant(plant) => plants.draw(pen, plant, waters, watched)
-      :branch(branch) => branches.draw(pen, branch, waters, watched, time)
+      :plant(plant, fading) => plants.draw(pen, plant, waters, fading)
+      :branch(branch) => branches.draw(pen, branch, waters, spots, time)
       :log(log) => logs.draw(pen, log, time)
       :dolphin(pose) => dolphin.draw(pen, pose, time)
     }
