@@ -39,7 +39,7 @@ view Card(index: Int) {
   }
 
   <button class="plain" aria-current={@is_open} autofocus={@is_open} on.click={choose()}>
-    <Thumbnail puzzle={@forest}/>
+    <Thumbnail drawn={@forest.design()} light={@forest.hour}/>
     <strong>"{index + 1}. {@forest.name}"</strong>
     <small>
       if progress.best_in(@forest) is some(best) {

@@ -29,7 +29,7 @@ var history = undo.History<Game>.new()
 // The picture always comes to rest on the game that's being played.
 tested claim @film.ending() == @attempt
 
-pub live scenery = Scenery.of(@here.start, @here.hour)
+pub live scenery = Scenery(Reel(@here.start).frame(), @here.hour)
 pub live can_undo = @history.can_undo()
 pub live can_restart = @attempt != @here.start
 

@@ -2,16 +2,18 @@
 import browser
 import ./picture/backdrop
 import ./picture/brush { Pen }
+import ./picture/frame { Frame }
 import ./picture/guides { Guides }
-import ./picture/reel { Reel }
+import ./picture/hour { Hour }
 import ./picture/scene { Layer, Scenery }
 import ./picture/space { Camera, Point, point }
 import ./picture/water { Waters }
 import ./play
 import ./pointing
-import ./puzzles/puzzle { Puzzle }
+import ./rules/design { Design }
 import ./rules/forest { Forest }
 import ./rules/grid { Grid }
+import ./rules/link
 import ./words
 
 pub view Stage() {
@@ -48,7 +50,7 @@ fn keep_painted(canvas: HTMLCanvasElement, layer: Layer) {
 
     if subject == painted { continue }
     aim(canvas, pen, play.attempt.water.forest.grid)
-    scene.draw(pen, layer, play.scenery, play.film, pointing.marks, ambient_time(now))
+    scene.draw(pen, layer, play.scenery, play.film.frame(), pointing.marks, ambient_time(now))
     painted = subject
   }
 }
@@ -76,18 +78,18 @@ fn paint_backdrop(canvas: HTMLCanvasElement) {
   }
 }
 
-pub view Thumbnail(puzzle: Puzzle) {
-  <canvas aria-hidden="true" on.mount={await paint_thumbnail(element, puzzle)}></canvas>
+pub view Thumbnail(drawn: Design, light: Hour = :morning) {
+  <canvas key={link.write_design(drawn)} aria-hidden="true" on.mount={await paint_thumbnail(element, drawn, light)}></canvas>
 }
 
 // The canvas has no size until its dialog has opened, which takes a frame.
-fn paint_thumbnail(canvas: HTMLCanvasElement, puzzle: Puzzle) {
+fn paint_thumbnail(canvas: HTMLCanvasElement, drawn: Design, light: Hour) {
   pen = canvas.get_context("2d") else return
-  start = puzzle.start()
+  start = Frame.of(drawn, water.relief_of(Frozen.of(drawn.chart().forest)))
   _ = await Window.next_frame()
-  aim(canvas, pen, start.water.forest.grid)
-  (scenery, film) = (Scenery.of(start, puzzle.hour), Reel(start))
-  for layer in Layer.all { scene.draw(pen, layer, scenery, film, Guides {}, 0.0) }
+  aim(canvas, pen, start.waters.after.forest.grid)
+  scenery = Scenery(start, light)
+  for layer in Layer.all { scene.draw(pen, layer, scenery, start, Guides {}, 0.0) }
 }
 
 fn size_of(canvas: HTMLCanvasElement) -> Point {

@@ -1,7 +1,7 @@
 // Marks that help the player read the forest.
 import browser
 import ./brush { Pen }
-import ./space { Point, center_of, corner_of, point, project, unproject }
+import ./space { Point, center_of, corner_of, point, project, tile_under, unproject }
 import ./water { Waters }
 
 pub data Guides {
@@ -29,8 +29,7 @@ pub fn tile_seen_at(waters: Waters, seen: Point) -> Int? {
   grid = waters.after.forest.grid
   for twentieths in reverse 0..=200 {
     height = F64(twentieths) / 20.0
-    place = unproject(seen, height)
-    tile = grid.tile_at(try place.x.floor().to_int(), try place.y.floor().to_int()) else continue
+    tile = tile_under(grid, unproject(seen, height)) else continue
     if waters.top(tile) >= height { return tile }
   }
 

@@ -4,7 +4,8 @@ import math { pi }
 import ../rules/flood { Flood }
 import ../rules/grid { Direction }
 import ./brush { Pen }
-import ./space { Point, heading, point, project, scatter }
+import ./space { Point, blend, center_of, heading, point, project, scatter }
+import ./water { Waters, top_of }
 
 // `depth` is how much water is over it, when a branch is holding it down.
 pub data Log {
@@ -14,6 +15,24 @@ pub data Log {
   is_afloat: Bool,
   depth: F64,
   current: Direction?,
+}
+
+pub fn Log.on(waters: Waters, tile: Int, angle: F64) -> Log {
+  (before, after) = (level_of(waters.before, tile), level_of(waters.after, tile))
+  height = blend(before, after, waters.progress) * waters.relief
+  Log {
+    place: center_of(waters.after.forest.grid, tile),
+    height,
+    angle,
+    is_afloat: waters.nearest().is_wet(tile),
+    depth: (waters.top(tile) - height) / waters.relief,
+    current: waters.after.forest.tiles[tile].current,
+  }
+}
+
+// A floating log is drawn on the water as that's drawn, which is a little below its true height.
+fn level_of(flood: Flood, tile: Int) -> F64 {
+  min(F64(flood.forest.tiles[tile].log_height(flood.surfaces[tile])), top_of(flood, tile))
 }
 
 // A dam lies square across the water that it holds back. Any other log lies at a slant.

@@ -1,13 +1,13 @@
 // Plays back what has happened in the game. The rules answer at once, and the picture catches up.
 import math { pi }
 import ../rules/drift { Course }
-import ../rules/flood { Flood }
 import ../rules/game { Dolphin, Game }
 import ./dolphin { Looks, Pose }
+import ./frame { Frame }
 import ./logs { Log }
 import ./space { Point, blend, center_of, heading }
-import ./swimmer { Swimmer, easing }
-import ./water { Waters, top_of }
+import ./swimmer { Swimmer, easing, first_calf_angle, first_mother_angle }
+import ./water { Waters }
 
 const stroke_seconds = 0.12
 const tide_seconds = 0.65
@@ -34,15 +34,15 @@ pub type Reel {
   calf: Swimmer,
   log_angles: List<F64>,
   // The seconds since the dolphins met or won, which they leap for.
-  pub readonly joy: F64 = 100.0,
+  joy: F64 = 100.0,
 }
 
 pub fn Reel.new(take shown: Game) -> Reel {
   grid = shown.water.forest.grid
-  mother = Swimmer { place: center_of(grid, shown.mother), angle: -0.15 }
+  mother = Swimmer { place: center_of(grid, shown.mother), angle: first_mother_angle }
   calf = Swimmer {
     place: calf_place(shown, mother.angle),
-    angle: if shown.have_met() { -0.15 } else { 2.8 },
+    angle: if shown.have_met() { first_mother_angle } else { first_calf_angle },
   }
 
   log_angles = shown.water.logs.map(tile => logs.resting_angle(shown.water, tile))
@@ -132,23 +132,26 @@ fn Reel.has_headroom(self) -> Bool { @shown.water.forest.tiles[@shown.mother].br
 
 pub fn Reel.logs(self, waters: Waters) -> List<Log> {
   List.filled_by(@log_angles.size, at => {
-    tile = @shown.water.logs[at]
-    (before, after) = (log_level(waters.before, tile), log_level(waters.after, tile))
-    height = blend(before, after, waters.progress) * waters.relief
+    lying = Log.on(waters, @shown.water.logs[at], @log_angles[at])
     Log {
+      ..lying,
       place: @log_place(at),
-      height,
-      angle: @log_angles[at],
-      is_afloat: waters.nearest().is_wet(tile),
-      depth: (waters.top(tile) - height) / waters.relief,
-      current: if @is_changing() { none } else { waters.after.forest.tiles[tile].current },
+      current: if @is_changing() { none } else { lying.current },
     }
   })
 }
 
-// A floating log is drawn on the water as that's drawn, which is a little below its true height.
-fn log_level(water: Flood, tile: Int) -> F64 {
-  min(F64(water.forest.tiles[tile].log_height(water.surfaces[tile])), top_of(water, tile))
+pub fn Reel.frame(self) -> Frame {
+  waters = @waters()
+  Frame {
+    waters,
+    mother: @pose(:mother, waters),
+    calf: @pose(:calf, waters),
+    logs: @logs(waters),
+    have_met: @shown.have_met(),
+    joy: @joy,
+    is_at_rest: @is_at_rest(),
+  }
 }
 
 fn Reel.log_place(self, at: Int) -> Point {

@@ -1,18 +1,17 @@
 // Puts the whole picture together, from the bottom up and from the back to the front.
 import browser
-import ../rules/game { Dolphin, Game }
 import ./branches { Branch }
 import ./brush { Pen }
 import ./channel { Channel }
 import ./dolphin { Pose }
 import ./flow
+import ./frame { Frame }
 import ./guides { Guides }
 import ./hour { Hour }
 import ./land { Terrace }
 import ./logs { Log }
 import ./plants { Fading, Plant }
-import ./reel { Reel }
-import ./space { center_of, extent_of, project }
+import ./space { center_of, extent_of, project, tile_under }
 import ./water { Waters }
 import ./wildlife
 
@@ -25,26 +24,22 @@ pub data Scenery {
   branches: List<Branch>,
 }
 
-pub fn Scenery.new(start: Waters, dolphins: [Int], light: Hour) -> Scenery {
-  place = start.after.forest
+pub fn Scenery.new(start: Frame, light: Hour) -> Scenery {
+  place = start.waters.after.forest
   Scenery {
     light,
-    terraces: land.terraces_of(place, start.relief),
-    channel: Channel(start.after, dolphins),
+    terraces: land.terraces_of(place, start.waters.relief),
+    channel: Channel(start.waters.after, [start.mother, start.calf].filter_map(pose => tile_under(place.grid, pose.swimmer.place))),
     plants: plants.plants_of(place),
     branches: branches.branches_of(place),
   }
 }
 
-pub fn Scenery.of(start: Game, light: Hour) -> Scenery {
-  Scenery(Reel(start).waters(), [start.mother, start.calf], light)
-}
-
 // The picture is three layers, so that the costly ones can be left alone while they don't change.
 pub type Layer = ground | undergrowth | life
 
-pub fn draw(pen: Pen, layer: Layer, scenery: Scenery, film: Reel, marks: Guides, time: F64) {
-  waters = film.waters()
+pub fn draw(pen: Pen, layer: Layer, scenery: Scenery, shown: Frame, marks: Guides, time: F64) {
+  waters = shown.waters
   pen.line_join = :round
   pen.line_cap = :round
   match layer {
@@ -54,21 +49,21 @@ pub fn draw(pen: Pen, layer: Layer, scenery: Scenery, film: Reel, marks: Guides,
         if not plant.is_in_play { plants.draw(pen, plant, waters, :solid) }
       }
     }
-    :life => draw_life(pen, scenery, film, marks, time)
+    :life => draw_life(pen, scenery, shown, marks, time)
   }
 
   if layer != :life { cast_light(pen, scenery.light) }
 }
 
-fn draw_life(pen: Pen, scenery: Scenery, film: Reel, marks: Guides, time: F64) {
-  waters = film.waters()
+fn draw_life(pen: Pen, scenery: Scenery, shown: Frame, marks: Guides, time: F64) {
+  waters = shown.waters
   water.draw_glints(pen, waters, time)
-  channel.draw(pen, scenery.channel, waters, film.shown.have_met(), time)
+  channel.draw(pen, scenery.channel, waters, shown.have_met, time)
   wildlife.draw_fish(pen, waters, time)
   flow.draw_currents(pen, waters, time)
   plants.draw_lilies(pen, waters, time)
   if waters.progress == 1.0 { guides.draw_below(pen, marks, waters) }
-  draw_props(pen, scenery, film, marks, time)
+  draw_props(pen, scenery, shown, marks, time)
 
   extent = extent_of(waters.after.forest.grid)
   if scenery.light == :night {
@@ -78,8 +73,8 @@ fn draw_life(pen: Pen, scenery: Scenery, film: Reel, marks: Guides, time: F64) {
   }
 
   for branch in scenery.branches { branches.draw_tag(pen, branch, waters) }
-  dolphin.draw_hearts(pen, film.pose(:mother, waters), film.joy)
-  if film.is_at_rest() { guides.draw_above(pen, marks, waters, time) }
+  dolphin.draw_hearts(pen, shown.mother, shown.joy)
+  if shown.is_at_rest { guides.draw_above(pen, marks, waters, time) }
 }
 
 // Tints all that the layer has so far, for the time of day.
@@ -106,9 +101,9 @@ fn Prop.nearness(self) -> F64 {
   }
 }
 
-fn draw_props(pen: Pen, scenery: Scenery, film: Reel, marks: Guides, time: F64) {
-  waters = film.waters()
-  (poses, floating) = (Dolphin.all.map(who => film.pose(who, waters)), film.logs(waters))
+fn draw_props(pen: Pen, scenery: Scenery, shown: Frame, marks: Guides, time: F64) {
+  waters = shown.waters
+  (poses, floating) = ([shown.mother, shown.calf], shown.logs)
   grid = waters.after.forest.grid
   tiles_to_see = marks.tiles_to_see() + scenery.channel.tiles
   watched = poses.map(pose => (pose.swimmer.place, project(pose.swimmer.place, pose.surface)))

@@ -40,6 +40,11 @@ pub fn corner_of(grid: Grid, tile: Int) -> Point {
 }
 
 pub fn center_of(grid: Grid, tile: Int) -> Point { corner_of(grid, tile) + point(0.5, 0.5) }
+
+pub fn tile_under(grid: Grid, place: Point) -> Int? {
+  grid.tile_at(try place.x.floor().to_int(), try place.y.floor().to_int())
+}
+
 pub fn extent_of(grid: Grid) -> Point { point(F64(grid.width), F64(grid.rows())) }
 
 // Maps the picture onto a canvas.

@@ -12,6 +12,10 @@ pub data Swimmer {
   speed: F64 = 0.0,
 }
 
+// At the start, she faces east and the calf faces west.
+pub const first_mother_angle = -0.15
+pub const first_calf_angle = 2.8
+
 // The part of a gap that closes in `seconds`, for something that eases toward its goal.
 pub fn easing(rate: F64, seconds: F64) -> F64 { 1.0 - (-rate * seconds).exp() }
 

@@ -33,7 +33,7 @@ pub fn read(fragment: Str) -> Made? {
   Made { name: try Name.of(try name_bytes.utf8()), design: try read_design(letters) }
 }
 
-fn write_design(made: Design) -> Text {
+pub fn write_design(made: Design) -> Text {
   head: List<u8> = [extent_letter(made.extent), '0' + u8(made.highest_level), '0' + u8(made.level)]
   letters =
     head + made.cells.map(cell => land_letter(cell)) + made.cells.map(cell => top_letter(cell))
