@@ -323,7 +323,10 @@ body {
 
 .atlas { width: min(58rem, 94vw); max-width: none }
 
-.atlas ol {
+.atlas > header { flex-wrap: wrap; gap: 0.3rem 1rem }
+
+.atlas ol,
+.atlas ul {
   display: grid;
   grid-template-columns: repeat(auto-fill, minmax(min(11.5rem, 36vw), 1fr));
   gap: 0.7rem;
@@ -332,11 +335,12 @@ body {
   list-style: none;
 }
 
-.atlas li { display: grid; margin: 0 }
+.atlas li { position: relative; display: grid; margin: 0 }
 
-.atlas li button {
+.atlas .plain,
+.atlas ul li {
   display: grid;
-  grid-template-columns: 1fr auto;
+  grid-template-columns: minmax(0, 1fr) auto;
   align-content: start;
   gap: 0.15rem 0;
   padding: 0.5rem 0.7rem 0.7rem;
@@ -346,11 +350,20 @@ body {
   text-align: start;
 }
 
-.atlas li button:hover { background: rgb(160 230 200 / 0.2) }
-.atlas li button[aria-current="true"] { border-color: var(--pink) }
+.atlas .plain:hover { background: rgb(160 230 200 / 0.2) }
+.atlas [aria-current="true"]:is(li, button) { border-color: var(--pink) }
 .atlas canvas { grid-column: span 2; width: 100%; height: 7.5rem }
-.atlas strong { grid-column: span 2 }
+.atlas strong { grid-column: span 2; overflow-wrap: anywhere }
 .atlas small { color: var(--mist) }
+.atlas ol .icon { position: absolute; top: 0.2rem; right: 0.2rem }
+
+#my-forests { margin-top: 1.6rem; outline: 0 }
+#my-forests > header { display: flex; align-items: center; justify-content: space-between }
+#my-forests h3 { margin: 0; font: 700 1.5rem / 1.2 var(--font-heading) }
+#my-forests > p { margin: 0.6rem 0 0 }
+#my-forests li { grid-template-rows: auto auto 1fr auto }
+.card-actions { display: flex; flex-wrap: wrap; grid-column: span 2; gap: 0.3rem; margin-top: 0.3rem }
+.game .trouble { color: #ffb08a }
 
 .help { width: min(50rem, 94vw); max-width: none; font-size: 0.95rem }
 .help > p { margin: 0.6rem 0 1.2rem; color: var(--mist) }

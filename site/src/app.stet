@@ -1,13 +1,18 @@
+import widgets/dialog
 import widgets/tooltips
 import ./arrival { Arrival }
 import ./atlas { Atlas }
 import ./commands
 import ./help { Help }
+import ./library
 import ./panel
 import ./screens
 import ./stage
 import ./tools { Tools }
 import ./victory { Victory }
+
+// A made forest is deleted only once the player has confirmed it.
+claim before library.delete(_) { dialog.confirm returned true }
 
 view Page() {
   <main class="game dark" on.keydown={commands.press(event)}>
@@ -24,6 +29,7 @@ view Page() {
       :victory => <Victory/>
     }
     <Arrival/>
+    <dialog.ConfirmDialog/>
     <tooltips.Tooltips/>
   </main>
 }

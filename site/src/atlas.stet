@@ -1,6 +1,7 @@
 // The dialog in which to choose a forest.
 import icons { Icon }
 import widgets/dialog { Dialog }
+import ./my_forests { CopyButton, MyForests }
 import ./play
 import ./progress
 import ./puzzles/all { puzzles }
@@ -15,13 +16,25 @@ pub view Atlas() {
     <header>
       <h2>"Forests"</h2>
       <p id="total">"{progress.total_stars} of {puzzles.size * most_stars} stars"</p>
+      <button
+        class="small"
+        on.click={
+          Window.focus("my-forests")
+          Window.scroll_into_view("my-forests")
+        }
+      >
+        "My forests"
+      </button>
       <button class="icon ghost" aria-label="Close" on.click={screens.close()}>
         <Icon name={icons.x}/>
       </button>
     </header>
     <ol>
-      for index in 0..puzzles.size { <li><Card index={index}/></li> }
+      for index in 0..puzzles.size {
+        <li><Card index={index}/><CopyButton forest={puzzles[index].as_made()}/></li>
+      }
     </ol>
+    <MyForests/>
   </Dialog>
 }
 

@@ -1,6 +1,8 @@
 // Which dialog is open over the game.
 import ./arrival
+import ./library
 import ./play
+import ./rules/made { Made }
 import ./venue { Venue }
 
 pub type Screen = forest | atlas | help | victory
@@ -15,6 +17,8 @@ pub fn enter(take chosen: Venue) {
   play.open(chosen)
   close()
 }
+
+pub fn add_forest(take forest: Made) { _ = library.add(forest) }
 
 // The dialog waits until the dolphins have been seen to arrive and leap.
 task announce_victory {

@@ -29,3 +29,7 @@ pub view Tools() {
 view Tool(label: Str, shortcut: Str, children: view(), ...button) {
   <button aria-label={label} data-tip={label} data-tip-keys={shortcut} ...>children()</button>
 }
+
+pub view IconButton(label: Str, tip: Str, icon: icons.Drawing, ...button) {
+  <button class="icon ghost" aria-label={label} data-tip={tip} ...><Icon name={icon}/></button>
+}

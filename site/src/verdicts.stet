@@ -2,6 +2,7 @@
 import worker
 import ./rules/design { Design }
 import ./rules/verdict { Verdict }
+import ./words
 
 // Each is kept under the very design that it's about, so none can be shown for a later edit.
 var known = Map<Design, Verdict>()
@@ -16,4 +17,17 @@ pub fn work_out(take drawn: Design) -> Verdict {
   found = await worker.run(() => verdict.judge(drawn)) else verdict.judge(drawn)
   @known[drawn] = found
   found
+}
+
+// Shows the verdict on a design, and sees that it's worked out.
+pub view Judgment(drawn: Design) {
+  task check {
+    restart on drawn
+
+    // Without the pause, a drag would start a worker for each tile that it crosses.
+    await sleep(80ms)
+    _ = await work_out(drawn)
+  }
+
+  <span>if on(drawn) is some(told) { {words.judgment(told, drawn)} } else { "Checking…" }</span>
 }

@@ -3,6 +3,7 @@ import ../rules/chart { Chart }
 import ../rules/design { Design }
 import ../rules/forest { Height }
 import ../rules/game { Game }
+import ../rules/made { Made, Name }
 
 pub data Puzzle {
   // Best scores are saved under the name, so a puzzle that's redrawn needs a new one.
@@ -27,4 +28,8 @@ pub fn Puzzle.start(self) -> Game {
 
 pub fn Puzzle.design(self) -> Design {
   Design.from_chart(@drawn(), @level) else panic("a puzzle breaks the maker's limits")
+}
+
+pub fn Puzzle.as_made(self) -> Made {
+  Made { name: Name.of(@name) else panic("a puzzle's name is too long"), design: @design() }
 }

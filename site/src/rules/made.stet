@@ -8,3 +8,12 @@ pub type Name = Text where 1 <= it.char_count() <= longest_name and not it.is_bl
 
 pub data Made { name: Name, design: Design }
 pub Made is Json
+
+pub fn Made.duplicate(self) -> Made {
+  var name = ""
+  for letter in "Copy of {@name}".chars {
+    if name.char_count() < longest_name { name.push_char(letter) }
+  }
+
+  Made { ..self, name: Name.of(name) else panic("it's been cut to fit") }
+}

@@ -1,0 +1,79 @@
+// The list of the forests that the player has made or kept.
+import icons { Icon }
+import widgets/dialog
+import ./library
+import ./naming { Rename }
+import ./puzzles/blank
+import ./rules/made { Made }
+import ./screens
+import ./stage { Thumbnail }
+import ./tools { IconButton }
+import ./verdicts { Judgment }
+
+pub view MyForests() {
+  <section id="my-forests" aria-label="My forests" tabindex="-1">
+    <header>
+      <h3>"My forests"</h3>
+      <button class="primary" on.click={screens.add_forest(blank.forest())}>
+        <Icon name={icons.plus}/>"New forest"
+      </button>
+    </header>
+    if library.is_unavailable {
+      <p class="trouble">"This browser won't let the page read your forests just now."</p>
+    } else if library.keys.is_empty() and not library.is_loading {
+      <p>"Start a new forest, or copy one of those above. Then send it to a friend."</p>
+    }
+    if library.unreadable_count > 0 {
+      <p class="trouble">
+        "{library.unreadable_count.with_noun("saved forest", "saved forests")} can't be read. Nothing has been erased."
+      </p>
+    }
+    <ul>
+      for key in library.keys {
+        forest = library.get(key) else continue
+        <Card id={key} forest={forest}/>
+      }
+    </ul>
+  </section>
+}
+
+view Card(id: Str, forest: Made) {
+  action ask_to_delete() {
+    skip if running
+
+    detail = "Its best score goes too. This can't be undone."
+    if await dialog.confirm(
+      "Delete “{forest.name}”?",
+      detail: detail,
+      accept: "Delete",
+      is_destructive: true,
+    ) {
+      library.delete(id)
+    }
+  }
+
+  <li>
+    <Thumbnail drawn={forest.design}/>
+    <strong>{forest.name}</strong>
+    <small><Judgment drawn={forest.design}/></small>
+    <div class="card-actions">
+      <Rename id={id} name={forest.name}/>
+      <CopyButton forest={forest}/>
+      <IconButton
+        label="Delete {forest.name}"
+        tip="Delete"
+        icon={icons.trash_2}
+        on.click={ask_to_delete()}
+      />
+    </div>
+  </li>
+}
+
+pub view CopyButton(forest: Made) {
+  <IconButton
+    label="Copy {forest.name}"
+    tip="Make a copy"
+    icon={icons.copy_plus}
+    on.click={screens.add_forest(forest.duplicate())}
+  />
+}
