@@ -111,6 +111,8 @@ body {
   overflow-wrap: anywhere;
 }
 
+.offers { display: flex; flex-wrap: wrap; gap: 0.4rem; margin-bottom: 0.7rem }
+
 .advice {
   margin: 0;
   color: var(--mist);

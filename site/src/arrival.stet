@@ -1,6 +1,9 @@
 // Opens the forest in the page's address, or says why it can't.
+import icons { Icon }
 import router
 import widgets/dialog { Dialog }
+import ./library
+import ./play
 import ./rules/link
 import ./screens
 import ./venue { Venue }
@@ -36,6 +39,13 @@ task follow_link {
 // Otherwise a reload would go back to the link's forest.
 pub fn forget_link() {
   if not router.fragment().is_empty() { router.replace("/") }
+}
+
+// Until My forests has been read, there's no telling whether the forest is there already.
+pub view Keep(takes_focus: Bool = false) {
+  <button class="primary" disabled={library.is_loading} autofocus={takes_focus} on.click={play.keep(); forget_link()}>
+    <Icon name={icons.bookmark_plus}/>"Keep"
+  </button>
 }
 
 pub view Arrival() {

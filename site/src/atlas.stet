@@ -42,16 +42,12 @@ view Card(index: Int) {
   live forest = puzzles[index]
   live is_open = play.here.origin == :given(index)
 
-  // Choosing the forest that's already open goes back to it, and doesn't throw the attempt away.
-  fn choose() {
-    if @is_open and not play.attempt.is_won() {
-      screens.close()
-    } else {
-      screens.enter(Venue.given(index))
-    }
-  }
-
-  <button class="plain" aria-current={@is_open} autofocus={@is_open} on.click={choose()}>
+  <button
+    class="plain"
+    aria-current={@is_open}
+    autofocus={@is_open}
+    on.click={screens.choose(Venue.given(index))}
+  >
     <Thumbnail drawn={@forest.design()} light={@forest.hour}/>
     <strong>"{index + 1}. {@forest.name}"</strong>
     <small>

@@ -34,12 +34,12 @@ pub fn open_link(address: Str, browser: Str = "tab") -> BrowserTab {
 // Opens the list, and gives the name of each of My forests with what's said of it.
 pub fn listed(tab: BrowserTab) -> List<Text> {
   if tab.count(css(".atlas")) == 0 { tab.click("Forests") }
-  wait(200ms)
+  wait(300ms)
   (names, notes) = (tab.texts(css("#my-forests strong")), tab.texts(css("#my-forests small")))
   List.filled_by(names.size, at => "{names[at]}: {notes[at]}")
 }
 
-pub fn rename(tab: BrowserTab, from: Str, to: Str) {
+pub fn give_name(tab: BrowserTab, from: Str, to: Str) {
   tab.click(css("[aria-label=\"Rename {from}\"]"))
   tab.type("Name", to)
   tab.click("Save")

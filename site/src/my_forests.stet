@@ -3,12 +3,16 @@ import icons { Icon }
 import widgets/dialog
 import ./library
 import ./naming { Rename }
+import ./play
 import ./puzzles/blank
 import ./rules/made { Made }
+import ./rules/scores
 import ./screens
 import ./stage { Thumbnail }
 import ./tools { IconButton }
+import ./venue { Venue }
 import ./verdicts { Judgment }
+import ./victory { Stars }
 
 pub view MyForests() {
   <section id="my-forests" aria-label="My forests" tabindex="-1">
@@ -38,6 +42,9 @@ pub view MyForests() {
 }
 
 view Card(id: Str, forest: Made) {
+  live par = verdicts.par_of(forest.design)
+  live is_open = play.here.origin is :mine(key, _) and key == id
+
   action ask_to_delete() {
     skip if running
 
@@ -52,11 +59,29 @@ view Card(id: Str, forest: Made) {
     }
   }
 
-  <li>
+  <li aria-current={@is_open}>
     <Thumbnail drawn={forest.design}/>
     <strong>{forest.name}</strong>
-    <small><Judgment drawn={forest.design}/></small>
+    best = library.best_in(id, forest.design)
+    <small>
+      if @par is some(par) and best is some(changes) {
+        "Best {changes}, par {par}"
+      } else {
+        <Judgment drawn={forest.design}/>
+      }
+    </small>
+    if @par is some(par) {
+      <Stars count={best.map(changes => scores.stars(changes, par)) else 0}/>
+    }
     <div class="card-actions">
+      <button
+        class="small"
+        aria-label="Play {forest.name}"
+        disabled={@par is none}
+        on.click={screens.choose(Venue.made(forest, @par else return, key: id))}
+      >
+        "Play"
+      </button>
       <Rename id={id} name={forest.name}/>
       <CopyButton forest={forest}/>
       <IconButton

@@ -1,5 +1,5 @@
 import test_tabs { BrowserTab, css, wait }
-import ./helpers { listed, open_game, rename }
+import ./helpers { listed, open_game, give_name }
 
 with test_tabs
 
@@ -29,13 +29,13 @@ test "a name has 1 to 40 characters, and a copy's is cut to fit" {
   add(tab, "New forest")
   _ = listed(tab)
   for name in ["", "  ", "a".repeat(41)] {
-    rename(tab, "New forest", name)
+    give_name(tab, "New forest", name)
     expect tab.is_visible("A name has 1 to 40 characters.")
     tab.click("Cancel")
   }
 
   longest = "🐬".repeat(40)
-  rename(tab, "New forest", " {longest} ")
+  give_name(tab, "New forest", " {longest} ")
   add(tab, "Copy {longest}")
   expect listed(tab) == ["{longest}: Par 1", "Copy of {"🐬".repeat(32)}: Par 1"]
 }

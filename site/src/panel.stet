@@ -1,5 +1,6 @@
 // The words and controls that stand beside the forest.
 import icons { Icon }
+import ./arrival { Keep }
 import ./picture/land
 import ./play
 import ./pointing
@@ -15,10 +16,12 @@ pub view Heading() {
     <p class="place">
       match play.here.origin {
         :given(index) => "Forest {index + 1} of {puzzles.size}"
+        :mine(_, _) => "My forests"
         :link(_) => "A shared forest"
       }
     </p>
-    <h2>{play.here.name}</h2>
+    <h2>{play.name}</h2>
+    if play.here.origin is :link(_) { <div class="offers"><Keep/></div> }
     <p class="advice">{play.here.advice}</p>
     if pointing.pointed is some(tile) {
       <p class="survey">{words.survey(play.attempt.water, tile)}</p>

@@ -1,9 +1,11 @@
 // The game that's being played, and everything that the player can do to it.
 import worker
 import extra/undo
+import ./library
 import ./picture/reel { Reel }
 import ./picture/scene { Scenery }
-import ./progress
+import ./progress { Bookmark }
+import ./puzzles/all { puzzles }
 import ./rules/game { Game, Refusal, Tide }
 import ./rules/grid { Direction }
 import ./rules/solver { Hint }
@@ -24,10 +26,21 @@ pub var here = Venue.given(progress.last_opened())
 pub var attempt = copy @here.start
 pub var film = Reel(@attempt)
 pub var notice = Notice.quiet
+
+// The best score in a link's forest, which has nowhere to be saved until that's kept.
+var unkept_best: Size? = none
 var history = undo.History<Game>.new()
 
 // The picture always comes to rest on the game that's being played.
 tested claim @film.ending() == @attempt
+
+pub live name: Text = if @here.origin is :mine(key, _) and library.get(key) is some(forest) { forest.name } else { @here.name }
+
+pub live best: Int? = match @here.origin {
+  :given(index) => progress.best_in(puzzles[index])
+  :mine(key, drawn) => library.best_in(key, drawn)
+  :link(_) => @unkept_best
+}
 
 pub live scenery = Scenery(Reel(@here.start).frame(), @here.hour)
 pub live can_undo = @history.can_undo()
@@ -43,11 +56,29 @@ pub live message: Text = match @notice {
 }
 
 pub fn open(take chosen: Venue) {
+  if chosen.origin != @here.origin { @unkept_best = none }
   @here = chosen
   @attempt = @here.start
   @history.clear()
-  if @here.origin is :given(_) { progress.remember_opened(@here.name) }
+  remember()
   cut()
+}
+
+fn remember() {
+  match @here.origin {
+    :given(_) => progress.remember_opened(@here.name)
+    :mine(key, _) => progress.remember_made(Bookmark { key })
+    :link(_) => {}
+  }
+}
+
+// Adds a link's forest to My forests, and goes on with the attempt.
+pub fn keep() {
+  :link(shared) = copy @here.origin else return
+  key = library.keep(shared)
+  if @unkept_best is some(changes) { library.record_win(key, shared.design, changes) }
+  @here.origin = :mine(key, shared.design)
+  remember()
 }
 
 pub fn change(tide: Tide) {
@@ -91,7 +122,20 @@ pub fn swim_to(goal: Int) {
   }
 
   swum = copy @attempt
-  if swum.is_won() and @here.origin is :given(_) { progress.record_win(@here.name, swum) }
+  if swum.is_won() { record_win(swum) }
+}
+
+fn record_win(won: Game) {
+  proved require won.is_won()
+
+  match @here.origin {
+    :given(_) => progress.record_win(@here.name, won)
+    :mine(key, drawn) => library.record_win(key, drawn, won.changes)
+    :link(shared) => {
+      @unkept_best = min(won.changes, @unkept_best else won.changes)
+      if library.find(shared) is some(key) { library.record_win(key, shared.design, won.changes) }
+    }
+  }
 }
 
 // Looks one tile further, starting from the mother.

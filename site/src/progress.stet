@@ -1,12 +1,20 @@
 // What's kept in the browser between visits.
+import json { Json }
 import storage
 import ./puzzles/all { puzzles }
 import ./puzzles/puzzle { Puzzle }
 import ./rules/game { Game }
 import ./rules/scores { Scores }
 
+// Which of My forests was open last, unless one of the twelve has been opened since.
+pub data Bookmark { key: Text, is_in_maker: Bool = false }
+Bookmark is Json
+
 live saved_scores = storage.slot("scores", Scores {})
 live saved_forest = storage.slot<Text>("forest", "")
+live saved_bookmark = storage.slot<Bookmark?>("bookmark", none)
+
+pub live bookmark = @saved_bookmark.value
 
 pub live total_stars = puzzles.sum(forest => stars_in(forest))
 
@@ -26,4 +34,9 @@ pub fn last_opened() -> Int {
   puzzles.find_where(forest => forest.name == @saved_forest.value) else 0
 }
 
-pub fn remember_opened(name: Str) { @saved_forest.set(name) }
+pub fn remember_opened(name: Str) {
+  @saved_forest.set(name)
+  if @bookmark is not none { @saved_bookmark.set(none) }
+}
+
+pub fn remember_made(mark: Bookmark) { @saved_bookmark.set(mark) }

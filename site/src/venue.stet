@@ -1,11 +1,12 @@
 // A forest that's ready to play, whoever made it.
 import ./picture/hour { Hour }
 import ./puzzles/all { puzzles }
+import ./rules/design { Design }
 import ./rules/game { Game }
 import ./rules/made { Made }
 
-// One of the twelve, or a forest that has come in a link.
-pub type Origin = given(index: Int) | link(Made)
+// One of the twelve, one of My forests as it was when it was opened, or a forest that's only in a link.
+pub type Origin = given(index: Int) | mine(key: Text, Design) | link(Made)
 
 pub data Venue { origin: Origin, name: Text, advice: Text, par: Int, hour: Hour, start: Game }
 
@@ -21,9 +22,9 @@ pub fn Venue.given(index: Int) -> Venue {
   }
 }
 
-pub fn Venue.made(forest: Made, par: Int) -> Venue {
+pub fn Venue.made(forest: Made, par: Int, key: Text? = none) -> Venue {
   Venue {
-    origin: :link(forest),
+    origin: if key is some(saved) { :mine(saved, forest.design) } else { :link(forest) },
     name: forest.name,
     advice: "Reach your calf, and bring it back to the main channel.",
     par,

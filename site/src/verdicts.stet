@@ -10,6 +10,8 @@ var known = Map<Design, Verdict>()
 // This is none until `work_out` has finished.
 pub fn on(drawn: Design) -> Verdict? { try @known.get(drawn) }
 
+pub fn par_of(drawn: Design) -> Int? { (try on(drawn)).as_par() }
+
 // The search runs in a worker, so that the page goes on responding. Only if the browser can't load
 // one is it done here.
 pub fn work_out(take drawn: Design) -> Verdict {

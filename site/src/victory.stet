@@ -1,6 +1,7 @@
 // The dialog at the end of a forest.
 import icons { Icon }
 import widgets/dialog { Dialog }
+import ./arrival { Keep }
 import ./play
 import ./progress
 import ./puzzles/all { puzzles }
@@ -16,9 +17,7 @@ pub view Victory() {
     <Stars count={scores.stars(@changes, play.here.par)}/>
     <h2>"Home together"</h2>
     <p class="verdict">{words.verdict(@changes, play.here.par)}</p>
-    if play.here.origin is :given(index)
-        and progress.best_in(puzzles[index]) is some(best)
-        and best < @changes {
+    if play.best is some(best) and best < @changes {
       <p class="verdict">"Your best here is {best}."</p>
     }
     if play.here.origin is :given(_) and progress.total_stars == puzzles.size * most_stars {
@@ -42,6 +41,7 @@ pub view Onward(takes_focus: Bool = false) {
         "Next forest"<Icon name={icons.arrow_right}/>
       </button>
     }
+    :link(_) => <Keep takes_focus={takes_focus}/>
     else => {
       <button class="primary" on.click={screens.show(:atlas)} autofocus={takes_focus}>
         "See all the forests"<Icon name={icons.arrow_right}/>

@@ -1,5 +1,6 @@
 // The best score in each forest, and the stars that it earns.
 import json { Json }
+import ./design { Design }
 
 pub const most_stars = 3
 
@@ -27,4 +28,31 @@ pub fn Scores.record(edit self, name: Str, changes: Size) {
   claim every other, now in @fewest { other == name or (old @fewest).get(other) == now }
 
   @fewest[name] = min(changes, @fewest.get(name) else changes)
+}
+
+// A win in one of My forests, which had this design at the time. `forest` is its key, and not its
+// name.
+pub data Win { forest: Text, design: Design, changes: Size }
+pub Win is Json
+
+pub fn best_of(wins: [Win], forest: Str, drawn: Design) -> Int? {
+  // Only a win in this very forest counts, with the tiles and levels that it has now.
+  claim if result is some(best) {
+    any win in wins {
+      win.forest == forest and win.design == drawn and win.changes == best
+    }
+  }
+
+  claim every win in wins {
+    if win.forest == forest and win.design == drawn { result is some(best) and best <= win.changes }
+  }
+
+  var best: Int? = none
+  for win in wins {
+    if win.forest == forest and win.design == drawn {
+      best = min(win.changes, best else win.changes)
+    }
+  }
+
+  best
 }
