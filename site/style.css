@@ -285,6 +285,61 @@ body {
   color: var(--gold);
 }
 
+/* The maker */
+
+.game.making {
+  grid-template:
+    "heading forest" auto
+    "controls forest" minmax(0, 1fr)
+    "tools message" 3.6rem
+    / 19.5rem minmax(0, 1fr);
+}
+
+.making #forest { cursor: crosshair; touch-action: none; user-select: none }
+.making .heading { padding-bottom: 0.6rem }
+.making .controls { display: flex; flex-direction: column; padding-block: 0 0.4rem; border-block: 0; border-radius: 0 }
+.making .tools { padding-bottom: 0.9rem; border-bottom: 1px solid var(--hairline); border-radius: 0 0 1.2rem 1.2rem }
+
+.title { display: flex; align-items: start; justify-content: space-between; gap: 0.4rem }
+
+/* It has room for two lines, so that the brushes don't move as the verdict changes. */
+#judgment {
+  display: grid;
+  align-items: center;
+  height: 3.2rem;
+  margin: 0;
+  padding: 0 0.8rem;
+  border-radius: var(--radius);
+  background: #1c3c40;
+  line-height: 1.2;
+}
+
+#judgment.fit { color: var(--gold); font-size: 1.3rem; font-weight: 700 }
+
+.shelves { display: grid; flex: 1; align-content: start; gap: 0.7rem; margin: 0 -0.3rem; padding: 0.3rem; overflow-y: auto }
+.shelf { display: flex; flex: auto; flex-wrap: wrap; align-items: center; gap: 0.25rem }
+.shelf > span { width: 100%; color: var(--mist); font-size: 0.8rem; font-weight: 600 }
+.levels { display: flex; gap: 0.9rem }
+
+.shelf button {
+  flex: auto;
+  min-width: 0;
+  min-height: 2.5rem;
+  padding: 0 0.25rem;
+  border-color: var(--hairline);
+  border-radius: 0.55rem;
+  background: rgb(255 255 255 / 0.06);
+  color: var(--cream);
+  touch-action: manipulation;
+}
+
+.shelf button:hover { background: rgb(255 255 255 / 0.16) }
+.shelf button[aria-pressed="true"] { background: var(--cream); color: var(--deep) }
+.levels button[aria-pressed="true"] { background: #6fd6e0 }
+.shelf button span { flex: 1; min-width: 1rem }
+.shelf i { display: block; height: 0.35rem; margin-top: 0.1rem; border-radius: 0.2rem }
+.shelf i.channel { background: #1676b4 }
+
 /* Dialogs */
 
 .game dialog {
@@ -364,7 +419,10 @@ body {
 #my-forests h3 { margin: 0; font: 700 1.5rem / 1.2 var(--font-heading) }
 #my-forests > p { margin: 0.6rem 0 0 }
 #my-forests li { grid-template-rows: auto auto 1fr auto }
-.card-actions { display: flex; flex-wrap: wrap; grid-column: span 2; gap: 0.3rem; margin-top: 0.3rem }
+.card-actions { display: grid; grid-column: span 2; grid-template-columns: repeat(6, 1fr); gap: 0.3rem; margin-top: 0.3rem }
+.card-actions > button { grid-column: span 3; min-width: 0 }
+.card-actions > .icon { grid-column: span 2; width: auto }
+.game .icon { color: var(--mist) }
 .game .trouble { color: #ffb08a }
 
 .help { width: min(50rem, 94vw); max-width: none; font-size: 0.95rem }

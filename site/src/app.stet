@@ -5,6 +5,8 @@ import ./atlas { Atlas }
 import ./commands
 import ./help { Help }
 import ./library
+import ./maker/editing
+import ./maker/maker { Maker }
 import ./panel
 import ./screens
 import ./stage
@@ -15,12 +17,16 @@ import ./victory { Victory }
 claim before library.delete(_) { dialog.confirm returned true }
 
 view Page() {
-  <main class="game dark" on.keydown={commands.press(event)}>
+  <main class="game dark" class.making={editing.forest is not none} on.keydown={commands.press(event)}>
     <stage.Backdrop/>
-    <panel.Heading/>
-    <stage.Stage/>
-    <panel.Message/>
-    <panel.Controls/>
+    if editing.forest is some(forest) {
+      <Maker forest={forest}/>
+    } else {
+      <panel.Heading/>
+      <stage.Stage/>
+      <panel.Message/>
+      <panel.Controls/>
+    }
     <Tools/>
     match screens.current {
       :forest => {}

@@ -1,6 +1,7 @@
 // The dialog in which to choose a forest.
 import icons { Icon }
 import widgets/dialog { Dialog }
+import ./maker/editing
 import ./my_forests { CopyButton, MyForests }
 import ./play
 import ./progress
@@ -40,7 +41,7 @@ pub view Atlas() {
 
 view Card(index: Int) {
   live forest = puzzles[index]
-  live is_open = play.here.origin == :given(index)
+  live is_open = play.here.origin == :given(index) and not editing.is_open
 
   <button
     class="plain"

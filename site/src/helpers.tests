@@ -39,6 +39,26 @@ pub fn listed(tab: BrowserTab) -> List<Text> {
   List.filled_by(names.size, at => "{names[at]}: {notes[at]}")
 }
 
+// Opens a copy of one of the twelve in the maker.
+pub fn open_copy(name: Str) -> BrowserTab {
+  tab = open_game()
+  tab.click("Forests")
+  tab.click("Copy {name}")
+  tab
+}
+
+// The maker's verdict, once it has been worked out.
+pub fn judgment(tab: BrowserTab) -> Text {
+  wait(200ms)
+  tab.texts(css("#judgment")).join("")
+}
+
+// Chooses a brush, and clicks a tile with it. In low relief, this is on the tile at any height.
+pub fn paint(tab: BrowserTab, brush: Str, column: Int, row: Int, grid: Grid = large_forest) {
+  tab.click(brush)
+  click_at(tab, low_pixel_of(tab, column, row, 2.0, grid: grid))
+}
+
 pub fn give_name(tab: BrowserTab, from: Str, to: Str) {
   tab.click(css("[aria-label=\"Rename {from}\"]"))
   tab.type("Name", to)

@@ -35,6 +35,10 @@ pub fn add(take forest: Made, kept_as: Name? = none) -> Text {
 
 pub fn rename(key: Str, name: Name) { @entries.change(key, entry => entry.forest.name = name) }
 
+pub fn redraw(key: Str, drawn: Design) {
+  @entries.change(key, entry => entry.forest.design = drawn)
+}
+
 pub fn delete(key: Str) {
   @entries.remove(key)
   for number in @wins.all.keys() {

@@ -50,6 +50,7 @@ test "a win before Keep is kept too, and a copy doesn't share it" {
   tab = open_bank()
   win_first_forest(tab, "w s w w")
   tab.click(css(".victory .primary"))
+  expect tab.texts(css(".victory .primary")) == ["Back to the maker"]
   tab.press("escape")
   expect listed(tab) == ["Bank: Best 4, par 2"] and tab.count(css("#my-forests .earned")) == 2
   tab.click("Copy Bank")

@@ -2,6 +2,7 @@
 import icons { Icon }
 import widgets/dialog
 import ./library
+import ./maker/editing
 import ./naming { Rename }
 import ./play
 import ./puzzles/blank
@@ -10,7 +11,6 @@ import ./rules/scores
 import ./screens
 import ./stage { Thumbnail }
 import ./tools { IconButton }
-import ./venue { Venue }
 import ./verdicts { Judgment }
 import ./victory { Stars }
 
@@ -43,7 +43,11 @@ pub view MyForests() {
 
 view Card(id: Str, forest: Made) {
   live par = verdicts.par_of(forest.design)
-  live is_open = play.here.origin is :mine(key, _) and key == id
+  live is_open = if editing.is_open {
+    editing.key == id
+  } else {
+    play.here.origin is :mine(key, _) and key == id
+  }
 
   action ask_to_delete() {
     skip if running
@@ -78,9 +82,17 @@ view Card(id: Str, forest: Made) {
         class="small"
         aria-label="Play {forest.name}"
         disabled={@par is none}
-        on.click={screens.choose(Venue.made(forest, @par else return, key: id))}
+        on.click={screens.play_made(id)}
       >
         "Play"
+      </button>
+      <button
+        class="small"
+        aria-label="Edit {forest.name}"
+        autofocus={@is_open}
+        on.click={screens.open_maker(id)}
+      >
+        "Edit"
       </button>
       <Rename id={id} name={forest.name}/>
       <CopyButton forest={forest}/>

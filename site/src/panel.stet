@@ -7,7 +7,7 @@ import ./pointing
 import ./puzzles/all { puzzles }
 import ./rules/game { Tide }
 import ./screens
-import ./victory { Onward }
+import ./victory { BackToMaker, Onward }
 import ./words
 
 pub view Heading() {
@@ -21,7 +21,11 @@ pub view Heading() {
       }
     </p>
     <h2>{play.name}</h2>
-    if play.here.origin is :link(_) { <div class="offers"><Keep/></div> }
+    match play.here.origin {
+      :given(_) => {}
+      :mine(key, _) => <div class="offers"><BackToMaker id={key}/></div>
+      :link(_) => <div class="offers"><Keep/></div>
+    }
     <p class="advice">{play.here.advice}</p>
     if pointing.pointed is some(tile) {
       <p class="survey">{words.survey(play.attempt.water, tile)}</p>

@@ -64,7 +64,7 @@ pub fn open(take chosen: Venue) {
   cut()
 }
 
-fn remember() {
+pub fn remember() {
   match @here.origin {
     :given(_) => progress.remember_opened(@here.name)
     :mine(key, _) => progress.remember_made(Bookmark { key })

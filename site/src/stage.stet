@@ -1,5 +1,6 @@
 // The canvases, and the loops that paint them.
 import browser
+import ./maker/easel
 import ./picture/backdrop
 import ./picture/brush { Pen }
 import ./picture/frame { Frame }
@@ -26,14 +27,24 @@ pub view Stage() {
     on.pointerleave={pointing.leave()}
     on.pointerdown={pointing.press(event)}
   >
-    for layer in Layer.all {
-      <canvas class="layer-{layer.name}" on.mount={await keep_painted(element, layer)}></canvas>
-    }
+    <Layers/>
   </div>
 }
 
+// These show the maker's forest while that's open, and otherwise the game.
+pub view Layers() {
+  for layer in Layer.all {
+    <canvas class="layer-{layer.name}" on.mount={await keep_painted(element, layer)}></canvas>
+  }
+}
+
+live shown = easel.shown else play.film.frame()
+live scenery = easel.scenery else play.scenery
+live marks = if easel.shown is none { pointing.marks } else { easel.marks }
+live light = @scenery.light
+
 // All that a layer's look depends on. It's painted again whenever this changes.
-data Subject { size: Point, density: F64, forest: Frozen<Forest>, waters: Waters?, frame: F64? }
+data Subject { size: Point, density: F64, forest: Frozen<Forest>, light: Hour, waters: Waters?, frame: F64? }
 
 fn keep_painted(canvas: HTMLCanvasElement, layer: Layer) {
   pen = canvas.get_context("2d") else return
@@ -43,14 +54,15 @@ fn keep_painted(canvas: HTMLCanvasElement, layer: Layer) {
     subject = Subject {
       size: size_of(canvas),
       density: density(),
-      forest: play.attempt.water.forest,
-      waters: if layer == :ground { play.film.waters() } else { none },
+      forest: @shown.waters.after.forest,
+      light: @light,
+      waters: if layer == :ground { @shown.waters } else { none },
       frame: if layer == :life { now } else { none },
     }
 
     if subject == painted { continue }
-    aim(canvas, pen, play.attempt.water.forest.grid)
-    scene.draw(pen, layer, play.scenery, play.film.frame(), pointing.marks, ambient_time(now))
+    aim(canvas, pen, subject.forest.grid)
+    scene.draw(pen, layer, @scenery, @shown, @marks, ambient_time(now))
     painted = subject
   }
 }
@@ -63,7 +75,7 @@ fn ambient_time(now: F64) -> F64 {
 pub view Backdrop() {
   <canvas
     id="backdrop"
-    key={play.here.hour.name}
+    key={@light.name}
     aria-hidden="true"
     on.mount={await paint_backdrop(element)}
   ></canvas>
@@ -73,7 +85,7 @@ fn paint_backdrop(canvas: HTMLCanvasElement) {
   pen = canvas.get_context("2d") else return
   loop {
     wipe(canvas, pen)
-    backdrop.draw(pen, size_of(canvas), play.here.hour)
+    backdrop.draw(pen, size_of(canvas), @light)
     await Window.wait_for(["resize"])
   }
 }
@@ -88,8 +100,8 @@ fn paint_thumbnail(canvas: HTMLCanvasElement, drawn: Design, light: Hour) {
   start = Frame.of(drawn, water.relief_of(Frozen.of(drawn.chart().forest)))
   _ = await Window.next_frame()
   aim(canvas, pen, start.waters.after.forest.grid)
-  scenery = Scenery(start, light)
-  for layer in Layer.all { scene.draw(pen, layer, scenery, start, Guides {}, 0.0) }
+  setting = Scenery(start, light)
+  for layer in Layer.all { scene.draw(pen, layer, setting, start, Guides {}, 0.0) }
 }
 
 fn size_of(canvas: HTMLCanvasElement) -> Point {

@@ -41,13 +41,18 @@ pub view Onward(takes_focus: Bool = false) {
         "Next forest"<Icon name={icons.arrow_right}/>
       </button>
     }
+    :mine(key, _) => <BackToMaker id={key} class="primary" autofocus={takes_focus}/>
     :link(_) => <Keep takes_focus={takes_focus}/>
-    else => {
+    :given(_) => {
       <button class="primary" on.click={screens.show(:atlas)} autofocus={takes_focus}>
         "See all the forests"<Icon name={icons.arrow_right}/>
       </button>
     }
   }
+}
+
+pub view BackToMaker(id: Str, ...button) {
+  <button on.click={screens.open_maker(id)} ...><Icon name={icons.pencil}/>"Back to the maker"</button>
 }
 
 pub view Stars(count: Int) {

@@ -1,5 +1,5 @@
 // What the page says about the game.
-import ./rules/design { Design }
+import ./rules/design { Breach, Brush, Design, most_logs }
 import ./rules/flood { Flood }
 import ./rules/game { Game, Refusal, Tide }
 import ./rules/solver { Hint }
@@ -63,6 +63,37 @@ pub fn judgment(told: Verdict, drawn: Design) -> Text {
     :no_way => "There's no way to win."
     :too_tangled => "It's too tangled to check."
   }
+}
+
+pub fn breach(reason: Breach) -> Text {
+  match reason {
+    :branch_too_low(branch, ground) => "A branch at {branch} would be too close to ground of height {ground}. It has to be at least two above."
+    :too_many_logs => "A forest has at most {most_logs} logs. Take one away first."
+    :removes(who) => "That would remove the {who.name}. Put the {who.name} on another tile first."
+    :starts_too_high(level, highest) => "The river can't start at {level} if its highest level is {highest}."
+  }
+}
+
+pub fn brush(chosen: Brush) -> Text {
+  match chosen {
+    :ground(:channel) => "Main channel"
+    :ground(:land(height)) => "Ground of height {height}"
+    :branch(none) => "No branch"
+    :branch(some(height)) => "Branch at {height}"
+    :current(none) => "No current"
+    :current(some(direction)) => "Current to the {direction.name}"
+    :thing(:nothing) => "Nothing on it"
+    :thing(:tree) => "Tree"
+    :thing(:log) => "Log"
+    :thing(:mother) => "Mother"
+    :thing(:calf) => "Calf"
+  }
+}
+
+// What the tile that's being edited is like.
+pub fn cell(drawn: Design, tile: Int) -> Text {
+  thing = drawn.cells[tile].thing
+  look(drawn.water(), tile) + (if thing is :mother | :calf { " The {thing.name} is here." } else { "" })
 }
 
 // Why the mother can't swim to a tile.

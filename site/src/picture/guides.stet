@@ -8,17 +8,19 @@ pub data Guides {
   // For each tile, whether the mother can swim there.
   range: List<Bool> = [],
   pointed: Int? = none,
+  // The tile that's being edited.
+  cursor: Int? = none,
   route: List<Int> = [],
   shows_heights: Bool = false,
   // Where a hint says to swim.
   target: Int? = none,
   trails: List<List<Int>> = [],
-  // The tiles of any dolphins that a change would strand.
+  // The tiles of any dolphins that a change would strand, or the one that's at fault in the maker.
   warnings: List<Int> = [],
 }
 
 // The tiles that leaves mustn't hide.
-pub fn Guides.tiles_to_see(self) -> List<Int> { [@pointed, @target].filter_map(tile => tile) }
+pub fn Guides.tiles_to_see(self) -> List<Int> { [@pointed, @cursor, @target].filter_map(tile => tile) }
 
 pub fn spot_of(waters: Waters, tile: Int) -> Point {
   project(center_of(waters.after.forest.grid, tile), waters.top(tile))
@@ -38,6 +40,7 @@ pub fn tile_seen_at(waters: Waters, seen: Point) -> Int? {
 
 // These lie on the water, below the dolphins and the trees.
 pub fn draw_below(pen: Pen, guides: Guides, waters: Waters) {
+  if guides.cursor is not none { draw_tiles(pen, waters) }
   pen.begin_path()
   for tile, is_in_range in guides.range {
     if is_in_range and waters.after.forest.tiles[tile].current is none {
@@ -56,9 +59,20 @@ pub fn draw_below(pen: Pen, guides: Guides, waters: Waters) {
   brush.stroke(pen, if guides.range[tile] { "#fff" } else { "rgb(20 30 30 / 0.45)" }, 0.035)
 }
 
-fn trace_tile(pen: Pen, waters: Waters, tile: Int) {
-  corner = corner_of(waters.after.forest.grid, tile)
+// Level ground gives no sign of where one tile ends, and whoever paints it needs one.
+fn draw_tiles(pen: Pen, waters: Waters) {
   pen.begin_path()
+  for tile in 0..waters.after.surfaces.size { add_tile(pen, waters, tile) }
+  brush.stroke(pen, "rgb(20 30 30 / 0.14)", 0.02)
+}
+
+fn trace_tile(pen: Pen, waters: Waters, tile: Int) {
+  pen.begin_path()
+  add_tile(pen, waters, tile)
+}
+
+fn add_tile(pen: Pen, waters: Waters, tile: Int) {
+  corner = corner_of(waters.after.forest.grid, tile)
   brush.add_shape(
     pen,
     brush.flat_box(corner + point(0.08, 0.08), corner + point(0.92, 0.92), waters.top(tile)),
@@ -72,6 +86,7 @@ pub fn draw_above(pen: Pen, guides: Guides, waters: Waters, time: F64) {
     draw_trail(pen, trail.map(tile => spot_of(waters, tile)), time)
   }
 
+  if guides.cursor is some(tile) { draw_cursor(pen, waters, tile) }
   if guides.target is some(tile) { draw_target(pen, spot_of(waters, tile), time) }
   for tile in guides.warnings { draw_warning(pen, spot_of(waters, tile)) }
 }
@@ -99,6 +114,12 @@ fn draw_trail(pen: Pen, spots: [Point], time: F64) {
   ghost = [end - point(0.28, 0.02), end + point(0.28, 0.02)]
   brush.line(pen, ghost, "rgb(74 38 22 / 0.5)", 0.36)
   brush.stroke(pen, "rgb(255 184 92 / 0.8)", 0.29)
+}
+
+fn draw_cursor(pen: Pen, waters: Waters, tile: Int) {
+  trace_tile(pen, waters, tile)
+  brush.stroke(pen, "#5a3c00", 0.1)
+  brush.stroke(pen, "#ffd866", 0.06)
 }
 
 fn draw_target(pen: Pen, spot: Point, time: F64) {

@@ -16,17 +16,18 @@ const bark = "#8a6a52"
 const dark_bark = "#523a30"
 
 // Tall plants grow only along the back, where there's nothing for them to hide. Anything that isn't
-// one of the chart's trees is decoration, and keeps to ground that no dolphin can reach.
-pub fn plants_of(land: Forest) -> List<Plant> {
+// one of the chart's trees is decoration, and keeps to ground that no dolphin can reach. The maker's
+// forest is bare of that, and its trees keep their looks as the ground is edited.
+pub fn plants_of(land: Forest, is_bare: Bool) -> List<Plant> {
   var plants = List<Plant>()
-  forest_seed = land.tiles.sum(spot => Int(spot.ground)) * 7
+  forest_seed = if is_bare { 0 } else { land.tiles.sum(spot => Int(spot.ground)) * 7 }
   for tile, spot in land.tiles {
     (center, seed) = (center_of(land.grid, tile), forest_seed + tile)
     if spot.has_tree {
       is_out_of_play = land.grid.row(tile) == 0 and spot.ground >= land.highest_level
       species = if is_out_of_play { Species.giant } else { Species.sapling }
       plants.push(Plant { species, tile, place: center, seed, is_in_play: species == :sapling })
-    } else if spot.ground >= land.highest_level and undergrowth(land, tile, seed) is some(species) {
+    } else if not is_bare and spot.ground >= land.highest_level and undergrowth(land, tile, seed) is some(species) {
       place = center + point(scatter(seed, 51) - 0.5, scatter(seed, 52) - 0.7) * 0.4
       plants.push(Plant { species, tile, place, seed })
     }

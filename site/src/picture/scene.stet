@@ -24,13 +24,13 @@ pub data Scenery {
   branches: List<Branch>,
 }
 
-pub fn Scenery.new(start: Frame, light: Hour) -> Scenery {
+pub fn Scenery.new(start: Frame, light: Hour, is_bare: Bool = false) -> Scenery {
   place = start.waters.after.forest
   Scenery {
     light,
     terraces: land.terraces_of(place, start.waters.relief),
     channel: Channel(start.waters.after, [start.mother, start.calf].filter_map(pose => tile_under(place.grid, pose.swimmer.place))),
-    plants: plants.plants_of(place),
+    plants: plants.plants_of(place, is_bare),
     branches: branches.branches_of(place),
   }
 }

@@ -4,9 +4,11 @@ import ./brush { Pen }
 import ./space { Point, extent_of, point, project, scatter }
 import ./water { Waters }
 
-// Fish are seen through the cut face of the main channel, if that runs all along the near edge.
+// Fish are seen through the cut face of the main channel, if that runs all along the near edge. In
+// low relief it has no room for them.
 pub fn draw_fish(pen: Pen, waters: Waters, time: F64) {
   land = waters.after.forest
+  if waters.relief < 1.0 { return }
   if not land.tiles[land.grid.size - land.grid.width..].all(tile => tile.is_channel) { return }
   extent = extent_of(land.grid)
   for index in 0..7 {

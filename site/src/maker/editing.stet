@@ -1,0 +1,109 @@
+// The forest that's open in the maker, and everything that the player can do to it.
+import extra/undo
+import ../library
+import ../progress { Bookmark }
+import ../rules/design { Breach, Brush, Design, HighestLevel, StartingLevel }
+import ../rules/made { Made }
+
+// The forest that was last opened. Its edits can still be undone after it has been played.
+pub var key = ""
+pub var is_open = false
+pub var brush = Brush.ground(:land(2))
+pub var cursor = 0
+
+// Why the last edit was refused, if it was.
+pub var breach: Breach? = none
+
+var history = undo.History<Design>.new()
+
+// The design as this tab last left it, and as it was when the stroke that's under way began.
+var left: Design? = none
+var before_stroke: Design? = none
+
+// The maker has no copy of its own. What it shows is what's saved, whichever tab saved it.
+pub live forest: Made? = if @is_open { library.get(@key) } else { none }
+pub live can_undo = @history.can_undo() and @forest?.design == @left
+
+pub fn open(chosen: Str) {
+  drawn = library.get(chosen)?.design else return
+  if chosen != @key {
+    @history.clear()
+    @cursor = drawn.chart().mother
+  }
+
+  @key = chosen
+  @is_open = true
+  @breach = none
+  progress.remember_made(Bookmark { key: chosen, is_in_maker: true })
+}
+
+pub fn close() {
+  end_stroke()
+  @is_open = false
+}
+
+pub fn choose(chosen: Brush) {
+  @brush = chosen
+  @breach = none
+}
+
+pub fn move_to(tile: Int) { @cursor = tile }
+
+// A stroke is all that one press or one drag paints, and Undo takes it back whole.
+pub fn begin_stroke() {
+  end_stroke()
+  @before_stroke = newest()
+  @breach = none
+}
+
+pub fn paint(tile: Int) {
+  drawn = newest() else return
+  before = copy @before_stroke else return
+  @cursor = tile
+
+  // A dolphin that's dragged leaves the trees and logs on her way as they were.
+  var changed = if @brush.is_dolphin() { before } else { drawn }
+  changed.paint(tile, @brush) catch reason {
+    @breach = reason
+    return
+  }
+
+  save(changed)
+}
+
+pub fn end_stroke() {
+  if @before_stroke.take() is some(before) and before != @left { @history.record(before) }
+}
+
+pub fn set_levels(highest_level: HighestLevel, level: StartingLevel) {
+  begin_stroke()
+  var changed = newest() else return
+  changed.set_levels(highest_level, level) catch reason { @breach = reason }
+  save(changed)
+  end_stroke()
+}
+
+pub fn step_back() {
+  end_stroke()
+  var drawn = newest() else return
+  @breach = none
+  if @history.undo(edit drawn) { save(drawn) }
+}
+
+// If another tab has edited the forest, this one's Undo would erase that, so its steps are forgotten.
+fn newest() -> Design? {
+  drawn = copy (try @forest).design
+  if drawn != @left {
+    @history.clear()
+    @before_stroke = none
+    @left = drawn
+  }
+
+  drawn
+}
+
+fn save(take changed: Design) {
+  if changed == @left { return }
+  library.redraw(@key, changed)
+  @left = changed
+}

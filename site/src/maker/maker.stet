@@ -1,0 +1,54 @@
+// The maker, which takes the place of the game on the page.
+import icons { Icon }
+import ../naming { Rename }
+import ../rules/made { Made }
+import ../screens
+import ../stage { Layers }
+import ../verdicts { Judgment }
+import ../words
+import ./easel
+import ./editing
+import ./palette { Palette }
+
+pub view Maker(forest: Made) {
+  live par = verdicts.par_of(forest.design)
+
+  <header class="heading">
+    <p class="place">"The maker"</p>
+    <div class="title"><h2>{forest.name}</h2><Rename id={editing.key} name={forest.name}/></div>
+    <p id="judgment" class.fit={@par is not none} role="status">
+      <Judgment drawn={forest.design}/>
+    </p>
+  </header>
+  <div
+    id="forest"
+    role="img"
+    aria-label="The forest that you're making"
+    on.pointerdown={easel.press(event)}
+    on.pointermove={easel.move(event)}
+    on.pointerup={easel.lift(event)}
+    on.pointercancel={easel.lift(event)}
+  >
+    <Layers/>
+  </div>
+  <div class="message-bar">
+    <p class="message" class.refused={editing.breach is not none} role="status">
+      if editing.breach is some(reason) {
+        {words.breach(reason)}
+      } else {
+        {words.cell(forest.design, editing.cursor)}
+      }
+    </p>
+  </div>
+  <section class="controls" aria-label="The maker">
+    <div class="shelves"><Palette drawn={forest.design}/></div>
+    <div class="actions">
+      <button disabled={not editing.can_undo} on.click={editing.step_back()}>
+        <Icon name={icons.undo_2}/>"Undo"
+      </button>
+      <button disabled={@par is none} on.click={screens.play_made(editing.key)}>
+        <Icon name={icons.play}/>"Play"
+      </button>
+    </div>
+  </section>
+}

@@ -1,0 +1,165 @@
+import test_tabs { BrowserTab, TestColor, css, wait }
+import ../helpers {
+  canvas, click_at, give_name, heading, judgment, listed, low_pixel_of, message, open_copy,
+  open_game, paint, small_forest, win_first_forest,
+}
+import ../picture/space { point }
+
+with test_tabs
+
+// What the maker says of a tile.
+fn told(tab: BrowserTab, column: Int, row: Int) -> Text {
+  pixel = low_pixel_of(tab, column, row, 2.0)
+  tab.point_at(canvas, pixel.x, pixel.y)
+  message(tab).cut_text(". ").1 else ""
+}
+
+test "the verdict follows each edit and each undo, and the picture has the starting water" {
+  set_time_limit(120s)
+  tab = open_copy("Over the Bank")
+  expect judgment(tab) == "Par 2" and tab.is_disabled("Undo")
+  paint(tab, "Ground of height 1", 6, 5, grid: small_forest)
+  expect judgment(tab) == "Par 1"
+  tab.click("Starting level 2")
+  expect judgment(tab) == "Swimming alone wins."
+  for _ in 0..2 { tab.click("Undo") }
+  expect judgment(tab) == "Par 2" and tab.is_disabled("Undo")
+
+  hollow = low_pixel_of(tab, 7, 3, 0.5, grid: small_forest)
+  wait(1s)
+  expect tab.color_at(css(".layer-ground"), hollow.x, hollow.y).b > 180
+  tab.click("Highest level 2")
+  expect judgment(tab) == "The calf would start stranded."
+  wait(1s)
+  expect tab.color_at(css(".layer-ground"), hollow.x, hollow.y).b < 110
+}
+
+test "a forest that can't be won is saved, and can't be played until it's mended" {
+  set_time_limit(120s)
+  tab = open_copy("The Dam")
+  expect judgment(tab) == "Par 7" and tab.is_enabled("Play")
+  paint(tab, "Nothing on it", 6, 6)
+  expect tab.texts(css("#judgment")) == ["Checking…"] and tab.is_disabled("Play")
+  expect judgment(tab) == "There's no way to win." and tab.is_disabled("Play")
+  tab.reload()
+  expect listed(tab) == ["Copy of The Dam: There's no way to win."]
+    and tab.is_disabled("Play Copy of The Dam")
+  tab.click("Edit Copy of The Dam")
+  paint(tab, "Log", 6, 6)
+  expect judgment(tab) == "Par 7"
+}
+
+fn has_warning(tab: BrowserTab, column: Int, row: Int) -> Bool {
+  badge = low_pixel_of(tab, column, row, 2.0, grid: small_forest) + point(-8.0, -36.0)
+  tab.color_at(css(".layer-life"), badge.x, badge.y) == TestColor { r: 224, g: 64, b: 42, a: 255 }
+}
+
+test "a ring is marked until it's broken" {
+  set_time_limit(120s)
+  tab = open_copy("Driftwood")
+  paint(tab, "Current to the north", 10, 5, grid: small_forest)
+  expect judgment(tab) == "Arrows run in a ring, at column 10, row 5."
+  wait(1s)
+  expect has_warning(tab, 10, 5) and not has_warning(tab, 9, 4)
+  paint(tab, "Current to the east", 10, 5, grid: small_forest)
+  expect judgment(tab) == "Par 4"
+  wait(1s)
+  expect not has_warning(tab, 10, 5)
+}
+
+test "an edit that's refused gives its reason, and changes nothing" {
+  set_time_limit(120s)
+  tab = open_copy("Under the Boughs")
+  paint(tab, "Ground of height 1", 4, 6, grid: small_forest)
+  expect message(tab)
+    == "A branch at 2 would be too close to ground of height 1. It has to be at least two above."
+  paint(tab, "Tree", 9, 2, grid: small_forest)
+  expect message(tab) == "That would remove the calf. Put the calf on another tile first."
+  tab.click("Highest level 2")
+  expect message(tab) == "The river can't start at 3 if its highest level is 2."
+  expect judgment(tab) == "Par 4" and tab.is_disabled("Undo")
+}
+
+test "a fourth log is taken, and a fifth isn't" {
+  set_time_limit(120s)
+  tab = open_copy("The Great Flood")
+  paint(tab, "Log", 10, 2)
+  expect judgment(tab) == "Par 12" and message(tab).contains("The log")
+  paint(tab, "Log", 11, 2)
+  expect message(tab) == "A forest has at most 4 logs. Take one away first."
+}
+
+test "a score doesn't count once the forest differs, and is back if that's undone" {
+  set_time_limit(120s)
+  tab = open_copy("Over the Bank")
+  give_name(tab, "Copy of Over the Bank", "The Dam")
+  _ = judgment(tab)
+  tab.click("Play")
+  win_first_forest(tab, "w w")
+  tab.click(css(".victory .primary"))
+  wait(2s)
+  paint(tab, "Ground of height 1", 6, 5, grid: small_forest)
+  expect listed(tab) == ["The Dam: Par 1"] and tab.count(css(".earned")) == 0
+  tab.press("escape")
+  tab.click("Undo")
+  expect listed(tab) == ["The Dam: Best 2, par 2"]
+}
+
+test "a quick drag paints every tile on its way, and one Undo takes it all back" {
+  set_time_limit(120s)
+  tab = open_game()
+  tab.click("Forests")
+  tab.click("New forest")
+  tab.click("Ground of height 4")
+  (from, to) = (low_pixel_of(tab, 2, 5, 2.0), low_pixel_of(tab, 11, 5, 2.0))
+  if each(false, true) {
+    tab.finger_down(canvas, from.x, from.y)
+    tab.finger_move(canvas, to.x, to.y)
+    tab.finger_up()
+  } else {
+    tab.point_at(canvas, from.x, from.y)
+    tab.pointer_down()
+    tab.point_at(canvas, to.x, to.y)
+    tab.pointer_up()
+  }
+
+  (high, low) = ("Dry ground of height 4.", "Dry ground of height 1.")
+  for column in 2..=11 { expect told(tab, column, 5) == high }
+  for (column, row) in [(1, 5), (12, 5), (6, 4), (6, 6)] { expect told(tab, column, row) == low }
+  tab.click("Undo")
+  expect told(tab, 2, 5) == low and told(tab, 11, 5) == low and tab.is_disabled("Undo")
+}
+
+test "a dolphin that's dragged over a log and a tree leaves them there" {
+  set_time_limit(120s)
+  tab = open_copy("The Dam")
+  tab.click("Mother")
+  (from, to) = (low_pixel_of(tab, 3, 6, 2.0), low_pixel_of(tab, 8, 6, 2.0))
+  tab.point_at(canvas, from.x, from.y)
+  tab.pointer_down()
+  tab.point_at(canvas, to.x, to.y)
+  tab.pointer_up()
+  expect told(tab, 8, 6).ends_with("The mother is here.") and told(tab, 6, 9) == "The main channel."
+  expect told(tab, 6, 6).contains("The log") and told(tab, 4, 6).contains("the tree")
+}
+
+test "two tabs that edit one forest see each other's edits, and Undo erases none of the other's" {
+  set_time_limit(120s)
+  first = open_copy("The Dam")
+  paint(first, "Tree", 2, 2)
+  wait(200ms)
+  second = open_game()
+  wait(200ms)
+  expect heading(second) == "Copy of The Dam"
+  paint(second, "Tree", 3, 2)
+  wait(200ms)
+  expect first.is_disabled("Undo")
+  paint(first, "Tree", 4, 2)
+  first.click("Undo")
+  wait(200ms)
+  for tab in [first, second] {
+    expect [2, 3, 4].map(column => told(tab, column, 2).contains("tree")) == [true, true, false]
+  }
+
+  expect first.is_disabled("Undo")
+}
