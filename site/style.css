@@ -296,6 +296,7 @@ body {
 }
 
 .making #forest { cursor: crosshair; touch-action: none; user-select: none }
+.making #forest:focus-visible { border-radius: 1.2rem; outline: 2px solid rgb(255 216 102 / 0.45); outline-offset: -2px }
 .making .heading { padding-bottom: 0.6rem }
 .making .controls { display: flex; flex-direction: column; padding-block: 0 0.4rem; border-block: 0; border-radius: 0 }
 .making .tools { padding-bottom: 0.9rem; border-bottom: 1px solid var(--hairline); border-radius: 0 0 1.2rem 1.2rem }
@@ -319,6 +320,8 @@ body {
 .shelves { display: grid; flex: 1; align-content: start; gap: 0.7rem; margin: 0 -0.3rem; padding: 0.3rem; overflow-y: auto }
 .shelf { display: flex; flex: auto; flex-wrap: wrap; align-items: center; gap: 0.25rem }
 .shelf > span { width: 100%; color: var(--mist); font-size: 0.8rem; font-weight: 600 }
+.shelf kbd { margin-left: 0.5rem; color: var(--cream) }
+.shelves .advice { font-size: 0.88rem; line-height: 1.35 }
 .levels { display: flex; gap: 0.9rem }
 
 .shelf button {

@@ -6,6 +6,7 @@ import ./commands
 import ./help { Help }
 import ./library
 import ./maker/editing
+import ./maker/keys
 import ./maker/maker { Maker }
 import ./panel
 import ./screens
@@ -17,7 +18,7 @@ import ./victory { Victory }
 claim before library.delete(_) { dialog.confirm returned true }
 
 view Page() {
-  <main class="game dark" class.making={editing.forest is not none} on.keydown={commands.press(event)}>
+  <main class="game dark" class.making={editing.forest is not none} on.keydown={if editing.is_open { keys.press(event) } else { commands.press(event) }}>
     <stage.Backdrop/>
     if editing.forest is some(forest) {
       <Maker forest={forest}/>

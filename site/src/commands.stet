@@ -1,6 +1,5 @@
 // The keyboard's commands.
 import widgets/shortcuts { Command }
-import ./maker/editing
 import ./play
 import ./pointing
 import ./rules/game { Tide }
@@ -42,7 +41,6 @@ pub const commands: List<Command<Action>> = [
 var listener = shortcuts.Listener()
 
 pub fn press(key: KeyEvent) {
-  if editing.is_open { return }
   chosen = @listener.press(key, commands) else return
 
   // A key that's held keeps swimming or looking, but doesn't spend one change after another.

@@ -3,6 +3,8 @@ import icons { Icon }
 import widgets/dialog { Dialog }
 import widgets/shortcuts
 import ./commands { commands }
+import ./maker/editing
+import ./maker/keys
 import ./rules/scores { near_miss }
 import ./screens
 
@@ -36,8 +38,11 @@ pub view Help() {
         <Rule icon={icons.star} title="Stars">
           "Par earns three, and up to {near_miss} changes more earns two. Undo and hints cost nothing."
         </Rule>
+        <Rule icon={icons.pencil} title="Your own forests">
+          "Under Forests you can start one, or copy any other. It's saved as you paint it. Once it has a par, you can play it and share it by a link."
+        </Rule>
       </ul>
-      <shortcuts.Sheet commands={commands}/>
+      if editing.is_open { <shortcuts.Sheet commands={keys.commands}/> } else { <shortcuts.Sheet commands={commands}/> }
     </div>
   </Dialog>
 }

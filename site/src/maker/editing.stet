@@ -3,6 +3,7 @@ import extra/undo
 import ../library
 import ../progress { Bookmark }
 import ../rules/design { Breach, Brush, Design, HighestLevel, StartingLevel }
+import ../rules/grid { Direction }
 import ../rules/made { Made }
 
 // The forest that was last opened. Its edits can still be undone after it has been played.
@@ -48,6 +49,19 @@ pub fn choose(chosen: Brush) {
 }
 
 pub fn move_to(tile: Int) { @cursor = tile }
+
+pub fn step(direction: Direction) {
+  grid = (@forest else return).design.extent.grid()
+  @cursor = grid.step(@cursor, direction) else @cursor
+  @breach = none
+}
+
+// Paints the tile at the cursor.
+pub fn dab() {
+  begin_stroke()
+  paint(copy @cursor)
+  end_stroke()
+}
 
 // A stroke is all that one press or one drag paints, and Undo takes it back whole.
 pub fn begin_stroke() {

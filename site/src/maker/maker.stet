@@ -22,8 +22,12 @@ pub view Maker(forest: Made) {
   </header>
   <div
     id="forest"
-    role="img"
-    aria-label="The forest that you're making"
+    role="application"
+    aria-label="The forest. The arrow keys move, and Space paints: {words.brush(editing.brush)}."
+    tabindex="0"
+    autofocus
+    on.keydown.space.prevent={editing.dab()}
+    on.keydown.enter.prevent={editing.dab()}
     on.pointerdown={easel.press(event)}
     on.pointermove={easel.move(event)}
     on.pointerup={easel.lift(event)}
@@ -41,7 +45,10 @@ pub view Maker(forest: Made) {
     </p>
   </div>
   <section class="controls" aria-label="The maker">
-    <div class="shelves"><Palette drawn={forest.design}/></div>
+    <div class="shelves">
+      <Palette drawn={forest.design}/>
+      <p class="advice">"Choose a brush, and click or drag on the forest. Or move with the arrow keys, and paint with Space."</p>
+    </div>
     <div class="actions">
       <button disabled={not editing.can_undo} on.click={editing.step_back()}>
         <Icon name={icons.undo_2}/>"Undo"

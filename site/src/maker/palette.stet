@@ -5,11 +5,11 @@ import ../rules/design { Brush, Design, HighestLevel, StartingLevel }
 import ../words
 import ./editing
 
-pub table Shelf | title: Str {
-  ground        | "Ground"
-  branch        | "Branch"
-  current       | "Current"
-  thing         | "On it"
+pub table Shelf | title: Str | shortcut: Str {
+  ground | "Ground" | "G"
+  branch | "Branch" | "B"
+  current | "Current" | "C"
+  thing | "On it" | "O"
 }
 
 pub fn Shelf.brushes(self) -> List<Brush> {
@@ -21,10 +21,16 @@ pub fn Shelf.brushes(self) -> List<Brush> {
   }
 }
 
+// The next brush along this shelf, or its first if the brush is from another.
+pub fn Shelf.after(self, brush: Brush) -> Brush {
+  brushes = @brushes()
+  brushes[brushes.find(brush).map(at => (at + 1) % brushes.size) else 0]
+}
+
 pub view Palette(drawn: Design) {
   for shelf in Shelf.all {
     <div class="shelf" role="group" aria-label={shelf.title}>
-      <span>{shelf.title}</span>
+      <span>{shelf.title}<kbd>{shelf.shortcut}</kbd></span>
       for at, brush in shelf.brushes() key at { <BrushButton brush={brush}/> }
     </div>
   }

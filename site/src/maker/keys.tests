@@ -1,0 +1,56 @@
+import test_tabs { BrowserTab, css, wait }
+import ../helpers { canvas, changes, heading, judgment, message, open_copy, open_game, press_all }
+
+with test_tabs
+
+// Presses Tab until this control has the focus, and then presses it.
+fn reach(tab: BrowserTab, label: Str, key: Str = "enter") {
+  for _ in 0..80 {
+    if tab.is_focused(label) { return tab.press(key) }
+    tab.press("tab")
+  }
+
+  panic("the Tab key never reaches {label}")
+}
+
+test "a forest is copied, edited and played by the keys alone" {
+  set_time_limit(120s)
+  tab = open_game()
+  tab.press("f")
+  reach(tab, "Copy Over the Bank")
+  expect tab.is_focused(canvas)
+    and message(tab) == "Column 3, row 8. The main channel. The mother is here."
+  press_all(tab, "up up up right right right g g g g g space")
+  expect message(tab) == "Column 6, row 5. Dry ground of height 1." and judgment(tab) == "Par 1"
+
+  // Space presses a button that has the focus, and paints nothing.
+  press_all(tab, "left")
+  reach(tab, "Starting level 2", key: "space")
+  expect message(tab) == "Column 5, row 5. Dry ground of height 2."
+  expect judgment(tab) == "Swimming alone wins."
+  press_all(tab, "p z")
+  expect judgment(tab) == "Par 1"
+  press_all(tab, "p w")
+  expect (heading(tab), changes(tab)) == ("Copy of Over the Bank", "1")
+}
+
+test "each shelf has a key, and the cursor stops at the forest's edge" {
+  set_time_limit(120s)
+  tab = open_copy("Over the Bank")
+  press_all(tab, "down left left left b b b enter c c c space o o o space")
+  expect message(tab)
+    == "Column 1, row 8. The main channel. The branch closes at level 3. The current runs east. The log is afloat."
+  expect tab.attribute("Log", "aria-pressed") == "true"
+  press_all(tab, "z z z")
+  expect message(tab) == "Column 1, row 8. The main channel." and tab.is_disabled("Undo")
+}
+
+test "the game's keys do nothing in the maker, whose own are in the help" {
+  set_time_limit(120s)
+  tab = open_copy("Over the Bank")
+  press_all(tab, "w ?")
+  expect tab.has_text(css(".help dl"), "Paint the tile")
+  press_all(tab, "escape f")
+  tab.click(css(".atlas strong", text: "1. Over the Bank"))
+  expect changes(tab) == "0"
+}
