@@ -225,7 +225,8 @@ body {
   gap: 0.4rem;
 }
 
-.actions button,
+.actions > button,
+.offers > button:not(.primary),
 .tools button {
   flex: auto;
   gap: 0.35rem;
@@ -237,7 +238,8 @@ body {
   touch-action: manipulation;
 }
 
-.actions button:hover:enabled,
+.actions > button:hover:enabled,
+.offers > button:not(.primary):hover,
 .tools button:hover { background: rgb(255 255 255 / 0.16) }
 
 .tools {
@@ -378,7 +380,8 @@ body {
 }
 
 .brief { width: min(28rem, 92vw) }
-.game .brief h2 { font-size: 1.5rem }
+.game .brief h2 { font-size: 1.5rem; overflow-wrap: anywhere }
+.brief textarea { width: 100%; margin-top: 0.8rem; font-size: 0.8rem; word-break: break-all }
 .brief p { margin: 0.6rem 0 0; color: var(--mist) }
 
 .atlas { width: min(58rem, 94vw); max-width: none }

@@ -1,12 +1,15 @@
 // The words and controls that stand beside the forest.
 import icons { Icon }
 import ./arrival { Keep }
+import ./library
 import ./picture/land
 import ./play
 import ./pointing
 import ./puzzles/all { puzzles }
 import ./rules/game { Tide }
+import ./rules/made { Made }
 import ./screens
+import ./sharing { Share }
 import ./victory { BackToMaker, Onward }
 import ./words
 
@@ -23,7 +26,12 @@ pub view Heading() {
     <h2>{play.name}</h2>
     match play.here.origin {
       :given(_) => {}
-      :mine(key, _) => <div class="offers"><BackToMaker id={key}/></div>
+      :mine(key, drawn) => {
+        <div class="offers">
+          <BackToMaker id={key}/>
+          if library.get(key) is some(forest) { <Share forest={Made { ..forest, design: drawn }}/> }
+        </div>
+      }
       :link(_) => <div class="offers"><Keep/></div>
     }
     <p class="advice">{play.here.advice}</p>

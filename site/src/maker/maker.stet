@@ -3,6 +3,7 @@ import icons { Icon }
 import ../naming { Rename }
 import ../rules/made { Made }
 import ../screens
+import ../sharing { Share }
 import ../stage { Layers }
 import ../verdicts { Judgment }
 import ../words
@@ -56,6 +57,7 @@ pub view Maker(forest: Made) {
       <button disabled={@par is none} on.click={screens.play_made(editing.key)}>
         <Icon name={icons.play}/>"Play"
       </button>
+      <Share forest={forest}/>
     </div>
   </section>
 }
