@@ -454,6 +454,9 @@ body {
   .heading h2 { font-size: 1.3rem }
   .advice { font-size: 0.88rem; line-height: 1.35 }
   .tally dd { font-size: 1.4rem }
+  .shelves { gap: 0.35rem }
+  .shelf button { min-height: 2.1rem }
+  #judgment { height: 2.6rem }
 }
 
 /* On a phone that's held sideways, the panel is split between the two thumbs. */
@@ -475,6 +478,22 @@ body {
   .tide { gap: 0.2rem; padding: 0 0.5rem; font-size: 1rem }
   .actions { flex-wrap: wrap }
   .message { padding: 0.35rem 0.8rem; font-size: 0.85rem }
+
+  .game.making {
+    grid-template:
+      "heading forest controls" minmax(0, 1fr)
+      "tools message controls" 3.2rem
+      / 9.5rem minmax(0, 1fr) 14.5rem;
+  }
+
+  .making .controls { padding-block: 0.5rem; border: 1px solid var(--hairline); border-radius: 1.2rem }
+  .making .tools { gap: 0.2rem; padding: 0 0.4rem 0.5rem }
+  .making .tools button { padding: 0 }
+  .making .heading h2 { font-size: 1.05rem }
+  .shelf button { font-size: 0.8rem }
+  .shelf kbd, .making .actions svg { display: none }
+  .levels { gap: 0.5rem }
+  #judgment { height: auto; min-height: 2.6rem; padding: 0.4rem 0.6rem }
 }
 
 /* In an upright window, everything goes in one column. */
@@ -518,4 +537,29 @@ body {
   .tally { flex-direction: column; justify-content: space-around }
   .tally div { justify-content: space-between }
   .tally dd { min-width: 1.2em; font-size: 1.5rem; text-align: end }
+  .offers { grid-column: span 2; margin-bottom: 0.3rem }
+
+  .game.making {
+    grid-template:
+      "heading" auto
+      "forest" minmax(14rem, 1fr)
+      "message" 3.4rem
+      "controls" minmax(9rem, auto)
+      "tools" auto
+      / minmax(0, 1fr);
+  }
+
+  /* The name keeps to one line, so that the brushes have room. */
+  .making .heading { grid-template-columns: minmax(0, 1fr) minmax(0, 1fr); align-items: center; gap: 0.4rem; padding-block: 0.4rem }
+  .making .title { align-items: center }
+  .making .title > h2 { margin: 0; overflow: hidden; font-size: 1.1rem; text-overflow: ellipsis; white-space: nowrap }
+  .making .controls { padding-top: 0.4rem }
+  .making .tools { padding-bottom: 0.5rem; border: 0; border-radius: 0 }
+  .making .place, .shelves .advice, .shelf kbd { display: none }
+  #judgment { height: 2.6rem; padding: 0 0.5rem; font-size: 0.78rem }
+  .shelves { gap: 0.3rem }
+  .shelf { flex-wrap: nowrap }
+  .shelf > span { flex: none; width: 3.4rem }
+  .shelf button { min-height: 2.2rem; font-size: 0.8rem }
+  .levels { gap: 0.5rem }
 }

@@ -48,7 +48,9 @@ pub view Maker(forest: Made) {
   <section class="controls" aria-label="The maker">
     <div class="shelves">
       <Palette drawn={forest.design}/>
-      <p class="advice">"Choose a brush, and click or drag on the forest. Or move with the arrow keys, and paint with Space."</p>
+      <p class="advice">
+        "Choose a brush, and click or drag on the forest. Or move with the arrow keys, and paint with Space."
+      </p>
     </div>
     <div class="actions">
       <button disabled={not editing.can_undo} on.click={editing.step_back()}>
