@@ -4,7 +4,6 @@ import ./arrival { Arrival }
 import ./atlas { Atlas }
 import ./commands
 import ./help { Help }
-import ./library
 import ./maker/editing
 import ./maker/keys
 import ./maker/maker { Maker }
@@ -14,11 +13,12 @@ import ./stage
 import ./tools { Tools }
 import ./victory { Victory }
 
-// A made forest is deleted only once the player has confirmed it.
-claim before library.delete(_) { dialog.confirm returned true }
-
 view Page() {
-  <main class="game dark" class.making={editing.forest is not none} on.keydown={if editing.is_open { keys.press(event) } else { commands.press(event) }}>
+  <main
+    class="game dark"
+    class.making={editing.forest is not none}
+    on.keydown={if editing.is_open { keys.press(event) } else { commands.press(event) }}
+  >
     <stage.Backdrop/>
     if editing.forest is some(forest) {
       <Maker forest={forest}/>

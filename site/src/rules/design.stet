@@ -65,6 +65,13 @@ pub fn Design.of(
   highest_level: Int,
   level: Int,
 ) -> Design? {
+  claim every made: Design {
+    if (made.extent, made.cells, made.highest_level, made.level)
+        == (extent, cells, highest_level, level) {
+      result == made
+    }
+  }
+
   claim if result is some(made) {
     (made.extent, made.cells, made.highest_level, made.level)
       == (extent, cells, highest_level, level)
@@ -114,6 +121,17 @@ pub fn Design.chart(self) -> Chart {
   claim @cells[result.mother].thing == :mother and @cells[result.calf].thing == :calf
   claim every tile, cell in @cells { result.logs.has(tile) == (cell.thing == :log) }
   claim every at in 1..result.logs.size { result.logs[at - 1] < result.logs[at] }
+  claim every tile, cell in @cells {
+    spot = result.forest.tiles[tile]
+    (if cell.ground is :land(height) {
+      spot.ground == height and not spot.is_channel
+    } else {
+      spot.is_channel
+    })
+      and spot.has_tree == (cell.thing == :tree)
+      and (spot.branch else 0) == (cell.branch else 0)
+      and spot.current == cell.current
+  }
 
   tiles = @cells.map(cell => Tile {
     ground: cell.ground.height(),

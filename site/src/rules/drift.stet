@@ -19,7 +19,7 @@ pub fn can_drift_through(water: Flood, tile: Int) -> Bool {
 }
 
 // The tile that this one's arrow points at.
-pub fn pointed_at(forest: Forest, tile: Int) -> Int? {
+pub spec fn pointed_at(forest: Forest, tile: Int) -> Int? {
   if not forest.grid.has(tile) { return none }
   forest.grid.step(tile, try forest.tiles[tile].current)
 }
@@ -123,13 +123,11 @@ pub fn find_ring(forest: Forest) -> Int? {
 
 // Where this many arrows lead, or none if they give out sooner.
 fn follow_arrows(forest: Forest, tile: Int, count: Size) -> Int? {
+  require forest.grid.has(tile)
   claim (result is none) == (arrows_from(forest, tile, count) < count)
 
-  if count == 0 {
-    tile
-  } else {
-    follow_arrows(forest, try pointed_at(forest, tile), count - 1)
-  }
+  if count == 0 { return tile }
+  follow_arrows(forest, try forest.grid.step(tile, try forest.tiles[tile].current), count - 1)
 }
 
 // Moves each log in turn by one tile, unless another log or a dolphin is in its way.

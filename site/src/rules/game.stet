@@ -308,6 +308,11 @@ pub fn Game.route_to(self, goal: Int) -> List<Int>? {
   }
 
   if not @have_met() and shortest_swim(@water, @mother, goal, @calf) is some(detour) {
+    proof spread.reaches_more(
+      @water.forest.grid,
+      swimming_ways(@water, @mother, shunned: @calf),
+      swimming_ways(@water, @mother),
+    )
     return detour
   }
 

@@ -33,20 +33,52 @@ pub fn read(fragment: Str) -> Made? {
   Made { name: try Name.of(try name_bytes.utf8()), design: try read_design(letters) }
 }
 
+// A link that has lost any of its end opens no forest at all.
+pub proof fn cut_link_opens_nothing(forest: Made, part: Str) {
+  claim if write(forest).starts_with(part) and part.size < write(forest).size { read(part) is none }
+}
+
 pub fn write_design(made: Design) -> Text {
+  claim spells(result, made)
+  claim every letter in result.bytes { letter != '.' }
+
   head: List<u8> = [extent_letter(made.extent), '0' + u8(made.highest_level), '0' + u8(made.level)]
   letters =
     head + made.cells.map(cell => land_letter(cell)) + made.cells.map(cell => top_letter(cell))
+  prove every cell in made.cells { read_cell(land_letter(cell), top_letter(cell)) == cell } by {
+    cell_reads_back(cell)
+  }
+
   letters.utf8() else panic("the letters are ASCII")
 }
 
+spec fn spells(letters: [u8], made: Design) -> Bool {
+  size = made.cells.size
+  letters.size == 3 + 2 * size
+    and letters[0] == extent_letter(made.extent)
+    and letters[1] == '0' + made.highest_level
+    and letters[2] == '0' + made.level
+    and every tile, cell in made.cells {
+      read_cell(letters[3 + tile], letters[3 + size + tile]) == cell
+    }
+}
+
 fn read_design(letters: [u8]) -> Design? {
+  claim if result is some(made) { spells(letters, made) }
+  claim every made: Design {
+    if spells(letters, made) { result == made }
+  }
+
   mark = try letters.first()
   extent = try Extent.all.first_where(extent => extent_letter(extent) == mark)
   size = extent.grid().size
   if letters.size != 3 + 2 * size { return none }
   var cells = List<Cell>()
   for tile in 0..size {
+    invariant cells.size == tile and every earlier, cell in cells {
+      read_cell(letters[3 + earlier], letters[3 + size + earlier]) == cell
+    }
+
     cells.push(try read_cell(letters[3 + tile], letters[3 + size + tile]))
   }
 
@@ -74,4 +106,8 @@ fn read_cell(land_mark: u8, top_mark: u8) -> Cell? {
     current: currents[top / things.size],
     thing: things[top % things.size],
   }
+}
+
+proof fn cell_reads_back(cell: Cell) {
+  claim read_cell(land_letter(cell), top_letter(cell)) == cell
 }

@@ -130,13 +130,24 @@ pub data TooTangled {}
 // and not on the order that they come in. Each move of the best line leaves fewer of those, so a
 // search that succeeds at the start goes on succeeding for whoever follows the hints.
 pub fn solve(attempt: Game, limit: Int = most_positions) -> List<Move>? {
+  claim terminates
+
   start = Position.of(attempt)
   if start.can_win_by_swimming() { return some([]) }
   var seen = Set.of([start.key()]), frontier: List<Position> = [start]
   while not frontier.is_empty() {
+    decreases max(limit - seen.size, 0) + frontier.size.clamp(0, 1)
+
+    spec seen_before = seen.size
     var further = List<Position>(), is_past_limit = false
     for arrival in take frontier {
+      invariant seen.size == seen_before + further.size
+        and (further.is_empty() or seen.size <= limit)
+
       for next in arrival.successors() {
+        invariant seen.size == seen_before + further.size
+          and (further.is_empty() or seen.size <= limit)
+
         key = next.key()
         if seen.has(key) { continue }
         if next.can_win_by_swimming() { return next.moves }

@@ -22,6 +22,7 @@ pub fn judge(made: Design) -> Verdict {
   spec has_channel = any cell in made.cells { cell.ground == :channel }
   spec is_sound = has_channel and drift.has_no_ring(made.chart().forest)
 
+  claim terminates
   claim (result == :no_channel) == not has_channel
   claim (result is :ring(_)) == (has_channel and not is_sound)
   claim (result is :stranded(_)) == (is_sound and made.start() is none)

@@ -111,7 +111,8 @@ test "the tile that's marked is one that its arrows lead back to" (arrows: [Dire
   var tile = marked, passed = Set<Int>()
   while not passed.has(tile) {
     passed.add(tile)
-    tile = drift.pointed_at(land, tile) else panic("a ring has no end")
+    way = land.tiles[tile].current else panic("a ring has no gap")
+    tile = land.grid.step(tile, way) else panic("a ring has no end")
   }
 
   expect tile == marked
