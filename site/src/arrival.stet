@@ -43,7 +43,15 @@ pub fn forget_link() {
 
 // Until My forests has been read, there's no telling whether the forest is there already.
 pub view Keep(takes_focus: Bool = false) {
-  <button class="primary" disabled={library.is_loading} autofocus={takes_focus} on.click={play.keep(); forget_link()}>
+  <button
+    class="primary"
+    disabled={library.is_loading}
+    autofocus={takes_focus}
+    on.click={
+      play.keep()
+      forget_link()
+    }
+  >
     <Icon name={icons.bookmark_plus}/>"Keep"
   </button>
 }

@@ -42,7 +42,11 @@ pub view Help() {
           "Under Forests you can start one, or copy any other. It's saved as you paint it. Once it has a par, you can play it and share it by a link."
         </Rule>
       </ul>
-      if editing.is_open { <shortcuts.Sheet commands={keys.commands}/> } else { <shortcuts.Sheet commands={commands}/> }
+      if editing.is_open {
+        <shortcuts.Sheet commands={keys.commands}/>
+      } else {
+        <shortcuts.Sheet commands={commands}/>
+      }
     </div>
   </Dialog>
 }

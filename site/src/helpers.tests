@@ -21,7 +21,9 @@ pub fn open_forest(name: Str) -> BrowserTab {
   tab
 }
 
-pub fn link_to(drawn: Design, name: Name = "Boto") -> Text { "/#{link.write(Made { name, design: drawn })}" }
+pub fn link_to(drawn: Design, name: Name = "Boto") -> Text {
+  "/#{link.write(Made { name, design: drawn })}"
+}
 
 // Opens an address, and gives the page time to work out a verdict.
 pub fn open_link(address: Str, browser: Str = "tab") -> BrowserTab {
@@ -95,7 +97,13 @@ pub fn pixel_of(tab: BrowserTab, grid: Grid, column: Int, row: Int, height: F64)
 }
 
 // The same in low relief, for a tile that's counted from 1 as a player does.
-pub fn low_pixel_of(tab: BrowserTab, column: Int, row: Int, height: F64, grid: Grid = large_forest) -> Point {
+pub fn low_pixel_of(
+  tab: BrowserTab,
+  column: Int,
+  row: Int,
+  height: F64,
+  grid: Grid = large_forest,
+) -> Point {
   pixel_of(tab, grid, column - 1, row - 1, height * water.low_relief)
 }
 

@@ -9,8 +9,15 @@ import ./tools { IconButton }
 pub view Rename(id: Str, name: Str) {
   var is_open = false
 
-  <IconButton label="Rename {name}" tip="Rename" icon={icons.text_cursor_input} on.click={@is_open = true}/>
-  if @is_open { <NameDialog id={id} name={name} on.close={@is_open = false}/> }
+  <IconButton
+    label="Rename {name}"
+    tip="Rename"
+    icon={icons.text_cursor_input}
+    on.click={@is_open = true}
+  />
+  if @is_open {
+    <NameDialog id={id} name={name} on.close={@is_open = false}/>
+  }
 }
 
 view NameDialog(id: Str, name: Str, on.close) {

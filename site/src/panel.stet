@@ -71,7 +71,9 @@ pub view Controls() {
 view TideButton(tide: Tide, children: view()) {
   <button
     class="tide tide-{tide.name}"
-    class.spent={not (1 <= play.attempt.water.level + tide.by <= play.attempt.water.forest.highest_level)}
+    class.spent={
+      not (1 <= play.attempt.water.level + tide.by <= play.attempt.water.forest.highest_level)
+    }
     aria-label={if tide == :rise { "Raise the river" } else { "Lower the river" }}
     disabled={play.attempt.is_won()}
     on.click={play.change(tide)}

@@ -34,7 +34,11 @@ var history = undo.History<Game>.new()
 // The picture always comes to rest on the game that's being played.
 tested claim @film.ending() == @attempt
 
-pub live name: Text = if @here.origin is :mine(key, _) and library.get(key) is some(forest) { forest.name } else { @here.name }
+pub live name: Text = if @here.origin is :mine(key, _) and library.get(key) is some(forest) {
+  forest.name
+} else {
+  @here.name
+}
 
 pub live best: Int? = match @here.origin {
   :given(index) => progress.best_in(puzzles[index])

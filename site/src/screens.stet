@@ -55,7 +55,11 @@ task reopen_made_forest {
   forest = library.get(mark.key) else return
   par = if mark.is_in_maker { none } else { (await verdicts.work_out(forest.design)).as_par() }
   if play.here.origin != first or play.can_restart or progress.bookmark != mark { return }
-  if par is some(changes) { play.open(Venue.made(forest, changes, key: mark.key)) } else { editing.open(mark.key) }
+  if par is some(changes) {
+    play.open(Venue.made(forest, changes, key: mark.key))
+  } else {
+    editing.open(mark.key)
+  }
 }
 
 // These may have been deleted in another tab.

@@ -44,7 +44,14 @@ live marks = if easel.shown is none { pointing.marks } else { easel.marks }
 live light = @scenery.light
 
 // All that a layer's look depends on. It's painted again whenever this changes.
-data Subject { size: Point, density: F64, forest: Frozen<Forest>, light: Hour, waters: Waters?, frame: F64? }
+data Subject {
+  size: Point,
+  density: F64,
+  forest: Frozen<Forest>,
+  light: Hour,
+  waters: Waters?,
+  frame: F64?,
+}
 
 fn keep_painted(canvas: HTMLCanvasElement, layer: Layer) {
   pen = canvas.get_context("2d") else return
@@ -91,7 +98,11 @@ fn paint_backdrop(canvas: HTMLCanvasElement) {
 }
 
 pub view Thumbnail(drawn: Design, light: Hour = :morning) {
-  <canvas key={link.write_design(drawn)} aria-hidden="true" on.mount={await paint_thumbnail(element, drawn, light)}></canvas>
+  <canvas
+    key={link.write_design(drawn)}
+    aria-hidden="true"
+    on.mount={await paint_thumbnail(element, drawn, light)}
+  ></canvas>
 }
 
 // The canvas has no size until its dialog has opened, which takes a frame.

@@ -5,7 +5,8 @@ import ./rules/design { Design }
 import ./rules/game { Game }
 import ./rules/made { Made }
 
-// One of the twelve, one of My forests as it was when it was opened, or a forest that's only in a link.
+// One of the twelve, one of My forests as it was when it was opened, or a forest that's only in a
+// link.
 pub type Origin = given(index: Int) | mine(key: Text, Design) | link(Made)
 
 pub data Venue { origin: Origin, name: Text, advice: Text, par: Int, hour: Hour, start: Game }

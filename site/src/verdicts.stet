@@ -31,5 +31,7 @@ pub view Judgment(drawn: Design) {
     _ = await work_out(drawn)
   }
 
-  <span>if on(drawn) is some(told) { {words.judgment(told, drawn)} } else { "Checking…" }</span>
+  <span>
+    if on(drawn) is some(told) { {words.judgment(told, drawn)} } else { "Checking…" }
+  </span>
 }

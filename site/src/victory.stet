@@ -52,7 +52,9 @@ pub view Onward(takes_focus: Bool = false) {
 }
 
 pub view BackToMaker(id: Str, ...button) {
-  <button on.click={screens.open_maker(id)} ...><Icon name={icons.pencil}/>"Back to the maker"</button>
+  <button on.click={screens.open_maker(id)} ...>
+    <Icon name={icons.pencil}/>"Back to the maker"
+  </button>
 }
 
 pub view Stars(count: Int) {

@@ -70,7 +70,8 @@ pub fn breach(reason: Breach) -> Text {
     :branch_too_low(branch, ground) => "A branch at {branch} would be too close to ground of height {ground}. It has to be at least two above."
     :too_many_logs => "A forest has at most {most_logs} logs. Take one away first."
     :removes(who) => "That would remove the {who.name}. Put the {who.name} on another tile first."
-    :starts_too_high(level, highest) => "The river can't start at {level} if its highest level is {highest}."
+    :starts_too_high(level, highest) =>
+      "The river can't start at {level} if its highest level is {highest}."
   }
 }
 
@@ -93,7 +94,8 @@ pub fn brush(chosen: Brush) -> Text {
 // What the tile that's being edited is like.
 pub fn cell(drawn: Design, tile: Int) -> Text {
   thing = drawn.cells[tile].thing
-  look(drawn.water(), tile) + (if thing is :mother | :calf { " The {thing.name} is here." } else { "" })
+  look(drawn.water(), tile)
+    + (if thing is :mother | :calf { " The {thing.name} is here." } else { "" })
 }
 
 // Why the mother can't swim to a tile.

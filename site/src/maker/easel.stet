@@ -9,7 +9,8 @@ import ../rules/design { Design }
 import ../verdicts
 import ./editing
 
-// It's always in low relief, so that every tile can be reached, and none moves as cliffs come and go.
+// It's always in low relief, so that every tile can be reached, and none moves as cliffs come and
+// go.
 pub live shown: Frame? = editing.forest.map(forest => Frame.of(forest.design, low_relief))
 pub live scenery: Scenery? = @shown.map(start => Scenery(start, :morning, is_bare: true))
 
@@ -25,7 +26,11 @@ fn faulty_tile(drawn: Design) -> Int? {
 pub live marks = Guides {
   cursor: editing.cursor,
   shows_heights: pointing.shows_heights,
-  warnings: if editing.forest is some(forest) and faulty_tile(forest.design) is some(tile) { [tile] } else { [] },
+  warnings: if editing.forest is some(forest) and faulty_tile(forest.design) is some(tile) {
+    [tile]
+  } else {
+    []
+  },
 }
 
 // A drag finds its tiles in the picture as it was at the press. Otherwise, ground that rose under a
@@ -50,7 +55,8 @@ pub fn move(event: PointerEvent) {
     crossed = tiles_between(held.waters, held.last_seen, seen)
     held.last_seen = seen
     for tile in crossed { editing.paint(tile) }
-  } else if @shown is some(start) and guides.tile_seen_at(start.waters, seen_at(start.waters, event)) is some(tile) {
+  } else if @shown is some(start)
+      and guides.tile_seen_at(start.waters, seen_at(start.waters, event)) is some(tile) {
     editing.move_to(tile)
   }
 }

@@ -104,7 +104,8 @@ pub fn step_back() {
   if @history.undo(edit drawn) { save(drawn) }
 }
 
-// If another tab has edited the forest, this one's Undo would erase that, so its steps are forgotten.
+// If another tab has edited the forest, this one's Undo would erase that, so its steps are
+// forgotten.
 fn newest() -> Design? {
   drawn = copy (try @forest).design
   if drawn != @left {

@@ -6,17 +6,22 @@ import ../words
 import ./editing
 
 pub table Shelf | title: Str | shortcut: Str {
-  ground | "Ground" | "G"
-  branch | "Branch" | "B"
-  current | "Current" | "C"
-  thing | "On it" | "O"
+  ground        | "Ground"   | "G"
+  branch        | "Branch"   | "B"
+  current       | "Current"  | "C"
+  thing         | "On it"    | "O"
 }
 
 pub fn Shelf.brushes(self) -> List<Brush> {
   match self {
-    :ground => [:ground(:channel), :ground(:land(0)), :ground(:land(1)), :ground(:land(2)), :ground(:land(3)), :ground(:land(4))]
+    :ground => [
+      :ground(:channel), :ground(:land(0)), :ground(:land(1)), :ground(:land(2)), :ground(:land(3)),
+      :ground(:land(4)),
+    ]
     :branch => [:branch(none), :branch(2), :branch(3), :branch(4)]
-    :current => [:current(none), :current(:north), :current(:east), :current(:south), :current(:west)]
+    :current => [
+      :current(none), :current(:north), :current(:east), :current(:south), :current(:west),
+    ]
     :thing => [:thing(:nothing), :thing(:tree), :thing(:log), :thing(:mother), :thing(:calf)]
   }
 }
@@ -38,23 +43,41 @@ pub view Palette(drawn: Design) {
     <div class="shelf" role="group" aria-label="Highest level">
       <span>"Highest"</span>
       for level in 2..=4 {
-        <button aria-label="Highest level {level}" aria-pressed={level == drawn.highest_level} on.click={editing.set_levels(level, drawn.level)}>{level}</button>
+        <button
+          aria-label="Highest level {level}"
+          aria-pressed={level == drawn.highest_level}
+          on.click={editing.set_levels(level, drawn.level)}
+        >
+          {level}
+        </button>
       }
     </div>
     <div class="shelf" role="group" aria-label="Starting level">
       <span>"Starts at"</span>
       for level in 1..=4 {
-        <button aria-label="Starting level {level}" aria-pressed={level == drawn.level} on.click={editing.set_levels(drawn.highest_level, level)}>{level}</button>
+        <button
+          aria-label="Starting level {level}"
+          aria-pressed={level == drawn.level}
+          on.click={editing.set_levels(drawn.highest_level, level)}
+        >
+          {level}
+        </button>
       }
     </div>
   </div>
 }
 
 view BrushButton(brush: Brush) {
-  <button aria-label={words.brush(brush)} aria-pressed={brush == editing.brush} on.click={editing.choose(brush)}>
+  <button
+    aria-label={words.brush(brush)}
+    aria-pressed={brush == editing.brush}
+    on.click={editing.choose(brush)}
+  >
     match brush {
       :ground(:channel) => <span>"Channel"<i class="channel"></i></span>
-      :ground(:land(height)) => <span>{height}<i style.background-color={land.soil_at(height).top}></i></span>
+      :ground(:land(height)) => <span>
+        {height}<i style.background-color={land.soil_at(height).top}></i>
+      </span>
       :branch(some(height)) => "{height}"
       :current(some(:north)) => <Icon name={icons.chevrons_up}/>
       :current(some(:east)) => <Icon name={icons.chevrons_right}/>

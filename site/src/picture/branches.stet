@@ -83,7 +83,8 @@ fn draw_shoots(pen: Pen, branch: Branch, height: F64, time: F64) {
 }
 
 pub fn draw_tag(pen: Pen, branch: Branch, waters: Waters) {
-  tag = along(branch, 0.62, max(waters.top(branch.tile), waters.drawn(branch.height))) - point(0.0, 0.1)
+  tag = along(branch, 0.62, max(waters.top(branch.tile), waters.drawn(branch.height)))
+    - point(0.0, 0.1)
   is_closed = waters.nearest().surfaces[branch.tile] >= branch.height
   brush.oval(pen, tag, 0.17, 0.17, if is_closed { "#c8402e" } else { "#fff6dc" })
   brush.stroke(pen, "#3d2a24", 0.025)

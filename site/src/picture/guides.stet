@@ -20,7 +20,9 @@ pub data Guides {
 }
 
 // The tiles that leaves mustn't hide.
-pub fn Guides.tiles_to_see(self) -> List<Int> { [@pointed, @cursor, @target].filter_map(tile => tile) }
+pub fn Guides.tiles_to_see(self) -> List<Int> {
+  [@pointed, @cursor, @target].filter_map(tile => tile)
+}
 
 pub fn spot_of(waters: Waters, tile: Int) -> Point {
   project(center_of(waters.after.forest.grid, tile), waters.top(tile))

@@ -16,8 +16,8 @@ const bark = "#8a6a52"
 const dark_bark = "#523a30"
 
 // Tall plants grow only along the back, where there's nothing for them to hide. Anything that isn't
-// one of the chart's trees is decoration, and keeps to ground that no dolphin can reach. The maker's
-// forest is bare of that, and its trees keep their looks as the ground is edited.
+// one of the chart's trees is decoration, and keeps to ground that no dolphin can reach. The
+// maker's forest is bare of that, and its trees keep their looks as the ground is edited.
 pub fn plants_of(land: Forest, is_bare: Bool) -> List<Plant> {
   var plants = List<Plant>()
   forest_seed = if is_bare { 0 } else { land.tiles.sum(spot => Int(spot.ground)) * 7 }
@@ -27,7 +27,9 @@ pub fn plants_of(land: Forest, is_bare: Bool) -> List<Plant> {
       is_out_of_play = land.grid.row(tile) == 0 and spot.ground >= land.highest_level
       species = if is_out_of_play { Species.giant } else { Species.sapling }
       plants.push(Plant { species, tile, place: center, seed, is_in_play: species == :sapling })
-    } else if not is_bare and spot.ground >= land.highest_level and undergrowth(land, tile, seed) is some(species) {
+    } else if not is_bare
+        and spot.ground >= land.highest_level
+        and undergrowth(land, tile, seed) is some(species) {
       place = center + point(scatter(seed, 51) - 0.5, scatter(seed, 52) - 0.7) * 0.4
       plants.push(Plant { species, tile, place, seed })
     }
@@ -53,8 +55,8 @@ fn Plant.crown(self, waters: Waters) -> Point {
   point(root.x, min(root.y - 0.75, flood_mark.y - 0.6))
 }
 
-// Whether a sapling's trunk or crown would cover some of a thing that's seen here, on a tile further
-// north.
+// Whether a sapling's trunk or crown would cover some of a thing that's seen here, on a tile
+// further north.
 pub fn Plant.would_hide(self, waters: Waters, place: Point, seen: Point) -> Bool {
   crown = @crown(waters)
   place.y < @place.y - 0.5

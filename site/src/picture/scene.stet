@@ -29,7 +29,10 @@ pub fn Scenery.new(start: Frame, light: Hour, is_bare: Bool = false) -> Scenery 
   Scenery {
     light,
     terraces: land.terraces_of(place, start.waters.relief),
-    channel: Channel(start.waters.after, [start.mother, start.calf].filter_map(pose => tile_under(place.grid, pose.swimmer.place))),
+    channel: Channel(
+      start.waters.after,
+      [start.mother, start.calf].filter_map(pose => tile_under(place.grid, pose.swimmer.place)),
+    ),
     plants: plants.plants_of(place, is_bare),
     branches: branches.branches_of(place),
   }
@@ -119,7 +122,12 @@ fn draw_props(pen: Pen, scenery: Scenery, shown: Frame, marks: Guides, time: F64
   for plant in scenery.plants {
     if not plant.is_in_play { continue }
     is_in_the_way = watched.any(((place, seen)) => plant.would_hide(waters, place, seen))
-    props.push(:plant(plant, if is_in_the_way { :whole } else if marks.shows_heights { :crown } else { :solid }))
+    props.push(
+      :plant(
+        plant,
+        if is_in_the_way { :whole } else if marks.shows_heights { :crown } else { :solid },
+      )
+    )
   }
 
   props += scenery.branches.map(branch => Prop.branch(branch))

@@ -32,8 +32,8 @@ pub fn relief_of(land: Frozen<Forest>) -> F64 {
   1.0
 }
 
-// The water while it moves from one level to another. At rest, both floods are the same. The heights
-// that its methods give are as they're drawn, which is their true size times `relief`.
+// The water while it moves from one level to another. At rest, both floods are the same. The
+// heights that its methods give are as they're drawn, which is their true size times `relief`.
 pub data Waters { before: Flood, after: Flood, progress: F64, relief: F64 }
 
 pub fn Waters.still(take water: Flood, relief: F64 = 1.0) -> Waters {

@@ -28,7 +28,10 @@ pub fn copy_of(name: Str) -> Design {
 // Draws these rows in the north-west corner of a large forest, with bare high ground all round.
 pub fn design_of(rows: Str, highest_level: Int = 2, level: Int = 1) -> Design {
   drawn = rows.lines().map(line => line.words().list())
-  padded = List.filled_by(9, row => List.filled_by(12, column => drawn.get(row)?.get(column) else "4").join(" "))
+  padded = List.filled_by(
+    9,
+    row => List.filled_by(12, column => drawn.get(row)?.get(column) else "4").join(" "),
+  )
   whole = chart.read(padded.join("\n"), highest_level) catch _ { panic("the chart is wrong") }
   Design.from_chart(whole, level) else panic("the chart breaks the limits")
 }
@@ -63,7 +66,9 @@ pub fn tangle() -> Design {
 }
 
 // The tile in this column and row, counted from 1 as a player does.
-pub fn at(made: Design, column: Int, row: Int) -> Int { (row - 1) * made.extent.columns + column - 1 }
+pub fn at(made: Design, column: Int, row: Int) -> Int {
+  (row - 1) * made.extent.columns + column - 1
+}
 
 type Key = (List<Int>, List<Int>, Int, Int)
 
