@@ -58,7 +58,7 @@ test "a made forest has hints and undo, and a hint that's overtaken is never sho
   expect message(tab) == "Together again! Now swim back to the main channel."
   press_all(tab, "h")
   wait(100ms)
-  expect message(tab) == "There's no way to win from here. Undo a change or two."
+  expect message(tab) == "There's no way to win from here. Restart, and leave the calf waiting."
   press_all(tab, "r w h z")
   wait(100ms)
   expect (message(tab), changes(tab)) == ("Swim to your calf.", "0")

@@ -56,7 +56,7 @@ pub live message: Text = match @notice {
   :blocked(tile) => words.obstacle(@attempt.water, tile)
   :refused(reason, tide) => words.refusal(reason, tide)
   :seeking_hint => "Looking for a way…"
-  :hint(advice) => words.hint(advice, @attempt.mother)
+  :hint(advice) => words.hint(advice, @attempt.mother, has_changed: @attempt.changes > 0)
 }
 
 pub fn open(take chosen: Venue) {

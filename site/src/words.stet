@@ -23,12 +23,19 @@ pub table refusal(reason: Refusal, tide: Tide) -> Text {
   :under_branch(:calf)   | _     => "That would trap the calf under its branch. Fetch it first."
 }
 
-pub fn hint(advice: Hint, mother: Int) -> Text {
+// Collecting the calf too soon can lose a made forest, with no change yet to undo.
+pub fn hint(advice: Hint, mother: Int, has_changed: Bool = true) -> Text {
+  way_back = if has_changed {
+    "Undo a change or two."
+  } else {
+    "Restart, and leave the calf waiting."
+  }
+
   match advice {
     :fetch_calf => "The way is open. Swim to your calf."
     :swim_home(_) => "The way is open. Swim to the ring."
-    :dead_end => "There's no way to win from here. Undo a change or two."
-    :cannot_tell => "It's too tangled to tell from here. Undo a change or two, and ask again."
+    :dead_end => "There's no way to win from here. {way_back}"
+    :cannot_tell => "It's too tangled to tell from here. {way_back}"
     :change(move) => {
       verb = if move.tide == :rise { "raise" } else { "lower" }
       if move.tile == mother {

@@ -37,3 +37,5 @@ test "a hint names the change that the solver chose" {
   expect hint(:change(fall), 3) == "Stay here, and lower the river."
   expect hint(:swim_home(0), 3) == "The way is open. Swim to the ring."
 }
+
+expect hint(:cannot_tell, 0) == "It's too tangled to tell from here. Undo a change or two."
