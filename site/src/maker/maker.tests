@@ -4,6 +4,7 @@ import ../helpers {
   open_game, paint, small_forest, win_first_forest,
 }
 import ../picture/space { point }
+import ../rules/helpers as forests
 
 with test_tabs
 
@@ -187,4 +188,76 @@ test "the maker fits a window of any shape, and every button can be pressed" {
 test "random presses never break the maker" {
   set_time_limit(120s)
   open_copy("The Keystone").run_random_steps(40)
+}
+
+test "a verdict that's overtaken by another edit is never shown" {
+  set_time_limit(120s)
+  tab = open_copy("The Dam")
+  _ = judgment(tab)
+  paint(tab, "Nothing on it", 6, 6)
+
+  // By now its search has begun, and has yet to answer.
+  wait(85ms)
+  expect tab.texts(css("#judgment")) == ["Checking…"]
+  always(
+    () => not tab.has_text(css("#judgment"), "no way"),
+    () => {
+      paint(tab, "Log", 7, 6)
+      wait(1s)
+    },
+  )
+  expect judgment(tab) == "Par 7"
+}
+
+test "a tree in front of the tile that's being edited can be seen through" {
+  set_time_limit(120s)
+  tab = open_copy("The Dam")
+  tab.set_reduced_motion(true)
+  behind = low_pixel_of(tab, 9, 5, 3.0)
+  wait(1s)
+  expect tab.color_at(css(".layer-life"), behind.x, behind.y).a == 255
+  _ = told(tab, 9, 5)
+  wait(1s)
+  expect tab.color_at(css(".layer-life"), behind.x, behind.y).a < 160
+}
+
+test "a forest of cliffs is drawn by the pointer, tile for tile" {
+  set_time_limit(300s)
+  tab = open_game()
+  tab.click("Forests")
+  tab.click("New forest")
+  tab.click("Ground of height 4")
+  tab.point_at(canvas, low_pixel_of(tab, 1, 1, 1.0).x, low_pixel_of(tab, 1, 1, 1.0).y)
+  tab.pointer_down()
+  for row in 1..=9 {
+    for column in if row % 2 == 1 { [1, 12] } else { [12, 1] } {
+      pixel = low_pixel_of(tab, column, row, 1.0)
+      tab.point_at(canvas, pixel.x, pixel.y)
+    }
+  }
+
+  tab.pointer_up()
+  expect judgment(tab) == "There's no main channel."
+  wanted = forests.two_logs()
+  for tile, cell in wanted.cells {
+    (column, row) = (tile % 12 + 1, tile / 12 + 1)
+    if cell.ground != :land(4) { paint(tab, words.brush(:ground(cell.ground)), column, row) }
+    if cell.current is not none { paint(tab, words.brush(:current(cell.current)), column, row) }
+    if cell.thing != :nothing { paint(tab, words.brush(:thing(cell.thing)), column, row) }
+  }
+
+  tab.click("Highest level 2")
+  expect judgment(tab) == "Par 1"
+  tab.click("Share")
+  expect tab.value("Link").ends_with(helpers.link_to(wanted, name: "New forest"))
+}
+
+test "if the browser can't save an edit, the player is told" {
+  set_time_limit(120s)
+  tab = open_copy("The Dam")
+  wait(200ms)
+  tab.set_storage_full(true)
+  paint(tab, "Nothing on it", 6, 6)
+  expect judgment(tab) == "There's no way to win."
+  expect tab.has_text(test_tabs.role(:alert), "Your changes couldn't be saved on this device.")
 }
