@@ -45,9 +45,7 @@ pub fn write_design(made: Design) -> Text {
   head: List<u8> = [extent_letter(made.extent), '0' + u8(made.highest_level), '0' + u8(made.level)]
   letters =
     head + made.cells.map(cell => land_letter(cell)) + made.cells.map(cell => top_letter(cell))
-  prove every cell in made.cells { read_cell(land_letter(cell), top_letter(cell)) == cell } by {
-    cell_reads_back(cell)
-  }
+  prove every cell in made.cells { read_cell(land_letter(cell), top_letter(cell)) == cell }
 
   letters.utf8() else panic("the letters are ASCII")
 }
@@ -106,8 +104,4 @@ fn read_cell(land_mark: u8, top_mark: u8) -> Cell? {
     current: currents[top / things.size],
     thing: things[top % things.size],
   }
-}
-
-proof fn cell_reads_back(cell: Cell) {
-  claim read_cell(land_letter(cell), top_letter(cell)) == cell
 }

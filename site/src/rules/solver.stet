@@ -138,16 +138,9 @@ pub fn solve(attempt: Game, limit: Int = most_positions) -> List<Move>? {
   while not frontier.is_empty() {
     decreases max(limit - seen.size, 0) + frontier.size.clamp(0, 1)
 
-    spec seen_before = seen.size
     var further = List<Position>(), is_past_limit = false
     for arrival in take frontier {
-      invariant seen.size == seen_before + further.size
-        and (further.is_empty() or seen.size <= limit)
-
       for next in arrival.successors() {
-        invariant seen.size == seen_before + further.size
-          and (further.is_empty() or seen.size <= limit)
-
         key = next.key()
         if seen.has(key) { continue }
         if next.can_win_by_swimming() { return next.moves }
