@@ -57,25 +57,40 @@ These always hold:
 - No saved forest or score is lost, except by the player's own editing or deleting.
 
 **My forests** is under Forests. It takes a new forest, of 12 columns by 9 rows, or a copy of any other.
-Each is saved as it's edited. A name has 1 to 40 characters.
+Each is saved as it's edited, and one that can't be read is counted and left alone. A name has 1 to 40
+characters, counted as Unicode code points, after any spaces at its ends have been dropped.
+
+**The maker.** Choose a brush, and click, tap or drag. Or move with the arrow keys and paint with **Space**,
+while **G**, **B**, **C** and **O** step through the grounds, the branches, the currents and what's on a
+tile. **P** plays. **Z** takes back an edit, or a whole drag, until another forest is edited or the page is
+reloaded. If two tabs have one forest open, each shows the other's edits, and can undo only its own since then.
 
 **The limits.** A tile's ground is the main channel, or has a height of 0 to 4. A branch is at 2 to 4, and
 at least two above the ground. A tile has at most one tree, log or dolphin, and a forest has at most four
 logs. The river's highest level is 2 to 4, and it starts at 1 to that. An edit that would break these, or
-remove a dolphin, is refused with its reason. Undo takes back an edit, or a whole drag.
+remove a dolphin, is refused with its reason. A drag skips such a tile and goes on. Anything that's put on
+a tree or a log takes its place, but a dolphin that's only dragged across leaves it there.
 
 **The verdict** is "Par N", or the first of these that holds: there's no main channel, arrows run in a
-ring, a dolphin would start stranded, swimming alone wins, there's no way to win, or it's too tangled to
-check. That's when the search would have to go on from more than 2,000 positions, on any device. A position
-is the water, the logs, the stretch that the mother can swim in, and whether the calf is waiting. Only a forest with a par can be played or shared. Off the best line of a made forest, a hint may
-say that it can't tell.
+ring, a dolphin would start stranded (the mother is named first), swimming alone wins, there's no way to
+win, or it's too tangled to check. Only a forest with a par can be played or shared. Like the twelve, it
+starts as a flood to its highest level has left it. Its logs don't drift until the first change.
 
-**A best score** belongs to one made forest, with the tiles and levels that it had when it was won. It
-outlasts renaming, and never counts toward the twelve's 36 stars.
+**The search's limit** is 2,000 positions, on any device. A position is the water, the logs, the stretch
+that the mother can swim in, and whether the calf is waiting. A forest is too tangled if more than that
+many take fewer changes than a win does. The twelve need under 300, and reaching the limit took about three
+seconds on the machine that this was written on. Off the line that the hints lead along, a hint in a made
+forest may pass the limit too, and then says that it can't tell.
 
-**A link** holds a whole forest and its name. Opening it works out the par afresh, and saves nothing until
-Keep, which adds it to My forests once. One that's cut short, breaks the limits or has no par gets a message.
-It's the page's address, and then `#forest=NAME.` and these, with nothing between them:
+**A best score** belongs to one made forest, with the tiles and levels that it had when it was won, so it's
+back if an edit is undone. It outlasts renaming, isn't copied, and never counts toward the twelve's 36 stars.
+
+**A link** holds a whole forest and its name. Opening it works out the par afresh, and adds nothing to My
+forests until Keep, which brings along any score that has been won there. Keeping it again adds nothing,
+even if it has been renamed. If it has been edited since, the link's forest is added beside it. A link
+that's cut short, breaks the limits or has no par gets a message, and alters nothing that's saved.
+
+A link is the page's address, and then `#forest=NAME.` and these, with nothing between them:
 
 | | |
 |-|-|
@@ -87,7 +102,8 @@ It's the page's address, and then `#forest=NAME.` and these, with nothing betwee
 NAME is the name's UTF-8, in URL-safe base64 with no padding.
 
 **The picture** gives the main channel an edge and a label wherever it is. Trees and high ground never hide
-a dolphin, a log or the tile that's being edited.
+a dolphin, a log or the tile that's being edited. A tree that's in the way turns faint. The maker draws
+heights at a third of their usual size, and so does the game if a cliff could hide the water behind it.
 
 ## What's proved
 
@@ -110,7 +126,8 @@ These hold for every forest that could be drawn, and every order of moves.
   refused change alters nothing, and any other moves the river by one level and counts as one.
 - **Swimming** goes a tile at a time, and changes neither the water nor the count. The calf stays where
   it is until it's found, and with its mother from then on.
-- **The route to a tile** is found whenever she could swim there, and no swim is shorter.
+- **The route to a tile** is found whenever she could swim there. If any swim goes round the waiting calf,
+  it's the shortest that does. A route that doesn't go round the calf is the shortest of all.
 - **A forest starts** with the dolphins and logs where its chart has them, no changes counted, and water
   just where the last flood would have left some. It's turned down only if its levels don't suit it,
   or a dolphin or a log has no room.
@@ -121,15 +138,26 @@ These hold for every forest that could be drawn, and every order of moves.
 - **The playback** is given only a course that ends where the logs are, and never crosses a dolphin.
 - **A score** is saved only for a game that's won. Recording it never loses a best score, makes one worse,
   or changes another forest's. The stars are as given above.
+- **A made forest** is always within the limits, and has one of each dolphin. An edit is refused just when
+  it would break that, for a true reason, and then changes nothing. Any other changes only what it names,
+  except that a dolphin leaves her old tile. The game is given those same tiles.
+- **The verdict** says that there's no main channel, that there's a ring, or that a dolphin would be
+  stranded just when that's the first fault, and the dolphin that it names is stranded. A forest with a par
+  has none of the three, and its par is at least 1.
+- **A link** reads back as just the name, tiles and levels that it was written from. If it's cut short
+  anywhere, it reads as no forest at all.
+- **A made forest's best score** is the fewest changes among the saved wins of that forest, with the tiles
+  and levels that it has now.
 
 Where the proofs stop:
 
-- They're about calls that return. Starting a forest, a change and finding a route are proved to end, but
-  the search for a hint isn't. Nothing says that the code never panics.
+- They're about calls that return. Starting a forest, a change, finding a route, the search and a verdict
+  are proved to end. Nothing says that the code never panics.
 - The claims on the river and the pools use the code's own definitions of which ground lets water by, and
   how high a dam is. The one on banks and dams doesn't, and shows that those hold back at least what they
   should. That they hold back no more is only tested, by examples and against a model in which water seeps.
-- They end at the rules' answers. That the page passes on the right tile, course or forest's name, and
+- The claims on edits use the code's own definitions of what each brush sets, and of a branch's room.
+- They end at the rules' answers. That the page passes on the right tile, course, link or forest, and
   draws what it's given, is only tested. So are undo and restart, and what the browser keeps.
 
 ## What's only tested
@@ -138,16 +166,23 @@ Where the proofs stop:
   fewest changes, and "There's no way to win from here" is said just when that's so. The answers come from
   a search of every stroke and change. The solver is compared with it in small generated forests too.
 - That each par is the fewest possible, by such a search, and that following the hints wins in par.
+- **A made forest's par,** and the verdicts "swimming alone wins" and "no way to win". They're compared with
+  such a search in generated forests, where the hints win in par too. In the twelve and in small generated
+  forests, they do so even with the tightest limit that gives a par.
+- That the tile which is marked for a ring is on it, and that a link has the form given above.
+- **My forests:** saving, two tabs, a record that can't be read, a full disk, Keep, and confirming a delete.
+  If two tabs save the same forest in the same instant, the later save wins.
 - That in the twelve forests no current runs in a ring, or onto the waiting calf.
 - Reading the charts, including which mark is which arrow.
 - That the playback will end on the game that's being played, after every event of the page tests.
 - The page: its controls, messages, dialogs, saving from two tabs, and layout on small screens. In the
   last forest, the keyboard is told the same of every tile as the pointer is.
-- The picture, by reading back pixels of the water, logs, dolphins, arrows, tags and guides.
+- The picture, by reading back pixels of the water, logs, dolphins, arrows, tags, guides and channel.
 
-The sounds and the scenery have no tests, and nobody has listened to the sounds. Tests see that each
-height has a digit on the canvas, but don't read it. A screen reader is given the messages, the dolphins'
-places and each tile that's looked at, but not where a hint's ring is. Nobody has tried one.
+The page tests run a search on the page's own thread. That the page responds during one was checked by
+hand, in Chromium. The sounds and the scenery have no tests, and nobody has listened to the sounds. Tests
+see that each height has a digit on the canvas, but don't read it. A screen reader is given the messages,
+the dolphins' places and each tile that's looked at, but not where a hint's ring is. Nobody has tried one.
 
 ## The code
 
@@ -158,8 +193,10 @@ All of it is in site/src.
 | rules/ | The game, with no vars or views. Start with flood.stet, drift.stet and game.stet |
 | puzzles/ | The forests, as charts. rules/chart.stet has the key. The last four were found by a search, and tidied by hand |
 | picture/ | The drawing, and the playback of moves |
-| The rest | The page's state and views. Start with play.stet |
+| maker/ | The maker's state and views. Start with editing.stet. Its rules are design.stet, verdict.stet and link.stet in rules/ |
+| The rest | The page's state and views. Start with play.stet. library.stet saves My forests |
 
-The page uses Stet's look, icons, dialogs, tooltips, shortcuts and undo. It leaves out toasts, because a
-message here has to stay until the next move, and extra/zoomable, because the whole forest always fits
-and its arrow keys are needed for swimming.
+The page uses Stet's look, icons, dialogs, tooltips, shortcuts, undo, records and workers. It leaves out
+toasts, because a message here has to stay until the next move, and extra/zoomable, because the whole
+forest always fits and its arrow keys are needed for swimming. It leaves out extra/gestures, because a drag
+paints and never pans, and tabs, because My forests shares one list with the twelve that it copies from.

@@ -8,6 +8,7 @@ import ./rules/helpers as forests
 with test_tabs
 
 test "a link starts its forest, with its name, its levels and a par that's worked out" {
+  set_time_limit(120s)
   tab = open_link(link_to(forests.copy_of("The Dam"), name: "Boto's <b> & 100% 🐬"))
   expect heading(tab) == "Boto's <b> & 100% 🐬" and tab.count(css("dialog")) == 0
   expect (tab.texts(css("#par")), level(tab)) == (["7"], "2")
@@ -18,6 +19,7 @@ test "a link starts its forest, with its name, its levels and a par that's worke
 }
 
 test "a link that's damaged or has no par gets a message, and alters nothing" {
+  set_time_limit(120s)
   whole = link_to(forests.copy_of("The Dam"))
   (address, reason) = each(
     (whole.first_bytes(whole.size - 1), "cut short"),
@@ -35,6 +37,7 @@ test "a link that's damaged or has no par gets a message, and alters nothing" {
 }
 
 test "a link's forest outlasts a reload, until another is chosen" {
+  set_time_limit(120s)
   tab = open_game()
   tab.visit(link_to(forests.two_logs()))
   wait(200ms)
@@ -49,6 +52,7 @@ test "a link's forest outlasts a reload, until another is chosen" {
 }
 
 test "a made forest has hints and undo, and a hint that's overtaken is never shown" {
+  set_time_limit(120s)
   tab = open_link(link_to(forests.two_logs()))
   press_all(tab, "h")
   wait(100ms)

@@ -26,7 +26,7 @@ pub fn write(forest: Made) -> Text {
   "{opening}{codec.base64_url(forest.name)}.{write_design(forest.design)}"
 }
 
-// This is none for anything that `write` wouldn't give.
+// This is none if the link is damaged, or its forest breaks the limits.
 pub fn read(fragment: Str) -> Made? {
   (name, some(letters)) = (try fragment.strip_prefix(opening)).cut_last('.') else return none
   name_bytes = try codec.from_base64_exact(name, codec.base64_url_safe)
