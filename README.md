@@ -78,7 +78,7 @@ starts as a flood to its highest level has left it. Its logs don't drift until t
 
 **The search's limit** is 2,000 positions, on any device. A position is the water, the logs, the stretch
 that the mother can swim in, and whether the calf is waiting. A forest is too tangled if more than that
-many take fewer changes than a win does. The twelve need under 300, and reaching the limit took about three
+many take fewer changes than a win does. The twelve need 300 at most, and reaching the limit took about three
 seconds on the machine that this was written on. Off the line that the hints lead along, a hint in a made
 forest may pass the limit too, and then says that it can't tell.
 
