@@ -16,7 +16,8 @@ It's written in Stet, whose pages are experimental. It has been tried only in Ch
 Click or tap the water to swim, or use the arrow keys. **W** raises the river and **S** lowers it.
 Rest the pointer on Raise or Lower to see where the logs would go. To be told about a tile, point at it,
 or look about with **Shift** and the arrow keys. **Z** undoes a change, **R** restarts, **H** gives a
-hint, **N** shows the ground's heights, and **?** lists the rest.
+hint, **N** shows the ground's heights, and **?** lists the rest. **Ctrl+Z** and **Cmd+Z** do as Z does,
+here and in the maker, except while typing.
 
 Par is the fewest changes that win, and earns three stars. Up to two more earns two. The browser keeps
 your best scores, the open forest and the settings, but not an attempt that's under way.
@@ -55,6 +56,8 @@ These always hold:
   start does so.
 - A shared link opens exactly the forest that was shared.
 - No saved forest or score is lost, except by the player's own editing or deleting.
+- Advice is shown as it was saved, and is never treated as markup.
+- Advice never changes how a forest plays, or its verdict.
 
 **My forests** is under Forests. It takes a new forest, of 12 columns by 9 rows, or a copy of any other.
 Each is saved as it's edited, and one that can't be read is counted and left alone. A name has 1 to 40
@@ -64,6 +67,12 @@ characters, counted as Unicode code points, after any spaces at its ends have be
 while **G**, **B**, **C** and **O** step through the grounds, the branches, the currents and what's on a
 tile. **P** plays. **Z** takes back an edit, or a whole drag, until another forest is edited or the page is
 reloaded. If two tabs have one forest open, each shows the other's edits, and can undo only its own since then.
+
+**Advice**, in the maker, sets the line that's shown under the name whenever the forest is played. Each line
+break becomes a space, and the spaces at its ends are dropped. It may then have 200 characters, counted as a
+name's are. Longer advice is refused, and stays in its box. If nothing but spaces is left, even ones of no
+width, the forest has no advice and shows the usual sentence. It's saved whatever the verdict, and Undo leaves
+it alone. A copy of a made forest gets it, and a new forest or a copy of one of the twelve has none.
 
 **The limits.** A tile's ground is the main channel, or has a height of 0 to 4. A branch is at 2 to 4, and
 at least two above the ground. A tile has at most one tree, log or dolphin, and a forest has at most four
@@ -83,14 +92,17 @@ seconds on the machine that this was written on. Off the line that the hints lea
 forest may pass the limit too, and then says that it can't tell.
 
 **A best score** belongs to one made forest, with the tiles and levels that it had when it was won, so it's
-back if an edit is undone. It outlasts renaming, isn't copied, and never counts toward the twelve's 36 stars.
+back if an edit is undone. It outlasts renaming and new advice, isn't copied, and never counts toward the
+twelve's 36 stars.
 
-**A link** holds a whole forest and its name. Opening it works out the par afresh, and adds nothing to My
-forests until Keep, which brings along any score that has been won there. Keeping it again adds nothing,
-even if it has been renamed. If it has been edited since, the link's forest is added beside it. A link
-that's cut short, breaks the limits or has no par gets a message, and alters nothing that's saved.
+**A link** holds a whole forest, its name and its advice. Opening it works out the par afresh, and adds nothing
+to My forests until Keep, which brings along any score that has been won there. Keeping it again adds nothing,
+even if it has been renamed. If it has been edited since, or its advice isn't the link's, the link's forest is
+added beside it, so Keep never writes over anyone's advice. A link that's cut short, breaks the limits or has
+no par gets a message, and alters nothing that's saved.
 
-A link is the page's address, and then `#forest=NAME.` and these, with nothing between them:
+A link is the page's address, then `#forest=NAME~ADVICE.`, or `#forest=NAME.` if there's no advice, and then
+these, with nothing between them:
 
 | | |
 |-|-|
@@ -99,11 +111,14 @@ A link is the page's address, and then `#forest=NAME.` and these, with nothing b
 | The land | A letter for each tile, row by row from the north-west. Counting `a` as 0, it's the ground + 6 × the branch. The grounds are the main channel and then heights 0 to 4, and the branches are none, 2, 3 and 4 |
 | What's on it | Another letter for each tile: what's there + 5 × the current. Those are nothing, a tree, a log, the mother and the calf, and none, north, east, south and west |
 
-NAME is the name's UTF-8, in URL-safe base64 with no padding.
+NAME and ADVICE are their UTF-8, in URL-safe base64 with no padding. Advice that's blank, too long or has a
+line break in it breaks the limits.
 
 **The picture** gives the main channel an edge and a label wherever it is. Trees and high ground never hide
 a dolphin, a log or the tile that's being edited. A tree that's in the way turns faint. The maker draws
 heights at a third of their usual size, and so does the game if a cliff could hide the water behind it.
+The label goes on free tiles that have no arrow. If its piece of channel has none, its two words go on either
+side of the arrows.
 
 ## What's proved
 
