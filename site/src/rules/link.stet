@@ -1,11 +1,11 @@
 // The part of a link that follows its #. README.md gives the form.
 //
 // The tiles come last, and their number is fixed, so a link that's cut short can't pass for
-// another.
+// another. They follow its only full stop, so no part of the advice can pass for them.
 import codec
 import ./design { BranchHeight, Cell, Design, Extent, Ground, Thing }
 import ./grid { Direction }
-import ./made { Made, Name }
+import ./made { Advice, Made, Name }
 
 const opening = "forest="
 
@@ -23,14 +23,24 @@ table extent_letter(extent: Extent) -> u8 {
 pub fn write(forest: Made) -> Text {
   claim read(result) == forest
 
-  "{opening}{codec.base64_url(forest.name)}.{write_design(forest.design)}"
+  advice = if forest.advice is some(line) { "~{codec.base64_url(line)}" } else { "" }
+  "{opening}{codec.base64_url(forest.name)}{advice}.{write_design(forest.design)}"
 }
 
 // This is none if the link is damaged, or its forest breaks the limits.
 pub fn read(fragment: Str) -> Made? {
-  (name, some(letters)) = (try fragment.strip_prefix(opening)).cut_last('.') else return none
-  name_bytes = try codec.from_base64_exact(name, codec.base64_url_safe)
-  Made { name: try Name.of(try name_bytes.utf8()), design: try read_design(letters) }
+  (texts, some(letters)) = (try fragment.strip_prefix(opening)).cut_last('.') else return none
+  (name, advice) = texts.cut('~')
+  Made {
+    name: try Name.of(try read_text(name)),
+    design: try read_design(letters),
+    advice: if advice is some(line) { try Advice.of(try read_text(line)) } else { none },
+  }
+}
+
+fn read_text(encoded: Str) -> Text? {
+  bytes = try codec.from_base64_exact(encoded, codec.base64_url_safe)
+  try bytes.utf8()
 }
 
 // A link that has lost any of its end opens no forest at all.

@@ -24,6 +24,7 @@ type Spot = Int where 0 <= it < 88
 
 test "any forest reads back, and doesn't open at all if its link is cut short" (
   name: Name,
+  advice: Advice?,
   edits: List<(Spot, Brush)>,
 ) {
   var drawn = copy_of("Over the Bank")
@@ -31,8 +32,8 @@ test "any forest reads back, and doesn't open at all if its link is cut short" (
     drawn.paint(tile, brush) catch _ { continue }
   }
 
-  whole = write(Made { name, design: drawn })
-  expect read(whole) == Made { name, design: drawn }
+  whole = write(Made { name, design: drawn, advice })
+  expect read(whole) == Made { name, design: drawn, advice }
   for size in 0..whole.size { expect read(whole.first_bytes(size)) is none }
 }
 
@@ -60,4 +61,18 @@ test "a name has 1 to 40 characters, however many bytes they take" {
   name = each("", " ", "a".repeat(41))
   expect read(by_hand().replace("Qm90bw", codec.base64_url(name))) is none
   expect read(by_hand().replace("Qm90bw", codec.base64_url([0xff]))) is none
+}
+
+test "advice follows the name, as the README says" {
+  forest = Made { ..read(by_hand()) else panic("it opens"), advice: "Up twice." }
+  fragment = by_hand().replace("Qm90bw", "Qm90bw~VXAgdHdpY2Uu")
+  expect write(forest) == fragment and read(fragment) == forest
+}
+
+fn advised(advice: [u8]) -> Text { by_hand().replace(".", "~{codec.base64_url(advice)}.") }
+
+test "a link whose advice breaks the limits doesn't open" {
+  expect read(advised("🐬".repeat(200)))?.advice == "🐬".repeat(200)
+  expect read(advised(each("", " ", "a".repeat(201), "a\nb", "a\u{2028}b"))) is none
+  expect read(advised([0xff])) is none and read(advised("a").replace(".", "~YQ.")) is none
 }
