@@ -301,6 +301,7 @@ body {
 .making #forest:focus-visible { border-radius: 1.2rem; outline: 2px solid rgb(255 216 102 / 0.45); outline-offset: -2px }
 .making .heading { padding-bottom: 0.6rem }
 .making .controls { display: flex; flex-direction: column; padding-block: 0 0.4rem; border-block: 0; border-radius: 0 }
+.making .actions > button { flex-direction: column; gap: 0.1rem; line-height: 1.1 }
 .making .tools { padding-bottom: 0.9rem; border-bottom: 1px solid var(--hairline); border-radius: 0 0 1.2rem 1.2rem }
 
 .title { display: flex; align-items: start; justify-content: space-between; gap: 0.4rem }
@@ -381,7 +382,8 @@ body {
 
 .brief { width: min(28rem, 92vw) }
 .game .brief h2 { font-size: 1.5rem; overflow-wrap: anywhere }
-.brief textarea { width: 100%; margin-top: 0.8rem; font-size: 0.8rem; word-break: break-all }
+.brief textarea { width: 100% }
+.brief textarea[readonly] { margin-top: 0.8rem; font-size: 0.8rem; word-break: break-all }
 .brief p { margin: 0.6rem 0 0; color: var(--mist) }
 
 .atlas { width: min(58rem, 94vw); max-width: none }

@@ -67,6 +67,18 @@ pub fn give_name(tab: BrowserTab, from: Str, to: Str) {
   tab.click("Save")
 }
 
+pub const advice_box = "Shown under the name"
+
+// The maker has to be open.
+pub fn give_advice(tab: BrowserTab, advice: Str) {
+  tab.click("Advice")
+  tab.type(advice_box, "")
+  tab.paste(advice_box, advice)
+  tab.click("Save")
+}
+
+pub fn shown_advice(tab: BrowserTab) -> Text { tab.texts(css(".heading .advice")).join("") }
+
 pub fn heading(tab: BrowserTab) -> Text { tab.texts(css(".heading h2")).join("") }
 
 // Presses each of the keys, which have spaces between them.

@@ -4,7 +4,7 @@ import json { Json }
 import page
 import storage
 import ./rules/design { Design }
-import ./rules/made { Made, Name }
+import ./rules/made { Advice, Made, Name }
 import ./rules/scores { Win }
 
 // `kept_as` is the name that it had in its link, if it came in one.
@@ -34,6 +34,10 @@ pub fn add(take forest: Made, kept_as: Name? = none) -> Text {
 }
 
 pub fn rename(key: Str, name: Name) { @entries.change(key, entry => entry.forest.name = name) }
+
+pub fn advise(key: Str, advice: Advice?) {
+  @entries.change(key, entry => entry.forest.advice = advice)
+}
 
 pub fn redraw(key: Str, drawn: Design) {
   @entries.change(key, entry => entry.forest.design = drawn)

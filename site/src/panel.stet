@@ -34,7 +34,7 @@ pub view Heading() {
       }
       :link(_) => <div class="offers"><Keep/></div>
     }
-    <p class="advice">{play.here.advice}</p>
+    <p class="advice">{play.advice}</p>
     if pointing.pointed is some(tile) {
       <p class="survey">{words.survey(play.attempt.water, tile)}</p>
     }

@@ -8,6 +8,7 @@ import ./progress { Bookmark }
 import ./puzzles/all { puzzles }
 import ./rules/game { Game, Refusal, Tide }
 import ./rules/grid { Direction }
+import ./rules/made { Made }
 import ./rules/solver { Hint }
 import ./sound
 import ./venue { Venue }
@@ -34,11 +35,11 @@ var history = undo.History<Game>.new()
 // The picture always comes to rest on the game that's being played.
 tested claim @film.ending() == @attempt
 
-pub live name: Text = if @here.origin is :mine(key, _) and library.get(key) is some(forest) {
-  forest.name
-} else {
-  @here.name
-}
+// The name and the advice of one of My forests can change while an attempt is under way.
+live saved: Made? = if @here.origin is :mine(key, _) { library.get(key) } else { none }
+pub live name: Text = @saved?.name else @here.name
+pub live advice: Text =
+  if @saved is some(forest) { forest.advice else words.usual_advice } else { @here.advice }
 
 pub live best: Int? = match @here.origin {
   :given(index) => progress.best_in(puzzles[index])
@@ -56,7 +57,7 @@ pub live message: Text = match @notice {
   :blocked(tile) => words.obstacle(@attempt.water, tile)
   :refused(reason, tide) => words.refusal(reason, tide)
   :seeking_hint => "Looking for a way…"
-  :hint(advice) => words.hint(advice, @attempt.mother, has_changed: @attempt.changes > 0)
+  :hint(found) => words.hint(found, @attempt.mother, has_changed: @attempt.changes > 0)
 }
 
 pub fn open(take chosen: Venue) {
@@ -159,8 +160,8 @@ task seek_hint {
   restart on @attempt
 
   position = copy @attempt
-  advice = await worker.run(() => solver.hint(position)) else solver.hint(position)
-  @notice = :hint(advice)
+  found = await worker.run(() => solver.hint(position)) else solver.hint(position)
+  @notice = :hint(found)
 }
 
 // Swimming is free, so a step back is a whole change of the river.

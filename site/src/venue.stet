@@ -4,6 +4,7 @@ import ./puzzles/all { puzzles }
 import ./rules/design { Design }
 import ./rules/game { Game }
 import ./rules/made { Made }
+import ./words
 
 // One of the twelve, one of My forests as it was when it was opened, or a forest that's only in a
 // link.
@@ -27,7 +28,7 @@ pub fn Venue.made(forest: Made, par: Int, key: Text? = none) -> Venue {
   Venue {
     origin: if key is some(saved) { :mine(saved, forest.design) } else { :link(forest) },
     name: forest.name,
-    advice: "Reach your calf, and bring it back to the main channel.",
+    advice: forest.advice else words.usual_advice,
     par,
     hour: :morning,
     start: forest.design.start() else panic("a forest that has a par strands nobody"),

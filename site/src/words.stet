@@ -5,6 +5,9 @@ import ./rules/game { Game, Refusal, Tide }
 import ./rules/solver { Hint }
 import ./rules/verdict { Verdict }
 
+// For a made forest that has no advice of its own.
+pub const usual_advice = "Reach your calf, and bring it back to the main channel."
+
 pub fn goal(attempt: Game) -> Text {
   if attempt.is_won() { return "Mother and calf are home." }
   if attempt.have_met() {

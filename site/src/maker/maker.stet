@@ -7,6 +7,7 @@ import ../sharing { Share }
 import ../stage { Layers }
 import ../verdicts { Judgment }
 import ../words
+import ./advising { Advise }
 import ./easel
 import ./editing
 import ./palette { Palette }
@@ -56,6 +57,7 @@ pub view Maker(forest: Made) {
       <button disabled={not editing.can_undo} on.click={editing.step_back()}>
         <Icon name={icons.undo_2}/>"Undo"
       </button>
+      <Advise id={editing.key} advice={forest.advice}/>
       <button disabled={@par is none} on.click={screens.play_made(editing.key)}>
         <Icon name={icons.play}/>"Play"
       </button>

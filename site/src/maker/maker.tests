@@ -173,7 +173,7 @@ test "the maker fits a window of any shape, and every button can be pressed" {
   tab.resize(width, height)
   forest = tab.bounding_box(canvas)
   expect forest.width >= 320.0 and forest.height >= 220.0
-  expect not tab.overflows_horizontally(css("html, .heading, .shelves, .shelf button"))
+  expect not tab.overflows_horizontally(css("html, .heading, .shelves, .shelf button, .actions"))
   for box in tab.bounding_boxes(css(".actions button, .tools button, #judgment")) {
     expect not box.overlaps(forest)
     expect box.x + box.width <= F64(width) and box.y + box.height <= F64(height)
