@@ -4,7 +4,7 @@ import ./picture/water
 import ./rules/design { Design }
 import ./rules/grid { Grid }
 import ./rules/link
-import ./rules/made { Made, Name }
+import ./rules/made { Advice, Made, Name }
 
 // Every frame is really painted, so the tests ask for few of them.
 pub fn open_game() -> BrowserTab {
@@ -21,8 +21,8 @@ pub fn open_forest(name: Str) -> BrowserTab {
   tab
 }
 
-pub fn link_to(drawn: Design, name: Name = "Boto") -> Text {
-  "/#{link.write(Made { name, design: drawn })}"
+pub fn link_to(drawn: Design, name: Name = "Boto", advice: Advice? = none) -> Text {
+  "/#{link.write(Made { name, design: drawn, advice })}"
 }
 
 // Opens an address, and gives the page time to work out a verdict.

@@ -50,11 +50,12 @@ pub fn delete(key: Str) {
   }
 }
 
-// The key of a link's forest, if it's here already and hasn't been edited since.
+// The key of a link's forest, if it's here already with the link's tiles, levels and advice.
 pub fn find(shared: Made) -> Text? {
   @keys.first_where(
     key => @entries.all.get(key) is some(entry)
       and entry.forest.design == shared.design
+      and entry.forest.advice == shared.advice
       and (entry.forest.name == shared.name or entry.kept_as == shared.name)
   )
 }

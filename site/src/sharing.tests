@@ -1,6 +1,10 @@
 import test_tabs { BrowserTab, css, wait }
-import ./helpers { give_name, heading, judgment, listed, open_copy, open_link, paint, small_forest }
+import ./helpers {
+  advice_box, give_advice, give_name, heading, judgment, listed, open_copy, open_link, paint,
+  shown_advice, small_forest,
+}
 import ./rules/helpers as forests
+import ./words
 
 with test_tabs
 
@@ -58,4 +62,53 @@ test "keeping a link again doesn't undo the edits to the forest that was kept fr
   wait(200ms)
   tab.click("Keep")
   expect listed(tab) == ["Boto: There's no way to win.", "Boto: Par 7"]
+}
+
+test "a link brings its advice, which is kept, can be edited and is passed on" {
+  set_time_limit(120s)
+  advice = "Mind the gap. <b>100%</b> & 🐬"
+  tab = open_copy("The Dam")
+  give_advice(tab, "  {advice}  ")
+  _ = judgment(tab)
+  address = shared_by(tab)
+
+  friend = open_link(address, browser: "phone")
+  expect shown_advice(friend) == advice and friend.texts(css("#par")) == ["7"]
+  expect friend.count(css(".advice *")) == 0
+  friend.click("Keep")
+  wait(200ms)
+  friend.reload()
+  wait(300ms)
+  expect shown_advice(friend) == advice and shared_by(friend) == address
+  friend.click("Back to the maker")
+  friend.click("Advice")
+  expect friend.value(advice_box) == advice
+}
+
+// Opens a link to one and the same forest with this advice, and keeps it.
+fn keep_with(tab: BrowserTab, advice: made.Advice?) {
+  tab.visit(helpers.link_to(forests.copy_of("Over the Bank"), advice: advice))
+  wait(200ms)
+  tab.click("Keep")
+  wait(200ms)
+}
+
+test "Keep ends in a forest that has the link's advice, and writes over no other's" {
+  set_time_limit(120s)
+  tab = helpers.open_game()
+  for _ in 0..2 {
+    keep_with(tab, none)
+    expect shown_advice(tab) == words.usual_advice
+    keep_with(tab, "Up twice.")
+    expect shown_advice(tab) == "Up twice."
+  }
+
+  expect listed(tab).size == 2
+  tab.press("escape")
+  tab.click("Back to the maker")
+  give_advice(tab, "My own.")
+  keep_with(tab, "Up twice.")
+  expect shown_advice(tab) == "Up twice." and listed(tab).size == 3
+  tab.click(css("#my-forests li:nth-child(2) [aria-label=\"Play Boto\"]"))
+  expect shown_advice(tab) == "My own."
 }
