@@ -118,6 +118,8 @@ body {
   color: var(--mist);
   font-size: 0.98rem;
   line-height: 1.5;
+  overflow-wrap: anywhere;
+  white-space: pre-wrap;
 }
 
 /* It goes when the pointer leaves the forest, so nobody could scroll to it. If there's no room, it

@@ -1,5 +1,9 @@
 import test_tabs { BoundingBox, css, open_tab, wait }
-import ./helpers { canvas, large_forest, open_forest, open_game, pixel_of, press_all, small_forest }
+import ./helpers {
+  canvas, large_forest, link_to, open_forest, open_game, open_link, pixel_of, press_all,
+  shown_advice, small_forest,
+}
+import ./rules/helpers as forests
 
 test "the forest is drawn in the middle of the canvas" with test_tabs {
   tab = open_tab("/")
@@ -70,6 +74,46 @@ test "in a window of any shape, the message and the survey can be read in full" 
       }
     }
   }
+}
+
+test "the longest name and advice can be read, and leave the forest and its buttons in view"
+    with test_tabs {
+  set_time_limit(120s)
+  (width, height) = each((390, 800), (360, 640), (844, 390), (1280, 800))
+  tab = open_link(
+    link_to(forests.copy_of("The Dam"), name: "W".repeat(40), advice: "W".repeat(200))
+  )
+  tab.click("Keep")
+  tab.resize(width, height)
+  expect shown_advice(tab) == "W".repeat(200)
+  expect not tab.overflows_horizontally(css("html, .heading, .advice"))
+
+  // Scrolling takes it from its first line to its last.
+  heading = tab.bounding_box(css(".heading"))
+  expect tab.bounding_box(css(".advice")).y >= heading.y
+  tab.scroll_by(css(".heading"), 0.0, 1000.0)
+  advice = tab.bounding_box(css(".advice"))
+  expect is_inside(
+    BoundingBox { ..advice, y: advice.y + advice.height - 20.0, height: 20.0 },
+    heading,
+  )
+
+  window = BoundingBox { x: 0.0, y: 0.0, width: F64(width), height: F64(height) }
+  expect is_inside(heading, window) and tab.bounding_box(canvas).height >= 220.0
+  for box in tab.bounding_boxes(css("#forest, .tide")) {
+    expect is_inside(box, window) and not box.overlaps(heading)
+  }
+}
+
+// If they were run together, both words would fit on one line.
+test "the spaces inside advice are shown as they were saved" with test_tabs {
+  set_time_limit(120s)
+  heights = [1, 150].map(spaces => {
+    tab = open_link(link_to(forests.copy_of("The Dam"), advice: "Wait.{" ".repeat(spaces)}Go."))
+    tab.bounding_box(css(".advice")).height
+  })
+
+  expect heights[1] > 1.5 * heights[0]
 }
 
 test "random presses never break the page" with test_tabs {
