@@ -26,6 +26,7 @@ pub const commands: List<Command<Action>> = [
   Command { id: :change(:rise), label: "Raise the river", keys: "w" },
   Command { id: :change(:fall), label: "Lower the river", keys: "s" },
   Command { id: :step_back, label: "Undo", keys: "z" },
+  Command { id: :step_back, label: "Undo", keys: "mod+z" },
   Command { id: :restart, label: "Start over", keys: "r" },
   Command { id: :hint, label: "Ask for a hint", keys: "h" },
   Command { id: :show(:atlas), label: "Choose a forest", keys: "f" },

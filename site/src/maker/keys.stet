@@ -28,6 +28,7 @@ pub const commands: List<Command<Action>> = [
   Command { id: :next_brush(:current), label: "Next current", keys: "c" },
   Command { id: :next_brush(:thing), label: "Next thing to put on it", keys: "o" },
   Command { id: :step_back, label: "Undo", keys: "z" },
+  Command { id: :step_back, label: "Undo", keys: "mod+z" },
   Command { id: :play, label: "Play", keys: "p" },
   Command { id: :show(:atlas), label: "Choose a forest", keys: "f" },
   Command { id: :toggle_heights, label: "Show or hide heights", keys: "n" },

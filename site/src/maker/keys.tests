@@ -1,5 +1,8 @@
 import test_tabs { BrowserTab, css, wait }
-import ../helpers { canvas, changes, heading, judgment, message, open_copy, open_game, press_all }
+import ../helpers {
+  advice_box, canvas, changes, heading, judgment, message, open_copy, open_game, paint, press_all,
+  shown_advice, small_forest,
+}
 
 with test_tabs
 
@@ -52,5 +55,29 @@ test "the game's keys do nothing in the maker, whose own are in the help" {
   expect tab.has_text(css(".help dl"), "Paint the tile")
   press_all(tab, "escape f")
   tab.click(css(".atlas strong", text: "1. Over the Bank"))
+  expect changes(tab) == "0"
+}
+
+test "typing advice works no shortcut, and Ctrl+Z or Cmd+Z undoes in the maker and in play" {
+  set_time_limit(120s)
+  undo = each("ctrl+z", "meta+z")
+  tab = open_copy("Over the Bank")
+  paint(tab, "Ground of height 1", 6, 5, grid: small_forest)
+  expect judgment(tab) == "Par 1"
+
+  // A stray space would now paint the tile back.
+  tab.click("Ground of height 2")
+  reach(tab, "Advice")
+  press_all(tab, "{undo} z i g z a g , space p o p , space g o")
+  expect tab.value(advice_box) == "zigzag, pop, go"
+  tab.press("enter")
+  expect tab.count(css("dialog")) == 0 and judgment(tab) == "Par 1"
+  expect tab.attribute("Ground of height 2", "aria-pressed") == "true"
+
+  tab.press(undo)
+  expect judgment(tab) == "Par 2"
+  press_all(tab, "p w")
+  expect (shown_advice(tab), changes(tab)) == ("zigzag, pop, go", "1")
+  tab.press(undo)
   expect changes(tab) == "0"
 }
