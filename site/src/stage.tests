@@ -76,6 +76,58 @@ test "at every level the channel has an edge against other water, and its name i
   }
 }
 
+// The colors along a line on the water, between two places that are measured in tiles.
+fn colors_along(tab: BrowserTab, from: Point, to: Point, height: F64) -> List<TestColor> {
+  box = tab.bounding_box(helpers.canvas)
+  camera = Camera.fitting(large_forest, point(box.width, box.height))
+  steps = ((to - from).length() * 40.0).to_int_clamped(1, 400)
+  List.filled_by(steps, step => {
+    place = from.toward(to, F64(step) / F64(steps))
+    color_in(tab, :life, camera.to_canvas(space.project(place, height)))
+  })
+}
+
+const label_ink = TestColor { r: 230, g: 251, b: 255, a: 255 }
+const arrow_ink = TestColor { r: 255, g: 255, b: 255, a: 255 }
+
+test "the channel's label is whole and clear of a current's arrows, in the maker and in play" {
+  set_time_limit(120s)
+  tab = helpers.open_game()
+  tab.set_reduced_motion(true)
+  tab.click("Forests")
+  tab.click("New forest")
+  for column in 7..=10 { helpers.paint(tab, "Current to the east", column, 9) }
+  for height in [0.65 * water.low_relief, 0.65] {
+    wait(1s)
+    (beak, label) = (
+      colors_along(tab, point(2.9, 8.5), point(3.3, 8.5), height),
+      colors_along(tab, point(3.3, 8.5), point(5.9, 8.5), height),
+    )
+    arrows = colors_along(tab, point(5.9, 8.5), point(10.0, 8.5), height)
+    expect not beak.has(label_ink) and label.count(color => color == label_ink) >= 10
+    expect not arrows.has(label_ink) and arrows.count(color => color == arrow_ink) >= 4
+    tab.press("p")
+  }
+}
+
+test "where all of the channel has arrows, they run between the label's words" {
+  set_time_limit(120s)
+  (arrow, along, across) =
+    each((">", point(0.3, 0.0), point(0.0, 0.32)), ("v", point(0.0, 0.3), point(0.29, 0.0)))
+  drawn = forests.design_of("0~M 1 0C\n1 1 1\n1 0~{arrow} 1\n1 1 1")
+  tab = helpers.open_link(helpers.link_to(drawn))
+  tab.resize(1920, 1200)
+  tab.set_reduced_motion(true)
+  wait(1s)
+  lines = [-1.0, -0.5, 0.0, 0.5, 1.0].map(side => {
+    middle = point(1.5, 2.5) + across * side
+    colors_along(tab, middle - along * 0.7, middle + along * 0.7, 0.65 * water.low_relief)
+  })
+
+  expect lines.map(line => line.has(label_ink)) == [true, false, false, false, true]
+  expect lines[2].has(arrow_ink)
+}
+
 // The colors of the mother, a log and the calf, with two rows of this tile just south of them.
 fn colors_behind(tile: Str) -> List<TestColor> {
   row = "{tile} {tile} {tile} {tile} {tile} 1 {tile} {tile}"

@@ -1,19 +1,30 @@
 // The main channel, which may be anywhere in a made forest, and in several pieces.
 import browser
 import ../rules/flood { Flood }
+import ../rules/grid { Direction }
 import ../rules/spread { Passage }
 import ./brush { Pen }
 import ./outline { Outline }
 import ./space { center_of, point, project, scatter }
 import ./water { Waters }
 
+// Which way a tile's arrows run, if it has any.
+type Arrows = absent | along_row | along_column
+
+table arrows_of(current: Direction?) -> Arrows {
+  none                       => :absent
+  some(:east) or some(:west) => :along_row
+  else                       => :along_column
+}
+
 // Some tiles of the channel that lie side by side in a row.
-data Stretch { first: Int, length: Int }
+data Stretch { first: Int, length: Int, arrows: Arrows }
 
 // Each piece of the channel has one stretch that bears its name.
 pub type Channel { pub readonly tiles: List<Int>, shape: Outline, labels: List<Stretch> }
 
-// The labels keep clear of the dolphins, the logs and the trees as they are at the start.
+// The labels keep clear of the dolphins, the logs and the trees as they are at the start. They
+// go on arrows only where every bare tile has one.
 pub fn Channel.new(start: Flood, dolphins: [Int]) -> Channel {
   land = start.forest
   is_channel = land.tiles.map(tile => tile.is_channel)
@@ -29,18 +40,23 @@ pub fn Channel.new(start: Flood, dolphins: [Int]) -> Channel {
   var stretches = List<Stretch>()
   for first in 0..land.grid.size {
     if not is_channel[first] { continue }
+    arrows = arrows_of(land.tiles[first].current)
     var length = 1
     while is_bare[first]
+        and arrows != :along_column
         and land.grid.step(first + length - 1, :east) is some(next)
-        and is_bare[next] {
+        and is_bare[next]
+        and arrows_of(land.tiles[next].current) == arrows {
       length += 1
     }
 
-    stretches.push(Stretch { first, length })
+    stretches.push(Stretch { first, length, arrows })
   }
 
   var labels = List<Stretch>()
-  stretches.sort_by(stretch => (is_bare[stretch.first], stretch.length, stretch.first))
+  stretches.sort_by(
+    stretch => (is_bare[stretch.first], stretch.arrows == :absent, stretch.length, stretch.first)
+  )
   while stretches.pop() is some(best) {
     ways: List<Passage> = List.filled_by(land.grid.size, tile => if tile == best.first {
       :source
@@ -94,13 +110,28 @@ fn draw_label(pen: Pen, stretch: Stretch, waters: Waters, color: Str) {
     center_of(waters.after.forest.grid, stretch.first) + point(F64(stretch.length - 1) / 2.0, 0.0)
   center = project(middle, waters.level())
   pen.save()
-  pen.transform(1, project(point(1.0, 0.0), 0.0).y, 0, 1, center.x, center.y)
-  if stretch.length >= 3 {
-    brush.label(pen, "MAIN CHANNEL", point(0.0, 0.0), 0.3, color)
+  (east, south) = (project(point(1.0, 0.0), 0.0), project(point(0.0, 1.0), 0.0))
+  if stretch.arrows == :along_column {
+    pen.transform(-south.x, -south.y, east.x, east.y, center.x, center.y)
   } else {
-    size = if stretch.length == 1 { 0.15 } else { 0.25 }
-    brush.label(pen, "MAIN", point(0.0, -0.55 * size), size, color)
-    brush.label(pen, "CHANNEL", point(0.0, 0.55 * size), size, color)
+    pen.transform(1, east.y, 0, 1, center.x, center.y)
+  }
+
+  if stretch.arrows == :absent and stretch.length >= 3 {
+    // At full size on three tiles, its first letter would be under the beak of a dolphin beside it.
+    size = if stretch.length == 3 { 0.25 } else { 0.3 }
+    brush.label(pen, "MAIN CHANNEL", point(0.0, 0.0), size, color)
+  } else {
+    // The two words stand far enough apart for any arrows to run between them.
+    size = if stretch.length == 1 { 0.15 } else if stretch.arrows == :absent { 0.25 } else { 0.19 }
+    offset = match stretch.arrows {
+      :absent => 0.55 * size
+      :along_row => 0.25
+      :along_column => 0.29
+    }
+
+    brush.label(pen, "MAIN", point(0.0, -offset), size, color)
+    brush.label(pen, "CHANNEL", point(0.0, offset), size, color)
   }
 
   pen.restore()
