@@ -38,8 +38,12 @@ tested claim @film.ending() == @attempt
 // The name and the advice of one of My forests can change while an attempt is under way.
 live saved: Made? = if @here.origin is :mine(key, _) { library.get(key) } else { none }
 pub live name: Text = @saved?.name else @here.name
-pub live advice: Text =
-  if @saved is some(forest) { forest.advice else words.usual_advice } else { @here.advice }
+
+pub live advice: Text = if @saved is some(forest) {
+  forest.advice else words.usual_advice
+} else {
+  @here.advice
+}
 
 pub live best: Int? = match @here.origin {
   :given(index) => progress.best_in(puzzles[index])

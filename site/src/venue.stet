@@ -25,6 +25,10 @@ pub fn Venue.given(index: Int) -> Venue {
 }
 
 pub fn Venue.made(forest: Made, par: Int, key: Text? = none) -> Venue {
+  // The advice is passed on as it is, and has no part in the game.
+  claim result.advice == (forest.advice else words.usual_advice)
+  claim result.start == forest.design.start() and result.par == par
+
   Venue {
     origin: if key is some(saved) { :mine(saved, forest.design) } else { :link(forest) },
     name: forest.name,

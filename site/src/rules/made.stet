@@ -17,6 +17,8 @@ pub data Made { name: Name, design: Design, advice: Advice? = none }
 pub Made is Json
 
 pub fn Made.duplicate(self) -> Made {
+  claim result.design == @design and result.advice == @advice
+
   var name = ""
   for letter in "Copy of {@name}".chars {
     if name.char_count() < longest_name { name.push_char(letter) }
@@ -29,6 +31,17 @@ pub data TooLong { characters: Int }
 
 // The advice that's meant by what was typed, which is none if that's blank.
 pub fn advice_from(typed: Str) -> Advice? {
+  spec tidied = unicode.trim(on_one_line(typed))
+  claim fails == (not tidied.is_blank() and tidied.char_count() > 200)
+  claim if succeeds {
+    if tidied.is_blank() { result is none } else { result == tidied }
+  }
+
+  // What needs no tidying is never altered, whatever it has in it.
+  claim if is_one_line(typed) and unicode.trim(typed) == typed and not typed.is_blank() {
+    if succeeds { result == typed }
+  }
+
   line = unicode.trim(on_one_line(typed))
   if line.is_blank() { return none }
   if line.char_count() > longest_advice { fail TooLong { characters: line.char_count() } }
@@ -36,9 +49,21 @@ pub fn advice_from(typed: Str) -> Advice? {
 }
 
 fn on_one_line(text: Str) -> Text {
-  var line = ""
-  for letter in text.replace("\r\n", "\n").chars {
-    line.push_char(if is_line_break(letter) { ' ' } else { letter })
+  claim is_one_line(result)
+  claim if is_one_line(text) { result == text }
+
+  var line = "", follows_return = false
+  for letter in text.chars {
+    invariant if is_one_line(text) {
+      line.bytes + _rest.bytes == text.bytes and is_one_line(_rest)
+    }
+
+    // A return and the line feed after it are one break.
+    if not (follows_return and letter == '\n') {
+      line.push_char(if is_line_break(letter) { ' ' } else { letter })
+    }
+
+    follows_return = letter == '\r'
   }
 
   line
