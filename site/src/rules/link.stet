@@ -47,10 +47,9 @@ fn read_text(encoded: Str) -> Text? {
 pub proof fn cut_link_opens_nothing(forest: Made, part: Str) {
   claim if write(forest).starts_with(part) and part.size < write(forest).size { read(part) is none }
 
-  spec letters = write_design(forest.design)
-  spec stop = write(forest).size - letters.size - 1
+  // There's just one full stop, so the part has either none or too few letters after it.
+  spec stop = write(forest).size - write_design(forest.design).size - 1
   prove every at, letter in write(forest).bytes { (letter == '.') == (at == stop) }
-  prove write(forest)[stop + 1] == letters[0]
 }
 
 pub fn write_design(made: Design) -> Text {
