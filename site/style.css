@@ -384,7 +384,7 @@ body {
 
 .brief { width: min(28rem, 92vw) }
 .game .brief h2 { font-size: 1.5rem; overflow-wrap: anywhere }
-.brief textarea { width: 100% }
+.brief textarea { width: 100%; max-height: min(14rem, 35dvh) }
 .brief textarea[readonly] { margin-top: 0.8rem; font-size: 0.8rem; word-break: break-all }
 .brief p { margin: 0.6rem 0 0; color: var(--mist) }
 
