@@ -70,9 +70,10 @@ reloaded. If two tabs have one forest open, each shows the other's edits, and ca
 
 **Advice**, in the maker, sets the line that's shown under the name whenever the forest is played. Each line
 break becomes a space, and the spaces at its ends are dropped. It may then have 200 characters, counted as a
-name's are. Longer advice is refused, and stays in its box. If nothing but spaces is left, even ones of no
-width, the forest has no advice and shows the usual sentence. It's saved whatever the verdict, and Undo leaves
-it alone. A copy of a made forest gets it, and a new forest or a copy of one of the twelve has none.
+name's are. **Enter** saves it. Longer advice is refused, and stays in its box. If nothing but spaces is left,
+even ones of no width, the forest has no advice and shows the usual sentence. It's saved whatever the verdict,
+and Undo leaves it alone. A copy of a made forest gets it, and a new forest or a copy of one of the twelve has
+none.
 
 **The limits.** A tile's ground is the main channel, or has a height of 0 to 4. A branch is at 2 to 4, and
 at least two above the ground. A tile has at most one tree, log or dolphin, and a forest has at most four
@@ -159,8 +160,11 @@ These hold for every forest that could be drawn, and every order of moves.
 - **The verdict** says that there's no main channel, that there's a ring, or that a dolphin would be
   stranded just when that's the first fault, and the dolphin that it names is stranded. A forest with a par
   has none of the three, and its par is at least 1.
-- **A link** reads back as just the name, tiles and levels that it was written from. If it's cut short
-  anywhere, it reads as no forest at all.
+- **A link** reads back as just the name, advice, tiles and levels that it was written from. If it's cut
+  short anywhere, it reads as no forest at all.
+- **Advice** is always one line of at most 200 characters. Once it's tidied, it's refused just when it's longer
+  than that, and cleared just when it's blank. Tidying alters nothing in a line with no spaces at its ends.
+  A copy of a made forest gets its advice, and a game's start comes from the tiles and levels alone.
 - **A made forest's best score** is the fewest changes among the saved wins of that forest, with the tiles
   and levels that it has now.
 
@@ -185,6 +189,8 @@ Where the proofs stop:
   such a search in generated forests, where the hints win in par too. In the twelve and in small generated
   forests, they do so even with the tightest limit that gives a par.
 - That the tile which is marked for a ring is on it, and that a link has the form given above.
+- **Advice:** which characters are line breaks, that each becomes one space and the rest of the text stays,
+  and that it's saved, kept, left alone by Undo and shown as plain text. The verdict is never given it.
 - **My forests:** saving, two tabs, a record that can't be read, a full disk, Keep, and confirming a delete.
   If two tabs save the same forest in the same instant, the later save wins.
 - That in the twelve forests no current runs in a ring, or onto the waiting calf.
@@ -192,7 +198,7 @@ Where the proofs stop:
 - That the playback will end on the game that's being played, after every event of the page tests.
 - The page: its controls, messages, dialogs, saving from two tabs, and layout on small screens. In the
   last forest, the keyboard is told the same of every tile as the pointer is.
-- The picture, by reading back pixels of the water, logs, dolphins, arrows, tags, guides and channel.
+- The picture, by reading back pixels of the water, logs, dolphins, arrows, tags, guides, channel and label.
 
 The page tests run a search on the page's own thread. That the page responds during one was checked by
 hand, in Chromium. The sounds and the scenery have no tests, and nobody has listened to the sounds. Tests
@@ -208,7 +214,7 @@ All of it is in site/src.
 | rules/ | The game, with no vars or views. Start with flood.stet, drift.stet and game.stet |
 | puzzles/ | The forests, as charts. rules/chart.stet has the key. The last four were found by a search, and tidied by hand |
 | picture/ | The drawing, and the playback of moves |
-| maker/ | The maker's state and views. Start with editing.stet. Its rules are design.stet, verdict.stet and link.stet in rules/ |
+| maker/ | The maker's state and views. Start with editing.stet. Its rules are design.stet, made.stet, verdict.stet and link.stet in rules/ |
 | The rest | The page's state and views. Start with play.stet. library.stet saves My forests |
 
 The page uses Stet's look, icons, dialogs, tooltips, shortcuts, undo, records and workers. It leaves out
