@@ -123,7 +123,8 @@ side of the arrows.
 
 ## What's proved
 
-These hold for every forest that could be drawn, and every order of moves.
+These hold for every forest that could be drawn, and every order of moves. They're about the rules' answers.
+What the page does with those, and what the browser saves, is only tested.
 
 - **The river** covers just the tiles that lower ground joins to the main channel, all at one level. A
   rise brings water to no other tile, and takes none away.
@@ -148,25 +149,28 @@ These hold for every forest that could be drawn, and every order of moves.
   just where the last flood would have left some. It's turned down only if its levels don't suit it,
   or a dolphin or a log has no room.
 - **A game is won** just when both dolphins are on one tile of the main channel.
-- **The forecast** marks just the dolphins that a change would strand. Each log that the change would
-  move has a trail, which has that log's tiles and no others, and begins and ends where it does. A log
-  that never leaves its tile has none.
-- **The playback** is given only a course that ends where the logs are, and never crosses a dolphin.
-- **A score** is saved only for a game that's won. Recording it never loses a best score, makes one worse,
-  or changes another forest's. The stars are as given above.
+- **The preview of Raise or Lower** marks just the dolphins that the change would strand. Each log that
+  would move has a trail over just the tiles that it would pass, from where it is to where it would stop. A
+  log that would never leave its tile has none.
+- **The animation of a change** is given only paths that end where the logs are, and never cross a dolphin.
+- **A score in one of the twelve** is recorded only for a game that's won. Recording it never loses a best
+  score, makes one worse, or changes another forest's. In any forest, the stars are as given above.
 - **A made forest** is always within the limits, and has one of each dolphin. An edit is refused just when
   it would break that, for a true reason, and then changes nothing. Any other changes only what it names,
   except that a dolphin leaves her old tile. The game is given those same tiles.
 - **The verdict** says that there's no main channel, that there's a ring, or that a dolphin would be
   stranded just when that's the first fault, and the dolphin that it names is stranded. A forest with a par
-  has none of the three, and its par is at least 1.
+  has none of the three, and its par is at least 1. That the par is right is only tested, as are the other
+  verdicts.
 - **A link** reads back as just the name, advice, tiles and levels that it was written from. If it's cut
   short anywhere, it reads as no forest at all.
-- **Advice** is always one line of at most 200 characters. Once it's tidied, it's refused just when it's longer
-  than that, and cleared just when it's blank. Tidying alters nothing in a line with no spaces at its ends.
-  A copy of a made forest gets its advice, and a game's start comes from the tiles and levels alone.
+- **Advice** is always one line of at most 200 characters. What's typed is put on one line, and the spaces at
+  its ends are dropped. It's then cleared if it's blank, refused if it's too long, and otherwise taken. A single
+  line with no spaces at its ends is never altered. A copy of a made forest gets its advice, and advice has no
+  part in how a game starts.
 - **A made forest's best score** is the fewest changes among the saved wins of that forest, with the tiles
-  and levels that it has now.
+  and levels that it has now. That only real wins are saved there, and that saving one never loses a better
+  one or another forest's, is only tested.
 
 Where the proofs stop:
 
@@ -176,8 +180,10 @@ Where the proofs stop:
   how high a dam is. The one on banks and dams doesn't, and shows that those hold back at least what they
   should. That they hold back no more is only tested, by examples and against a model in which water seeps.
 - The claims on edits use the code's own definitions of what each brush sets, and of a branch's room.
-- They end at the rules' answers. That the page passes on the right tile, course, link or forest, and
-  draws what it's given, is only tested. So are undo and restart, and what the browser keeps.
+- The starting water is proved for a last flood of any height. That this flood reached the forest's highest
+  level is only tested, and the verdict on a stranded dolphin depends on it.
+- That the page gives the rules the right tile, link, forest or count of changes, and draws what it gets back,
+  is only tested. So are undo and restart.
 
 ## What's only tested
 
@@ -195,7 +201,7 @@ Where the proofs stop:
   If two tabs save the same forest in the same instant, the later save wins.
 - That in the twelve forests no current runs in a ring, or onto the waiting calf.
 - Reading the charts, including which mark is which arrow.
-- That the playback will end on the game that's being played, after every event of the page tests.
+- That the animation will end on the game that's being played, after every event of the page tests.
 - The page: its controls, messages, dialogs, saving from two tabs, and layout on small screens. In the
   last forest, the keyboard is told the same of every tile as the pointer is.
 - The picture, by reading back pixels of the water, logs, dolphins, arrows, tags, guides, channel and label.
