@@ -72,3 +72,66 @@ All but the hints ran on the built site, in Chromium.
 - The longest name and advice at 390 by 800, 360 by 560 and 667 by 320, and the label among arrows.
 
 Not tried: another browser, a real phone, a screen reader, a full disk or the sounds.
+
+## 2027-01-09, of 437ea86
+
+Two more bugs, both of which leave the player unable to see the forest. Neither loses anything that's saved.
+This review looked where the one above didn't: a browser that fails under the page, touch, drags that are
+interrupted, deleting, many forests and odd windows. The code hasn't changed, so that one's bugs still stand.
+
+### Bugs, worst first
+
+**1. In a small window that's wider than it's tall, the forest shrinks to nothing.**
+
+- Input: open the page in a window of 390 by 380, about half of a phone's split screen.
+- Right answer: a forest that can be seen and tapped, if need be by scrolling. README.md says that "the whole
+  forest always fits". At 390 by 400 it has the window's whole width.
+- The page gave the forest 8 pixels between the two panels, and the maker's forest none. The message lay
+  across the How to play button. At 412 by 400 the forest had 30 pixels. It had none at 360 by 340, or at
+  320 by 256, which is the size of a window of 1280 by 1024 that's zoomed to 400%.
+
+**2. After the browser's graphics restart, the ground and the water stay blank.**
+
+- Input: open Over the Bank in a Chromium whose canvases are accelerated, and restart its GPU process, as a
+  driver's reset would. This review used `--use-gl=angle --use-angle=swiftshader --enable-unsafe-swiftshader
+  --ignore-gpu-blocklist --enable-gpu-rasterization --enable-accelerated-2d-canvas`, and the DevTools command
+  `Browser.crashGpuProcess`. All four canvases got `contextlost`, and then `contextrestored`.
+- Right answer: the same picture as before, since the browser has given the canvases back.
+- The page showed the dolphins, four trees and the channel on black, with no banks, no pool and no message.
+  It still did after 13 seconds and two strokes. Raising the river, which costs a change, brought back the
+  ground and the water, but not the northern row's trees, the undergrowth or the backdrop.
+
+### For the owner to decide
+
+- **Just looking at another forest in the maker ends Undo.** Win a copy of Over the Bank in 2, and lower (6, 5)
+  to 1. Click Edit on another forest, change nothing, go back and press Z: it's still "Par 1", with no best
+  score. After Play on the other forest, Z brings back "Best 2, par 2". README.md says that Undo lasts "until
+  another forest is edited". Should opening one count?
+- **A pinch in the maker paints.** At 390 by 800, in a copy of The Dam, spreading two fingers from (6, 5) and
+  (7, 5) painted under both, and "Par 7" became "The calf would start stranded." One Undo brought back "Par 7",
+  so that it looked mended, but the tiles still differed. A pinch takes two. Should a second finger cancel
+  the stroke?
+- **A high branch can cover a dolphin.** In play at level 1, with no cliffs, a branch at 4 on the tile south of
+  the calf is drawn across it, with its tag on the calf's middle. It looks as if it were on the calf's own tile.
+  The same goes for the mother and for a log. Should the promise about trees and high ground cover branches?
+- **The letter keys do nothing in a Russian layout.** With key events as that layout sends them, W didn't raise
+  the river and Z didn't undo, though Ctrl+Z did. Should they go by the key's place there?
+
+### What was tried, and held
+
+All of it ran on the built site, in Chromium.
+
+- With no room left for forests or for scores, or with storage blocked, the page went on and said that it
+  couldn't save. A reload with an unsaved forest asked first. Once there was room, the next edit saved all the
+  earlier ones too, though waiting six seconds didn't.
+- A reload straight after a drag, and closing the tab during one, lost no tile.
+- A drag that ended outside the forest, or was interrupted by F, ?, P, Z or the right button, painted nothing
+  afterward. Z took back 261 edits in a row.
+- A double-click or a double tap on Delete didn't confirm it, even where the two buttons were in the same place.
+  The right forest went when another tab deleted an earlier one during the question.
+- With the worker's script missing, a verdict and a hint still came. A link still opened with `~` sent as `%7E`.
+- A list of 100 kept forests opened with all its verdicts in 1.5 seconds.
+- 2,904 random clicks, keys and links, in two tabs that shared their storage, caused no panic.
+
+Not tried: another browser, a real phone or graphics card, a screen reader or the sounds. Touch was emulated.
+As the issue asked, what README.md calls proved wasn't checked again.
