@@ -132,3 +132,12 @@ pub fn win_first_forest(tab: BrowserTab, keys: Str) {
   click_at(tab, pixel_of(tab, small_forest, 7, 7, 2.65))
   wait(5s)
 }
+
+// The link that Share gives, which holds every tile.
+pub fn shared_link(tab: BrowserTab) -> Text {
+  wait(600ms)
+  tab.click("Share")
+  address = tab.value("Link")
+  tab.press("escape")
+  address
+}

@@ -1,0 +1,1 @@
+// Sees that a press which closes a dialog or opens a forest counts once, even if it's repeated.
