@@ -83,3 +83,106 @@ test "a double-click on Next forest makes no move there" {
   expect (heading(tab), message(tab)) == ("Under the Boughs", "Swim to your calf.")
   expect tab.name_of(canvas).contains("mother is at column 8, row 8")
 }
+
+type Manner = click | tap | enter | space | held_enter
+
+// All that a stray press could alter. It leaves out what's said of the tile under the pointer.
+fn standing(tab: BrowserTab) -> List<Text> {
+  [
+    heading(tab),
+    tab.name_of(canvas),
+    "{tab.count(css("dialog"))} dialogs, {tab.count(css(".refused, .hint"))} notices",
+    "{tab.count(css(".actions button:disabled"))} disabled",
+  ] + tab.texts(css("#judgment, #changes, #my-forests strong, [aria-pressed=true]"))
+}
+
+// The second press comes as late as a repeat can, and a finger's lands a little to one side.
+fn press_twice(tab: BrowserTab, manner: Manner, target: Str) {
+  wait(600ms)
+  tab.focus(target)
+  box = tab.bounding_box(target)
+  (x, y) = (box.x + box.width / 2.0, box.y + box.height / 2.0)
+  match manner {
+    :click => tab.click(target)
+    :tap => tab.tap(target)
+    :enter | :space => tab.press(manner.name)
+    :held_enter => tab.key_down("enter")
+  }
+
+  wait(if manner == :held_enter { 1s } else { 450ms })
+  after_one = standing(tab)
+  match manner {
+    :click => {
+      tab.pointer_down()
+      tab.pointer_up()
+    }
+    :tap => {
+      front = css(if tab.count(css("dialog")) > 0 { "dialog" } else { "main" })
+      corner = tab.bounding_box(front)
+      tab.finger_down(front, x - corner.x - 8.0, y - corner.y + 8.0)
+      tab.finger_up()
+    }
+    :enter | :space => tab.press(manner.name)
+    :held_enter => {
+      tab.key_repeat("enter")
+      tab.key_up("enter")
+    }
+  }
+
+  expect (target, standing(tab)) == (target, after_one)
+}
+
+// On a phone, the dialogs have buttons behind them as well as tiles.
+test "whatever closes a dialog or opens a forest, pressing it twice does what once does" {
+  set_time_limit(300s)
+  manner = each(Manner.click, Manner.tap, Manner.enter, Manner.space, Manner.held_enter)
+  tab = open_game()
+  tab.resize(390, 640)
+  tab.set_frame_rate(1)
+  for button in ["Play again", "Next forest"] {
+    win_by_keys(tab)
+    press_twice(tab, manner, css(".victory button", text: button))
+  }
+
+  for button in [
+    "Close",
+    css(".atlas li:nth-child(5) .plain"),
+    "New forest",
+    "Copy Over the Bank",
+  ] {
+    tab.press("f")
+    press_twice(tab, manner, button)
+  }
+
+  // Wherever this brush lands, it leaves something to undo.
+  tab.click("Current to the west")
+  name = "Copy of Over the Bank"
+  for (opener, button) in [
+    ("How to play", "Close"), ("Share", "Done"), ("Advice", "Save"), ("Advice", "Cancel"),
+    ("Rename {name}", "Save"), ("Rename {name}", "Cancel"), ("Forests", "Edit {name}"),
+    ("Forests", "Play {name}"),
+  ] {
+    wait(600ms)
+    tab.click(opener)
+    press_twice(tab, manner, button)
+  }
+
+  for button in ["Back to the maker", "Play"] { press_twice(tab, manner, button) }
+  win_by_keys(tab)
+  press_twice(tab, manner, css(".victory .primary"))
+
+  tab.press("f")
+  for button in ["Cancel", "Delete"] {
+    wait(600ms)
+    tab.click("Delete New forest")
+    press_twice(tab, manner, css(".confirm button", text: button))
+  }
+
+  tab.visit("/#forest=cut")
+  press_twice(tab, manner, "Close")
+}
+
+fn win_by_keys(tab: BrowserTab) {
+  helpers.press_all(tab, "w w {helpers.to_first_calf} {helpers.from_first_calf}")
+  expect test_tabs.becomes_true(20s, () => tab.count(css(".victory")) == 1)
+}
