@@ -19,6 +19,10 @@ or look about with **Shift** and the arrow keys. **Z** undoes a change, **R** re
 hint, **N** shows the ground's heights, and **?** lists the rest. **Ctrl+Z** and **Cmd+Z** do as Z does,
 here and in the maker, except while typing.
 
+**A press that closes a dialog or opens a forest counts once.** The next press is a repeat, and is ignored, if
+it's the same key or is within 40 pixels of the same spot, and comes within half a second of letting go.
+Holding the key does no more either. Any other press works at once, and so does Escape.
+
 Par is the fewest changes that win, and earns three stars. Up to two more earns two. The browser keeps
 your best scores, the open forest and the settings, but not an attempt that's under way.
 
@@ -56,6 +60,8 @@ These always hold:
   start does so.
 - A shared link opens exactly the forest that was shared.
 - No saved forest or score is lost, except by the player's own editing or deleting.
+- A double press of a button never alters a forest's tiles, or costs a best score. Two presses of Undo
+  are two steps back, as ever.
 - Advice is shown as it was saved, and is never treated as markup.
 - Advice never changes how a forest plays, or its verdict.
 
@@ -204,6 +210,7 @@ Where the proofs stop:
 - That the animation will end on the game that's being played, after every event of the page tests.
 - The page: its controls, messages, dialogs, saving from two tabs, and layout on small screens. In the
   last forest, the keyboard is told the same of every tile as the pointer is.
+- **Repeated presses,** by click, tap and key, of the buttons that close a dialog or open a forest.
 - The picture, by reading back pixels of the water, logs, dolphins, arrows, tags, guides, channel and label.
 
 The page tests run a search on the page's own thread. That the page responds during one was checked by

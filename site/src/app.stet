@@ -8,6 +8,7 @@ import ./maker/editing
 import ./maker/keys
 import ./maker/maker { Maker }
 import ./panel
+import ./repeats
 import ./screens
 import ./stage
 import ./tools { Tools }
@@ -17,6 +18,7 @@ view Page() {
   <main
     class="game dark"
     class.making={editing.forest is not none}
+    on.mount={repeats.listen()}
     on.keydown={if editing.is_open { keys.press(event) } else { commands.press(event) }}
   >
     <stage.Backdrop/>
