@@ -1,3 +1,4 @@
+import random
 import test_tabs { BrowserTab, css, open_blank_tab, wait }
 import ../helpers { canvas, judgment, low_pixel_of, message, shared_link, small_forest }
 
@@ -52,4 +53,57 @@ test "a second finger cancels the stroke that's under way, and leaves the one be
   expect shared_link(tab) == before
   tab.click("Undo")
   expect judgment(tab) == "Par 2" and tab.is_disabled("Undo")
+}
+
+// Puts down two to five fingers, some of them beside the forest, and moves and lifts them in any
+// order. Some are lifted before the last has landed, but never all of them.
+fn pinch(tab: BrowserTab, seed: u64) {
+  var dice = random.new(seed), down = List<Int>(), landed = 0
+  (count, beside) = (2 + dice.below(4), 1 + dice.below(6))
+  while landed < count or not down.is_empty() {
+    pixel = low_pixel_of(tab, 1 + dice.below(12), 1 + dice.below(9), 2.0)
+    choice = if down.is_empty() { 0 } else { dice.below(4) }
+    if choice == 0 and landed < count {
+      landed += 1
+      down.push(landed)
+      if landed == beside {
+        tab.finger_down(css("#judgment"), 20.0, 10.0, finger: landed)
+      } else {
+        tab.finger_down(canvas, pixel.x, pixel.y, finger: landed)
+      }
+    } else if choice == 1 {
+      tab.finger_move(canvas, pixel.x, pixel.y, finger: down[dice.below(down.size)])
+    } else if choice == 2 and landed > 1 {
+      tab.press_in(canvas, "space")
+    } else if down.size > 1 or landed == count {
+      tab.finger_up(finger: down.remove(dice.below(down.size)))
+    }
+  }
+}
+
+test "any touch of several fingers leaves the forest and its Undo alone, and one finger paints" {
+  set_time_limit(300s)
+  tab = copy_on_phone("The Dam")
+  var links: List<Text> = [shared_link(tab)]
+  for round, brush in ["Ground of height 0", "Mother", "Tree", "Log", "Branch at 4", "Calf"] {
+    tab.click(brush)
+    said = message(tab)
+    for seed in 0..2 { pinch(tab, u64(round * 2 + seed)) }
+    expect message(tab) == said and shared_link(tab) == links[round]
+
+    // The northern row is too high to flood, so this keeps the forest fit to share.
+    tab.click("Current to the east")
+    pixel = low_pixel_of(tab, round + 2, 1, 4.0)
+    tab.finger_down(canvas, pixel.x, pixel.y)
+    tab.finger_up()
+    links.push(shared_link(tab))
+    expect links[round + 1] != links[round]
+  }
+
+  for earlier in reverse links[..links.size - 1] {
+    tab.click("Undo")
+    expect shared_link(tab) == earlier
+  }
+
+  expect tab.is_disabled("Undo")
 }
