@@ -60,8 +60,8 @@ These always hold:
   start does so.
 - A shared link opens exactly the forest that was shared.
 - No saved forest or score is lost, except by the player's own editing or deleting.
-- A double press of a button never alters a forest's tiles, or costs a best score. Two presses of Undo
-  are two steps back, as ever.
+- A double press of a button, or a pinch, never alters a forest's tiles or costs a best score. Two presses
+  of Undo are still two steps back.
 - Advice is shown as it was saved, and is never treated as markup.
 - Advice never changes how a forest plays, or its verdict.
 
@@ -73,6 +73,8 @@ characters, counted as Unicode code points, after any spaces at its ends have be
 while **G**, **B**, **C** and **O** step through the grounds, the branches, the currents and what's on a
 tile. **P** plays. **Z** takes back an edit, or a whole drag, until another forest is edited or the page is
 reloaded. If two tabs have one forest open, each shows the other's edits, and can undo only its own since then.
+A second finger, anywhere on the page, cancels the stroke that's under way, and leaves nothing to undo. Nothing
+is painted until every finger has lifted. A pinch on the maker's forest doesn't zoom.
 
 **Advice**, in the maker, sets the line that's shown under the name whenever the forest is played. Each line
 break becomes a space, and the spaces at its ends are dropped. It may then have 200 characters, counted as a
@@ -211,6 +213,7 @@ Where the proofs stop:
 - The page: its controls, messages, dialogs, saving from two tabs, and layout on small screens. In the
   last forest, the keyboard is told the same of every tile as the pointer is.
 - **Repeated presses,** by click, tap and key, of the buttons that close a dialog or open a forest.
+- **Pinches,** with two to five emulated fingers that land, move and lift in random orders.
 - The picture, by reading back pixels of the water, logs, dolphins, arrows, tags, guides, channel and label.
 
 The page tests run a search on the page's own thread. That the page responds during one was checked by

@@ -1,4 +1,5 @@
 // The maker's picture, and painting on it with a pointer or a finger.
+import browser
 import ../picture/frame { Frame }
 import ../picture/guides { Guides }
 import ../picture/scene { Scenery }
@@ -39,8 +40,41 @@ data Drag { pointer: Int, waters: Waters, last_seen: Point }
 
 var drag: Drag? = none
 
+// A pinch lasts from when a second finger lands until the last one lifts.
+var fingers = Set<Int>()
+var is_pinched = false
+
+// This hears the whole window, since one finger of a pinch may miss the forest.
+pub fn watch_fingers() {
+  @is_pinched = false
+  window.on_pointerdown(land, capture: true)
+  window.on_pointerup(forget_finger, capture: true)
+  window.on_pointercancel(forget_finger, capture: true)
+}
+
+// The browser calls a finger primary if no other was down when it landed.
+fn land(finger: browser.PointerEvent) {
+  if finger.pointer_type != "touch" { return }
+  if finger.is_primary { @fingers.clear() }
+  @fingers.add(finger.pointer_id)
+  @is_pinched = not finger.is_primary
+  if @is_pinched {
+    @drag = none
+    editing.cancel_stroke()
+  }
+}
+
+fn forget_finger(finger: browser.PointerEvent) {
+  _ = @fingers.swap_remove(finger.pointer_id)
+  if @fingers.is_empty() { @is_pinched = false }
+}
+
+pub fn dab() {
+  if not @is_pinched { editing.dab() }
+}
+
 pub fn press(event: PointerEvent) {
-  if event.button != 0 { return }
+  if event.button != 0 or @is_pinched { return }
   waters = copy @shown?.waters else return
   seen = seen_at(waters, event)
   editing.begin_stroke()
@@ -49,6 +83,7 @@ pub fn press(event: PointerEvent) {
 }
 
 pub fn move(event: PointerEvent) {
+  if @is_pinched { return }
   if edit @drag is some(held) {
     if held.pointer != event.id { return }
     seen = seen_at(held.waters, event)

@@ -17,9 +17,13 @@ pub var breach: Breach? = none
 
 var history = undo.History<Design>.new()
 
-// The design as this tab last left it, and as it was when the stroke that's under way began.
+// The design as this tab last left it.
 var left: Design? = none
-var before_stroke: Design? = none
+
+// How things stood when the stroke that's under way began.
+data Outset { design: Design, cursor: Int, breach: Breach? }
+
+var before_stroke: Outset? = none
 
 // The maker has no copy of its own. What it shows is what's saved, whichever tab saved it.
 pub live forest: Made? = if @is_open { library.get(@key) } else { none }
@@ -66,13 +70,13 @@ pub fn dab() {
 // A stroke is all that one press or one drag paints, and Undo takes it back whole.
 pub fn begin_stroke() {
   end_stroke()
-  @before_stroke = newest()
+  @before_stroke = newest().map(design => Outset { design, cursor: @cursor, breach: @breach })
   @breach = none
 }
 
 pub fn paint(tile: Int) {
   drawn = newest() else return
-  before = copy @before_stroke else return
+  before = copy @before_stroke?.design else return
   @cursor = tile
 
   // A dolphin that's dragged leaves the trees and logs on her way as they were.
@@ -86,7 +90,17 @@ pub fn paint(tile: Int) {
 }
 
 pub fn end_stroke() {
-  if @before_stroke.take() is some(before) and before != @left { @history.record(before) }
+  before = @before_stroke.take()?.design else return
+  if before != @left { @history.record(before) }
+}
+
+// It's then as if the stroke had never begun, unless another tab has edited the forest since.
+pub fn cancel_stroke() {
+  if newest() is none { return }
+  before = @before_stroke.take() else return
+  @cursor = before.cursor
+  @breach = before.breach
+  save(before.design)
 }
 
 pub fn set_levels(highest_level: HighestLevel, level: StartingLevel) {

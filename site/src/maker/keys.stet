@@ -4,6 +4,7 @@ import ../pointing
 import ../rules/grid { Direction }
 import ../screens { Screen }
 import ../sound
+import ./easel
 import ./editing
 import ./palette { Shelf }
 
@@ -46,7 +47,7 @@ pub fn press(key: KeyEvent) {
   if chosen is :move(_) | :next_brush(_) { Window.focus("forest") }
   match chosen {
     :move(direction) => editing.step(direction)
-    :paint => editing.dab()
+    :paint => easel.dab()
     :next_brush(shelf) => editing.choose(shelf.after(editing.brush))
     :step_back => editing.step_back()
     :play => screens.play_made(editing.key)

@@ -28,8 +28,9 @@ pub view Maker(forest: Made) {
     aria-label="The forest. The arrow keys move, and Space paints: {words.brush(editing.brush)}."
     tabindex="0"
     autofocus
-    on.keydown.space.prevent={editing.dab()}
-    on.keydown.enter.prevent={editing.dab()}
+    on.mount={easel.watch_fingers()}
+    on.keydown.space.prevent={easel.dab()}
+    on.keydown.enter.prevent={easel.dab()}
     on.pointerdown={easel.press(event)}
     on.pointermove={easel.move(event)}
     on.pointerup={easel.lift(event)}
