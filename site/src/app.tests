@@ -1,6 +1,6 @@
 import test_tabs { BoundingBox, css, open_tab, wait }
 import ./helpers {
-  canvas, large_forest, link_to, open_forest, open_game, open_link, pixel_of, press_all,
+  canvas, large_forest, link_to, open_copy, open_forest, open_game, open_link, pixel_of, press_all,
   shown_advice, small_forest,
 }
 import ./rules/helpers as forests
@@ -103,6 +103,37 @@ test "the longest name and advice can be read, and leave the forest and its butt
   for box in tab.bounding_boxes(css("#forest, .tide")) {
     expect is_inside(box, window) and not box.overlaps(heading)
   }
+}
+
+test "a small, wide window has room for the forest, in play and in the maker" with test_tabs {
+  set_time_limit(120s)
+  tab = if each(false, true) { open_copy("Over the Bank") } else { open_game() }
+  for (width, height) in [(390, 380), (412, 400), (360, 340), (320, 256), (520, 500), (568, 320)] {
+    tab.resize(width, height)
+    forest = tab.bounding_box(canvas)
+    expect forest.width >= 220.0 and forest.height >= 180.0
+    expect not tab.overflows_horizontally(css("html"))
+    tab.click("How to play")
+    expect tab.count(css(".help")) == 1
+    tab.press("escape")
+  }
+}
+
+test "in the smallest window, a forest is won by clicks alone, and its copy is painted"
+    with test_tabs {
+  set_time_limit(120s)
+  tab = open_game()
+  tab.resize(320, 256)
+  for _ in 0..2 { tab.click("Raise the river") }
+  helpers.win_first_forest(tab, "")
+  expect tab.texts(css(".verdict")) == ["2 changes. It can't be done in fewer."]
+  tab.click("Next forest")
+  wait(600ms)
+  tab.click("Forests")
+  tab.click("Copy Over the Bank")
+  wait(600ms)
+  helpers.paint(tab, "Ground of height 1", 6, 5, grid: small_forest)
+  expect helpers.judgment(tab) == "Par 1"
 }
 
 // If they were run together, both words would fit on one line.
