@@ -57,7 +57,6 @@ test "in a window of any shape, the message and the survey can be read in full" 
   width = each(320, 568, 760, 1280)
   tab = open_forest("The Keystone")
   for height in [320, 480, 481, 540, 700, 701, 900] {
-    if max(width, height) < 568 { continue }
     tab.resize(width, height)
     log = pixel_of(tab, large_forest, 1, 5, 2.0)
     tab.point_at(canvas, log.x, log.y)
@@ -134,6 +133,63 @@ test "in the smallest window, a forest is won by clicks alone, and its copy is p
   wait(600ms)
   helpers.paint(tab, "Ground of height 1", 6, 5, grid: small_forest)
   expect helpers.judgment(tab) == "Par 1"
+}
+
+type Showing = longest_advice | maker | win
+
+// The sizes are the smallest allowed, and those on both sides of each change of layout.
+test "in every window the forest has room, and every button is clear and within its width"
+    with test_tabs {
+  set_time_limit(300s)
+  tab = open_copy("Over the Bank")
+  helpers.give_name(tab, "Copy of Over the Bank", "W".repeat(40))
+  helpers.give_advice(tab, "W".repeat(200))
+  _ = helpers.judgment(tab)
+  match each(Showing.longest_advice, Showing.maker, Showing.win) {
+    :longest_advice => press_all(tab, "p shift+up")
+    :maker => helpers.paint(tab, "Branch at 2", 2, 2, grid: small_forest)
+    :win => press_all(tab, "p w w {helpers.to_first_calf} {helpers.from_first_calf}")
+  }
+
+  for width in [320, 390, 480, 555, 556, 602, 603, 626, 627, 1280] {
+    for height in [256, 380, 480, 481, 555, 701] {
+      tab.resize(width, height)
+      (forest, told) = (tab.bounding_box(canvas), tab.bounding_box(css(".message")))
+      expect forest.width >= 220.0 and forest.height >= 180.0
+      expect not tab.overflows_horizontally(css("html, .heading, .shelves, .message-bar"))
+      for box in tab.bounding_boxes(css("button")) {
+        expect not box.overlaps(told) and 0.0 <= box.x and box.x + box.width <= F64(width)
+      }
+
+      for box in tab.bounding_boxes(css(".heading, .controls, .tools")) {
+        expect not box.overlaps(forest)
+      }
+    }
+  }
+}
+
+test "a window that has room for the forest beside the panel keeps it there" with test_tabs {
+  set_time_limit(120s)
+  is_maker = each(false, true)
+  tab = if is_maker { open_copy("Over the Bank") } else { open_game() }
+  for (width, height, in_play, in_maker) in [
+    (390, 800, 390, 390), (556, 481, 220, 220), (603, 320, 221, 220), (667, 320, 285, 261),
+    (1280, 800, 928, 928),
+  ] {
+    tab.resize(width, height)
+    expect tab.bounding_box(canvas).width.round() == F64(if is_maker { in_maker } else { in_play })
+    expect tab.bounding_box(css("main")).height == F64(height)
+  }
+}
+
+test "the question about deleting the longest name fits the smallest window" with test_tabs {
+  set_time_limit(120s)
+  tab = open_copy("Over the Bank")
+  helpers.give_name(tab, "Copy of Over the Bank", "W".repeat(40))
+  tab.resize(320, 256)
+  tab.click("Forests")
+  tab.click("Delete {"W".repeat(40)}")
+  expect not tab.overflows_horizontally(css("html, dialog"))
 }
 
 // If they were run together, both words would fit on one line.
