@@ -23,6 +23,10 @@ here and in the maker, except while typing.
 it's the same key or is within 40 pixels of the same spot, and comes within half a second of letting go.
 Holding the key does no more either. Any other press works at once, and so does Escape.
 
+In any window of at least 320 by 256, the whole forest has a space of at least 220 by 180 pixels, here and in
+the maker. If that leaves no room for the panel beside it, everything goes in one column, and the page may
+scroll up and down. It never scrolls sideways.
+
 Par is the fewest changes that win, and earns three stars. Up to two more earns two. The browser keeps
 your best scores, the open forest and the settings, but not an attempt that's under way.
 

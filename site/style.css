@@ -257,17 +257,22 @@ body {
 
 /* The message */
 
-/* The bar's height is fixed, so that the forest never moves. A long message grows upward. */
+/* The bar's height is fixed, so that the forest never moves. A long message grows upward, and goes
+   above the bar's button if there's no room beside it. */
 .message-bar {
   position: relative;
   display: flex;
+  flex-wrap: wrap;
   grid-area: message;
+  align-content: end;
   align-items: end;
   justify-content: center;
   gap: 0.6rem;
 }
 
 .message {
+  flex: 1 1 min-content;
+  max-width: max-content;
   margin: 0;
   padding: 0.55rem 1.3rem;
   border: 1px solid var(--hairline);
@@ -357,7 +362,7 @@ body {
   color: var(--cream);
 }
 
-.game dialog h2 { margin: 0; font: 700 1.9rem / 1.2 var(--font-heading) }
+.game dialog h2 { margin: 0; font: 700 1.9rem / 1.2 var(--font-heading); overflow-wrap: anywhere }
 .game dialog > header { display: flex; align-items: center; gap: 1rem }
 .game dialog > header > :nth-child(2) { margin: 0 0 0 auto; color: var(--mist) }
 
@@ -383,7 +388,7 @@ body {
 }
 
 .brief { width: min(28rem, 92vw) }
-.game .brief h2 { font-size: 1.5rem; overflow-wrap: anywhere }
+.game .brief h2 { font-size: 1.5rem }
 .brief textarea { width: 100%; max-height: min(14rem, 35dvh) }
 .brief textarea[readonly] { margin-top: 0.8rem; font-size: 0.8rem; word-break: break-all }
 .brief p { margin: 0.6rem 0 0; color: var(--mist) }
@@ -463,9 +468,10 @@ body {
   #judgment { height: 2.6rem }
 }
 
-/* On a phone that's held sideways, the panel is split between the two thumbs. */
+/* On a phone that's held sideways, the panel is split between the two thumbs. It and the gaps take
+   23.9rem of the width, and the forest needs 220px. */
 
-@media (max-height: 480px) and (orientation: landscape) {
+@media (max-height: 480px) and (orientation: landscape) and (width >= calc(23.9rem + 220px)) {
   .game {
     grid-template:
       "heading forest controls" minmax(0, 1fr)
@@ -487,7 +493,7 @@ body {
     grid-template:
       "heading forest controls" minmax(0, 1fr)
       "tools message controls" 3.2rem
-      / 9.5rem minmax(0, 1fr) 14.5rem;
+      / 9.5rem minmax(220px, 1fr) minmax(0, 14.5rem);
   }
 
   .making .controls { padding-block: 0.5rem; border: 1px solid var(--hairline); border-radius: 1.2rem }
@@ -500,9 +506,12 @@ body {
   #judgment { height: auto; min-height: 2.6rem; padding: 0.4rem 0.6rem }
 }
 
-/* In an upright window, everything goes in one column. */
+/* Everything goes in one column in an upright window, and in one that's too narrow to have the
+   forest beside the split panel or the whole one. */
 
-@media (orientation: portrait) {
+@media (orientation: portrait),
+  (max-height: 480px) and (width < calc(23.9rem + 220px)),
+  (width < calc(21rem + 220px)) {
   .game {
     grid-template:
       "heading" auto
@@ -534,13 +543,20 @@ body {
       / 3.8rem 1fr auto;
     gap: 0.4rem 0.6rem;
     padding-bottom: 0.4rem;
+    container-type: inline-size;
   }
 
   .gauge-mark.current { font-size: 1.05rem }
   .tide { justify-content: center }
+
+  /* In the narrowest windows, a scroll bar takes the room that these had to spare. */
+  @container (width < 18.1rem) {
+    .tide { padding: 0 0.3rem }
+  }
+
   .tally { flex-direction: column; justify-content: space-around }
   .tally div { justify-content: space-between }
-  .tally dd { min-width: 1.2em; font-size: 1.5rem; text-align: end }
+  .tally dd { display: flex; justify-content: end; width: 1.2em; font-size: 1.5rem }
   .offers { grid-column: span 2; margin-bottom: 0.3rem }
 
   .game.making {
@@ -566,4 +582,17 @@ body {
   .shelf > span { flex: none; width: 3.4rem }
   .shelf button { min-height: 2.2rem; font-size: 0.8rem }
   .levels { gap: 0.5rem }
+
+  /* A window that's wider than it's tall has to scroll. The forest leaves room in view for the
+     message, Raise and Lower if it can, and in the maker for a finger to scroll by. */
+  @media (orientation: landscape) {
+    .game,
+    .game.making {
+      grid-template-rows: auto max(180px, 100dvh - 10.5rem) 3.4rem auto auto;
+      height: auto;
+      min-height: 0;
+    }
+
+    .tide { padding: 0 0.3rem }
+  }
 }
