@@ -81,18 +81,17 @@ function pictures() {
     return [...document.querySelectorAll("canvas")].map(canvas => {
       const pen = new OffscreenCanvas(48, 36).getContext("2d")
       pen.drawImage(canvas, 0, 0, 48, 36)
-      const name = canvas.id || canvas.className || canvas.nextSibling.textContent
+      const name = canvas.id || canvas.className || canvas.parentElement.textContent
       return { name, pixels: [...pen.getImageData(0, 0, 48, 36).data] }
     })
   })
 }
 
-// The dolphins' tails never stop, so two pictures are alike if they differ by under 2% of their ink.
-// A blank picture is like no other.
+// The dolphins' tails never stop, so two pictures are alike if they differ by 2% of their ink at most.
 function areAlike(first, second) {
   const sum = numbers => numbers.reduce((total, number) => total + number)
   const difference = sum(first.pixels.map((value, at) => Math.abs(value - second.pixels[at])))
-  return difference < 0.02 * sum(first.pixels)
+  return difference <= 0.02 * sum(first.pixels)
 }
 
 async function stillPictures() {
@@ -116,7 +115,8 @@ async function restartGraphics(screen) {
   await send("Browser.crashGpuProcess")
   await ask(() => window.restored.then(() => {}))
   for (const [at, after] of (await pictures()).entries()) {
-    if (!areAlike(before[at], after)) faults.push(`${screen}: ${after.name} didn't come back`)
+    if (after.pixels.every(value => value === 0)) faults.push(`${screen}: ${after.name} is blank`)
+    else if (!areAlike(before[at], after)) faults.push(`${screen}: ${after.name} isn't as it was`)
   }
 }
 
@@ -130,6 +130,13 @@ await restartGraphics("In play")
 await expectChanges("1")
 await press("Undo")
 await expectChanges("0")
+
+// Each canvas that's on the page is compared, and the backdrop has to outlast every restart.
+await press("Forests")
+await press("Copy The Dam")
+await restartGraphics("In the maker")
+await press("Forests")
+for (const time of ["once", "twice"]) await restartGraphics(`In Forests, ${time}`)
 
 send("Browser.close")
 await once(chromium, "exit")
