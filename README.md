@@ -6,7 +6,7 @@ There are twelve forests. The first eight each teach something, and the last fou
 Players can make more, and send them to each other as links.
 
     stet run --watch    # serves it at http://127.0.0.1:8080
-    stet test           # the page tests need Chromium
+    stet test           # the page tests need Chromium. --scripts adds test/
     stet release        # writes the site to site/dist
 
 It's written in Stet, whose pages are experimental. It has been tried only in Chromium.
@@ -131,7 +131,7 @@ line break in it breaks the limits.
 a dolphin, a log or the tile that's being edited. A tree that's in the way turns faint. The maker draws
 heights at a third of their usual size, and so does the game if a cliff could hide the water behind it.
 The label goes on free tiles that have no arrow. If its piece of channel has none, its two words go on either
-side of the arrows.
+side of the arrows. If the browser's graphics restart, every picture is painted again as soon as they're back.
 
 ## What's proved
 
@@ -218,6 +218,8 @@ Where the proofs stop:
   last forest, the keyboard is told the same of every tile as the pointer is.
 - **Repeated presses,** by click, tap and key, of the buttons that close a dialog or open a forest.
 - **Pinches,** with two to five emulated fingers that land, move and lift in random orders.
+- **A restart of the graphics,** by a script that crashes Chromium's GPU process in play, in the maker and in
+  Forests, and compares every canvas before and after.
 - The picture, by reading back pixels of the water, logs, dolphins, arrows, tags, guides, channel and label.
 
 The page tests run a search on the page's own thread. That the page responds during one was checked by

@@ -1,4 +1,5 @@
-// The canvases, and the loops that paint them.
+// The canvases, and the loops that paint them. When the browser's graphics restart, it gives each
+// canvas back blank, so each listens for that and paints itself again.
 import browser
 import ./maker/easel
 import ./picture/backdrop
@@ -55,6 +56,7 @@ data Subject {
 
 fn keep_painted(canvas: HTMLCanvasElement, layer: Layer) {
   pen = canvas.get_context("2d") else return
+  canvas.on_contextrestored(event => paint_layer(canvas, pen, layer, event.time_stamp))
   var painted: Subject? = none
   loop {
     now = await Window.next_frame()
@@ -68,10 +70,14 @@ fn keep_painted(canvas: HTMLCanvasElement, layer: Layer) {
     }
 
     if subject == painted { continue }
-    aim(canvas, pen, subject.forest.grid)
-    scene.draw(pen, layer, @scenery, @shown, @marks, ambient_time(now))
+    paint_layer(canvas, pen, layer, now)
     painted = subject
   }
+}
+
+fn paint_layer(canvas: HTMLCanvasElement, pen: Pen, layer: Layer, now: F64) {
+  aim(canvas, pen, @shown.waters.after.forest.grid)
+  scene.draw(pen, layer, @scenery, @shown, @marks, ambient_time(now))
 }
 
 // Stopping this clock stills the ripples and the wildlife, and leaves the moves to play as usual.
@@ -84,17 +90,22 @@ pub view Backdrop() {
     id="backdrop"
     key={@light.name}
     aria-hidden="true"
-    on.mount={await paint_backdrop(element)}
+    on.mount={await keep_backdrop_painted(element)}
   ></canvas>
 }
 
-fn paint_backdrop(canvas: HTMLCanvasElement) {
+fn keep_backdrop_painted(canvas: HTMLCanvasElement) {
   pen = canvas.get_context("2d") else return
+  canvas.on_contextrestored(_ => paint_backdrop(canvas, pen))
   loop {
-    wipe(canvas, pen)
-    backdrop.draw(pen, size_of(canvas), @light)
+    paint_backdrop(canvas, pen)
     await Window.wait_for(["resize"])
   }
+}
+
+fn paint_backdrop(canvas: HTMLCanvasElement, pen: Pen) {
+  wipe(canvas, pen)
+  backdrop.draw(pen, size_of(canvas), @light)
 }
 
 pub view Thumbnail(drawn: Design, light: Hour = :morning) {
@@ -110,9 +121,12 @@ fn paint_thumbnail(canvas: HTMLCanvasElement, drawn: Design, light: Hour) {
   pen = canvas.get_context("2d") else return
   start = Frame.of(drawn, water.relief_of(Frozen.of(drawn.chart().forest)))
   _ = await Window.next_frame()
-  aim(canvas, pen, start.waters.after.forest.grid)
   setting = Scenery(start, light)
-  for layer in Layer.all { scene.draw(pen, layer, setting, start, Guides {}, 0.0) }
+  loop {
+    aim(canvas, pen, start.waters.after.forest.grid)
+    for layer in Layer.all { scene.draw(pen, layer, setting, start, Guides {}, 0.0) }
+    _ = await canvas.next_contextrestored()
+  }
 }
 
 fn size_of(canvas: HTMLCanvasElement) -> Point {
