@@ -1,9 +1,10 @@
-import test_tabs { css }
+import test_tabs { BrowserTab, css }
 import ./helpers {
-  canvas, click_at, large_forest, message, open_forest, open_game, pixel_of, press_all,
-  small_forest,
+  canvas, click_at, large_forest, link_to, message, open_forest, open_game, open_link, pixel_of,
+  press_all, small_forest,
 }
 import ./puzzles/all { puzzles }
+import ./rules/helpers as forests
 
 with test_tabs
 
@@ -102,4 +103,31 @@ test "a look starts from the mother again once she or the river has moved" {
   expect message(tab) == "Swim to your calf."
   press_all(tab, "shift+left")
   expect message(tab) == "Column 2, row 7. The main channel."
+}
+
+// What a click on this tile of the northern row is told.
+fn told_at(tab: BrowserTab, column: Int, height: F64) -> Text {
+  click_at(tab, helpers.low_pixel_of(tab, column, 1, height))
+  message(tab)
+}
+
+const hollow = "That hollow is dry, because the river can't get into it."
+
+test "a hollow that the river can't reach is promised no water, at any level" {
+  set_time_limit(120s)
+  var tab = open_link(link_to(forests.design_of("0~M 1 0C 3 1")))
+  expect tab.texts(css("#par")) == ["1"] and told_at(tab, 5, 1.0) == hollow
+  expect told_at(tab, 2, 1.0) == "That ground is dry. Water at level 2 would cover it."
+  expect told_at(tab, 4, 3.0) == "That ground never floods."
+  tab.press("w")
+  expect told_at(tab, 5, 1.0) == hollow
+
+  tab = open_link(link_to(forests.design_of("0~M 1 0C 3 1", highest_level: 4)))
+  expect told_at(tab, 5, 3.0) == "There's no way through to that water."
+  expect told_at(tab, 4, 3.0) == "That ground is dry. Water at level 4 would cover it."
+
+  tab = open_link(link_to(forests.design_of("0~M 1 0C 4 2", highest_level: 4)))
+  expect told_at(tab, 5, 2.0) == hollow
+  tab.press("w")
+  expect told_at(tab, 5, 2.0) == hollow
 }
