@@ -110,6 +110,13 @@ pub fn cell(drawn: Design, tile: Int) -> Text {
 
 // Why the mother can't swim to a tile.
 pub fn obstacle(water: Flood, tile: Int) -> Text {
+  // Water is promised only at a level that the river has, and at which it gets to the tile.
+  claim every level in 0..=9 {
+    if result == "That ground is dry. Water at level {level} would cover it." {
+      level <= water.forest.highest_level and flood.is_connected(water.forest, level, tile)
+    }
+  }
+
   spot = water.forest.tiles[tile]
   if spot.has_tree { return "A tree is in the way." }
   if water.logs.has(tile) { return "A log is in the way." }

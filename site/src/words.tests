@@ -1,4 +1,4 @@
-import ./rules/helpers { game_of }
+import ./rules/helpers { at_level, flood_of, game_of }
 
 test "each obstacle is named" {
   water = game_of("0~M 0T 0o 0/2 0C 2 1 4", level: 2).water
@@ -11,6 +11,29 @@ test "each obstacle is named" {
     "That hollow is dry, because the river can't get into it.",
     "That ground never floods.",
   ]
+}
+
+type Ground = Int where 0 <= it <= 5
+type Level = Int where 1 <= it <= 5
+
+// The answers come from raising the river and looking.
+test "what's said of dry ground comes true as the river rises" (
+  grounds: [Ground; 6],
+  last_flood: Level,
+  level: Level,
+) {
+  heights = grounds.map(ground => "{ground}")
+  rows = "0~M 0C {heights[..2].join(" ")}\n{heights[2..].join(" ")}"
+  water = at_level(at_level(flood_of(rows), last_flood), level)
+  for tile, spot in water.forest.tiles {
+    if water.is_wet(tile) { continue }
+    covered_at = [1, 2, 3, 4, 5].first_where(to => at_level(water, to).is_wet(tile))
+    expect obstacle(water, tile) == match covered_at {
+      none if spot.ground == 5 => "That ground never floods."
+      some(to) if spot.ground >= level => "That ground is dry. Water at level {to} would cover it."
+      else => "That hollow is dry, because the river can't get into it."
+    }
+  }
 }
 
 test "a survey gives the ground, the water, the branch and the log" {
