@@ -39,6 +39,9 @@ The brief gives these, and they always hold:
 - Logs never rise through branches.
 - A change that would strand either dolphin is refused.
 
+So does this: when the page says that water at some level would cover a tile, the river at that level does
+cover it. Of a hollow that it can't reach even at its highest, the page says that the river can't get in.
+
 Where the brief is silent, the page decides like this:
 
 - Tiles join by their sides, and never by their corners. No water leaves by the forest's edge.
@@ -142,6 +145,10 @@ What the page does with those, and what the browser saves, is only tested.
   rise brings water to no other tile, and takes none away.
 - **A pool** is exactly as high as its lowest rim, counting dams: its water has a way out to the channel
   at its own height, and none below that. A fall takes water only from tiles that have a way out.
+- **A promise of water** is true. If the words for a tile say that water at some level would cover it, the river
+  has that level, and gets to the tile there. Dry ground that it never gets to, with no tree or log on it, is
+  said never to flood if it's at or above the highest level, and is otherwise called a hollow that the river
+  can't get into. Which words the other tiles get is only tested.
 - **Banks and dams hold.** The river stays out of a hollow until it tops the ground round it. As it falls,
   a hollow keeps its water up to that ground, or to one level more where a log lies on it.
 - **A log** is always below any branch on its tile. One that a branch holds down doesn't move, and none

@@ -117,16 +117,28 @@ pub fn obstacle(water: Flood, tile: Int) -> Text {
     }
   }
 
+  // Bare, dry ground that the river never gets to is said to be so.
+  spec ground = water.forest.tiles[tile].ground
+  claim if not (water.is_wet(tile) or water.forest.tiles[tile].has_tree or water.logs.has(tile))
+      and not flood.is_connected(water.forest, water.forest.highest_level, tile) {
+    result
+      == if ground >= water.forest.highest_level {
+        "That ground never floods."
+      } else {
+        "That hollow is dry, because the river can't get into it."
+      }
+  }
+
   spot = water.forest.tiles[tile]
   if spot.has_tree { return "A tree is in the way." }
   if water.logs.has(tile) { return "A log is in the way." }
   if spot.ground >= water.forest.highest_level { return "That ground never floods." }
   if not water.is_wet(tile) {
-    if spot.ground < water.level {
-      return "That hollow is dry, because the river can't get into it."
+    if spot.ground >= water.level and flood.lowest_level_over(water.forest, tile) is some(level) {
+      return "That ground is dry. Water at level {level} would cover it."
     }
 
-    return "That ground is dry. Water at level {spot.ground + 1} would cover it."
+    return "That hollow is dry, because the river can't get into it."
   }
 
   if spot.branch is some(branch) and not spot.has_headroom(water.surfaces[tile]) {

@@ -78,6 +78,26 @@ fn ways_in(forest: Forest, level: Int) -> List<Passage> {
   })
 }
 
+// The lowest level at which the river covers a tile. This is none if it can't get there at all.
+pub fn lowest_level_over(forest: Forest, tile: Int) -> Int? {
+  require forest.grid.has(tile)
+  claim (result is some(_)) == is_connected(forest, forest.highest_level, tile)
+  claim if result is some(level) {
+    lowest_level <= level <= forest.highest_level
+      and is_connected(forest, level, tile)
+      and every lower in lowest_level..level { not is_connected(forest, lower, tile) }
+  }
+
+  for level in lowest_level..=forest.highest_level {
+    if spread.reached(forest.grid, ways_in(forest, level))[tile] {
+      proof spread.reaches_more(forest.grid, ways_in(forest, level), ways_in(forest, forest.highest_level))
+      return level
+    }
+  }
+
+  none
+}
+
 // A dam's own tile drains, and the tiles behind it don't.
 fn ways_out(forest: Forest, logs: [Int], height: Int) -> List<Passage> {
   List.filled_by(forest.tiles.size, tile => way_out(forest, logs, height, tile))
