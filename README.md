@@ -17,7 +17,8 @@ Click or tap the water to swim, or use the arrow keys. **W** raises the river an
 Rest the pointer on Raise or Lower to see where the logs would go. To be told about a tile, point at it,
 or look about with **Shift** and the arrow keys. **Z** undoes a change, **R** restarts, **H** gives a
 hint, **N** shows the ground's heights, and **?** lists the rest. **Ctrl+Z** and **Cmd+Z** do as Z does,
-here and in the maker, except while typing.
+here and in the maker, except while typing. A letter's key goes by the letter that it types, so in a layout
+without those letters, such as Russian, use the buttons.
 
 **A press that closes a dialog or opens a forest counts once.** The next press is a repeat, and is ignored, if
 it's the same key or is within 40 pixels of the same spot, and comes within half a second of letting go.
@@ -28,7 +29,9 @@ the maker. If that leaves no room for the panel beside it, everything goes in on
 scroll up and down. It never scrolls sideways.
 
 Par is the fewest changes that win, and earns three stars. Up to two more earns two. The browser keeps
-your best scores, the open forest and the settings, but not an attempt that's under way.
+your best scores, the open forest and the settings, but not an attempt that's under way. The twelve's scores
+are saved together. If one can't be read, none is shown, with no message, and the next win starts them afresh.
+The unreadable ones stay in the browser's storage.
 
 ## The rules
 
@@ -52,6 +55,7 @@ Where the brief is silent, the page decides like this:
   until they meet still water, a bank, a tree, a branch, another log or a dolphin. Pools have no current.
 - Logs take turns to drift, a tile at a time, in the order in which they lay when the forest began: from
   north to south, and from west to east in a row. That settles which goes first where two currents merge.
+  How to play shortens this to "further north", which isn't so at every merge of a made forest.
 - A log that's aground is a dam one level high. It floats off once the river covers its tile, so it can
   hold a pool in but never keep the river out.
 - The calf waits until its mother swims onto its tile, and follows her from then on.
@@ -66,7 +70,8 @@ These always hold:
 - A forest that's offered for play can be won in its par and no fewer, and following the hints from its
   start does so.
 - A shared link opens exactly the forest that was shared.
-- No saved forest or score is lost, except by the player's own editing or deleting.
+- No saved forest or score is lost, except by the player's own editing or deleting. One that can't be read
+  isn't shown, though.
 - A double press of a button, or a pinch, never alters a forest's tiles or costs a best score. Two presses
   of Undo are still two steps back.
 - Advice is shown as it was saved, and is never treated as markup.
@@ -78,8 +83,10 @@ characters, counted as Unicode code points, after any spaces at its ends have be
 
 **The maker.** Choose a brush, and click, tap or drag. Or move with the arrow keys and paint with **Space**,
 while **G**, **B**, **C** and **O** step through the grounds, the branches, the currents and what's on a
-tile. **P** plays. **Z** takes back an edit, or a whole drag, until another forest is edited or the page is
-reloaded. If two tabs have one forest open, each shows the other's edits, and can undo only its own since then.
+tile. **P** plays. **Z** takes back an edit, or a whole drag, until another forest is opened in the maker, even
+just to look, or the page is reloaded. If two tabs have one forest open, each shows the other's edits, and can
+undo only its own since then.
+
 A second finger, anywhere on the page, cancels the stroke that's under way, and leaves nothing to undo. Nothing
 is painted until every finger has lifted. A pinch on the maker's forest doesn't zoom.
 
@@ -112,10 +119,12 @@ back if an edit is undone. It outlasts renaming and new advice, isn't copied, an
 twelve's 36 stars.
 
 **A link** holds a whole forest, its name and its advice. Opening it works out the par afresh, and adds nothing
-to My forests until Keep, which brings along any score that has been won there. Keeping it again adds nothing,
-even if it has been renamed. If it has been edited since, or its advice isn't the link's, the link's forest is
-added beside it, so Keep never writes over anyone's advice. A link that's cut short, breaks the limits or has
-no par gets a message, and alters nothing that's saved.
+to My forests until Keep, which brings along any score that has been won there. Until then, that score is
+forgotten on a reload, or when another forest is played. Keeping it again adds nothing, even if the forest that
+Keep added has been renamed. But one that was made here is known only by its present name, so once that's
+renamed, keeping its old link adds a second. If it has been edited since, or its advice isn't the link's, the
+link's forest is added beside it too, so Keep never writes over anyone's advice. A link that's cut short, breaks
+the limits or has no par gets a message, and alters nothing that's saved.
 
 A link is the page's address, then `#forest=NAME~ADVICE.`, or `#forest=NAME.` if there's no advice, and then
 these, with nothing between them:
@@ -134,7 +143,9 @@ line break in it breaks the limits.
 a dolphin, a log or the tile that's being edited. A tree that's in the way turns faint. The maker draws
 heights at a third of their usual size, and so does the game if a cliff could hide the water behind it.
 The label goes on free tiles that have no arrow. If its piece of channel has none, its two words go on either
-side of the arrows. If the browser's graphics restart, every picture is painted again as soon as they're back.
+side of the arrows. A high branch can cover the label, a dolphin or a log on the tile north of it.
+
+If the browser's graphics restart, every picture is painted again as soon as they're back.
 
 ## What's proved
 
@@ -221,7 +232,7 @@ Where the proofs stop:
 - That in the twelve forests no current runs in a ring, or onto the waiting calf.
 - Reading the charts, including which mark is which arrow.
 - That the animation will end on the game that's being played, after every event of the page tests.
-- The page: its controls, messages, dialogs, saving from two tabs, and layout on small screens. In the
+- The page: its controls, messages, dialogs, saving from two tabs, and layout, in 60 sizes of window. In the
   last forest, the keyboard is told the same of every tile as the pointer is.
 - **Repeated presses,** by click, tap and key, of the buttons that close a dialog or open a forest.
 - **Pinches,** with two to five emulated fingers that land, move and lift in random orders.
@@ -236,7 +247,7 @@ the dolphins' places and each tile that's looked at, but not where a hint's ring
 
 ## The code
 
-All of it is in site/src.
+All of it is in site/src, but for the script in test/.
 
 | | |
 |-|-|
@@ -244,7 +255,7 @@ All of it is in site/src.
 | puzzles/ | The forests, as charts. rules/chart.stet has the key. The last four were found by a search, and tidied by hand |
 | picture/ | The drawing, and the playback of moves |
 | maker/ | The maker's state and views. Start with editing.stet. Its rules are design.stet, made.stet, verdict.stet and link.stet in rules/ |
-| The rest | The page's state and views. Start with play.stet. library.stet saves My forests |
+| The rest | The page's state and views. Start with play.stet. library.stet saves My forests, and repeats.stet ignores a repeated press |
 
 The page uses Stet's look, icons, dialogs, tooltips, shortcuts, undo, records and workers. It leaves out
 toasts, because a message here has to stay until the next move, and extra/zoomable, because the whole
