@@ -81,7 +81,7 @@ fn ways_in(forest: Forest, level: Int) -> List<Passage> {
 // The lowest level at which the river covers a tile. This is none if it can't get there at all.
 pub fn lowest_level_over(forest: Forest, tile: Int) -> Int? {
   require forest.grid.has(tile)
-  claim (result is some(_)) == is_connected(forest, forest.highest_level, tile)
+  claim (result is not none) == is_connected(forest, forest.highest_level, tile)
   claim if result is some(level) {
     lowest_level <= level <= forest.highest_level
       and is_connected(forest, level, tile)
@@ -90,7 +90,11 @@ pub fn lowest_level_over(forest: Forest, tile: Int) -> Int? {
 
   for level in lowest_level..=forest.highest_level {
     if spread.reached(forest.grid, ways_in(forest, level))[tile] {
-      proof spread.reaches_more(forest.grid, ways_in(forest, level), ways_in(forest, forest.highest_level))
+      proof spread.reaches_more(
+        forest.grid,
+        ways_in(forest, level),
+        ways_in(forest, forest.highest_level),
+      )
       return level
     }
   }
