@@ -49,6 +49,9 @@ pub fn listen() {
   window.on_click(click, capture: true)
   window.on_keyup(event => if @latest?.source == :key(event.key) { let_go() }, capture: true)
   window.on_pointerup(_ => if @latest?.source is some(:pointer(_)) { let_go() }, capture: true)
+
+  // The forest that a link opens is no press's doing.
+  window.on_hashchange(_ => @latest = none)
 }
 
 fn key_down(event: KeyboardEvent) {
