@@ -1,7 +1,8 @@
 import test_tabs { BoundingBox, css, open_tab, wait }
 import ./helpers {
-  canvas, large_forest, link_to, open_copy, open_forest, open_game, open_link, pixel_of, press_all,
-  shown_advice, small_forest,
+  canvas, from_first_calf, give_advice, give_name, judgment, link_to, open_copy, open_forest,
+  open_game, open_link, paint, pixel_of, press_all, shown_advice, small_forest, to_first_calf,
+  water_at, win_first_forest,
 }
 import ./rules/helpers as forests
 
@@ -37,7 +38,7 @@ fn is_inside(inner: BoundingBox, outer: BoundingBox) -> Bool {
 test "what's said about a tile isn't cut off in a short window" with test_tabs {
   tab = open_game()
   tab.resize(1093, 490)
-  pool = pixel_of(tab, small_forest, 7, 2, 1.65)
+  pool = pixel_of(tab, 8, 3, water_at(2), grid: small_forest)
   tab.point_at(canvas, pool.x, pool.y)
   expect is_inside(tab.bounding_box(css(".survey")), tab.bounding_box(css(".heading")))
 }
@@ -46,7 +47,7 @@ test "the news of a win doesn't run off a small phone that's held sideways" with
   set_time_limit(120s)
   tab = open_game()
   tab.resize(568, 320)
-  press_all(tab, "w w {helpers.to_first_calf} {helpers.from_first_calf}")
+  press_all(tab, "w w {to_first_calf} {from_first_calf}")
   expect is_inside(tab.bounding_box(css(".message")), tab.bounding_box(css("main")))
 }
 
@@ -58,7 +59,7 @@ test "in a window of any shape, the message and the survey can be read in full" 
   tab = open_forest("The Keystone")
   for height in [320, 480, 481, 540, 700, 701, 900] {
     tab.resize(width, height)
-    log = pixel_of(tab, large_forest, 1, 5, 2.0)
+    log = pixel_of(tab, 2, 6, 2.0)
     tab.point_at(canvas, log.x, log.y)
     if tab.is_visible(css(".survey")) {
       expect is_inside(tab.bounding_box(css(".survey")), tab.bounding_box(css(".heading")))
@@ -124,15 +125,15 @@ test "in the smallest window, a forest is won by clicks alone, and its copy is p
   tab = open_game()
   tab.resize(320, 256)
   for _ in 0..2 { tab.click("Raise the river") }
-  helpers.win_first_forest(tab, "")
+  win_first_forest(tab, "")
   expect tab.texts(css(".verdict")) == ["2 changes. It can't be done in fewer."]
   tab.click("Next forest")
   wait(600ms)
   tab.click("Forests")
   tab.click("Copy Over the Bank")
   wait(600ms)
-  helpers.paint(tab, "Ground of height 1", 6, 5, grid: small_forest)
-  expect helpers.judgment(tab) == "Par 1"
+  paint(tab, "Ground of height 1", 6, 5, grid: small_forest)
+  expect judgment(tab) == "Par 1"
 }
 
 type Showing = longest_advice | maker | win
@@ -142,13 +143,13 @@ test "in every window the forest has room, and every button is clear and within 
     with test_tabs {
   set_time_limit(300s)
   tab = open_copy("Over the Bank")
-  helpers.give_name(tab, "Copy of Over the Bank", "W".repeat(40))
-  helpers.give_advice(tab, "W".repeat(200))
-  _ = helpers.judgment(tab)
+  give_name(tab, "Copy of Over the Bank", "W".repeat(40))
+  give_advice(tab, "W".repeat(200))
+  _ = judgment(tab)
   match each(Showing.longest_advice, Showing.maker, Showing.win) {
     :longest_advice => press_all(tab, "p shift+up")
-    :maker => helpers.paint(tab, "Branch at 2", 2, 2, grid: small_forest)
-    :win => press_all(tab, "p w w {helpers.to_first_calf} {helpers.from_first_calf}")
+    :maker => paint(tab, "Branch at 2", 2, 2, grid: small_forest)
+    :win => press_all(tab, "p w w {to_first_calf} {from_first_calf}")
   }
 
   for width in [320, 390, 480, 555, 556, 602, 603, 626, 627, 1280] {
@@ -185,7 +186,7 @@ test "a window that has room for the forest beside the panel keeps it there" wit
 test "the question about deleting the longest name fits the smallest window" with test_tabs {
   set_time_limit(120s)
   tab = open_copy("Over the Bank")
-  helpers.give_name(tab, "Copy of Over the Bank", "W".repeat(40))
+  give_name(tab, "Copy of Over the Bank", "W".repeat(40))
   tab.resize(320, 256)
   tab.click("Forests")
   tab.click("Delete {"W".repeat(40)}")

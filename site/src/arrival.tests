@@ -1,7 +1,7 @@
 import test_tabs { css, wait }
 import ./helpers {
-  canvas, changes, click_at, low_pixel_of, heading, level, link_to, message, open_game, open_link,
-  press_all,
+  canvas, changes, click_at, heading, level, link_to, low_pixel_of, message, open_game, open_link,
+  press_all, water_at,
 }
 import ./rules/helpers as forests
 
@@ -73,15 +73,15 @@ test "where both dolphins have to stop a log, clicks on the hints' rings win in 
   set_time_limit(120s)
   tab = open_link(link_to(forests.two_logs()))
   expect tab.texts(css("#par")) == ["1"]
-  click_at(tab, low_pixel_of(tab, 3, 6, 0.65))
+  click_at(tab, low_pixel_of(tab, 3, 6, water_at(1)))
   expect tab.name_of(canvas)
     == "The forest. The mother is at column 3, row 6, and the calf is at column 3, row 3."
   press_all(tab, "h")
   wait(100ms)
   expect message(tab) == "Stay here, and raise the river."
   press_all(tab, "w")
-  click_at(tab, low_pixel_of(tab, 3, 3, 1.65))
-  click_at(tab, low_pixel_of(tab, 1, 5, 1.65))
+  click_at(tab, low_pixel_of(tab, 3, 3, water_at(2)))
+  click_at(tab, low_pixel_of(tab, 1, 5, water_at(2)))
   wait(8s)
   expect tab.texts(css(".verdict")) == ["1 change. It can't be done in fewer."]
 }

@@ -55,10 +55,10 @@ pub fn judgment(tab: BrowserTab) -> Text {
   tab.texts(css("#judgment")).join("")
 }
 
-// Chooses a brush, and clicks a tile with it. In low relief, this is on the tile at any height.
+// Chooses a brush, and clicks a tile with it.
 pub fn paint(tab: BrowserTab, brush: Str, column: Int, row: Int, grid: Grid = large_forest) {
   tab.click(brush)
-  click_at(tab, low_pixel_of(tab, column, row, 2.0, grid: grid))
+  click_at(tab, low_pixel_of(tab, column, row, any_height, grid: grid))
 }
 
 pub fn give_name(tab: BrowserTab, from: Str, to: Str) {
@@ -101,14 +101,21 @@ pub const canvas = css("#forest")
 pub const small_forest = Grid { width: 11, size: 88 }
 pub const large_forest = Grid { width: 12, size: 108 }
 
-// Where on the canvas the middle of a tile appears, if its top is at this height.
-pub fn pixel_of(tab: BrowserTab, grid: Grid, column: Int, row: Int, height: F64) -> Point {
+// Where on the canvas the middle of a tile appears, if its top is drawn at this height. Columns and
+// rows are counted from 1, as a player does. The height of dry ground is the one in its chart.
+pub fn pixel_of(
+  tab: BrowserTab,
+  column: Int,
+  row: Int,
+  height: F64,
+  grid: Grid = large_forest,
+) -> Point {
   box = tab.bounding_box(canvas)
-  seen = project(point(F64(column) + 0.5, F64(row) + 0.5), height)
+  seen = project(point(F64(column) - 0.5, F64(row) - 0.5), height)
   Camera.fitting(grid, point(box.width, box.height)).to_canvas(seen)
 }
 
-// The same in low relief, for a tile that's counted from 1 as a player does.
+// The same in low relief, in which the maker draws every forest, and the game those with cliffs.
 pub fn low_pixel_of(
   tab: BrowserTab,
   column: Int,
@@ -116,8 +123,14 @@ pub fn low_pixel_of(
   height: F64,
   grid: Grid = large_forest,
 ) -> Point {
-  pixel_of(tab, grid, column - 1, row - 1, height * water.low_relief)
+  pixel_of(tab, column, row, height * water.low_relief, grid: grid)
 }
+
+// Water is drawn a little below its level, so that a bank which it has just reached shows a lip.
+pub fn water_at(level: Int) -> F64 { F64(level) - 0.35 }
+
+// In low relief, a pixel that's aimed halfway up is on its tile, however high that really is.
+pub const any_height = 2.0
 
 pub fn click_at(tab: BrowserTab, pixel: Point) {
   tab.point_at(canvas, pixel.x, pixel.y)
@@ -125,11 +138,12 @@ pub fn click_at(tab: BrowserTab, pixel: Point) {
   tab.pointer_up()
 }
 
-// Wins the first forest after these keys, and waits for the dialog.
+// Presses keys that bring the first forest's river to 3, clicks on the calf and then on the
+// channel, and waits for the dialog.
 pub fn win_first_forest(tab: BrowserTab, keys: Str) {
   press_all(tab, keys)
-  click_at(tab, pixel_of(tab, small_forest, 7, 2, 2.65))
-  click_at(tab, pixel_of(tab, small_forest, 7, 7, 2.65))
+  click_at(tab, pixel_of(tab, 8, 3, water_at(3), grid: small_forest))
+  click_at(tab, pixel_of(tab, 8, 8, water_at(3), grid: small_forest))
   wait(5s)
 }
 

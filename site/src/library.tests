@@ -1,6 +1,6 @@
 import test_tabs { BrowserTab, css, wait }
 import ./helpers {
-  changes, heading, link_to, listed, open_game, open_link, press_all, give_name, win_first_forest,
+  changes, give_name, heading, link_to, listed, open_game, open_link, press_all, win_first_forest,
 }
 import ./rules/helpers as forests
 

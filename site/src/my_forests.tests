@@ -1,5 +1,5 @@
 import test_tabs { BrowserTab, css, wait }
-import ./helpers { listed, open_game, give_name }
+import ./helpers { give_name, listed, open_game }
 
 with test_tabs
 

@@ -1,7 +1,7 @@
 import test_tabs { BrowserTab, css }
 import ./helpers {
-  canvas, click_at, large_forest, link_to, message, open_forest, open_game, open_link, pixel_of,
-  press_all, small_forest,
+  canvas, click_at, large_forest, link_to, low_pixel_of, message, open_forest, open_game, open_link,
+  pixel_of, press_all, small_forest, water_at,
 }
 import ./puzzles/all { puzzles }
 import ./rules/helpers as forests
@@ -13,7 +13,7 @@ test "a click swims to the tile that's under the pointer" {
   expect tab.name_of(canvas)
     == "The forest. The mother is at column 3, row 8, and the calf is at column 8, row 3."
   press_all(tab, "w w")
-  click_at(tab, pixel_of(tab, small_forest, 7, 2, 2.65))
+  click_at(tab, pixel_of(tab, 8, 3, water_at(3), grid: small_forest))
   expect tab.name_of(canvas)
     == "The forest. The mother is at column 8, row 3, and the calf is with her."
 }
@@ -21,18 +21,21 @@ test "a click swims to the tile that's under the pointer" {
 test "a click beyond the calf leaves it waiting, and a click on it collects it" {
   tab = open_game()
   press_all(tab, "w w")
-  for column in [6, 8] { click_at(tab, pixel_of(tab, small_forest, column, 2, 2.65)) }
+  for column in [7, 9] {
+    click_at(tab, pixel_of(tab, column, 3, water_at(3), grid: small_forest))
+  }
+
   expect tab.name_of(canvas)
     == "The forest. The mother is at column 9, row 3, and the calf is at column 8, row 3."
-  click_at(tab, pixel_of(tab, small_forest, 7, 2, 2.65))
+  click_at(tab, pixel_of(tab, 8, 3, water_at(3), grid: small_forest))
   expect tab.name_of(canvas).ends_with("the calf is with her.")
 }
 
 test "the swim ends as soon as both are in the channel" {
   tab = open_game()
   press_all(tab, "w w")
-  click_at(tab, pixel_of(tab, small_forest, 7, 2, 2.65))
-  click_at(tab, pixel_of(tab, small_forest, 0, 7, 2.65))
+  click_at(tab, pixel_of(tab, 8, 3, water_at(3), grid: small_forest))
+  click_at(tab, pixel_of(tab, 1, 8, water_at(3), grid: small_forest))
   expect message(tab) == "Mother and calf are home."
   expect not tab.name_of(canvas).contains("column 1, row 8")
 }
@@ -41,14 +44,14 @@ test "a click out of reach says why, and one beside the forest does nothing" {
   tab = open_game()
   click_at(tab, point(3.0, 3.0))
   expect message(tab) == "Swim to your calf." and tab.count(css(".survey")) == 0
-  click_at(tab, pixel_of(tab, small_forest, 7, 2, 1.65))
+  click_at(tab, pixel_of(tab, 8, 3, water_at(2), grid: small_forest))
   expect message(tab) == "There's no way through to that water."
   expect tab.texts(css(".survey")) == ["A pool at level 2, over ground of height 0."]
 }
 
 test "a finger can swim too" {
   tab = open_game()
-  pixel = pixel_of(tab, small_forest, 9, 7, 0.65)
+  pixel = pixel_of(tab, 10, 8, water_at(1), grid: small_forest)
   tab.finger_down(canvas, pixel.x, pixel.y)
   tab.finger_up()
   expect tab.name_of(canvas).contains("mother is at column 10, row 8")
@@ -73,15 +76,14 @@ test "the keyboard reaches every tile, and is told just what the pointer is" {
   // From the south-west corner, it goes along each row and back along the next. One press too many
   // at each end tries the forest's edge.
   for _ in 0..large_forest.width { tab.press("shift+left") }
-  for row in reverse 0..large_forest.rows() {
-    is_eastward = row % 2 == 0
+  for row in reverse 1..=large_forest.rows() {
+    is_eastward = row % 2 == 1
     for step in 0..large_forest.width {
-      column = if is_eastward { step } else { large_forest.width - 1 - step }
-      pixel =
-        pixel_of(tab, large_forest, column, row, waters.top(row * large_forest.width + column))
+      column = if is_eastward { 1 + step } else { large_forest.width - step }
+      pixel = pixel_of(tab, column, row, waters.top(forests.at(puzzle.design(), column, row)))
       tab.point_at(canvas, pixel.x, pixel.y)
       told = tab.texts(css(".survey")).join("")
-      expect message(tab) == "Column {column + 1}, row {row + 1}. {told}"
+      expect message(tab) == "Column {column}, row {row}. {told}"
       tab.press(if is_eastward { "shift+right" } else { "shift+left" })
     }
 
@@ -107,7 +109,7 @@ test "a look starts from the mother again once she or the river has moved" {
 
 // What a click on this tile of the northern row is told.
 fn told_at(tab: BrowserTab, column: Int, height: F64) -> Text {
-  click_at(tab, helpers.low_pixel_of(tab, column, 1, height))
+  click_at(tab, low_pixel_of(tab, column, 1, height))
   message(tab)
 }
 

@@ -1,7 +1,7 @@
 import test_tabs { BrowserTab, css, wait }
 import ./helpers {
-  advice_box, canvas, click_at, heading, judgment, listed, low_pixel_of, message, open_copy,
-  open_game, shared_link, small_forest, win_first_forest,
+  advice_box, canvas, click_at, from_first_calf, heading, judgment, listed, low_pixel_of, message,
+  open_copy, open_game, press_all, shared_link, small_forest, to_first_calf, win_first_forest,
 }
 
 with test_tabs
@@ -183,6 +183,6 @@ test "whatever closes a dialog or opens a forest, pressing it twice does what on
 }
 
 fn win_by_keys(tab: BrowserTab) {
-  helpers.press_all(tab, "w w {helpers.to_first_calf} {helpers.from_first_calf}")
+  press_all(tab, "w w {to_first_calf} {from_first_calf}")
   expect test_tabs.becomes_true(20s, () => tab.count(css(".victory")) == 1)
 }

@@ -1,7 +1,7 @@
 import test_tabs { BrowserTab, css, wait }
 import ./helpers {
-  advice_box, give_advice, give_name, heading, judgment, listed, open_copy, open_link, paint,
-  shown_advice, small_forest,
+  advice_box, give_advice, give_name, heading, judgment, link_to, listed, open_copy, open_game,
+  open_link, paint, shown_advice, small_forest,
 }
 import ./rules/helpers as forests
 import ./words
@@ -52,7 +52,7 @@ test "only a forest that has a par can be shared" {
 
 test "keeping a link again doesn't undo the edits to the forest that was kept from it" {
   set_time_limit(120s)
-  address = helpers.link_to(forests.copy_of("The Dam"))
+  address = link_to(forests.copy_of("The Dam"))
   tab = open_link(address)
   tab.click("Keep")
   tab.click("Back to the maker")
@@ -87,7 +87,7 @@ test "a link brings its advice, which is kept, can be edited and is passed on" {
 
 // Opens a link to one and the same forest with this advice, and keeps it.
 fn keep_with(tab: BrowserTab, advice: made.Advice?) {
-  tab.visit(helpers.link_to(forests.copy_of("Over the Bank"), advice: advice))
+  tab.visit(link_to(forests.copy_of("Over the Bank"), advice: advice))
   wait(200ms)
   tab.click("Keep")
   wait(200ms)
@@ -95,7 +95,7 @@ fn keep_with(tab: BrowserTab, advice: made.Advice?) {
 
 test "Keep ends in a forest that has the link's advice, and writes over no other's" {
   set_time_limit(120s)
-  tab = helpers.open_game()
+  tab = open_game()
   for _ in 0..2 {
     keep_with(tab, none)
     expect shown_advice(tab) == words.usual_advice

@@ -1,6 +1,9 @@
 // These read the canvases back, and compare them with what the charts say by hand.
 import test_tabs { BrowserTab, TestColor, css, wait }
-import ./helpers { large_forest, open_forest, pixel_of, press_all, small_forest }
+import ./helpers {
+  canvas, large_forest, link_to, low_pixel_of, open_forest, open_game, open_link, paint, pixel_of,
+  press_all, small_forest, water_at,
+}
 import ./puzzles/all { puzzles }
 import ./rules/helpers as forests
 
@@ -13,8 +16,8 @@ fn color_in(tab: BrowserTab, layer: Layer, pixel: Point) -> TestColor {
 // Gives ~ for each tile of the row that looks like river, o for a pool, and . for dry ground.
 fn water_in_row(tab: BrowserTab, row: Int, height: F64) -> Text {
   List
-    .filled_by(large_forest.width, column => {
-      color = color_in(tab, :ground, pixel_of(tab, large_forest, column, row, height))
+    .filled_by(large_forest.width, at => {
+      color = color_in(tab, :ground, pixel_of(tab, at + 1, row, height))
       if color.b <= color.r + 20 { "." } else if color.b > color.g + 25 { "o" } else { "~" }
     })
     .join("")
@@ -22,7 +25,7 @@ fn water_in_row(tab: BrowserTab, row: Int, height: F64) -> Text {
 
 // The color just above the middle of a tile, which is where a dolphin's or a log's body is.
 fn body_at(tab: BrowserTab, column: Int, row: Int, height: F64) -> TestColor {
-  color_in(tab, :life, pixel_of(tab, large_forest, column, row, height + 0.4))
+  color_in(tab, :life, pixel_of(tab, column, row, height + 0.4))
 }
 
 fn is_pink(color: TestColor) -> Bool { color.a == 255 and color.r > 200 and color.b > color.g }
@@ -31,27 +34,29 @@ fn is_brown(color: TestColor) -> Bool { color.a == 255 and color.r > color.g > c
 test "the water is drawn where it stands, and a dammed pool has its own color" {
   tab = open_forest("The Dam")
   wait(1s)
-  expect water_in_row(tab, 1, 1.65) == "..~~~.~~~..."
+  expect water_in_row(tab, 2, water_at(2)) == "..~~~.~~~..."
   press_all(tab, "w")
   wait(2s)
-  expect water_in_row(tab, 1, 2.65) == "..~~~~~~~~.."
+  expect water_in_row(tab, 2, water_at(3)) == "..~~~~~~~~.."
   press_all(tab, "s s")
   wait(2s)
-  expect water_in_row(tab, 1, 1.2) == "..~~..ooo..."
+
+  // This height is between the river's and the pool's, so it finds both.
+  expect water_in_row(tab, 2, 1.2) == "..~~..ooo..."
   press_all(tab, "r")
   wait(1s)
-  expect water_in_row(tab, 1, 1.65) == "..~~~.~~~..."
+  expect water_in_row(tab, 2, water_at(2)) == "..~~~.~~~..."
 }
 
 test "the log and the dolphins are drawn on their tiles" {
   tab = open_forest("The Keystone")
   wait(1s)
-  expect is_brown(body_at(tab, 1, 5, 2.0)) and not is_brown(body_at(tab, 3, 5, 1.0))
-  expect is_pink(body_at(tab, 5, 8, 1.65)) and is_pink(body_at(tab, 2, 2, 1.65))
+  expect is_brown(body_at(tab, 2, 6, 2.0)) and not is_brown(body_at(tab, 4, 6, 1.0))
+  expect is_pink(body_at(tab, 6, 9, water_at(2))) and is_pink(body_at(tab, 3, 3, water_at(2)))
   press_all(tab, "left left up up w s s")
   wait(4s)
-  expect is_brown(body_at(tab, 3, 5, 1.0)) and not is_brown(body_at(tab, 1, 5, 2.0))
-  expect is_pink(body_at(tab, 3, 6, 0.65)) and not is_pink(body_at(tab, 5, 8, 1.65))
+  expect is_brown(body_at(tab, 4, 6, 1.0)) and not is_brown(body_at(tab, 2, 6, 2.0))
+  expect is_pink(body_at(tab, 4, 7, water_at(1))) and not is_pink(body_at(tab, 6, 9, water_at(2)))
 }
 
 // How many of these pixels are the pale blue of the channel's edge and label.
@@ -65,20 +70,22 @@ test "at every level the channel has an edge against other water, and its name i
   set_time_limit(120s)
   tab = open_forest("Over the Bank")
   tab.set_reduced_motion(true)
-  for surface in [0.65, 1.65, 2.65] {
+  for surface in [water_at(1), water_at(2), water_at(3)] {
     wait(2s)
-    (inlet, down) = (pixel_of(tab, small_forest, 3, 5, surface), point(0.0, 1.0))
-    expect channel_ink(tab, inlet + point(0.0, 15.0), down, 20) >= 2
-    expect channel_ink(tab, pixel_of(tab, small_forest, 3, 6, surface) + point(0.0, 15.0), down, 20)
-      == 0
-    expect channel_ink(tab, pixel_of(tab, small_forest, 6, 7, surface), point(2.0, 0.14), 30) >= 5
+    inlet = pixel_of(tab, 4, 6, surface, grid: small_forest)
+    south_of_inlet = pixel_of(tab, 4, 7, surface, grid: small_forest)
+    label = pixel_of(tab, 7, 8, surface, grid: small_forest)
+    down = point(0.0, 1.0)
+    expect channel_ink(tab, inlet + down * 15.0, down, 20) >= 2
+    expect channel_ink(tab, south_of_inlet + down * 15.0, down, 20) == 0
+    expect channel_ink(tab, label, point(2.0, 0.14), 30) >= 5
     press_all(tab, "w")
   }
 }
 
 // The colors along a line on the water, between two places that are measured in tiles.
 fn colors_along(tab: BrowserTab, from: Point, to: Point, height: F64) -> List<TestColor> {
-  box = tab.bounding_box(helpers.canvas)
+  box = tab.bounding_box(canvas)
   camera = Camera.fitting(large_forest, point(box.width, box.height))
   steps = ((to - from).length() * 40.0).to_int_clamped(1, 400)
   List.filled_by(steps, step => {
@@ -92,12 +99,12 @@ const arrow_ink = TestColor { r: 255, g: 255, b: 255, a: 255 }
 
 test "the channel's label is whole and clear of a current's arrows, in the maker and in play" {
   set_time_limit(120s)
-  tab = helpers.open_game()
+  tab = open_game()
   tab.set_reduced_motion(true)
   tab.click("Forests")
   tab.click("New forest")
-  for column in 7..=10 { helpers.paint(tab, "Current to the east", column, 9) }
-  for height in [0.65 * water.low_relief, 0.65] {
+  for column in 7..=10 { paint(tab, "Current to the east", column, 9) }
+  for height in [water_at(1) * water.low_relief, water_at(1)] {
     wait(1s)
     (beak, label) = (
       colors_along(tab, point(2.9, 8.5), point(3.3, 8.5), height),
@@ -115,13 +122,13 @@ test "where all of the channel has arrows, they run between the label's words" {
   (arrow, along, across) =
     each((">", point(0.3, 0.0), point(0.0, 0.32)), ("v", point(0.0, 0.3), point(0.29, 0.0)))
   drawn = forests.design_of("0~M 1 0C\n1 1 1\n1 0~{arrow} 1\n1 1 1")
-  tab = helpers.open_link(helpers.link_to(drawn))
+  tab = open_link(link_to(drawn))
   tab.resize(1920, 1200)
   tab.set_reduced_motion(true)
   wait(1s)
   lines = [-1.0, -0.5, 0.0, 0.5, 1.0].map(side => {
     middle = point(1.5, 2.5) + across * side
-    colors_along(tab, middle - along * 0.7, middle + along * 0.7, 0.65 * water.low_relief)
+    colors_along(tab, middle - along * 0.7, middle + along * 0.7, water_at(1) * water.low_relief)
   })
 
   expect lines.map(line => line.has(label_ink)) == [true, false, false, false, true]
@@ -132,11 +139,11 @@ test "where all of the channel has arrows, they run between the label's words" {
 fn colors_behind(tile: Str) -> List<TestColor> {
   row = "{tile} {tile} {tile} {tile} {tile} 1 {tile} {tile}"
   drawn = forests.design_of("0 0 0 0 0 1 0\n0~ 0M 0o 0 0 1 0C\n{row}\n{row}")
-  tab = helpers.open_link(helpers.link_to(drawn))
+  tab = open_link(link_to(drawn))
   tab.set_reduced_motion(true)
   wait(1s)
   colors = [2, 3, 7].map(
-    column => color_in(tab, :life, helpers.low_pixel_of(tab, column, 2, 0.65) - point(0.0, 4.0))
+    column => color_in(tab, :life, low_pixel_of(tab, column, 2, water_at(1)) - point(0.0, 4.0))
   )
   tab.close()
   colors
@@ -151,7 +158,7 @@ test "no tree hides a dolphin or a log, on ground of any height" {
 
 test "pointing at Raise shows where the log would stop" {
   tab = open_forest("The Keystone")
-  end = pixel_of(tab, large_forest, 3, 7, 1.65) + point(12.0, 0.0)
+  end = pixel_of(tab, 4, 8, water_at(2)) + point(12.0, 0.0)
   wait(1s)
   expect color_in(tab, :life, end).a < 200
   tab.hover("Raise the river")
@@ -166,26 +173,26 @@ test "a refusal marks the dolphin that it's about, and a hint marks its tile" {
   press_all(tab, "s")
   wait(1s)
   red = TestColor { r: 224, g: 64, b: 42, a: 255 }
-  expect color_in(tab, :life, pixel_of(tab, large_forest, 2, 2, 1.65) + badge) == red
-  expect color_in(tab, :life, pixel_of(tab, large_forest, 5, 8, 1.65) + badge) != red
+  expect color_in(tab, :life, pixel_of(tab, 3, 3, water_at(2)) + badge) == red
+  expect color_in(tab, :life, pixel_of(tab, 6, 9, water_at(2)) + badge) != red
 
   press_all(tab, "h")
   wait(1s)
   gold = TestColor { r: 255, g: 216, b: 102, a: 255 }
-  expect color_in(tab, :life, pixel_of(tab, large_forest, 3, 6, 1.65) + point(23.0, 0.0)) == gold
+  expect color_in(tab, :life, pixel_of(tab, 4, 7, water_at(2)) + point(23.0, 0.0)) == gold
 }
 
 test "a current's arrows point the way that it runs" {
   tab = open_forest("The Keystone")
   wait(1s)
-  (eastward, to_tip) = (pixel_of(tab, large_forest, 2, 5, 2.0), point(20.0, 1.0))
+  (eastward, to_tip) = (pixel_of(tab, 3, 6, 2.0), point(20.0, 1.0))
   expect color_in(tab, :life, eastward + to_tip).a > 100
   expect color_in(tab, :life, eastward - to_tip).a == 0
 }
 
 test "a branch's tag is red only while the branch closes the way" {
   tab = open_forest("Held Fast")
-  rim = pixel_of(tab, large_forest, 6, 4, 4.0) + point(-8.0, 0.0)
+  rim = pixel_of(tab, 7, 5, 4.0) + point(-8.0, 0.0)
   wait(1s)
   expect color_in(tab, :life, rim) == TestColor { r: 200, g: 64, b: 46, a: 255 }
   press_all(tab, "s")
@@ -197,16 +204,16 @@ test "only the water in reach is dotted" {
   tab = open_forest("The Keystone")
   tab.set_reduced_motion(true)
   wait(1s)
-  expect color_in(tab, :life, pixel_of(tab, large_forest, 7, 6, 1.65)).a > 120
-  expect color_in(tab, :life, pixel_of(tab, large_forest, 7, 2, 1.65)).a < 120
+  expect color_in(tab, :life, pixel_of(tab, 8, 7, water_at(2))).a > 120
+  expect color_in(tab, :life, pixel_of(tab, 8, 3, water_at(2))).a < 120
 }
 
 test "the tile that's looked at is lit, though the pointer was left on another" {
   tab = open_forest("The Keystone")
   tab.set_reduced_motion(true)
-  pointed = pixel_of(tab, large_forest, 7, 6, 1.65) + point(15.0, 10.0)
-  looked = pixel_of(tab, large_forest, 8, 6, 1.65) + point(15.0, 10.0)
-  tab.point_at(helpers.canvas, pointed.x, pointed.y)
+  pointed = pixel_of(tab, 8, 7, water_at(2)) + point(15.0, 10.0)
+  looked = pixel_of(tab, 9, 7, water_at(2)) + point(15.0, 10.0)
+  tab.point_at(canvas, pointed.x, pointed.y)
   wait(1s)
   expect color_in(tab, :life, pointed).a > 40 and color_in(tab, :life, looked).a == 0
   press_all(tab, "shift+up shift+up shift+right shift+right shift+right")
@@ -232,7 +239,7 @@ fn has_digit(tab: BrowserTab, middle: Point, is_wet: Bool) -> Bool {
 test "the heights include the ground under the tree where the calf's pool drains" {
   tab = open_forest("The Keystone")
   tab.set_reduced_motion(true)
-  gap = pixel_of(tab, large_forest, 3, 4, 1.65)
+  gap = pixel_of(tab, 4, 5, water_at(2))
   wait(1s)
   expect not has_digit(tab, gap, true)
   press_all(tab, "n")
@@ -248,7 +255,7 @@ test "the heights have a number on every tile that the river can cover" {
   tab.set_reduced_motion(true)
   press_all(tab, "n")
   wait(1s)
-  box = tab.bounding_box(helpers.canvas)
+  box = tab.bounding_box(canvas)
   camera = Camera.fitting(grid, point(box.width, box.height))
   var highest = copy start
   while highest.level < puzzle.highest_level { highest = highest.raised() }
@@ -261,7 +268,9 @@ test "the heights have a number on every tile that the river can cover" {
 test "the undergrowth of one forest doesn't stay on in the next" {
   tab = open_forest("Over the Bank")
   wait(1s)
-  bushes = List.filled_by(3, column => pixel_of(tab, small_forest, column + 2, 1, 4.3))
+
+  // These tiles have a height of 3, and their bushes stand above that.
+  bushes = [3, 4, 5].map(column => pixel_of(tab, column, 2, 4.3, grid: small_forest))
   expect bushes.any(pixel => color_in(tab, :undergrowth, pixel).a > 0)
 
   // Nothing grows there in The Keystone.

@@ -1,5 +1,7 @@
 import test_tabs { BrowserTab, css, wait }
-import ./helpers { changes, level, message, open_game, press_all, win_first_forest }
+import ./helpers {
+  changes, from_first_calf, level, message, open_game, press_all, to_first_calf, win_first_forest,
+}
 
 with test_tabs
 
@@ -40,7 +42,7 @@ test "the dialog stays closed once it's dismissed, and there's still a way on" {
 
 test "undoing a win before its dialog has come calls the dialog off" {
   tab = open_game()
-  press_all(tab, "w w {helpers.to_first_calf} {helpers.from_first_calf} z")
+  press_all(tab, "w w {to_first_calf} {from_first_calf} z")
   wait(5s)
   expect tab.count(css(".victory")) == 0 and message(tab) == "Swim to your calf."
 }

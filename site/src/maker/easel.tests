@@ -1,6 +1,6 @@
 import random
 import test_tabs { BrowserTab, css, open_blank_tab, wait }
-import ../helpers { canvas, judgment, low_pixel_of, message, shared_link, small_forest }
+import ../helpers { any_height, canvas, judgment, low_pixel_of, message, shared_link, small_forest }
 
 with test_tabs
 
@@ -20,7 +20,7 @@ test "a pinch paints nothing, even if one finger goes on alone" {
   set_time_limit(120s)
   tab = copy_on_phone("The Dam")
   before = shared_link(tab)
-  (left, right) = (low_pixel_of(tab, 6, 5, 2.0), low_pixel_of(tab, 7, 5, 2.0))
+  (left, right) = (low_pixel_of(tab, 6, 5, any_height), low_pixel_of(tab, 7, 5, any_height))
   tab.finger_down(canvas, left.x, left.y)
   tab.finger_down(canvas, right.x, right.y, finger: 2)
   tab.finger_move(canvas, left.x - 50.0, left.y)
@@ -36,9 +36,9 @@ test "a pinch paints nothing, even if one finger goes on alone" {
 test "a second finger cancels the stroke that's under way, and leaves the one before it" {
   set_time_limit(120s)
   tab = copy_on_phone("Over the Bank")
-  bank = low_pixel_of(tab, 6, 5, 2.0, grid: small_forest)
-  from = low_pixel_of(tab, 2, 2, 3.0, grid: small_forest)
-  to = low_pixel_of(tab, 4, 2, 2.0, grid: small_forest)
+  bank = low_pixel_of(tab, 6, 5, any_height, grid: small_forest)
+  from = low_pixel_of(tab, 2, 2, any_height, grid: small_forest)
+  to = low_pixel_of(tab, 4, 2, any_height, grid: small_forest)
   tab.click("Ground of height 1")
   tab.finger_down(canvas, bank.x, bank.y)
   tab.finger_up()
@@ -61,7 +61,7 @@ fn pinch(tab: BrowserTab, seed: u64) {
   var dice = random.new(seed), down = List<Int>(), landed = 0
   (count, beside) = (2 + dice.below(4), 1 + dice.below(6))
   while landed < count or not down.is_empty() {
-    pixel = low_pixel_of(tab, 1 + dice.below(12), 1 + dice.below(9), 2.0)
+    pixel = low_pixel_of(tab, 1 + dice.below(12), 1 + dice.below(9), any_height)
     choice = if down.is_empty() { 0 } else { dice.below(4) }
     if choice == 0 and landed < count {
       landed += 1

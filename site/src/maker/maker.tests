@@ -1,7 +1,7 @@
 import test_tabs { BrowserTab, TestColor, css, wait }
 import ../helpers {
-  canvas, click_at, give_name, heading, judgment, listed, low_pixel_of, message, open_copy,
-  open_game, paint, small_forest, win_first_forest,
+  any_height, canvas, give_name, heading, judgment, link_to, listed, low_pixel_of, message,
+  open_copy, open_game, paint, small_forest, win_first_forest,
 }
 import ../picture/space { point }
 import ../rules/helpers as forests
@@ -10,7 +10,7 @@ with test_tabs
 
 // What the maker says of a tile.
 fn told(tab: BrowserTab, column: Int, row: Int) -> Text {
-  pixel = low_pixel_of(tab, column, row, 2.0)
+  pixel = low_pixel_of(tab, column, row, any_height)
   tab.point_at(canvas, pixel.x, pixel.y)
   message(tab).cut_text(". ").1 else ""
 }
@@ -26,6 +26,7 @@ test "the verdict follows each edit and each undo, and the picture has the start
   for _ in 0..2 { tab.click("Undo") }
   expect judgment(tab) == "Par 2" and tab.is_disabled("Undo")
 
+  // This is just above the bed of the calf's pool, so it's on that tile with or without the water.
   hollow = low_pixel_of(tab, 7, 3, 0.5, grid: small_forest)
   wait(1s)
   expect tab.color_at(css(".layer-ground"), hollow.x, hollow.y).b > 180
@@ -51,7 +52,7 @@ test "a forest that can't be won is saved, and can't be played until it's mended
 }
 
 fn has_warning(tab: BrowserTab, column: Int, row: Int) -> Bool {
-  badge = low_pixel_of(tab, column, row, 2.0, grid: small_forest) + point(-8.0, -36.0)
+  badge = low_pixel_of(tab, column, row, any_height, grid: small_forest) + point(-8.0, -36.0)
   tab.color_at(css(".layer-life"), badge.x, badge.y) == TestColor { r: 224, g: 64, b: 42, a: 255 }
 }
 
@@ -112,7 +113,7 @@ test "a quick drag paints every tile on its way, and one Undo takes it all back"
   tab.click("Forests")
   tab.click("New forest")
   tab.click("Ground of height 4")
-  (from, to) = (low_pixel_of(tab, 2, 5, 2.0), low_pixel_of(tab, 11, 5, 2.0))
+  (from, to) = (low_pixel_of(tab, 2, 5, any_height), low_pixel_of(tab, 11, 5, any_height))
   if each(false, true) {
     tab.finger_down(canvas, from.x, from.y)
     tab.finger_move(canvas, to.x, to.y)
@@ -135,7 +136,7 @@ test "a dolphin that's dragged over a log and a tree leaves them there" {
   set_time_limit(120s)
   tab = open_copy("The Dam")
   tab.click("Mother")
-  (from, to) = (low_pixel_of(tab, 3, 6, 2.0), low_pixel_of(tab, 8, 6, 2.0))
+  (from, to) = (low_pixel_of(tab, 3, 6, any_height), low_pixel_of(tab, 8, 6, any_height))
   tab.point_at(canvas, from.x, from.y)
   tab.pointer_down()
   tab.point_at(canvas, to.x, to.y)
@@ -249,7 +250,7 @@ test "a forest of cliffs is drawn by the pointer, tile for tile" {
   tab.click("Highest level 2")
   expect judgment(tab) == "Par 1"
   tab.click("Share")
-  expect tab.value("Link").ends_with(helpers.link_to(wanted, name: "New forest"))
+  expect tab.value("Link").ends_with(link_to(wanted, name: "New forest"))
 }
 
 test "if the browser can't save an edit, the player is told" {
