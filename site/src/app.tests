@@ -1,8 +1,8 @@
 import test_tabs { BoundingBox, css, open_tab, wait }
 import ./helpers {
   canvas, from_first_calf, give_advice, give_name, judgment, link_to, open_copy, open_forest,
-  open_game, open_link, paint, pixel_of, press_all, shown_advice, small_forest, to_first_calf,
-  water_at, win_first_forest,
+  open_game, open_link, outwait_repeats, paint, pixel_of, press_all, shown_advice, small_forest,
+  to_first_calf, wait_for_verdict, water_at, win_first_forest,
 }
 import ./rules/helpers as forests
 
@@ -128,10 +128,10 @@ test "in the smallest window, a forest is won by clicks alone, and its copy is p
   win_first_forest(tab, "")
   expect tab.texts(css(".verdict")) == ["2 changes. It can't be done in fewer."]
   tab.click("Next forest")
-  wait(600ms)
+  outwait_repeats()
   tab.click("Forests")
   tab.click("Copy Over the Bank")
-  wait(600ms)
+  outwait_repeats()
   paint(tab, "Ground of height 1", 6, 5, grid: small_forest)
   expect judgment(tab) == "Par 1"
 }
@@ -145,7 +145,7 @@ test "in every window the forest has room, and every button is clear and within 
   tab = open_copy("Over the Bank")
   give_name(tab, "Copy of Over the Bank", "W".repeat(40))
   give_advice(tab, "W".repeat(200))
-  _ = judgment(tab)
+  wait_for_verdict()
   match each(Showing.longest_advice, Showing.maker, Showing.win) {
     :longest_advice => press_all(tab, "p shift+up")
     :maker => paint(tab, "Branch at 2", 2, 2, grid: small_forest)

@@ -1,7 +1,7 @@
 import test_tabs { css, wait }
 import ./helpers {
   canvas, changes, click_at, heading, level, link_to, low_pixel_of, message, open_game, open_link,
-  press_all, water_at,
+  press_all, wait_for_verdict, water_at,
 }
 import ./rules/helpers as forests
 
@@ -40,7 +40,7 @@ test "a link's forest outlasts a reload, until another is chosen" {
   set_time_limit(120s)
   tab = open_game()
   tab.visit(link_to(forests.two_logs()))
-  wait(200ms)
+  wait_for_verdict()
   tab.reload()
   wait(200ms)
   expect heading(tab) == "Boto"

@@ -25,18 +25,30 @@ pub fn link_to(drawn: Design, name: Name = "Boto", advice: Advice? = none) -> Te
   "/#{link.write(Made { name, design: drawn, advice })}"
 }
 
-// Opens an address, and gives the page time to work out a verdict.
+// The maker pauses for 80ms after an edit, and then has a worker search the forest.
+pub fn wait_for_verdict() { wait(200ms) }
+
+// For half a second after a press has closed a dialog or opened a forest, the page ignores another
+// of the same key or near the same spot. A test waits for that to pass if its next press may be
+// one.
+pub fn outwait_repeats() { wait(600ms) }
+
 pub fn open_link(address: Str, browser: Str = "tab") -> BrowserTab {
   tab = open_tab(address, browser: browser)
   tab.set_frame_rate(2)
-  wait(200ms)
+  wait_for_verdict()
   tab
 }
 
-// Opens the list, and gives the name of each of My forests with what's said of it.
-pub fn listed(tab: BrowserTab) -> List<Text> {
+// Opens Forests unless it's open already, and waits for My forests to be read and judged.
+pub fn open_list(tab: BrowserTab) {
   if tab.count(css(".atlas")) == 0 { tab.click("Forests") }
   wait(300ms)
+}
+
+// The name of each of My forests, with what's said of it. This leaves Forests open.
+pub fn listed(tab: BrowserTab) -> List<Text> {
+  open_list(tab)
   (names, notes) = (tab.texts(css("#my-forests strong")), tab.texts(css("#my-forests small")))
   List.filled_by(names.size, at => "{names[at]}: {notes[at]}")
 }
@@ -51,7 +63,7 @@ pub fn open_copy(name: Str) -> BrowserTab {
 
 // The maker's verdict, once it has been worked out.
 pub fn judgment(tab: BrowserTab) -> Text {
-  wait(200ms)
+  wait_for_verdict()
   tab.texts(css("#judgment")).join("")
 }
 
@@ -149,7 +161,7 @@ pub fn win_first_forest(tab: BrowserTab, keys: Str) {
 
 // The link that Share gives, which holds every tile.
 pub fn shared_link(tab: BrowserTab) -> Text {
-  wait(600ms)
+  outwait_repeats()
   tab.click("Share")
   address = tab.value("Link")
   tab.press("escape")

@@ -1,6 +1,7 @@
 import test_tabs { BrowserTab, css, wait }
 import ./helpers {
-  changes, give_name, heading, link_to, listed, open_game, open_link, press_all, win_first_forest,
+  changes, give_name, heading, link_to, listed, open_game, open_link, open_list, press_all,
+  win_first_forest,
 }
 import ./rules/helpers as forests
 
@@ -61,7 +62,7 @@ test "a worse win in a second tab doesn't replace the first tab's score in a mad
   set_time_limit(120s)
   (first, second) = (open_bank(), open_game())
   first.click("Keep")
-  _ = listed(second)
+  open_list(second)
   second.click("Play Bank")
   press_all(second, "w s w w")
   win_first_forest(first, "w w")
@@ -76,7 +77,7 @@ test "a forest that's deleted in one tab is closed in the other" {
   set_time_limit(120s)
   (first, second) = (open_bank(), open_game())
   first.click("Keep")
-  _ = listed(second)
+  open_list(second)
   second.click("Delete Bank")
   second.click("Delete")
   wait(200ms)

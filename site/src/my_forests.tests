@@ -1,10 +1,10 @@
 import test_tabs { BrowserTab, css, wait }
-import ./helpers { give_name, listed, open_game }
+import ./helpers { give_name, listed, open_game, open_list }
 
 with test_tabs
 
 fn add(tab: BrowserTab, button: Str) {
-  _ = listed(tab)
+  open_list(tab)
   tab.click(button)
 }
 
@@ -27,7 +27,7 @@ test "a name has 1 to 40 characters, and a copy's is cut to fit" {
   set_time_limit(120s)
   tab = open_game()
   add(tab, "New forest")
-  _ = listed(tab)
+  open_list(tab)
   for name in ["", "  ", "a".repeat(41)] {
     give_name(tab, "New forest", name)
     expect tab.is_visible("A name has 1 to 40 characters.")
@@ -44,7 +44,7 @@ test "a forest is deleted only after confirming" {
   set_time_limit(120s)
   tab = open_game()
   for button in ["New forest", "Copy The Dam"] { add(tab, button) }
-  _ = listed(tab)
+  open_list(tab)
   tab.click("Delete New forest")
   tab.click("Cancel")
   expect listed(tab).size == 2
@@ -58,7 +58,7 @@ test "a forest is deleted only after confirming" {
 test "two tabs that add forests at the same moment keep both" {
   set_time_limit(120s)
   (first, second) = (open_game(), open_game())
-  for tab in [first, second] { _ = listed(tab) }
+  for tab in [first, second] { open_list(tab) }
   first.click("Copy The Dam")
   second.click("Copy Driftwood")
   both: List<Text> = ["Copy of Driftwood: Par 4", "Copy of The Dam: Par 7"]

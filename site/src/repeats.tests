@@ -1,7 +1,8 @@
 import test_tabs { BrowserTab, css, wait }
 import ./helpers {
   advice_box, canvas, click_at, from_first_calf, heading, judgment, listed, low_pixel_of, message,
-  open_copy, open_game, press_all, shared_link, small_forest, to_first_calf, win_first_forest,
+  open_copy, open_game, outwait_repeats, press_all, shared_link, small_forest, to_first_calf,
+  wait_for_verdict, win_first_forest,
 }
 
 with test_tabs
@@ -28,7 +29,7 @@ test "a double-click on Save keeps the best score, and a click elsewhere paints 
   set_time_limit(120s)
   tab = open_copy("Over the Bank")
   tab.click("Main channel")
-  _ = judgment(tab)
+  wait_for_verdict()
   tab.click("Play")
   win_first_forest(tab, "w w")
   tab.click(css(".victory .primary"))
@@ -98,7 +99,7 @@ fn standing(tab: BrowserTab) -> List<Text> {
 
 // The second press comes as late as a repeat can, and a finger's lands a little to one side.
 fn press_twice(tab: BrowserTab, manner: Manner, target: Str) {
-  wait(600ms)
+  outwait_repeats()
   tab.focus(target)
   box = tab.bounding_box(target)
   (x, y) = (box.x + box.width / 2.0, box.y + box.height / 2.0)
@@ -162,7 +163,7 @@ test "whatever closes a dialog or opens a forest, pressing it twice does what on
     ("Rename {name}", "Save"), ("Rename {name}", "Cancel"), ("Forests", "Edit {name}"),
     ("Forests", "Play {name}"),
   ] {
-    wait(600ms)
+    outwait_repeats()
     tab.click(opener)
     press_twice(tab, manner, button)
   }
@@ -173,7 +174,7 @@ test "whatever closes a dialog or opens a forest, pressing it twice does what on
 
   tab.press("f")
   for button in ["Cancel", "Delete"] {
-    wait(600ms)
+    outwait_repeats()
     tab.click("Delete New forest")
     press_twice(tab, manner, css(".confirm button", text: button))
   }

@@ -1,7 +1,7 @@
 import test_tabs { BrowserTab, css, wait }
 import ./helpers {
   advice_box, give_advice, give_name, heading, judgment, link_to, listed, open_copy, open_game,
-  open_link, paint, shown_advice, small_forest,
+  open_link, paint, shown_advice, small_forest, wait_for_verdict,
 }
 import ./rules/helpers as forests
 import ./words
@@ -59,7 +59,7 @@ test "keeping a link again doesn't undo the edits to the forest that was kept fr
   paint(tab, "Nothing on it", 6, 6)
   wait(200ms)
   tab.visit(address)
-  wait(200ms)
+  wait_for_verdict()
   tab.click("Keep")
   expect listed(tab) == ["Boto: There's no way to win.", "Boto: Par 7"]
 }
@@ -69,7 +69,7 @@ test "a link brings its advice, which is kept, can be edited and is passed on" {
   advice = "Mind the gap. <b>100%</b> & 🐬"
   tab = open_copy("The Dam")
   give_advice(tab, "  {advice}  ")
-  _ = judgment(tab)
+  wait_for_verdict()
   address = shared_by(tab)
 
   friend = open_link(address, browser: "phone")
@@ -88,7 +88,7 @@ test "a link brings its advice, which is kept, can be edited and is passed on" {
 // Opens a link to one and the same forest with this advice, and keeps it.
 fn keep_with(tab: BrowserTab, advice: made.Advice?) {
   tab.visit(link_to(forests.copy_of("Over the Bank"), advice: advice))
-  wait(200ms)
+  wait_for_verdict()
   tab.click("Keep")
   wait(200ms)
 }
@@ -125,7 +125,7 @@ test "on a phone, neither a long paste nor the longest link pushes a dialog's an
   tab.click("Cancel")
 
   give_advice(tab, "🐬".repeat(200))
-  _ = judgment(tab)
+  wait_for_verdict()
   tab.click("Share")
   wait(100ms)
   expect tab.bounding_box(css("dialog h2")).y > 0.0

@@ -1,7 +1,7 @@
 import test_tabs { BrowserTab, css, wait }
 import ../helpers {
-  advice_box, changes, give_advice, heading, judgment, listed, open_copy, open_game, paint,
-  press_all, shown_advice, win_first_forest,
+  advice_box, changes, give_advice, heading, judgment, listed, open_copy, open_game, open_list,
+  paint, press_all, shown_advice, wait_for_verdict, win_first_forest,
 }
 
 with test_tabs
@@ -10,7 +10,7 @@ const usual = "Reach your calf, and bring it back to the main channel."
 
 // Plays the maker's forest for long enough to read its advice.
 fn advice_in_play(tab: BrowserTab) -> Text {
-  _ = judgment(tab)
+  wait_for_verdict()
   tab.click("Play")
   advice = shown_advice(tab)
   tab.click("Back to the maker")
@@ -75,12 +75,12 @@ test "a copy gets the advice, and then has its own advice and score" {
   (first, second) = ("Copy of Over the Bank", "Copy of Copy of Over the Bank")
   tab = open_copy("Over the Bank")
   give_advice(tab, "Up twice.")
-  _ = listed(tab)
+  open_list(tab)
   tab.click("Copy {first}")
   expect heading(tab) == second and advice_in_play(tab) == "Up twice."
   give_advice(tab, "Over the top.")
   for (name, advice) in [(first, "Up twice."), (second, "Over the top.")] {
-    _ = listed(tab)
+    open_list(tab)
     tab.click("Play {name}")
     expect shown_advice(tab) == advice
     win_first_forest(tab, "w w")
@@ -100,7 +100,7 @@ test "advice from another tab shows at once, and costs neither the attempt nor t
   maker = open_copy("Over the Bank")
   wait(200ms)
   player = open_game()
-  _ = judgment(player)
+  wait_for_verdict()
   player.click("Play")
   press_all(player, "w")
   give_advice(maker, "Once more.")

@@ -1,6 +1,8 @@
 import random
-import test_tabs { BrowserTab, css, open_blank_tab, wait }
-import ../helpers { any_height, canvas, judgment, low_pixel_of, message, shared_link, small_forest }
+import test_tabs { BrowserTab, css, open_blank_tab }
+import ../helpers {
+  any_height, canvas, judgment, low_pixel_of, message, outwait_repeats, shared_link, small_forest,
+}
 
 with test_tabs
 
@@ -12,7 +14,7 @@ fn copy_on_phone(name: Str) -> BrowserTab {
   tab.set_frame_rate(1)
   tab.click("Forests")
   tab.click("Copy {name}")
-  wait(600ms)
+  outwait_repeats()
   tab
 }
 

@@ -1,4 +1,4 @@
-import test_tabs { BrowserTab, css, wait }
+import test_tabs { BrowserTab, css }
 import ../helpers {
   advice_box, canvas, changes, heading, judgment, message, open_copy, open_game, paint, press_all,
   shown_advice, small_forest,

@@ -1,7 +1,7 @@
 import test_tabs { BrowserTab, TestColor, css, wait }
 import ../helpers {
   any_height, canvas, give_name, heading, judgment, link_to, listed, low_pixel_of, message,
-  open_copy, open_game, paint, small_forest, win_first_forest,
+  open_copy, open_game, paint, small_forest, wait_for_verdict, win_first_forest,
 }
 import ../picture/space { point }
 import ../rules/helpers as forests
@@ -95,7 +95,7 @@ test "a score doesn't count once the forest differs, and is back if that's undon
   set_time_limit(120s)
   tab = open_copy("Over the Bank")
   give_name(tab, "Copy of Over the Bank", "The Dam")
-  _ = judgment(tab)
+  wait_for_verdict()
   tab.click("Play")
   win_first_forest(tab, "w w")
   tab.click(css(".victory .primary"))
@@ -194,7 +194,7 @@ test "random presses never break the maker" {
 test "a verdict that's overtaken by another edit is never shown" {
   set_time_limit(120s)
   tab = open_copy("The Dam")
-  _ = judgment(tab)
+  wait_for_verdict()
   paint(tab, "Nothing on it", 6, 6)
 
   // By now its search has begun, and has yet to answer.
