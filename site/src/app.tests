@@ -1,8 +1,8 @@
 import test_tabs { BoundingBox, css, open_tab, wait }
 import ./helpers {
-  canvas, from_first_calf, give_advice, give_name, judgment, link_to, open_copy, open_forest,
-  open_game, open_link, outwait_repeats, paint, pixel_of, press_all, shown_advice, small_forest,
-  to_first_calf, wait_for_verdict, water_at, win_first_forest,
+  canvas, give_advice, give_name, judgment, link_to, make_copy, open_copy, open_forest, open_game,
+  open_link, outwait_repeats, paint, pixel_of, press_all, shown_advice, small_forest,
+  wait_for_verdict, water_at, win_by_keys, win_first_forest,
 }
 import ./rules/helpers as forests
 
@@ -47,7 +47,7 @@ test "the news of a win doesn't run off a small phone that's held sideways" with
   set_time_limit(120s)
   tab = open_game()
   tab.resize(568, 320)
-  press_all(tab, "w w {to_first_calf} {from_first_calf}")
+  win_by_keys(tab)
   expect is_inside(tab.bounding_box(css(".message")), tab.bounding_box(css("main")))
 }
 
@@ -129,8 +129,7 @@ test "in the smallest window, a forest is won by clicks alone, and its copy is p
   expect tab.texts(css(".verdict")) == ["2 changes. It can't be done in fewer."]
   tab.click("Next forest")
   outwait_repeats()
-  tab.click("Forests")
-  tab.click("Copy Over the Bank")
+  make_copy(tab, "Over the Bank")
   outwait_repeats()
   paint(tab, "Ground of height 1", 6, 5, grid: small_forest)
   expect judgment(tab) == "Par 1"
@@ -149,7 +148,10 @@ test "in every window the forest has room, and every button is clear and within 
   match each(Showing.longest_advice, Showing.maker, Showing.win) {
     :longest_advice => press_all(tab, "p shift+up")
     :maker => paint(tab, "Branch at 2", 2, 2, grid: small_forest)
-    :win => press_all(tab, "p w w {to_first_calf} {from_first_calf}")
+    :win => {
+      tab.press("p")
+      win_by_keys(tab)
+    }
   }
 
   for width in [320, 390, 480, 555, 556, 602, 603, 626, 627, 1280] {

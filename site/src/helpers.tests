@@ -1,4 +1,4 @@
-import test_tabs { BrowserTab, css, open_blank_tab, open_tab, wait }
+import test_tabs { BrowserTab, becomes_true, css, open_blank_tab, open_tab, wait }
 import ./picture/space { Camera, Point, point, project }
 import ./picture/water
 import ./rules/design { Design }
@@ -53,12 +53,26 @@ pub fn listed(tab: BrowserTab) -> List<Text> {
   List.filled_by(names.size, at => "{names[at]}: {notes[at]}")
 }
 
+fn open_on_phone() -> BrowserTab {
+  tab = open_blank_tab()
+  tab.add_touch_screen()
+  tab.resize(390, 800)
+  tab.visit("/")
+  tab.set_frame_rate(1)
+  tab
+}
+
 // Opens a copy of one of the twelve in the maker.
-pub fn open_copy(name: Str) -> BrowserTab {
-  tab = open_game()
+pub fn open_copy(name: Str, is_on_phone: Bool = false) -> BrowserTab {
+  tab = if is_on_phone { open_on_phone() } else { open_game() }
+  make_copy(tab, name)
+  tab
+}
+
+// The same in a tab that's open already.
+pub fn make_copy(tab: BrowserTab, name: Str) {
   tab.click("Forests")
   tab.click("Copy {name}")
-  tab
 }
 
 // The maker's verdict, once it has been worked out.
@@ -159,11 +173,25 @@ pub fn win_first_forest(tab: BrowserTab, keys: Str) {
   wait(5s)
 }
 
-// The link that Share gives, which holds every tile.
+// Wins the first forest in par, without waiting for the dialog.
+pub fn win_by_keys(tab: BrowserTab) { press_all(tab, "w w {to_first_calf} {from_first_calf}") }
+
+// The dialog comes once the dolphins have been seen to swim home.
+pub fn wait_for_victory(tab: BrowserTab) {
+  expect becomes_true(20s, () => tab.count(css(".victory")) == 1)
+}
+
+// The link that Share shows and copies, from its path on. It holds every tile.
 pub fn shared_link(tab: BrowserTab) -> Text {
   outwait_repeats()
   tab.click("Share")
-  address = tab.value("Link")
+  wait(100ms)
+  whole = tab.value("Link")
+  expect tab.copied() == whole
+    and whole.starts_with("http")
+    and tab.has_text(css("dialog"), "Copied.")
+
+  // Unlike a press of Done, this can't make the test's next press seem to be a repeat.
   tab.press("escape")
-  address
+  "/#{whole.cut_text("/#").1 else panic("the link has no fragment")}"
 }

@@ -1,8 +1,8 @@
 import test_tabs { BrowserTab, css, wait }
 import ./helpers {
-  advice_box, canvas, click_at, from_first_calf, heading, judgment, listed, low_pixel_of, message,
-  open_copy, open_game, outwait_repeats, press_all, shared_link, small_forest, to_first_calf,
-  wait_for_verdict, win_first_forest,
+  advice_box, canvas, click_at, heading, judgment, listed, low_pixel_of, message, open_copy,
+  open_game, outwait_repeats, shared_link, small_forest, wait_for_verdict, wait_for_victory,
+  win_by_keys, win_first_forest,
 }
 
 with test_tabs
@@ -142,6 +142,7 @@ test "whatever closes a dialog or opens a forest, pressing it twice does what on
   tab.set_frame_rate(1)
   for button in ["Play again", "Next forest"] {
     win_by_keys(tab)
+    wait_for_victory(tab)
     press_twice(tab, manner, css(".victory button", text: button))
   }
 
@@ -170,6 +171,7 @@ test "whatever closes a dialog or opens a forest, pressing it twice does what on
 
   for button in ["Back to the maker", "Play"] { press_twice(tab, manner, button) }
   win_by_keys(tab)
+  wait_for_victory(tab)
   press_twice(tab, manner, css(".victory .primary"))
 
   tab.press("f")
@@ -181,9 +183,4 @@ test "whatever closes a dialog or opens a forest, pressing it twice does what on
 
   tab.visit("/#forest=cut")
   press_twice(tab, manner, "Close")
-}
-
-fn win_by_keys(tab: BrowserTab) {
-  press_all(tab, "w w {to_first_calf} {from_first_calf}")
-  expect test_tabs.becomes_true(20s, () => tab.count(css(".victory")) == 1)
 }

@@ -1,24 +1,12 @@
 import test_tabs { BrowserTab, css, wait }
 import ./helpers {
   advice_box, give_advice, give_name, heading, judgment, link_to, listed, open_copy, open_game,
-  open_link, paint, shown_advice, small_forest, wait_for_verdict,
+  open_link, paint, shared_link, shown_advice, small_forest, wait_for_verdict,
 }
 import ./rules/helpers as forests
 import ./words
 
 with test_tabs
-
-// Gives the link that's shown and copied, from its path on.
-fn shared_by(tab: BrowserTab) -> Text {
-  tab.click("Share")
-  wait(100ms)
-  whole = tab.value("Link")
-  expect tab.copied() == whole
-    and whole.starts_with("http")
-    and tab.has_text(css("dialog"), "Copied.")
-  tab.click("Done")
-  "/#{whole.cut_text("/#").1 else panic("the link has no fragment")}"
-}
 
 test "a shared link opens the same forest in another browser, which can keep it and pass it on" {
   set_time_limit(120s)
@@ -27,7 +15,7 @@ test "a shared link opens the same forest in another browser, which can keep it 
   paint(tab, "Ground of height 1", 6, 5, grid: small_forest)
   give_name(tab, "Copy of Over the Bank", name)
   expect judgment(tab) == "Par 1"
-  address = shared_by(tab)
+  address = shared_link(tab)
 
   var drawn = forests.copy_of("Over the Bank")
   drawn.paint(forests.at(drawn, 6, 5), :ground(:land(1)))
@@ -38,7 +26,7 @@ test "a shared link opens the same forest in another browser, which can keep it 
   expect listed(friend).is_empty()
   friend.press("escape")
   friend.click("Keep")
-  expect shared_by(friend) == address and listed(friend) == ["{name}: Par 1"]
+  expect shared_link(friend) == address and listed(friend) == ["{name}: Par 1"]
 }
 
 test "only a forest that has a par can be shared" {
@@ -69,8 +57,7 @@ test "a link brings its advice, which is kept, can be edited and is passed on" {
   advice = "Mind the gap. <b>100%</b> & 🐬"
   tab = open_copy("The Dam")
   give_advice(tab, "  {advice}  ")
-  wait_for_verdict()
-  address = shared_by(tab)
+  address = shared_link(tab)
 
   friend = open_link(address, browser: "phone")
   expect shown_advice(friend) == advice and friend.texts(css("#par")) == ["7"]
@@ -79,7 +66,7 @@ test "a link brings its advice, which is kept, can be edited and is passed on" {
   wait(200ms)
   friend.reload()
   wait(300ms)
-  expect shown_advice(friend) == advice and shared_by(friend) == address
+  expect shown_advice(friend) == advice and shared_link(friend) == address
   friend.click("Back to the maker")
   friend.click("Advice")
   expect friend.value(advice_box) == advice

@@ -1,7 +1,5 @@
 import test_tabs { BrowserTab, css, wait }
-import ./helpers {
-  changes, from_first_calf, level, message, open_game, press_all, to_first_calf, win_first_forest,
-}
+import ./helpers { changes, level, message, open_game, press_all, win_by_keys, win_first_forest }
 
 with test_tabs
 
@@ -42,7 +40,8 @@ test "the dialog stays closed once it's dismissed, and there's still a way on" {
 
 test "undoing a win before its dialog has come calls the dialog off" {
   tab = open_game()
-  press_all(tab, "w w {to_first_calf} {from_first_calf} z")
+  win_by_keys(tab)
+  tab.press("z")
   wait(5s)
   expect tab.count(css(".victory")) == 0 and message(tab) == "Swim to your calf."
 }

@@ -1,26 +1,15 @@
 import random
-import test_tabs { BrowserTab, css, open_blank_tab }
+import test_tabs { BrowserTab, css }
 import ../helpers {
-  any_height, canvas, judgment, low_pixel_of, message, outwait_repeats, shared_link, small_forest,
+  any_height, canvas, judgment, low_pixel_of, message, open_copy, outwait_repeats, shared_link,
+  small_forest,
 }
 
 with test_tabs
 
-fn copy_on_phone(name: Str) -> BrowserTab {
-  tab = open_blank_tab()
-  tab.add_touch_screen()
-  tab.resize(390, 800)
-  tab.visit("/")
-  tab.set_frame_rate(1)
-  tab.click("Forests")
-  tab.click("Copy {name}")
-  outwait_repeats()
-  tab
-}
-
 test "a pinch paints nothing, even if one finger goes on alone" {
   set_time_limit(120s)
-  tab = copy_on_phone("The Dam")
+  tab = open_copy("The Dam", is_on_phone: true)
   before = shared_link(tab)
   (left, right) = (low_pixel_of(tab, 6, 5, any_height), low_pixel_of(tab, 7, 5, any_height))
   tab.finger_down(canvas, left.x, left.y)
@@ -37,7 +26,8 @@ test "a pinch paints nothing, even if one finger goes on alone" {
 
 test "a second finger cancels the stroke that's under way, and leaves the one before it" {
   set_time_limit(120s)
-  tab = copy_on_phone("Over the Bank")
+  tab = open_copy("Over the Bank", is_on_phone: true)
+  outwait_repeats()
   bank = low_pixel_of(tab, 6, 5, any_height, grid: small_forest)
   from = low_pixel_of(tab, 2, 2, any_height, grid: small_forest)
   to = low_pixel_of(tab, 4, 2, any_height, grid: small_forest)
@@ -85,7 +75,7 @@ fn pinch(tab: BrowserTab, seed: u64) {
 
 test "any touch of several fingers leaves the forest and its Undo alone, and one finger paints" {
   set_time_limit(300s)
-  tab = copy_on_phone("The Dam")
+  tab = open_copy("The Dam", is_on_phone: true)
   var links: List<Text> = [shared_link(tab)]
   for round, brush in ["Ground of height 0", "Mother", "Tree", "Log", "Branch at 4", "Calf"] {
     tab.click(brush)
