@@ -1,37 +1,12 @@
 import ../rules/drift
-import ../rules/game { Game, Tide }
+import ../rules/game { Game }
 import ../rules/helpers { Survey, follow_hints, swim_to }
 import ../rules/solver
-
-// Tries everything that a player could do, one stroke at a time, with none of the solver's
-// shortcuts.
-fn fewest_changes(start: Game) -> Int? {
-  var seen = Set<(List<Int>, List<Int>, Int, Int)>(), queue = Deque<Game>()
-  queue.push_back(start)
-  while queue.pop_front() is some(attempt) {
-    key = (attempt.water.surfaces, attempt.water.logs, attempt.mother, attempt.calf)
-    if seen.has(key) { continue }
-    seen.add(key)
-    if attempt.is_won() { return attempt.changes }
-    for tile in attempt.water.forest.grid.neighbors(attempt.mother) {
-      var swum = copy attempt
-      if swum.swim(tile) { queue.push_front(swum) }
-    }
-
-    for tide in Tide.all {
-      var changed = copy attempt
-      _ = changed.change(tide) catch _ { continue }
-      queue.push_back(changed)
-    }
-  }
-
-  none
-}
 
 test "no way of playing beats a forest's par" {
   set_time_limit(120s)
   puzzle = puzzles[each(0..puzzles.size)]
-  expect fewest_changes(puzzle.start()) == puzzle.par
+  expect Survey(puzzle.start()).changes_left(puzzle.start()) == puzzle.par
 }
 
 test "following the hints wins in par" {
