@@ -1,7 +1,7 @@
 import test_tabs { css, wait }
 import ./helpers {
-  canvas, changes, click_at, heading, level, link_to, low_pixel_of, message, open_game, open_link,
-  press_all, wait_for_verdict, water_at,
+  canvas, changes, choose_forest, click_at, heading, level, link_to, low_pixel_of, message,
+  open_game, open_link, press_all, wait_for_verdict, water_at,
 }
 import ./rules/helpers as forests
 
@@ -44,8 +44,7 @@ test "a link's forest outlasts a reload, until another is chosen" {
   tab.reload()
   wait(200ms)
   expect heading(tab) == "Boto"
-  tab.click("Forests")
-  tab.click(css(".atlas strong", text: "5. The Dam"))
+  choose_forest(tab, "5. The Dam")
   tab.reload()
   wait(200ms)
   expect heading(tab) == "The Dam"

@@ -75,6 +75,19 @@ pub fn make_copy(tab: BrowserTab, name: Str) {
   tab.click("Copy {name}")
 }
 
+// Opens Forests, and chooses one of the twelve by its card's title, such as "5. The Dam".
+pub fn choose_forest(tab: BrowserTab, title: Str) {
+  tab.click("Forests")
+  tab.click(css(".atlas strong", text: title))
+}
+
+// Presses a key, and keeps it down until it has repeated.
+pub fn hold(tab: BrowserTab, key: Str) {
+  tab.key_down(key)
+  tab.key_repeat(key)
+  tab.key_up(key)
+}
+
 // The maker's verdict, once it has been worked out.
 pub fn judgment(tab: BrowserTab) -> Text {
   wait_for_verdict()

@@ -1,7 +1,7 @@
 import test_tabs { BrowserTab, css, wait }
 import ./helpers {
-  changes, give_name, heading, link_to, listed, open_game, open_link, open_list, press_all,
-  win_first_forest,
+  changes, choose_forest, give_name, heading, link_to, listed, open_game, open_link, open_list,
+  press_all, wait_for_verdict, win_first_forest,
 }
 import ./rules/helpers as forests
 
@@ -82,4 +82,19 @@ test "a forest that's deleted in one tab is closed in the other" {
   second.click("Delete")
   wait(200ms)
   expect heading(first) == "Over the Bank" and listed(first).is_empty()
+}
+
+test "a win by a link that has been kept already is saved, without another Keep" {
+  set_time_limit(120s)
+  address = link_to(forests.copy_of("Over the Bank"), name: "Boto")
+  tab = open_link(address)
+  tab.click("Keep")
+  choose_forest(tab, "5. The Dam")
+  tab.visit(address)
+  wait_for_verdict()
+  win_first_forest(tab, "w s w w")
+  expect tab.texts(css(".verdict")) == ["4 changes. It can be done in 2."]
+  expect tab.texts(css(".victory .primary")) == ["Keep"]
+  tab.reload()
+  expect listed(tab) == ["Boto: Best 4, par 2"]
 }

@@ -1,6 +1,6 @@
 import test_tabs { css }
 import ./helpers {
-  changes, from_first_calf, level, message, open_forest, open_game, press_all, to_first_calf,
+  changes, from_first_calf, hold, level, message, open_forest, open_game, press_all, to_first_calf,
 }
 
 with test_tabs
@@ -62,9 +62,7 @@ test "a restart can be undone, even if it's pressed twice" {
 
 test "a key that's held down makes only one change" {
   tab = open_game()
-  tab.key_down("w")
-  tab.key_repeat("w")
-  tab.key_up("w")
+  hold(tab, "w")
   expect changes(tab) == "1"
 }
 

@@ -1,5 +1,11 @@
 import test_tabs { BrowserTab, css, wait }
-import ./helpers { changes, level, message, open_game, press_all, win_by_keys, win_first_forest }
+import ./helpers {
+  changes, choose_forest, level, message, open_game, outwait_repeats, press_all, wait_for_verdict,
+  wait_for_victory, win_by_keys, win_first_forest,
+}
+import ./rules/game { Game }
+import ./rules/grid { Direction }
+import ./rules/solver
 
 with test_tabs
 
@@ -44,4 +50,64 @@ test "undoing a win before its dialog has come calls the dialog off" {
   tab.press("z")
   wait(5s)
   expect tab.count(css(".victory")) == 0 and message(tab) == "Swim to your calf."
+}
+
+table arrow_key(direction: Direction) -> Str {
+  :north => "up"
+  :east  => "right"
+  :south => "down"
+  :west  => "left"
+}
+
+// Plays by the keys as the hints say, and keeps `attempt` in step with the page.
+fn win_by_hints(tab: BrowserTab, take attempt: Game) {
+  while not attempt.is_won() {
+    hint = solver.hint(attempt)
+    goal = match hint {
+      :fetch_calf => copy attempt.calf
+      :swim_home(tile) => tile
+      :change(move) => move.tile
+      :dead_end | :cannot_tell => panic("the hints gave out")
+    }
+
+    for tile in attempt.route_to(goal) else panic("a hint points out of reach") {
+      if attempt.is_won() { return }
+      way = Direction.all.first_where(
+        way => attempt.water.forest.grid.step(attempt.mother, way) == tile
+      )
+      tab.press(arrow_key(way else panic("a route has no gaps")))
+      expect attempt.swim(tile)
+    }
+
+    if hint is :change(move) {
+      tab.press(if move.tide == :rise { "w" } else { "s" })
+      _ = attempt.change(move.tide)
+    }
+  }
+}
+
+test "the last star is celebrated in the twelve, and not in a made forest" {
+  set_time_limit(300s)
+  tab = open_game()
+  pars = puzzles[..11].map(puzzle => "\"{puzzle.name}\":{puzzle.par}")
+  tab.store(:local, "scores", `{"fewest":{` + pars.join(",") + `}}`)
+  tab.reload()
+  choose_forest(tab, "12. The Great Flood")
+  expect tab.is_visible("Forest 12 of 12")
+  win_by_hints(tab, puzzles[11].start())
+  wait_for_victory(tab)
+  expect tab.texts(css(".verdict")) == [
+    "12 changes. It can't be done in fewer.",
+    "You've won every star. The whole river is yours.",
+  ]
+  expect tab.texts(css(".victory button")) == ["Play again", "See all the forests"]
+  tab.click(css(".victory .primary"))
+  expect tab.texts(css("#total")) == ["36 of 36 stars"]
+
+  outwait_repeats()
+  tab.click("Copy Over the Bank")
+  wait_for_verdict()
+  tab.click("Play")
+  win_first_forest(tab, "w w")
+  expect tab.texts(css(".verdict")) == ["2 changes. It can't be done in fewer."]
 }

@@ -1,7 +1,7 @@
 import test_tabs { BrowserTab, css, wait }
 import ../helpers {
-  advice_box, changes, give_advice, heading, judgment, listed, open_copy, open_game, open_list,
-  paint, press_all, shown_advice, wait_for_verdict, win_first_forest,
+  advice_box, changes, choose_forest, give_advice, heading, judgment, listed, open_copy, open_game,
+  open_list, paint, press_all, shown_advice, wait_for_verdict, win_first_forest,
 }
 
 with test_tabs
@@ -28,8 +28,7 @@ test "advice is shown as plain text, outlasts a reload, and leaves the par and t
   tab.reload()
   wait(300ms)
   expect shown_advice(tab) == "Mind the gap. <b>100%</b> & 🐬"
-  tab.click("Forests")
-  tab.click(css(".atlas strong", text: "5. The Dam"))
+  choose_forest(tab, "5. The Dam")
   expect shown_advice(tab).starts_with("Low water would strand the calf.")
 }
 

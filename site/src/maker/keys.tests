@@ -1,7 +1,7 @@
 import test_tabs { BrowserTab, css }
 import ../helpers {
-  advice_box, canvas, changes, heading, judgment, message, open_copy, open_game, paint, press_all,
-  shown_advice, small_forest,
+  advice_box, canvas, changes, heading, hold, judgment, make_copy, message, open_copy, open_game,
+  paint, press_all, shown_advice, small_forest,
 }
 
 with test_tabs
@@ -80,4 +80,80 @@ test "typing advice works no shortcut, and Ctrl+Z or Cmd+Z undoes in the maker a
   expect (shown_advice(tab), changes(tab)) == ("zigzag, pop, go", "1")
   tab.press(undo)
   expect changes(tab) == "0"
+}
+
+test "a key that's held undoes one step, or turns the heights off once" {
+  set_time_limit(120s)
+  tab = open_game()
+  press_all(tab, "w w")
+  hold(tab, "z")
+  expect changes(tab) == "1"
+
+  make_copy(tab, "Over the Bank")
+  press_all(tab, "n m")
+  expect tab.attribute("Show heights", "aria-pressed") == "true"
+  expect tab.attribute("Sound", "aria-pressed") == "false"
+  hold(tab, "n")
+  expect tab.attribute("Show heights", "aria-pressed") == "false"
+
+  for column in [6, 5] {
+    paint(tab, "Ground of height 1", column, 5, grid: small_forest)
+  }
+
+  hold(tab, "z")
+  expect judgment(tab) == "Par 1"
+  tab.press("z")
+  expect judgment(tab) == "Par 2"
+}
+
+// Each row of the keys in How to play.
+fn keys_in_help(tab: BrowserTab) -> List<Text> {
+  tab.press("?")
+  (labels, keys) = (tab.texts(css(".help dt")), tab.texts(css(".help dd")))
+  tab.press("escape")
+  List.filled_by(labels.size, at => "{labels[at]}: {keys[at]}")
+}
+
+test "How to play lists the keys in order, in play and in the maker" {
+  set_time_limit(120s)
+  tab = open_game()
+  expect keys_in_help(tab) == [
+    "Swim north: ↑",
+    "Swim south: ↓",
+    "Swim west: ←",
+    "Swim east: →",
+    "Raise the river: W",
+    "Lower the river: S",
+    "Undo: Z",
+    "Undo: Ctrl Z",
+    "Start over: R",
+    "Ask for a hint: H",
+    "Choose a forest: F",
+    "Show or hide heights: N",
+    "Sound on or off: M",
+    "How to play: ?",
+    "Look north: Shift ↑",
+    "Look south: Shift ↓",
+    "Look west: Shift ←",
+    "Look east: Shift →",
+  ]
+  make_copy(tab, "Over the Bank")
+  expect keys_in_help(tab) == [
+    "Move north: ↑",
+    "Move south: ↓",
+    "Move west: ←",
+    "Move east: →",
+    "Paint the tile: Space",
+    "Next ground: G",
+    "Next branch: B",
+    "Next current: C",
+    "Next thing to put on it: O",
+    "Undo: Z",
+    "Undo: Ctrl Z",
+    "Play: P",
+    "Choose a forest: F",
+    "Show or hide heights: N",
+    "Sound on or off: M",
+    "How to play: ?",
+  ]
 }

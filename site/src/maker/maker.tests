@@ -1,7 +1,7 @@
 import test_tabs { BrowserTab, TestColor, css, wait }
 import ../helpers {
-  any_height, canvas, give_name, heading, judgment, link_to, listed, low_pixel_of, message,
-  open_copy, open_game, paint, small_forest, wait_for_verdict, win_first_forest,
+  advice_box, any_height, canvas, give_name, heading, judgment, link_to, listed, low_pixel_of,
+  message, open_copy, open_game, open_list, paint, small_forest, wait_for_verdict, win_first_forest,
 }
 import ../picture/space { point }
 import ../rules/helpers as forests
@@ -261,4 +261,36 @@ test "if the browser can't save an edit, the player is told" {
   paint(tab, "Nothing on it", 6, 6)
   expect judgment(tab) == "There's no way to win."
   expect tab.has_text(test_tabs.role(:alert), "Your changes couldn't be saved on this device.")
+}
+
+// Types into the open dialog's box and presses Enter, and gives any refusal.
+fn submit(tab: BrowserTab, box: Str, typed: Str) -> List<Text> {
+  tab.type(box, typed)
+  tab.press_in(box, "enter")
+  tab.texts(css("dialog .trouble"))
+}
+
+test "a name or advice that was refused is gone when its dialog is opened again" {
+  set_time_limit(120s)
+  name = "Copy of Over the Bank"
+  tab = open_copy("Over the Bank")
+  for (button, box, too_long, refusal, saved) in [
+    ("Rename {name}", "Name", 41, "A name has 1 to 40 characters.", name),
+    ("Advice", advice_box, 201, "Advice has at most 200 characters. That was 201.", ""),
+  ] {
+    tab.click(button)
+    expect submit(tab, box, "a".repeat(too_long)) == [refusal]
+    tab.press("escape")
+    tab.click(button)
+    expect tab.value(box) == saved and tab.count(css("dialog .trouble")) == 0
+    tab.press("escape")
+  }
+
+  tab.click("Rename {name}")
+  expect submit(tab, "Name", " Mine ").is_empty() and tab.count(css("dialog")) == 0
+  wait(200ms)
+  tab.reload()
+  open_list(tab)
+  tab.click("Rename Mine")
+  expect tab.value("Name") == "Mine"
 }
