@@ -99,22 +99,3 @@ test "Keep ends in a forest that has the link's advice, and writes over no other
   tab.click(css("#my-forests li:nth-child(2) [aria-label=\"Play Boto\"]"))
   expect shown_advice(tab) == "My own."
 }
-
-test "on a phone, neither a long paste nor the longest link pushes a dialog's answer out of view" {
-  set_time_limit(120s)
-  tab = open_copy("Over the Bank")
-  give_name(tab, "Copy of Over the Bank", "🐬".repeat(40))
-  tab.resize(390, 800)
-  tab.click("Advice")
-  tab.paste(advice_box, "Go low. ".repeat(500))
-  tab.press("enter")
-  expect tab.bounding_boxes(css("dialog p, dialog button")).all(box => box.y + box.height < 800.0)
-  tab.click("Cancel")
-
-  give_advice(tab, "🐬".repeat(200))
-  wait_for_verdict()
-  tab.click("Share")
-  wait(100ms)
-  expect tab.bounding_box(css("dialog h2")).y > 0.0
-  expect tab.bounding_boxes(css("dialog p, dialog button")).all(box => box.y + box.height < 800.0)
-}

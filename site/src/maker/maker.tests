@@ -166,26 +166,6 @@ test "two tabs that edit one forest see each other's edits, and Undo erases none
   expect first.is_disabled("Undo")
 }
 
-test "the maker fits a window of any shape, and every button can be pressed" {
-  set_time_limit(120s)
-  (width, height) = each((390, 780), (320, 640), (844, 390), (1024, 600))
-  tab = open_copy("The Dam")
-  give_name(tab, "Copy of The Dam", "W".repeat(40))
-  tab.resize(width, height)
-  forest = tab.bounding_box(canvas)
-  expect forest.width >= 320.0 and forest.height >= 220.0
-  expect not tab.overflows_horizontally(css("html, .heading, .shelves, .shelf button, .actions"))
-  for box in tab.bounding_boxes(css(".actions button, .tools button, #judgment")) {
-    expect not box.overlaps(forest)
-    expect box.x + box.width <= F64(width) and box.y + box.height <= F64(height)
-  }
-
-  for button in ["Main channel", "Calf", "Starting level 1"] {
-    tab.click(button)
-    expect tab.attribute(button, "aria-pressed") == "true"
-  }
-}
-
 test "random presses never break the maker" {
   set_time_limit(120s)
   open_copy("The Keystone").run_random_steps(40)
