@@ -3,6 +3,7 @@ import icons { Icon }
 import router
 import widgets/dialog { Dialog }
 import ./library
+import ./navigation
 import ./play
 import ./rules/link
 import ./screens
@@ -33,7 +34,7 @@ task follow_link {
   }
 
   @stage = :idle
-  screens.enter(Venue.made(forest, par))
+  navigation.enter(Venue.made(forest, par))
 }
 
 // Otherwise a reload would go back to the link's forest.

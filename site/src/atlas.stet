@@ -3,6 +3,7 @@ import icons { Icon }
 import widgets/dialog { Dialog }
 import ./maker/editing
 import ./my_forests { CopyButton, MyForests }
+import ./navigation
 import ./play
 import ./progress
 import ./puzzles/all { puzzles }
@@ -47,7 +48,7 @@ view Card(index: Int) {
     class="plain"
     aria-current={@is_open}
     autofocus={@is_open}
-    on.click={screens.choose(Venue.given(index))}
+    on.click={navigation.choose(Venue.given(index))}
   >
     <Thumbnail drawn={@forest.design()} light={@forest.hour}/>
     <strong>"{index + 1}. {@forest.name}"</strong>

@@ -4,11 +4,11 @@ import widgets/dialog
 import ./library
 import ./maker/editing
 import ./naming { Rename }
+import ./navigation
 import ./play
 import ./puzzles/blank
 import ./rules/made { Made }
 import ./rules/scores
-import ./screens
 import ./stage { Thumbnail }
 import ./tools { IconButton }
 import ./verdicts { Judgment }
@@ -18,7 +18,7 @@ pub view MyForests() {
   <section id="my-forests" aria-label="My forests" tabindex="-1">
     <header>
       <h3>"My forests"</h3>
-      <button class="primary" on.click={screens.add_forest(blank.forest())}>
+      <button class="primary" on.click={navigation.add_forest(blank.forest())}>
         <Icon name={icons.plus}/>"New forest"
       </button>
     </header>
@@ -82,7 +82,7 @@ view Card(id: Str, forest: Made) {
         class="small"
         aria-label="Play {forest.name}"
         disabled={@par is none}
-        on.click={screens.play_made(id)}
+        on.click={navigation.play_made(id)}
       >
         "Play"
       </button>
@@ -90,7 +90,7 @@ view Card(id: Str, forest: Made) {
         class="small"
         aria-label="Edit {forest.name}"
         autofocus={@is_open}
-        on.click={screens.open_maker(id)}
+        on.click={navigation.open_maker(id)}
       >
         "Edit"
       </button>
@@ -111,6 +111,6 @@ pub view CopyButton(forest: Made) {
     label="Copy {forest.name}"
     tip="Make a copy"
     icon={icons.copy_plus}
-    on.click={screens.add_forest(forest.duplicate())}
+    on.click={navigation.add_forest(forest.duplicate())}
   />
 }

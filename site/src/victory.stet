@@ -2,6 +2,7 @@
 import icons { Icon }
 import widgets/dialog { Dialog }
 import ./arrival { Keep }
+import ./navigation
 import ./play
 import ./progress
 import ./puzzles/all { puzzles }
@@ -24,7 +25,7 @@ pub view Victory() {
       <p class="verdict">"You've won every star. The whole river is yours."</p>
     }
     <footer>
-      <button on.click={screens.enter(play.here)}>"Play again"</button>
+      <button on.click={navigation.enter(play.here)}>"Play again"</button>
       <Onward takes_focus={true}/>
     </footer>
   </Dialog>
@@ -35,7 +36,7 @@ pub view Onward(takes_focus: Bool = false) {
     :given(index) if index + 1 < puzzles.size => {
       <button
         class="primary"
-        on.click={screens.enter(Venue.given(index + 1))}
+        on.click={navigation.enter(Venue.given(index + 1))}
         autofocus={takes_focus}
       >
         "Next forest"<Icon name={icons.arrow_right}/>
@@ -52,7 +53,7 @@ pub view Onward(takes_focus: Bool = false) {
 }
 
 pub view BackToMaker(id: Str, ...button) {
-  <button on.click={screens.open_maker(id)} ...>
+  <button on.click={navigation.open_maker(id)} ...>
     <Icon name={icons.pencil}/>"Back to the maker"
   </button>
 }

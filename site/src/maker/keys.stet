@@ -1,5 +1,6 @@
 // The maker's keys.
 import widgets/shortcuts { Command }
+import ../navigation
 import ../pointing
 import ../rules/grid { Direction }
 import ../screens { Screen }
@@ -50,7 +51,7 @@ pub fn press(key: KeyEvent) {
     :paint => easel.dab()
     :next_brush(shelf) => editing.choose(shelf.after(editing.brush))
     :step_back => editing.step_back()
-    :play => screens.play_made(editing.key)
+    :play => navigation.play_made(editing.key)
     :toggle_heights => pointing.toggle_heights()
     :toggle_sound => sound.toggle()
     :show(screen) => screens.show(screen)

@@ -1,8 +1,8 @@
 // The maker, which takes the place of the game on the page.
 import icons { Icon }
 import ../naming { Rename }
+import ../navigation
 import ../rules/made { Made }
-import ../screens
 import ../sharing { Share }
 import ../stage { Layers }
 import ../verdicts { Judgment }
@@ -59,7 +59,7 @@ pub view Maker(forest: Made) {
         <Icon name={icons.undo_2}/>"Undo"
       </button>
       <Advise id={editing.key} advice={forest.advice}/>
-      <button disabled={@par is none} on.click={screens.play_made(editing.key)}>
+      <button disabled={@par is none} on.click={navigation.play_made(editing.key)}>
         <Icon name={icons.play}/>"Play"
       </button>
       <Share forest={forest}/>
