@@ -4,9 +4,9 @@ import ./arrival { Arrival }
 import ./atlas { Atlas }
 import ./commands
 import ./help { Help }
-import ./maker/editing
 import ./maker/keys
 import ./maker/maker { Maker }
+import ./navigation
 import ./panel
 import ./repeats
 import ./screens
@@ -17,13 +17,15 @@ import ./victory { Victory }
 view Page() {
   <main
     class="game dark"
-    class.making={editing.forest is not none}
+    class.making={navigation.showing is :maker(_, _)}
     on.mount={repeats.listen()}
-    on.keydown={if editing.is_open { keys.press(event) } else { commands.press(event) }}
+    on.keydown={
+      if navigation.showing is :maker(_, _) { keys.press(event) } else { commands.press(event) }
+    }
   >
     <stage.Backdrop/>
-    if editing.forest is some(forest) {
-      <Maker forest={forest}/>
+    if navigation.showing is :maker(key, forest) {
+      <Maker id={key} forest={forest}/>
     } else {
       <panel.Heading/>
       <stage.Stage/>

@@ -1,10 +1,8 @@
 // The dialog in which to choose a forest.
 import icons { Icon }
 import widgets/dialog { Dialog }
-import ./maker/editing
 import ./my_forests { CopyButton, MyForests }
 import ./navigation
-import ./play
 import ./progress
 import ./puzzles/all { puzzles }
 import ./rules/scores { most_stars }
@@ -42,7 +40,7 @@ pub view Atlas() {
 
 view Card(index: Int) {
   live forest = puzzles[index]
-  live is_open = play.here.origin == :given(index) and not editing.is_open
+  live is_open = navigation.showing == :game(:given(index))
 
   <button
     class="plain"

@@ -3,8 +3,8 @@ import icons { Icon }
 import widgets/dialog { Dialog }
 import widgets/shortcuts
 import ./commands { commands }
-import ./maker/editing
 import ./maker/keys
+import ./navigation
 import ./rules/scores { near_miss }
 import ./screens
 
@@ -42,7 +42,7 @@ pub view Help() {
           "Under Forests you can start one, or copy any other. It's saved as you paint it. Once it has a par, you can play it and share it by a link."
         </Rule>
       </ul>
-      if editing.is_open {
+      if navigation.showing is :maker(_, _) {
         <shortcuts.Sheet commands={keys.commands}/>
       } else {
         <shortcuts.Sheet commands={commands}/>

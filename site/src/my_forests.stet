@@ -2,10 +2,8 @@
 import icons { Icon }
 import widgets/dialog
 import ./library
-import ./maker/editing
 import ./naming { Rename }
 import ./navigation
-import ./play
 import ./puzzles/blank
 import ./rules/made { Made }
 import ./rules/scores
@@ -43,11 +41,7 @@ pub view MyForests() {
 
 view Card(id: Str, forest: Made) {
   live par = verdicts.par_of(forest.design)
-  live is_open = if editing.is_open {
-    editing.key == id
-  } else {
-    play.here.origin is :mine(key, _) and key == id
-  }
+  live is_open = navigation.showing.key() == id
 
   action ask_to_delete() {
     skip if running

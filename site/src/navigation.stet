@@ -1,20 +1,48 @@
-// Opens a forest in play or in the maker, brings it back after a reload, and leaves it if it's
-// deleted.
+// Which forest is open, in play or in the maker. This opens it, brings it back after a reload, and
+// leaves it if it's deleted.
 import router
 import ./arrival
 import ./library
 import ./maker/editing
 import ./play
-import ./progress
+import ./progress { Bookmark }
 import ./rules/made { Made }
 import ./screens
-import ./venue { Venue }
+import ./venue { Origin, Venue }
 import ./verdicts
+
+pub type Showing = game(Origin) | maker(key: Text, Made)
+
+// The game stays as it was while the maker is in front of it.
+var is_maker_in_front = false
+
+// Whatever depends on what's open reads this.
+pub live showing: Showing = if @is_maker_in_front and library.get(editing.key) is some(forest) {
+  :maker(editing.key, forest)
+} else {
+  :game(play.here.origin)
+}
+
+// The key of the open forest, if it's one of My forests.
+pub fn Showing.key(self) -> Text? {
+  match self {
+    :maker(key, _) | :game(:mine(key, _)) => key
+    :game(_) => none
+  }
+}
+
+// An edit in the maker leaves the same forest open.
+pub fn Showing.is_same_as(self, other: Showing) -> Bool {
+  match (self, other) {
+    (:maker(key, _), :maker(other_key, _)) => key == other_key
+    else => self == other
+  }
+}
 
 pub fn enter(take chosen: Venue) {
   if chosen.origin is not :link(_) { arrival.forget_link() }
   play.open(chosen)
-  editing.close()
+  put_away_maker()
   screens.close()
 }
 
@@ -22,7 +50,7 @@ pub fn enter(take chosen: Venue) {
 pub fn choose(take chosen: Venue) {
   if chosen.origin != play.here.origin or play.attempt.is_won() { return enter(chosen) }
   play.remember()
-  editing.close()
+  put_away_maker()
   screens.close()
 }
 
@@ -34,11 +62,22 @@ pub fn play_made(key: Str) {
 
 pub fn open_maker(key: Str) {
   arrival.forget_link()
-  editing.open(key)
+  bring_up_maker(key)
   screens.close()
 }
 
 pub fn add_forest(take forest: Made) { open_maker(library.add(forest)) }
+
+fn bring_up_maker(key: Str) {
+  editing.begin(key, library.get(key)?.design else return)
+  @is_maker_in_front = true
+  progress.remember_made(Bookmark { key, is_in_maker: true })
+}
+
+fn put_away_maker() {
+  editing.end_stroke()
+  @is_maker_in_front = false
+}
 
 // Reading My forests and working out a par take a moment, so this gives way to anything that the
 // player does meanwhile.
@@ -53,21 +92,21 @@ task reopen_made_forest {
   if par is some(changes) {
     play.open(Venue.made(forest, changes, key: mark.key))
   } else {
-    editing.open(mark.key)
+    bring_up_maker(mark.key)
   }
 }
 
 // These may have been deleted in another tab.
 task leave_deleted_game {
-  run while play.here.origin is :mine(key, _) and library.get(key) is none and not editing.is_open
+  run while @showing is :game(:mine(key, _)) and library.get(key) is none
 
   play.open(Venue.given(progress.last_opened()))
   screens.show(:atlas)
 }
 
 task leave_deleted_design {
-  run while editing.is_open and editing.forest is none
+  run while @is_maker_in_front and library.get(editing.key) is none
 
-  editing.close()
+  put_away_maker()
   screens.show(:atlas)
 }

@@ -1,10 +1,8 @@
 // Sees that a press which closes a dialog or opens a forest counts once, even if it's repeated.
 // It listens ahead of every handler and watches what each press does, so no button has to tell it.
 import browser
-import ./maker/editing
+import ./navigation { Showing }
 import ./picture/space { Point, point }
-import ./play
-import ./venue { Origin }
 
 const longest_pause = 500ms
 const farthest_slip_pixels = 40.0
@@ -18,18 +16,10 @@ fn Source.is_like(self, other: Source) -> Bool {
   }
 }
 
-type OpenForest = in_maker(key: Text) | in_play(Origin)
-
-live open_forest: OpenForest = if editing.is_open {
-  :in_maker(editing.key)
-} else {
-  :in_play(play.here.origin)
-}
-
 // The forest and the dialogs are those that were open when it began.
 data Press {
   source: Source,
-  forest: OpenForest,
+  showing: Showing,
   dialogs: List<HTMLDialogElement>,
   is_down: Bool = true,
 }
@@ -77,7 +67,8 @@ fn click(event: browser.PointerEvent) {
 
 fn is_repeat(source: Source, is_held: Bool = false) -> Bool {
   if @latest is some(before)
-      and (before.forest != @open_forest or before.dialogs.any(dialog => not dialog.is_connected)) {
+      and (not before.showing.is_same_as(navigation.showing)
+        or before.dialogs.any(dialog => not dialog.is_connected)) {
     if before.source is :key(key) { @spent_keys.add(key) }
     if source.is_like(before.source) and (before.is_down or pause.running) { return true }
   }
@@ -86,7 +77,11 @@ fn is_repeat(source: Source, is_held: Bool = false) -> Bool {
 }
 
 fn count(take source: Source) {
-  @latest = Press { source, forest: @open_forest, dialogs: document.query_selector_all("dialog") }
+  @latest = Press {
+    source,
+    showing: navigation.showing,
+    dialogs: document.query_selector_all("dialog"),
+  }
 }
 
 fn let_go() {

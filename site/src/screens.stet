@@ -1,5 +1,5 @@
 // Which dialog is open over the game.
-import ./maker/editing
+import ./navigation
 import ./play
 
 pub type Screen = forest | atlas | help | victory
@@ -11,7 +11,7 @@ pub fn close() { @current = :forest }
 
 // The dialog waits until the dolphins have been seen to arrive and leap.
 task announce_victory {
-  run while play.attempt.is_won() and play.film.is_at_rest() and not editing.is_open
+  run while navigation.showing is :game(_) and play.attempt.is_won() and play.film.is_at_rest()
 
   await sleep(1100ms)
   if @current == :forest { @current = :victory }

@@ -2,6 +2,7 @@
 // canvas back blank, so each listens for that and paints itself again.
 import browser
 import ./maker/easel
+import ./navigation
 import ./picture/backdrop
 import ./picture/brush { Pen }
 import ./picture/frame { Frame }
@@ -39,9 +40,21 @@ pub view Layers() {
   }
 }
 
-live shown = easel.shown else play.film.frame()
-live scenery = easel.scenery else play.scenery
-live marks = if easel.shown is none { pointing.marks } else { easel.marks }
+pub live shown = match navigation.showing {
+  :game(_) => play.film.frame()
+  :maker(_, forest) => easel.frame_of(forest.design)
+}
+
+live scenery = match navigation.showing {
+  :game(_) => play.scenery
+  :maker(_, _) => easel.scenery_of(@shown)
+}
+
+live marks = match navigation.showing {
+  :game(_) => pointing.marks
+  :maker(_, forest) => easel.marks_on(forest.design)
+}
+
 live light = @scenery.light
 
 // All that a layer's look depends on. It's painted again whenever this changes.

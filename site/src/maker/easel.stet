@@ -7,13 +7,23 @@ import ../picture/space { Camera, Point, point }
 import ../picture/water { Waters, low_relief }
 import ../pointing
 import ../rules/design { Design }
+import ../stage
 import ../verdicts
 import ./editing
 
 // It's always in low relief, so that every tile can be reached, and none moves as cliffs come and
 // go.
-pub live shown: Frame? = editing.forest.map(forest => Frame.of(forest.design, low_relief))
-pub live scenery: Scenery? = @shown.map(start => Scenery(start, :morning, is_bare: true))
+pub fn frame_of(drawn: Design) -> Frame { Frame.of(drawn, low_relief) }
+
+pub fn scenery_of(start: Frame) -> Scenery { Scenery(start, :morning, is_bare: true) }
+
+pub fn marks_on(drawn: Design) -> Guides {
+  Guides {
+    cursor: editing.cursor,
+    shows_heights: pointing.shows_heights,
+    warnings: if faulty_tile(drawn) is some(tile) { [tile] } else { [] },
+  }
+}
 
 fn faulty_tile(drawn: Design) -> Int? {
   match verdicts.on(drawn) {
@@ -22,16 +32,6 @@ fn faulty_tile(drawn: Design) -> Int? {
     some(:stranded(:calf)) => drawn.chart().calf
     else => none
   }
-}
-
-pub live marks = Guides {
-  cursor: editing.cursor,
-  shows_heights: pointing.shows_heights,
-  warnings: if editing.forest is some(forest) and faulty_tile(forest.design) is some(tile) {
-    [tile]
-  } else {
-    []
-  },
 }
 
 // A drag finds its tiles in the picture as it was at the press. Otherwise, ground that rose under a
@@ -75,7 +75,7 @@ pub fn dab() {
 
 pub fn press(event: PointerEvent) {
   if event.button != 0 or @is_pinched { return }
-  waters = copy @shown?.waters else return
+  waters = copy stage.shown.waters
   seen = seen_at(waters, event)
   editing.begin_stroke()
   if guides.tile_seen_at(waters, seen) is some(tile) { editing.paint(tile) }
@@ -90,8 +90,8 @@ pub fn move(event: PointerEvent) {
     crossed = tiles_between(held.waters, held.last_seen, seen)
     held.last_seen = seen
     for tile in crossed { editing.paint(tile) }
-  } else if @shown is some(start)
-      and guides.tile_seen_at(start.waters, seen_at(start.waters, event)) is some(tile) {
+  } else if guides.tile_seen_at(stage.shown.waters, seen_at(stage.shown.waters, event))
+      is some(tile) {
     editing.move_to(tile)
   }
 }

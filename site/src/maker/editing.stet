@@ -1,14 +1,11 @@
 // The forest that's open in the maker, and everything that the player can do to it.
 import extra/undo
 import ../library
-import ../progress { Bookmark }
 import ../rules/design { Breach, Brush, Design, HighestLevel, StartingLevel }
 import ../rules/grid { Direction }
-import ../rules/made { Made }
 
 // The forest that was last opened. Its edits can still be undone after it has been played.
 pub var key = ""
-pub var is_open = false
 pub var brush = Brush.ground(:land(2))
 pub var cursor = 0
 
@@ -26,25 +23,17 @@ data Outset { design: Design, cursor: Int, breach: Breach? }
 var before_stroke: Outset? = none
 
 // The maker has no copy of its own. What it shows is what's saved, whichever tab saved it.
-pub live forest: Made? = if @is_open { library.get(@key) } else { none }
-pub live can_undo = @history.can_undo() and @forest?.design == @left
+live saved: Design? = library.get(@key)?.design
+pub live can_undo = @history.can_undo() and @saved == @left
 
-pub fn open(chosen: Str) {
-  drawn = library.get(chosen)?.design else return
+pub fn begin(chosen: Str, drawn: Design) {
   if chosen != @key {
     @history.clear()
     @cursor = drawn.chart().mother
   }
 
   @key = chosen
-  @is_open = true
   @breach = none
-  progress.remember_made(Bookmark { key: chosen, is_in_maker: true })
-}
-
-pub fn close() {
-  end_stroke()
-  @is_open = false
 }
 
 pub fn choose(chosen: Brush) {
@@ -55,7 +44,7 @@ pub fn choose(chosen: Brush) {
 pub fn move_to(tile: Int) { @cursor = tile }
 
 pub fn step(direction: Direction) {
-  grid = (@forest else return).design.extent.grid()
+  grid = (@saved else return).extent.grid()
   @cursor = grid.step(@cursor, direction) else @cursor
   @breach = none
 }
@@ -121,7 +110,7 @@ pub fn step_back() {
 // If another tab has edited the forest, this one's Undo would erase that, so its steps are
 // forgotten.
 fn newest() -> Design? {
-  drawn = copy (try @forest).design
+  drawn = copy try @saved
   if drawn != @left {
     @history.clear()
     @before_stroke = none

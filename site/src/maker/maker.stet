@@ -12,12 +12,12 @@ import ./easel
 import ./editing
 import ./palette { Palette }
 
-pub view Maker(forest: Made) {
+pub view Maker(id: Str, forest: Made) {
   live par = verdicts.par_of(forest.design)
 
   <header class="heading">
     <p class="place">"The maker"</p>
-    <div class="title"><h2>{forest.name}</h2><Rename id={editing.key} name={forest.name}/></div>
+    <div class="title"><h2>{forest.name}</h2><Rename id={id} name={forest.name}/></div>
     <p id="judgment" class.fit={@par is not none} role="status">
       <Judgment drawn={forest.design}/>
     </p>
@@ -58,8 +58,8 @@ pub view Maker(forest: Made) {
       <button disabled={not editing.can_undo} on.click={editing.step_back()}>
         <Icon name={icons.undo_2}/>"Undo"
       </button>
-      <Advise id={editing.key} advice={forest.advice}/>
-      <button disabled={@par is none} on.click={navigation.play_made(editing.key)}>
+      <Advise id={id} advice={forest.advice}/>
+      <button disabled={@par is none} on.click={navigation.play_made(id)}>
         <Icon name={icons.play}/>"Play"
       </button>
       <Share forest={forest}/>
