@@ -79,8 +79,13 @@ test "a forest that's deleted in one tab is closed in the other" {
   first.click("Keep")
   open_list(second)
   second.click("Delete Bank")
-  second.click("Delete")
-  wait(200ms)
+  always(
+    () => heading(first) != "",
+    () => {
+      second.click("Delete")
+      wait(200ms)
+    },
+  )
   expect heading(first) == "Over the Bank" and listed(first).is_empty()
 }
 

@@ -23,7 +23,7 @@ pub view Heading() {
         :link(_) => "A shared forest"
       }
     </p>
-    <h2>{play.name}</h2>
+    <h2>{play.caption?.name else ""}</h2>
     match play.here.origin {
       :given(_) => {}
       :mine(key, drawn) => {
@@ -34,7 +34,7 @@ pub view Heading() {
       }
       :link(_) => <div class="offers"><Keep/></div>
     }
-    <p class="advice">{play.advice}</p>
+    <p class="advice">{play.caption?.advice else ""}</p>
     if pointing.pointed is some(tile) {
       <p class="survey">{words.survey(play.attempt.water, tile)}</p>
     }

@@ -8,10 +8,9 @@ import ./progress { Bookmark }
 import ./puzzles/all { puzzles }
 import ./rules/game { Game, Refusal, Tide }
 import ./rules/grid { Direction }
-import ./rules/made { Made }
 import ./rules/solver { Hint }
 import ./sound
-import ./venue { Venue }
+import ./venue { Caption, Venue }
 import ./words
 
 // What the page has to say about the last thing that the player tried.
@@ -35,14 +34,12 @@ var history = undo.History<Game>.new()
 // The picture always comes to rest on the game that's being played.
 tested claim @film.ending() == @attempt
 
-// The name and the advice of one of My forests can change while an attempt is under way.
-live saved: Made? = if @here.origin is :mine(key, _) { library.get(key) } else { none }
-pub live name: Text = @saved?.name else @here.name
-
-pub live advice: Text = if @saved is some(forest) {
-  forest.advice else words.usual_advice
-} else {
-  @here.advice
+// One of My forests has the name and advice that are saved now. It has none for the instant between
+// being deleted and being left.
+pub live caption: Caption? = match @here.origin {
+  :given(index) => Caption.given(index)
+  :mine(key, _) => library.get(key).map(forest => Caption.made(forest))
+  :link(shared) => Caption.made(shared)
 }
 
 pub live best: Int? = match @here.origin {
@@ -75,7 +72,7 @@ pub fn open(take chosen: Venue) {
 
 pub fn remember() {
   match @here.origin {
-    :given(_) => progress.remember_opened(@here.name)
+    :given(index) => progress.remember_opened(puzzles[index])
     :mine(key, _) => progress.remember_made(Bookmark { key })
     :link(_) => {}
   }
@@ -138,7 +135,7 @@ fn record_win(won: Game) {
   proved require won.is_won()
 
   match @here.origin {
-    :given(_) => progress.record_win(@here.name, won)
+    :given(index) => progress.record_win(puzzles[index], won)
     :mine(key, drawn) => library.record_win(key, drawn, won.changes)
     :link(shared) => {
       @unkept_best = min(won.changes, @unkept_best else won.changes)

@@ -24,18 +24,18 @@ pub fn stars_in(forest: Puzzle) -> Int {
   best_in(forest).map(best => scores.stars(best, forest.par)) else 0
 }
 
-pub fn record_win(name: Str, attempt: Game) {
+pub fn record_win(forest: Puzzle, attempt: Game) {
   proved require attempt.is_won()
 
-  @saved_scores.change(it => it.record(name, attempt.changes))
+  @saved_scores.change(it => it.record(forest.name, attempt.changes))
 }
 
 pub fn last_opened() -> Int {
   puzzles.find_where(forest => forest.name == @saved_forest.value) else 0
 }
 
-pub fn remember_opened(name: Str) {
-  @saved_forest.set(name)
+pub fn remember_opened(forest: Puzzle) {
+  @saved_forest.set(forest.name)
   if @bookmark is not none { @saved_bookmark.set(none) }
 }
 
