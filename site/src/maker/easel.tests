@@ -1,8 +1,8 @@
 import random
-import test_tabs { BrowserTab, css }
+import test_tabs { BrowserTab, css, wait }
 import ../helpers {
-  any_height, canvas, judgment, low_pixel_of, message, open_copy, outwait_repeats, shared_link,
-  small_forest,
+  any_height, canvas, judgment, low_pixel_of, message, open_copy, open_game, outwait_repeats, paint,
+  shared_link, small_forest, wait_for_verdict,
 }
 
 with test_tabs
@@ -98,4 +98,42 @@ test "any touch of several fingers leaves the forest and its Undo alone, and one
   }
 
   expect tab.is_disabled("Undo")
+}
+
+test "during a pinch the keys don't paint, but they still move and set the levels" {
+  set_time_limit(120s)
+  tab = open_copy("Over the Bank", is_on_phone: true)
+  outwait_repeats()
+  pixel = low_pixel_of(tab, 2, 2, any_height, grid: small_forest)
+  for finger in [1, 2] { tab.finger_down(canvas, pixel.x, pixel.y, finger: finger) }
+  for key in ["left", "space", "enter"] { tab.press_in(canvas, key) }
+  expect message(tab) == "Column 2, row 8. The main channel." and tab.is_disabled("Undo")
+  tab.press_in("Highest level 2", "enter")
+  expect judgment(tab) == "The calf would start stranded."
+  tab.press("z")
+  tab.press_in(canvas, "space")
+  expect judgment(tab) == "Par 2" and tab.is_disabled("Undo")
+
+  for finger in [1, 2] { tab.finger_up(finger: finger) }
+  tab.press_in(canvas, "space")
+  expect message(tab) == "Column 2, row 8. Dry ground of height 2."
+}
+
+test "a stroke ends if another tab edits the forest, and a pinch then erases nothing" {
+  set_time_limit(120s)
+  tab = open_copy("The Dam", is_on_phone: true)
+  outwait_repeats()
+  tab.click("Tree")
+  (from, to) = (low_pixel_of(tab, 2, 2, any_height), low_pixel_of(tab, 4, 2, any_height))
+  tab.finger_down(canvas, from.x, from.y)
+  wait(200ms)
+  other = open_game()
+  wait_for_verdict()
+  paint(other, "Tree", 3, 1)
+  both_edits = shared_link(other)
+
+  if each(false, true) { tab.finger_move(canvas, to.x, to.y) }
+  tab.finger_down(canvas, to.x, to.y, finger: 2)
+  for finger in [1, 2] { tab.finger_up(finger: finger) }
+  expect shared_link(tab) == both_edits and tab.is_disabled("Undo")
 }
