@@ -1,5 +1,8 @@
 import test_tabs { css, wait }
-import ./helpers { canvas, changes, choose_forest, click_at, heading, level, link_to, low_pixel_of, message, open_game, open_link, press_all, wait_for_verdict, water_at }
+import ./helpers {
+  canvas, changes, choose_forest, click_at, heading, level, link_to, low_pixel_of, message,
+  open_game, open_link, press_all, wait_for_verdict, water_at,
+}
 import ./rules/helpers as forests
 
 with test_tabs

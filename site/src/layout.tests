@@ -1,6 +1,10 @@
 // How the page fits windows of different sizes. site/style.css says which layout each one gets.
 import test_tabs { BoundingBox, BrowserTab, css, wait }
-import ./helpers { advice_box, canvas, give_advice, give_name, judgment, link_to, make_copy, open_copy, open_forest, open_game, open_link, outwait_repeats, paint, pixel_of, press_all, shown_advice, small_forest, wait_for_verdict, water_at, win_by_keys, win_first_forest }
+import ./helpers {
+  advice_box, canvas, give_advice, give_name, judgment, link_to, make_copy, open_copy, open_forest,
+  open_game, open_link, outwait_repeats, paint, pixel_of, press_all, shown_advice, small_forest,
+  wait_for_verdict, water_at, win_by_keys, win_first_forest,
+}
 import ./rules/helpers as forests
 
 with test_tabs

@@ -1,5 +1,8 @@
 import test_tabs { BrowserTab, css, wait }
-import ./helpers { changes, choose_forest, give_name, heading, link_to, listed, open_game, open_link, open_list, press_all, wait_for_verdict, win_first_forest }
+import ./helpers {
+  changes, choose_forest, give_name, heading, link_to, listed, open_game, open_link, open_list,
+  press_all, wait_for_verdict, win_first_forest,
+}
 import ./rules/helpers as forests
 
 with test_tabs

@@ -1,5 +1,8 @@
 import test_tabs { BrowserTab, css, wait }
-import ./helpers { changes, choose_forest, heading, link_to, make_copy, open_copy, open_game, open_list, outwait_repeats, paint, small_forest, wait_for_verdict }
+import ./helpers {
+  changes, choose_forest, heading, link_to, make_copy, open_copy, open_game, open_list,
+  outwait_repeats, paint, small_forest, wait_for_verdict,
+}
 import ./rules/helpers as forests
 
 with test_tabs

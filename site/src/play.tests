@@ -1,5 +1,7 @@
 import test_tabs { css }
-import ./helpers { changes, from_first_calf, hold, level, message, open_forest, open_game, press_all, to_first_calf }
+import ./helpers {
+  changes, from_first_calf, hold, level, message, open_forest, open_game, press_all, to_first_calf,
+}
 
 with test_tabs
 

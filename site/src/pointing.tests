@@ -1,5 +1,8 @@
 import test_tabs { BrowserTab, css }
-import ./helpers { canvas, click_at, large_forest, link_to, low_pixel_of, message, open_forest, open_game, open_link, pixel_of, press_all, small_forest, water_at }
+import ./helpers {
+  canvas, click_at, large_forest, link_to, low_pixel_of, message, open_forest, open_game, open_link,
+  pixel_of, press_all, small_forest, water_at,
+}
 import ./puzzles/all { puzzles }
 import ./rules/helpers as forests
 

@@ -1,5 +1,9 @@
 import test_tabs { BrowserTab, css, wait }
-import ./helpers { advice_box, canvas, click_at, heading, judgment, listed, low_pixel_of, message, open_copy, open_game, outwait_repeats, shared_link, small_forest, wait_for_verdict, wait_for_victory, win_by_keys, win_first_forest }
+import ./helpers {
+  advice_box, canvas, click_at, heading, judgment, listed, low_pixel_of, message, open_copy,
+  open_game, outwait_repeats, shared_link, small_forest, wait_for_verdict, wait_for_victory,
+  win_by_keys, win_first_forest,
+}
 
 with test_tabs
 

@@ -1,5 +1,8 @@
 import test_tabs { BrowserTab, css, wait }
-import ./helpers { advice_box, give_advice, give_name, heading, judgment, link_to, listed, open_copy, open_game, open_link, paint, shared_link, shown_advice, small_forest, wait_for_verdict }
+import ./helpers {
+  advice_box, give_advice, give_name, heading, judgment, link_to, listed, open_copy, open_game,
+  open_link, paint, shared_link, shown_advice, small_forest, wait_for_verdict,
+}
 import ./rules/helpers as forests
 import ./words
 

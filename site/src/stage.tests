@@ -1,6 +1,9 @@
 // These read the canvases back, and compare them with what the charts say by hand.
 import test_tabs { BrowserTab, TestColor, css, wait }
-import ./helpers { canvas, large_forest, link_to, low_pixel_of, open_forest, open_game, open_link, paint, pixel_of, press_all, small_forest, water_at }
+import ./helpers {
+  canvas, large_forest, link_to, low_pixel_of, open_forest, open_game, open_link, paint, pixel_of,
+  press_all, small_forest, water_at,
+}
 import ./puzzles/all { puzzles }
 import ./rules/helpers as forests
 

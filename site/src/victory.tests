@@ -1,5 +1,8 @@
 import test_tabs { BrowserTab, css, wait }
-import ./helpers { changes, choose_forest, level, message, open_game, outwait_repeats, press_all, wait_for_verdict, wait_for_victory, win_by_keys, win_first_forest }
+import ./helpers {
+  changes, choose_forest, level, message, open_game, outwait_repeats, press_all, wait_for_verdict,
+  wait_for_victory, win_by_keys, win_first_forest,
+}
 import ./rules/game { Game }
 import ./rules/grid { Direction }
 import ./rules/solver

@@ -1,5 +1,8 @@
 import test_tabs { BrowserTab, css, wait }
-import ../helpers { advice_box, changes, choose_forest, give_advice, heading, judgment, listed, open_copy, open_game, open_list, paint, press_all, shown_advice, wait_for_verdict, win_first_forest }
+import ../helpers {
+  advice_box, changes, choose_forest, give_advice, heading, judgment, listed, open_copy, open_game,
+  open_list, paint, press_all, shown_advice, wait_for_verdict, win_first_forest,
+}
 
 with test_tabs
 

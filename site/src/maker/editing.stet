@@ -14,17 +14,22 @@ pub var breach: Breach? = none
 
 var history = undo.History<Design>.new()
 
-// The design as this tab last left it.
-var left: Design? = none
+// The design that the steps of Undo lead back from. It's the one that's saved, unless another tab
+// has edited the forest, or a different forest has been opened, since this tab's last edit.
+var own_design: Design? = none
 
-// How things stood when the stroke that's under way began.
+// A stroke is all that one press or one drag paints, and Undo takes it back whole. During a pinch,
+// strokes are barred.
+type Stroke = idle | under_way(Outset) | barred
+
+// How things stood when a stroke began.
 data Outset { design: Design, cursor: Int, breach: Breach? }
 
-var before_stroke: Outset? = none
+var stroke = Stroke.idle
 
-// The maker has no copy of its own. What it shows is what's saved, whichever tab saved it.
+// The maker edits no copy of its own. It shows and changes what's saved, whichever tab saved it.
 live saved: Design? = library.get(@key)?.design
-pub live can_undo = @history.can_undo() and @saved == @left
+pub live can_undo = @history.can_undo() and @saved == @own_design
 
 pub fn begin(chosen: Str, drawn: Design) {
   if chosen != @key {
@@ -41,7 +46,10 @@ pub fn choose(chosen: Brush) {
   @breach = none
 }
 
-pub fn move_to(tile: Int) { @cursor = tile }
+// The cursor follows a pointer that isn't painting.
+pub fn hover(tile: Int) {
+  if @stroke is :idle { @cursor = tile }
+}
 
 pub fn step(direction: Direction) {
   grid = (@saved else return).extent.grid()
@@ -51,25 +59,30 @@ pub fn step(direction: Direction) {
 
 // Paints the tile at the cursor.
 pub fn dab() {
-  begin_stroke()
+  if not begin_stroke() { return }
   paint(copy @cursor)
   end_stroke()
 }
 
-// A stroke is all that one press or one drag paints, and Undo takes it back whole.
-pub fn begin_stroke() {
+// Returns false if strokes are barred.
+pub fn begin_stroke() -> Bool {
+  if @stroke is :barred { return false }
   end_stroke()
-  @before_stroke = newest().map(design => Outset { design, cursor: @cursor, breach: @breach })
+  yield_to_other_tabs()
+  design = copy @saved else return false
+  @stroke = :under_way(Outset { design, cursor: @cursor, breach: @breach })
   @breach = none
+  true
 }
 
+// This does nothing unless a stroke is under way.
 pub fn paint(tile: Int) {
-  drawn = newest() else return
-  before = copy @before_stroke?.design else return
+  yield_to_other_tabs()
+  :under_way(outset) = copy @stroke else return
   @cursor = tile
 
   // A dolphin that's dragged leaves the trees and logs on her way as they were.
-  var changed = if @brush.is_dolphin() { before } else { drawn }
+  var changed = if @brush.is_dolphin() { outset.design } else { copy @saved else return }
   changed.paint(tile, @brush) catch reason {
     @breach = reason
     return
@@ -79,49 +92,54 @@ pub fn paint(tile: Int) {
 }
 
 pub fn end_stroke() {
-  before = @before_stroke.take()?.design else return
-  if before != @left { @history.record(before) }
+  :under_way(outset) = copy @stroke else return
+  @stroke = :idle
+  if outset.design != @own_design { @history.record(outset.design) }
 }
 
-// It's then as if the stroke had never begun, unless another tab has edited the forest since.
-pub fn cancel_stroke() {
-  if newest() is none { return }
-  before = @before_stroke.take() else return
-  @cursor = before.cursor
-  @breach = before.breach
-  save(before.design)
+// If a stroke is under way, it's then as if that had never begun.
+pub fn bar_strokes() {
+  yield_to_other_tabs()
+  :under_way(outset) = replace(edit @stroke, :barred) else return
+  @cursor = outset.cursor
+  @breach = outset.breach
+  save(outset.design)
+}
+
+pub fn allow_strokes() {
+  if @stroke is :barred { @stroke = :idle }
 }
 
 pub fn set_levels(highest_level: HighestLevel, level: StartingLevel) {
-  begin_stroke()
-  var changed = newest() else return
-  changed.set_levels(highest_level, level) catch reason { @breach = reason }
-  save(changed)
   end_stroke()
+  yield_to_other_tabs()
+  before = copy @saved else return
+  var changed = copy before
+  @breach = none
+  changed.set_levels(highest_level, level) catch reason { @breach = reason }
+  if changed != before { @history.record(before) }
+  save(changed)
 }
 
 pub fn step_back() {
   end_stroke()
-  var drawn = newest() else return
+  yield_to_other_tabs()
+  var design = copy @saved else return
   @breach = none
-  if @history.undo(edit drawn) { save(drawn) }
+  if @history.undo(edit design) { save(design) }
 }
 
-// If another tab has edited the forest, this one's Undo would erase that, so its steps are
-// forgotten.
-fn newest() -> Design? {
-  drawn = copy try @saved
-  if drawn != @left {
-    @history.clear()
-    @before_stroke = none
-    @left = drawn
-  }
-
-  drawn
+// If another tab has edited the forest, going back would erase that. So this tab forgets its steps
+// of Undo, and drops any stroke that's under way.
+fn yield_to_other_tabs() {
+  if @saved == @own_design { return }
+  @history.clear()
+  if @stroke is :under_way(_) { @stroke = :idle }
+  @own_design = @saved
 }
 
 fn save(take changed: Design) {
-  if changed == @left { return }
+  if changed == @own_design { return }
   library.redraw(@key, changed)
-  @left = changed
+  @own_design = changed
 }

@@ -5,7 +5,6 @@ import ../pointing
 import ../rules/grid { Direction }
 import ../screens { Screen }
 import ../sound
-import ./easel
 import ./editing
 import ./palette { Shelf }
 
@@ -48,7 +47,7 @@ pub fn press(key: KeyEvent) {
   if chosen is :move(_) | :next_brush(_) { Window.focus("forest") }
   match chosen {
     :move(direction) => editing.step(direction)
-    :paint => easel.dab()
+    :paint => editing.dab()
     :next_brush(shelf) => editing.choose(shelf.after(editing.brush))
     :step_back => editing.step_back()
     :play => navigation.play_made(editing.key)

@@ -8,9 +8,10 @@ import ../stage { Layers }
 import ../verdicts { Judgment }
 import ../words
 import ./advising { Advise }
-import ./easel
+import ./dragging
 import ./editing
 import ./palette { Palette }
+import ./pinching
 
 pub view Maker(id: Str, forest: Made) {
   live par = verdicts.par_of(forest.design)
@@ -28,13 +29,13 @@ pub view Maker(id: Str, forest: Made) {
     aria-label="The forest. The arrow keys move, and Space paints: {words.brush(editing.brush)}."
     tabindex="0"
     autofocus
-    on.mount={easel.watch_fingers()}
-    on.keydown.space.prevent={easel.dab()}
-    on.keydown.enter.prevent={easel.dab()}
-    on.pointerdown={easel.press(event)}
-    on.pointermove={easel.move(event)}
-    on.pointerup={easel.lift(event)}
-    on.pointercancel={easel.lift(event)}
+    on.mount={pinching.listen()}
+    on.keydown.space.prevent={editing.dab()}
+    on.keydown.enter.prevent={editing.dab()}
+    on.pointerdown={dragging.press(event)}
+    on.pointermove={dragging.move(event)}
+    on.pointerup={dragging.lift(event)}
+    on.pointercancel={dragging.lift(event)}
   >
     <Layers/>
   </div>

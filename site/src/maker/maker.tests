@@ -1,5 +1,8 @@
 import test_tabs { BrowserTab, TestColor, css, wait }
-import ../helpers { advice_box, any_height, canvas, give_name, heading, judgment, link_to, listed, low_pixel_of, message, open_copy, open_game, open_list, paint, small_forest, wait_for_verdict, win_first_forest }
+import ../helpers {
+  advice_box, any_height, canvas, give_name, heading, judgment, link_to, listed, low_pixel_of,
+  message, open_copy, open_game, open_list, paint, small_forest, wait_for_verdict, win_first_forest,
+}
 import ../picture/space { point }
 import ../rules/helpers as forests
 
