@@ -4,7 +4,6 @@ import ./arrival { Arrival }
 import ./atlas { Atlas }
 import ./commands
 import ./help { Help }
-import ./maker/keys
 import ./maker/maker { Maker }
 import ./navigation
 import ./panel
@@ -19,9 +18,7 @@ view Page() {
     class="game dark"
     class.making={navigation.showing is :maker(_, _)}
     on.mount={repeats.listen()}
-    on.keydown={
-      if navigation.showing is :maker(_, _) { keys.press(event) } else { commands.press(event) }
-    }
+    on.keydown={commands.press(event)}
   >
     <stage.Backdrop/>
     if navigation.showing is :maker(key, forest) {

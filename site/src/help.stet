@@ -2,9 +2,7 @@
 import icons { Icon }
 import widgets/dialog { Dialog }
 import widgets/shortcuts
-import ./commands { commands }
-import ./maker/keys
-import ./navigation
+import ./commands
 import ./rules/scores { near_miss }
 import ./screens
 
@@ -42,11 +40,7 @@ pub view Help() {
           "Under Forests you can start one, or copy any other. It's saved as you paint it. Once it has a par, you can play it and share it by a link."
         </Rule>
       </ul>
-      if navigation.showing is :maker(_, _) {
-        <shortcuts.Sheet commands={keys.commands}/>
-      } else {
-        <shortcuts.Sheet commands={commands}/>
-      }
+      <shortcuts.Sheet commands={commands.listed}/>
     </div>
   </Dialog>
 }

@@ -1,5 +1,5 @@
 import test_tabs { BrowserTab, css }
-import ../helpers {
+import ./helpers {
   advice_box, canvas, changes, heading, hold, judgment, make_copy, message, open_copy, open_game,
   paint, press_all, shown_advice, small_forest,
 }
