@@ -1,7 +1,7 @@
 // The button and the dialog that rename a made forest.
 import icons
 import unicode
-import widgets/dialog { Dialog }
+import ./form { FormDialog }
 import ./library
 import ./rules/made { Name, longest_name }
 import ./tools { IconButton }
@@ -22,11 +22,11 @@ pub view Rename(id: Str, name: Str) {
 
 view NameDialog(id: Str, name: Str, on.close) {
   var typed: Text = name
-  var is_refused = false
+  var refusal: Text? = none
 
   fn save() {
     accepted = Name.of(unicode.trim(@typed)) else {
-      @is_refused = true
+      @refusal = "A name has 1 to {longest_name} characters."
       return
     }
 
@@ -34,17 +34,7 @@ view NameDialog(id: Str, name: Str, on.close) {
     on.close()
   }
 
-  <Dialog class="brief" aria-label="Rename the forest" on.close={on.close()}>
-    <h2>"Rename the forest"</h2>
-    <form on.submit={save()}>
-      <label>"Name" <input autofocus autocomplete="off" value={edit @typed}/></label>
-      if @is_refused {
-        <p class="trouble" role="alert">"A name has 1 to {longest_name} characters."</p>
-      }
-      <footer>
-        <button type="button" on.click={on.close()}>"Cancel"</button>
-        <button class="primary">"Save"</button>
-      </footer>
-    </form>
-  </Dialog>
+  <FormDialog title="Rename the forest" refusal={@refusal} on.save={save()} on.close={on.close()}>
+    <label>"Name" <input autofocus autocomplete="off" value={edit @typed}/></label>
+  </FormDialog>
 }

@@ -1,6 +1,6 @@
 // The button and the dialog that write, change or clear a made forest's advice.
 import icons { Icon }
-import widgets/dialog { Dialog }
+import ../form { FormDialog }
 import ../library
 import ../rules/made { Advice, longest_advice }
 import ../words
@@ -16,11 +16,11 @@ pub view Advise(id: Str, advice: Advice?) {
 
 view AdviceDialog(id: Str, advice: Advice?, on.close) {
   var typed: Text = advice else ""
-  var refused_length: Int? = none
+  var refusal: Text? = none
 
   fn save() {
-    accepted = made.advice_from(@typed) catch refusal {
-      @refused_length = refusal.characters
+    accepted = made.advice_from(@typed) catch too_long {
+      @refusal = "Advice has at most {longest_advice} characters. That was {too_long.characters}."
       return
     }
 
@@ -28,27 +28,15 @@ view AdviceDialog(id: Str, advice: Advice?, on.close) {
     on.close()
   }
 
-  <Dialog class="brief" aria-label="The forest's advice" on.close={on.close()}>
-    <h2>"The forest's advice"</h2>
-    <form on.submit={save()}>
-      <label>
-        "Shown under the name"
-        <textarea
-          autofocus
-          placeholder={words.usual_advice}
-          value={edit @typed}
-          on.keydown.enter.prevent={save()}
-        ></textarea>
-      </label>
-      if @refused_length is some(length) {
-        <p class="trouble" role="alert">
-          "Advice has at most {longest_advice} characters. That was {length}."
-        </p>
-      }
-      <footer>
-        <button type="button" on.click={on.close()}>"Cancel"</button>
-        <button class="primary">"Save"</button>
-      </footer>
-    </form>
-  </Dialog>
+  <FormDialog title="The forest's advice" refusal={@refusal} on.save={save()} on.close={on.close()}>
+    <label>
+      "Shown under the name"
+      <textarea
+        autofocus
+        placeholder={words.usual_advice}
+        value={edit @typed}
+        on.keydown.enter.prevent={save()}
+      ></textarea>
+    </label>
+  </FormDialog>
 }
