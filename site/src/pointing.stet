@@ -1,7 +1,7 @@
 // What the pointer is on or the keyboard is looking at, and the guides that follow from that.
 import storage
 import ./picture/guides { Guides }
-import ./picture/space { Camera, Point, point }
+import ./picture/space { Point, seen_at }
 import ./picture/water { Waters }
 import ./play
 import ./rules/forecast { Forecast }
@@ -49,10 +49,7 @@ pub live marks = Guides {
   warnings: @outlook.stranded.map(who => play.attempt.tile_of(who)),
 }
 
-pub fn point_at(event: PointerEvent) {
-  camera = Camera.fitting(play.attempt.water.forest.grid, point(event.width, event.height))
-  @pointer = camera.from_canvas(point(event.x, event.y))
-}
+pub fn point_at(event: PointerEvent) { @pointer = seen_at(play.attempt.water.forest.grid, event) }
 
 pub fn toggle_heights() { @heights_setting.set(not @shows_heights) }
 pub fn weigh(tide: Tide?) { @weighed = tide }

@@ -3,6 +3,7 @@ import ./helpers {
   canvas, click_at, large_forest, link_to, low_pixel_of, message, open_forest, open_game, open_link,
   pixel_of, press_all, small_forest, water_at,
 }
+import ./picture/space { point }
 import ./puzzles/all { puzzles }
 import ./rules/helpers as forests
 

@@ -55,6 +55,7 @@ live marks = match navigation.showing {
   :maker(_, forest) => easel.marks_on(forest.design)
 }
 
+pub live shown_grid = @shown.waters.after.forest.grid
 live light = @scenery.light
 
 // All that a layer's look depends on. It's painted again whenever this changes.
@@ -89,7 +90,7 @@ fn keep_painted(canvas: HTMLCanvasElement, layer: Layer) {
 }
 
 fn paint_layer(canvas: HTMLCanvasElement, pen: Pen, layer: Layer, now: F64) {
-  aim(canvas, pen, @shown.waters.after.forest.grid)
+  aim(canvas, pen, @shown_grid)
   scene.draw(pen, layer, @scenery, @shown, @marks, ambient_time(now))
 }
 

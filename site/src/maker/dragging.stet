@@ -1,6 +1,6 @@
 // Painting with a pointer or a finger.
 import ../picture/guides
-import ../picture/space { Camera, Point, point }
+import ../picture/space { Point, seen_at }
 import ../picture/water { Waters }
 import ../stage
 import ./editing
@@ -13,22 +13,20 @@ var drag: Drag? = none
 
 pub fn press(event: PointerEvent) {
   if event.button != 0 or not editing.begin_stroke() { return }
-  waters = copy stage.shown.waters
-  seen = seen_at(waters, event)
+  (waters, seen) = (copy stage.shown.waters, seen_at(stage.shown_grid, event))
   if guides.tile_seen_at(waters, seen) is some(tile) { editing.paint(tile) }
   @drag = Drag { pointer: event.id, waters, last_seen: seen }
 }
 
 pub fn move(event: PointerEvent) {
+  seen = seen_at(stage.shown_grid, event)
   if edit @drag is some(held) {
     if held.pointer != event.id { return }
-    seen = seen_at(held.waters, event)
     crossed = tiles_between(held.waters, held.last_seen, seen)
     held.last_seen = seen
     for tile in crossed { editing.paint(tile) }
-  } else {
-    waters = stage.shown.waters
-    if guides.tile_seen_at(waters, seen_at(waters, event)) is some(tile) { editing.hover(tile) }
+  } else if guides.tile_seen_at(stage.shown.waters, seen) is some(tile) {
+    editing.hover(tile)
   }
 }
 
@@ -39,11 +37,6 @@ pub fn lift(event: PointerEvent) {
 }
 
 pub fn abandon() { @drag = none }
-
-fn seen_at(waters: Waters, event: PointerEvent) -> Point {
-  camera = Camera.fitting(waters.after.forest.grid, point(event.width, event.height))
-  camera.from_canvas(point(event.x, event.y))
-}
 
 // A quick drag may cross several tiles between two events. This leaves out the one that it was on.
 fn tiles_between(waters: Waters, from: Point, to: Point) -> List<Int> {

@@ -63,6 +63,11 @@ pub fn Camera.fitting(grid: Grid, canvas: Point) -> Camera {
 pub fn Camera.to_canvas(self, seen: Point) -> Point { @origin + seen * @scale }
 pub fn Camera.from_canvas(self, pixel: Point) -> Point { (pixel - @origin) / @scale }
 
+// Where in the picture a pointer is, on an element that the whole forest is fitted into.
+pub fn seen_at(grid: Grid, event: PointerEvent) -> Point {
+  Camera.fitting(grid, point(event.width, event.height)).from_canvas(point(event.x, event.y))
+}
+
 // A number from 0 to 1 that looks random, and is always the same for the same arguments. It keeps
 // each leaf and pebble in its place from one frame to the next.
 pub fn scatter(seed: Int, index: Int) -> F64 {
