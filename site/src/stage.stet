@@ -1,5 +1,4 @@
-// The canvases, and the loops that paint them. When the browser's graphics restart, it gives each
-// canvas back blank, so each listens for that and paints itself again.
+// The canvases, and the loops that paint them.
 import browser
 import ./maker/easel
 import ./navigation
@@ -36,7 +35,7 @@ pub view Stage() {
 // These show the maker's forest while that's open, and otherwise the game.
 pub view Layers() {
   for layer in Layer.all {
-    <canvas class="layer-{layer.name}" on.mount={await keep_painted(element, layer)}></canvas>
+    <canvas class="layer-{layer.name}" on.mount={await keep_layer_painted(element, layer)}></canvas>
   }
 }
 
@@ -68,9 +67,8 @@ data Subject {
   frame: F64?,
 }
 
-fn keep_painted(canvas: HTMLCanvasElement, layer: Layer) {
-  pen = canvas.get_context("2d") else return
-  canvas.on_contextrestored(event => paint_layer(canvas, pen, layer, event.time_stamp))
+fn keep_layer_painted(canvas: HTMLCanvasElement, layer: Layer) {
+  pen = pen_for(canvas, :layer(layer)) else return
   var painted: Subject? = none
   loop {
     now = await Window.next_frame()
@@ -84,19 +82,9 @@ fn keep_painted(canvas: HTMLCanvasElement, layer: Layer) {
     }
 
     if subject == painted { continue }
-    paint_layer(canvas, pen, layer, now)
+    render(canvas, pen, :layer(layer), now: now)
     painted = subject
   }
-}
-
-fn paint_layer(canvas: HTMLCanvasElement, pen: Pen, layer: Layer, now: F64) {
-  aim(canvas, pen, @shown_grid)
-  scene.draw(pen, layer, @scenery, @shown, @marks, ambient_time(now))
-}
-
-// Stopping this clock stills the ripples and the wildlife, and leaves the moves to play as usual.
-fn ambient_time(now: F64) -> F64 {
-  if Window.matches_media("(prefers-reduced-motion: reduce)") { 0.0 } else { now / 1000.0 }
 }
 
 pub view Backdrop() {
@@ -109,17 +97,11 @@ pub view Backdrop() {
 }
 
 fn keep_backdrop_painted(canvas: HTMLCanvasElement) {
-  pen = canvas.get_context("2d") else return
-  canvas.on_contextrestored(_ => paint_backdrop(canvas, pen))
+  pen = pen_for(canvas, :backdrop) else return
   loop {
-    paint_backdrop(canvas, pen)
+    render(canvas, pen, :backdrop)
     await Window.wait_for(["resize"])
   }
-}
-
-fn paint_backdrop(canvas: HTMLCanvasElement, pen: Pen) {
-  wipe(canvas, pen)
-  backdrop.draw(pen, size_of(canvas), @light)
 }
 
 pub view Thumbnail(drawn: Design, light: Hour = :morning) {
@@ -132,15 +114,44 @@ pub view Thumbnail(drawn: Design, light: Hour = :morning) {
 
 // The canvas has no size until its dialog has opened, which takes a frame.
 fn paint_thumbnail(canvas: HTMLCanvasElement, drawn: Design, light: Hour) {
-  pen = canvas.get_context("2d") else return
   start = Frame.of(drawn, water.relief_of(Frozen.of(drawn.chart().forest)))
   _ = await Window.next_frame()
-  setting = Scenery(start, light)
-  loop {
-    aim(canvas, pen, start.waters.after.forest.grid)
-    for layer in Layer.all { scene.draw(pen, layer, setting, start, Guides {}, 0.0) }
-    _ = await canvas.next_contextrestored()
+  picture = Picture.thumbnail(start, Scenery(start, light))
+  render(canvas, pen_for(canvas, picture) else return, picture)
+}
+
+// What a canvas shows.
+type Picture = layer(Layer) | backdrop | thumbnail(Frame, Scenery)
+
+// When the browser's graphics restart, it gives each canvas back blank. So whatever gets a pen here
+// has its picture painted again then.
+fn pen_for(canvas: HTMLCanvasElement, picture: Picture) -> Pen? {
+  pen = try canvas.get_context("2d")
+  canvas.on_contextrestored(event => render(canvas, pen, picture, now: event.time_stamp))
+  pen
+}
+
+// Only a layer moves with the time.
+fn render(canvas: HTMLCanvasElement, pen: Pen, picture: Picture, now: F64 = 0.0) {
+  match picture {
+    :layer(layer) => {
+      aim(canvas, pen, @shown_grid)
+      scene.draw(pen, layer, @scenery, @shown, @marks, ambient_time(now))
+    }
+    :backdrop => {
+      wipe(canvas, pen)
+      backdrop.draw(pen, size_of(canvas), @light)
+    }
+    :thumbnail(start, setting) => {
+      aim(canvas, pen, start.waters.after.forest.grid)
+      for layer in Layer.all { scene.draw(pen, layer, setting, start, Guides {}, 0.0) }
+    }
   }
+}
+
+// Stopping this clock stills the ripples and the wildlife, and leaves the moves to play as usual.
+fn ambient_time(now: F64) -> F64 {
+  if Window.matches_media("(prefers-reduced-motion: reduce)") { 0.0 } else { now / 1000.0 }
 }
 
 fn size_of(canvas: HTMLCanvasElement) -> Point {
