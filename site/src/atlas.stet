@@ -48,7 +48,7 @@ view Card(index: Int) {
     autofocus={@is_open}
     on.click={navigation.choose(Venue.given(index))}
   >
-    <Thumbnail drawn={@forest.design()} light={@forest.hour}/>
+    <Thumbnail design={@forest.design()} light={@forest.hour}/>
     <strong>"{index + 1}. {@forest.name}"</strong>
     <small>
       if progress.best_in(@forest) is some(best) {

@@ -21,8 +21,8 @@ pub fn open_forest(name: Str) -> BrowserTab {
   tab
 }
 
-pub fn link_to(drawn: Design, name: Name = "Boto", advice: Advice? = none) -> Text {
-  "/#{link.write(Made { name, design: drawn, advice })}"
+pub fn link_to(design: Design, name: Name = "Boto", advice: Advice? = none) -> Text {
+  "/#{link.write(Made { name, design, advice })}"
 }
 
 // The maker pauses for 80ms after an edit, and then has a worker search the forest.

@@ -39,8 +39,8 @@ pub fn advise(key: Str, advice: Advice?) {
   @entries.change(key, entry => entry.forest.advice = advice)
 }
 
-pub fn redraw(key: Str, drawn: Design) {
-  @entries.change(key, entry => entry.forest.design = drawn)
+pub fn redraw(key: Str, design: Design) {
+  @entries.change(key, entry => entry.forest.design = design)
 }
 
 pub fn delete(key: Str) {
@@ -62,9 +62,9 @@ pub fn find(shared: Made) -> Text? {
 
 pub fn keep(shared: Made) -> Text { find(shared) else add(shared, kept_as: shared.name) }
 
-pub fn best_in(key: Str, drawn: Design) -> Int? { scores.best_of(@wins.all.values(), key, drawn) }
+pub fn best_in(key: Str, design: Design) -> Int? { scores.best_of(@wins.all.values(), key, design) }
 
-pub fn record_win(key: Str, drawn: Design, changes: Size) {
-  if best_in(key, drawn) is some(best) and best <= changes { return }
-  @wins.set(page.uuid(), Win { forest: key, design: drawn, changes })
+pub fn record_win(key: Str, design: Design, changes: Size) {
+  if best_in(key, design) is some(best) and best <= changes { return }
+  @wins.set(page.uuid(), Win { forest: key, design, changes })
 }

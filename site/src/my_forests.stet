@@ -58,14 +58,14 @@ view Card(id: Str, forest: Made) {
   }
 
   <li aria-current={@is_open}>
-    <Thumbnail drawn={forest.design}/>
+    <Thumbnail design={forest.design}/>
     <strong>{forest.name}</strong>
     best = library.best_in(id, forest.design)
     <small>
       if @par is some(par) and best is some(changes) {
         "Best {changes}, par {par}"
       } else {
-        <Judgment drawn={forest.design}/>
+        <Judgment design={forest.design}/>
       }
     </small>
     if @par is some(par) {

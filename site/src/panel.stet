@@ -26,10 +26,10 @@ pub view Heading() {
     <h2>{play.caption?.name else ""}</h2>
     match play.here.origin {
       :given(_) => {}
-      :mine(key, drawn) => {
+      :mine(key, design) => {
         <div class="offers">
           <BackToMaker id={key}/>
-          if library.get(key) is some(forest) { <Share forest={Made { ..forest, design: drawn }}/> }
+          if library.get(key) is some(forest) { <Share forest={Made { ..forest, design }}/> }
         </div>
       }
       :link(_) => <div class="offers"><Keep/></div>

@@ -44,7 +44,7 @@ pub live caption: Caption? = match @here.origin {
 
 pub live best: Int? = match @here.origin {
   :given(index) => progress.best_in(puzzles[index])
-  :mine(key, drawn) => library.best_in(key, drawn)
+  :mine(key, design) => library.best_in(key, design)
   :link(_) => @unkept_best
 }
 
@@ -136,7 +136,7 @@ fn record_win(won: Game) {
 
   match @here.origin {
     :given(index) => progress.record_win(puzzles[index], won)
-    :mine(key, drawn) => library.record_win(key, drawn, won.changes)
+    :mine(key, design) => library.record_win(key, design, won.changes)
     :link(shared) => {
       @unkept_best = min(won.changes, @unkept_best else won.changes)
       if library.find(shared) is some(key) { library.record_win(key, shared.design, won.changes) }

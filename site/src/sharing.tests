@@ -17,9 +17,9 @@ test "a shared link opens the same forest in another browser, which can keep it 
   expect judgment(tab) == "Par 1"
   address = shared_link(tab)
 
-  var drawn = forests.copy_of("Over the Bank")
-  drawn.paint(forests.at(drawn, 6, 5), :ground(:land(1)))
-  expect link.read(address[2..]) == Made { name, design: drawn }
+  var design = forests.copy_of("Over the Bank")
+  design.paint(forests.at(design, 6, 5), :ground(:land(1)))
+  expect link.read(address[2..]) == Made { name, design }
 
   friend = open_link(address, browser: "phone")
   expect heading(friend) == name and friend.texts(css("#par")) == ["1"]

@@ -104,17 +104,17 @@ fn keep_backdrop_painted(canvas: HTMLCanvasElement) {
   }
 }
 
-pub view Thumbnail(drawn: Design, light: Hour = :morning) {
+pub view Thumbnail(design: Design, light: Hour = :morning) {
   <canvas
-    key={link.write_design(drawn)}
+    key={link.write_design(design)}
     aria-hidden="true"
-    on.mount={await paint_thumbnail(element, drawn, light)}
+    on.mount={await paint_thumbnail(element, design, light)}
   ></canvas>
 }
 
 // The canvas has no size until its dialog has opened, which takes a frame.
-fn paint_thumbnail(canvas: HTMLCanvasElement, drawn: Design, light: Hour) {
-  start = Frame.of(drawn, water.relief_of(Frozen.of(drawn.chart().forest)))
+fn paint_thumbnail(canvas: HTMLCanvasElement, design: Design, light: Hour) {
+  start = Frame.of(design, water.relief_of(Frozen.of(design.chart().forest)))
   _ = await Window.next_frame()
   picture = Picture.thumbnail(start, Scenery(start, light))
   render(canvas, pen_for(canvas, picture) else return, picture)

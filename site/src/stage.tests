@@ -121,8 +121,8 @@ test "where all of the channel has arrows, they run between the label's words" {
   set_time_limit(120s)
   (arrow, along, across) =
     each((">", point(0.3, 0.0), point(0.0, 0.32)), ("v", point(0.0, 0.3), point(0.29, 0.0)))
-  drawn = forests.design_of("0~M 1 0C\n1 1 1\n1 0~{arrow} 1\n1 1 1")
-  tab = open_link(link_to(drawn))
+  design = forests.design_of("0~M 1 0C\n1 1 1\n1 0~{arrow} 1\n1 1 1")
+  tab = open_link(link_to(design))
   tab.resize(1920, 1200)
   tab.set_reduced_motion(true)
   wait(1s)
@@ -138,8 +138,8 @@ test "where all of the channel has arrows, they run between the label's words" {
 // The colors of the mother, a log and the calf, with two rows of this tile just south of them.
 fn colors_behind(tile: Str) -> List<TestColor> {
   row = "{tile} {tile} {tile} {tile} {tile} 1 {tile} {tile}"
-  drawn = forests.design_of("0 0 0 0 0 1 0\n0~ 0M 0o 0 0 1 0C\n{row}\n{row}")
-  tab = open_link(link_to(drawn))
+  design = forests.design_of("0 0 0 0 0 1 0\n0~ 0M 0o 0 0 1 0C\n{row}\n{row}")
+  tab = open_link(link_to(design))
   tab.set_reduced_motion(true)
   wait(1s)
   colors = [2, 3, 7].map(

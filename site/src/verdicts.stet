@@ -8,30 +8,30 @@ import ./words
 var known = Map<Design, Verdict>()
 
 // This is none until `work_out` has finished.
-pub fn on(drawn: Design) -> Verdict? { try @known.get(drawn) }
+pub fn on(design: Design) -> Verdict? { try @known.get(design) }
 
-pub fn par_of(drawn: Design) -> Int? { (try on(drawn)).as_par() }
+pub fn par_of(design: Design) -> Int? { (try on(design)).as_par() }
 
 // The search runs in a worker, so that the page goes on responding. Only if the browser can't load
 // one is it done here.
-pub fn work_out(take drawn: Design) -> Verdict {
-  if on(drawn) is some(told) { return told }
-  found = await worker.run(() => verdict.judge(drawn)) else verdict.judge(drawn)
-  @known[drawn] = found
+pub fn work_out(take design: Design) -> Verdict {
+  if on(design) is some(told) { return told }
+  found = await worker.run(() => verdict.judge(design)) else verdict.judge(design)
+  @known[design] = found
   found
 }
 
 // Shows the verdict on a design, and sees that it's worked out.
-pub view Judgment(drawn: Design) {
+pub view Judgment(design: Design) {
   task check {
-    restart on drawn
+    restart on design
 
     // Without the pause, a drag would start a worker for each tile that it crosses.
     await sleep(80ms)
-    _ = await work_out(drawn)
+    _ = await work_out(design)
   }
 
   <span>
-    if on(drawn) is some(told) { {words.judgment(told, drawn)} } else { "Checking…" }
+    if on(design) is some(told) { {words.judgment(told, design)} } else { "Checking…" }
   </span>
 }

@@ -60,12 +60,12 @@ pub fn verdict(changes: Int, par: Int) -> Text {
 }
 
 // What the maker makes of a forest.
-pub fn judgment(told: Verdict, drawn: Design) -> Text {
+pub fn judgment(told: Verdict, design: Design) -> Text {
   match told {
     :par(changes) => "Par {changes}"
     :no_channel => "There's no main channel."
     :ring(tile) => {
-      grid = drawn.extent.grid()
+      grid = design.extent.grid()
       "Arrows run in a ring, at column {grid.column(tile) + 1}, row {grid.row(tile) + 1}."
     }
     :stranded(who) => "The {who.name} would start stranded."
@@ -102,9 +102,9 @@ pub fn brush(chosen: Brush) -> Text {
 }
 
 // What the tile that's being edited is like.
-pub fn cell(drawn: Design, tile: Int) -> Text {
-  thing = drawn.cells[tile].thing
-  look(drawn.water(), tile)
+pub fn cell(design: Design, tile: Int) -> Text {
+  thing = design.cells[tile].thing
+  look(design.water(), tile)
     + (if thing is :mother | :calf { " The {thing.name} is here." } else { "" })
 }
 

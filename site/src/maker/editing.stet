@@ -31,10 +31,10 @@ var stroke = Stroke.idle
 live saved: Design? = library.get(@key)?.design
 pub live can_undo = @history.can_undo() and @saved == @own_design
 
-pub fn begin(chosen: Str, drawn: Design) {
+pub fn begin(chosen: Str, design: Design) {
   if chosen != @key {
     @history.clear()
-    @cursor = drawn.chart().mother
+    @cursor = design.chart().mother
   }
 
   @key = chosen

@@ -20,7 +20,7 @@ pub view Maker(id: Str, forest: Made) {
     <p class="place">"The maker"</p>
     <div class="title"><h2>{forest.name}</h2><Rename id={id} name={forest.name}/></div>
     <p id="judgment" class.fit={@par is not none} role="status">
-      <Judgment drawn={forest.design}/>
+      <Judgment design={forest.design}/>
     </p>
   </header>
   <div
@@ -50,7 +50,7 @@ pub view Maker(id: Str, forest: Made) {
   </div>
   <section class="controls" aria-label="The maker">
     <div class="shelves">
-      <Palette drawn={forest.design}/>
+      <Palette design={forest.design}/>
       <p class="advice">
         "Choose a brush, and click or drag on the forest. Or move with the arrow keys, and paint with Space."
       </p>

@@ -32,7 +32,7 @@ pub fn Shelf.after(self, brush: Brush) -> Brush {
   brushes[brushes.find(brush).map(at => (at + 1) % brushes.size) else 0]
 }
 
-pub view Palette(drawn: Design) {
+pub view Palette(design: Design) {
   for shelf in Shelf.all {
     <div class="shelf" role="group" aria-label={shelf.title}>
       <span>{shelf.title}<kbd>{shelf.shortcut}</kbd></span>
@@ -45,8 +45,8 @@ pub view Palette(drawn: Design) {
       for level in 2..=4 {
         <button
           aria-label="Highest level {level}"
-          aria-pressed={level == drawn.highest_level}
-          on.click={editing.set_levels(level, drawn.level)}
+          aria-pressed={level == design.highest_level}
+          on.click={editing.set_levels(level, design.level)}
         >
           {level}
         </button>
@@ -57,8 +57,8 @@ pub view Palette(drawn: Design) {
       for level in 1..=4 {
         <button
           aria-label="Starting level {level}"
-          aria-pressed={level == drawn.level}
-          on.click={editing.set_levels(drawn.highest_level, level)}
+          aria-pressed={level == design.level}
+          on.click={editing.set_levels(design.highest_level, level)}
         >
           {level}
         </button>

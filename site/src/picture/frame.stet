@@ -18,8 +18,8 @@ pub data Frame {
 }
 
 // How a design would start. There may be no game to play back, since a dolphin may be stranded.
-pub fn Frame.of(drawn: Design, relief: F64) -> Frame {
-  (start, chart) = (drawn.water(), drawn.chart())
+pub fn Frame.of(design: Design, relief: F64) -> Frame {
+  (start, chart) = (design.water(), design.chart())
   waters = Waters.still(start, relief: relief)
   Frame {
     waters,

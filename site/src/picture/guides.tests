@@ -9,14 +9,14 @@ test "the middle of each tile of water is in sight, so that it can be clicked" {
 }
 
 test "so it is in a made forest, however steep" (grounds: [GroundHeight; 9]) {
-  var drawn = design_of("0~M 0C", highest_level: 4)
+  var design = design_of("0~M 0C", highest_level: 4)
   for place, height in grounds {
-    drawn.paint(at(drawn, place % 3 + 1, place / 3 + 2), :ground(:land(height)))
+    design.paint(at(design, place % 3 + 1, place / 3 + 2), :ground(:land(height)))
   }
 
   // This takes the cliff away from the foot of the patch, so that only the patch can have one.
-  for tile in at(drawn, 1, 5)..drawn.cells.size { drawn.paint(tile, :ground(:land(2))) }
-  check_in_sight(drawn)
+  for tile in at(design, 1, 5)..design.cells.size { design.paint(tile, :ground(:land(2))) }
+  check_in_sight(design)
 }
 
 test "in low relief, no ground hides the middle of the tile behind it, wet or dry" {
@@ -25,9 +25,9 @@ test "in low relief, no ground hides the middle of the tile behind it, wet or dr
   for tile in 0..flood.surfaces.size { expect tile_seen_at(waters, spot_of(waters, tile)) == tile }
 }
 
-fn check_in_sight(drawn: Design) {
-  var flood = drawn.water()
-  while flood.level < drawn.highest_level { flood = flood.raised() }
+fn check_in_sight(design: Design) {
+  var flood = design.water()
+  while flood.level < design.highest_level { flood = flood.raised() }
   loop {
     waters = Waters.still(flood, relief: water.relief_of(flood.forest))
     for tile in 0..flood.surfaces.size {

@@ -17,17 +17,18 @@ pub data Puzzle {
   chart: Text,
 }
 
-fn Puzzle.drawn(self) -> Chart {
+fn Puzzle.read_chart(self) -> Chart {
   chart.read(@chart, @highest_level) catch _ { panic("a puzzle's chart can't be read") }
 }
 
 // Every forest begins as last year's flood left it, with its pools full.
 pub fn Puzzle.start(self) -> Game {
-  Game.start(@drawn(), @highest_level, @level) else panic("a puzzle starts with a dolphin stranded")
+  Game.start(@read_chart(), @highest_level, @level)
+    else panic("a puzzle starts with a dolphin stranded")
 }
 
 pub fn Puzzle.design(self) -> Design {
-  Design.from_chart(@drawn(), @level) else panic("a puzzle breaks the maker's limits")
+  Design.from_chart(@read_chart(), @level) else panic("a puzzle breaks the maker's limits")
 }
 
 pub fn Puzzle.as_made(self) -> Made {

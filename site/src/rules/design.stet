@@ -65,15 +65,15 @@ pub fn Design.of(
   highest_level: Int,
   level: Int,
 ) -> Design? {
-  claim every made: Design {
-    if (made.extent, made.cells, made.highest_level, made.level)
+  claim every design: Design {
+    if (design.extent, design.cells, design.highest_level, design.level)
         == (extent, cells, highest_level, level) {
-      result == made
+      result == design
     }
   }
 
-  claim if result is some(made) {
-    (made.extent, made.cells, made.highest_level, made.level)
+  claim if result is some(design) {
+    (design.extent, design.cells, design.highest_level, design.level)
       == (extent, cells, highest_level, level)
   }
 
@@ -90,19 +90,19 @@ pub fn Design.of(
 }
 
 // This is none for a chart that the maker couldn't have drawn.
-pub fn Design.from_chart(drawn: Chart, level: Int) -> Design? {
-  extent = try Extent.all.first_where(extent => extent.grid() == drawn.forest.grid)
+pub fn Design.from_chart(chart: Chart, level: Int) -> Design? {
+  extent = try Extent.all.first_where(extent => extent.grid() == chart.forest.grid)
   var cells = List<Cell>()
-  for tile, spot in drawn.forest.tiles {
+  for tile, spot in chart.forest.tiles {
     cells.push(Cell {
       ground: if spot.is_channel { :channel } else { :land(try GroundHeight.of(spot.ground)) },
       branch: if spot.branch is some(height) { try BranchHeight.of(height) } else { none },
       current: spot.current,
-      thing: if tile == drawn.mother {
+      thing: if tile == chart.mother {
         :mother
-      } else if tile == drawn.calf {
+      } else if tile == chart.calf {
         :calf
-      } else if drawn.logs.has(tile) {
+      } else if chart.logs.has(tile) {
         :log
       } else if spot.has_tree {
         :tree
@@ -112,8 +112,8 @@ pub fn Design.from_chart(drawn: Chart, level: Int) -> Design? {
     })
   }
 
-  made = try Design.of(extent, cells, drawn.forest.highest_level, level)
-  if made.chart() == drawn { made } else { none }
+  design = try Design.of(extent, cells, chart.forest.highest_level, level)
+  if design.chart() == chart { design } else { none }
 }
 
 pub fn Design.chart(self) -> Chart {

@@ -6,8 +6,8 @@ import ./game { Game, Tide }
 import ./solver
 
 pub fn flood_of(rows: Str) -> Flood {
-  drawn = chart.read(rows, 5) catch _ { panic("the chart is wrong") }
-  Flood(Frozen.of(drawn.forest), drawn.logs)
+  chart = chart.read(rows, 5) catch _ { panic("the chart is wrong") }
+  Flood(Frozen.of(chart.forest), chart.logs)
 }
 
 pub fn at_level(take flood: Flood, level: Int) -> Flood {
@@ -17,8 +17,8 @@ pub fn at_level(take flood: Flood, level: Int) -> Flood {
 }
 
 pub fn game_of(rows: Str, level: Int = 1, last_flood: Int = 1) -> Game {
-  drawn = chart.read(rows, 4) catch _ { panic("the chart is wrong") }
-  Game.start(drawn, max(last_flood, level), level) else panic("the forest can't start like that")
+  chart = chart.read(rows, 4) catch _ { panic("the chart is wrong") }
+  Game.start(chart, max(last_flood, level), level) else panic("the forest can't start like that")
 }
 
 pub fn copy_of(name: Str) -> Design {
@@ -27,10 +27,10 @@ pub fn copy_of(name: Str) -> Design {
 
 // Draws these rows in the north-west corner of a large forest, with bare high ground all round.
 pub fn design_of(rows: Str, highest_level: Int = 2, level: Int = 1) -> Design {
-  drawn = rows.lines().map(line => line.words().list())
+  words = rows.lines().map(line => line.words().list())
   padded = List.filled_by(
     9,
-    row => List.filled_by(12, column => drawn.get(row)?.get(column) else "4").join(" "),
+    row => List.filled_by(12, column => words.get(row)?.get(column) else "4").join(" "),
   )
   whole = chart.read(padded.join("\n"), highest_level) catch _ { panic("the chart is wrong") }
   Design.from_chart(whole, level) else panic("the chart breaks the limits")
@@ -66,8 +66,8 @@ pub fn tangle() -> Design {
 }
 
 // The tile in this column and row, counted from 1 as a player does.
-pub fn at(made: Design, column: Int, row: Int) -> Int {
-  (row - 1) * made.extent.columns + column - 1
+pub fn at(design: Design, column: Int, row: Int) -> Int {
+  (row - 1) * design.extent.columns + column - 1
 }
 
 type Key = (List<Int>, List<Int>, Int, Int)

@@ -52,33 +52,37 @@ pub proof fn cut_link_opens_nothing(forest: Made, part: Str) {
   prove every at, letter in write(forest).bytes { (letter == '.') == (at == stop) }
 }
 
-pub fn write_design(made: Design) -> Text {
-  claim spells(result, made)
+pub fn write_design(design: Design) -> Text {
+  claim spells(result, design)
   claim every letter in result.bytes { letter != '.' }
 
-  head: List<u8> = [extent_letter(made.extent), '0' + u8(made.highest_level), '0' + u8(made.level)]
+  head: List<u8> = [
+    extent_letter(design.extent),
+    '0' + u8(design.highest_level),
+    '0' + u8(design.level),
+  ]
   letters =
-    head + made.cells.map(cell => land_letter(cell)) + made.cells.map(cell => top_letter(cell))
-  prove every cell in made.cells { read_cell(land_letter(cell), top_letter(cell)) == cell }
+    head + design.cells.map(cell => land_letter(cell)) + design.cells.map(cell => top_letter(cell))
+  prove every cell in design.cells { read_cell(land_letter(cell), top_letter(cell)) == cell }
 
   letters.utf8() else panic("the letters are ASCII")
 }
 
-spec fn spells(letters: [u8], made: Design) -> Bool {
-  size = made.cells.size
+spec fn spells(letters: [u8], design: Design) -> Bool {
+  size = design.cells.size
   letters.size == 3 + 2 * size
-    and letters[0] == extent_letter(made.extent)
-    and letters[1] == '0' + made.highest_level
-    and letters[2] == '0' + made.level
-    and every tile, cell in made.cells {
+    and letters[0] == extent_letter(design.extent)
+    and letters[1] == '0' + design.highest_level
+    and letters[2] == '0' + design.level
+    and every tile, cell in design.cells {
       read_cell(letters[3 + tile], letters[3 + size + tile]) == cell
     }
 }
 
 fn read_design(letters: [u8]) -> Design? {
-  claim if result is some(made) { spells(letters, made) }
-  claim every made: Design {
-    if spells(letters, made) { result == made }
+  claim if result is some(design) { spells(letters, design) }
+  claim every design: Design {
+    if spells(letters, design) { result == design }
   }
 
   mark = try letters.first()

@@ -27,13 +27,13 @@ test "any forest reads back, and doesn't open at all if its link is cut short" (
   advice: Advice?,
   edits: List<(Spot, Brush)>,
 ) {
-  var drawn = copy_of("Over the Bank")
+  var design = copy_of("Over the Bank")
   for (tile, brush) in edits {
-    drawn.paint(tile, brush) catch _ { continue }
+    design.paint(tile, brush) catch _ { continue }
   }
 
-  whole = write(Made { name, design: drawn, advice })
-  expect read(whole) == Made { name, design: drawn, advice }
+  whole = write(Made { name, design, advice })
+  expect read(whole) == Made { name, design, advice }
   for size in 0..whole.size { expect read(whole.first_bytes(size)) is none }
 }
 

@@ -35,21 +35,23 @@ pub fn Scores.record(edit self, name: Str, changes: Size) {
 pub data Win { forest: Text, design: Design, changes: Size }
 pub Win is Json
 
-pub fn best_of(wins: [Win], forest: Str, drawn: Design) -> Int? {
+pub fn best_of(wins: [Win], forest: Str, design: Design) -> Int? {
   // Only a win in this very forest counts, with the tiles and levels that it has now.
   claim if result is some(best) {
     any win in wins {
-      win.forest == forest and win.design == drawn and win.changes == best
+      win.forest == forest and win.design == design and win.changes == best
     }
   }
 
   claim every win in wins {
-    if win.forest == forest and win.design == drawn { result is some(best) and best <= win.changes }
+    if win.forest == forest and win.design == design {
+      result is some(best) and best <= win.changes
+    }
   }
 
   var best: Int? = none
   for win in wins {
-    if win.forest == forest and win.design == drawn {
+    if win.forest == forest and win.design == design {
       best = min(win.changes, best else win.changes)
     }
   }

@@ -11,7 +11,7 @@ test "only a better score replaces the one that's there" {
 test "a made forest's best leaves out other forests, and other designs of its own" {
   (dam, creek) = (copy_of("The Dam"), copy_of("Driftwood"))
   wins = [("a", dam, 9), ("a", dam, 8), ("a", dam, 11), ("b", dam, 7), ("a", creek, 4)].map(
-    ((forest, drawn, changes)) => Win { forest, design: drawn, changes }
+    ((forest, design, changes)) => Win { forest, design, changes }
   )
   expect best_of(wins, "a", dam) == 8 and best_of(wins, "b", creek) is none
 }

@@ -41,17 +41,17 @@ test "a fourth log leaves The Great Flood's par as it was" {
 }
 
 test "the verdict is the first fault of several" {
-  var made = design_of("0~ 3M 3C 4> 4<")
-  made.paint(0, :ground(:land(0)))
-  expect judge(made) == :no_channel
-  made.paint(0, :ground(:channel))
-  expect judge(made) is :ring(3 | 4)
-  made.paint(3, :current(none))
-  expect judge(made) == :stranded(:mother)
-  made.paint(1, :ground(:land(0)))
-  expect judge(made) == :stranded(:calf)
-  made.paint(2, :ground(:land(0)))
-  expect judge(made) == :swimming_wins
+  var design = design_of("0~ 3M 3C 4> 4<")
+  design.paint(0, :ground(:land(0)))
+  expect judge(design) == :no_channel
+  design.paint(0, :ground(:channel))
+  expect judge(design) is :ring(3 | 4)
+  design.paint(3, :current(none))
+  expect judge(design) == :stranded(:mother)
+  design.paint(1, :ground(:land(0)))
+  expect judge(design) == :stranded(:calf)
+  design.paint(2, :ground(:land(0)))
+  expect judge(design) == :swimming_wins
 }
 
 expect judge(design_of("0~M 0C/2", level: 2)) == :stranded(:calf)
@@ -62,14 +62,14 @@ test "a forest with too many ways to leave its logs is too tangled to check" {
 }
 
 test "the hints send the mother round her calf, and it's a dead end to collect it first" {
-  made = two_logs()
-  var attempt = made.start() else panic("nobody is stranded")
-  expect judge(made) == :par(1) and follow_hints(attempt) == 1
-  expect solver.hint(attempt) == :change(solver.Move { tile: at(made, 3, 6), tide: :rise })
-  expect attempt.route_to(at(made, 3, 6)) is some(route)
+  design = two_logs()
+  var attempt = design.start() else panic("nobody is stranded")
+  expect judge(design) == :par(1) and follow_hints(attempt) == 1
+  expect solver.hint(attempt) == :change(solver.Move { tile: at(design, 3, 6), tide: :rise })
+  expect attempt.route_to(at(design, 3, 6)) is some(route)
     and route.size == 10
     and not route.has(attempt.calf)
-  swim_to(edit attempt, at(made, 3, 3))
+  swim_to(edit attempt, at(design, 3, 3))
   expect solver.hint(attempt) == :dead_end
 }
 
@@ -82,15 +82,15 @@ test "after any edits, a par is the fewest changes that win, and the hints win i
   is_deeper: Bool,
 ) {
   set_time_limit(120s)
-  var made = two_logs()
-  if is_deeper { made.set_levels(3, 1) }
+  var design = two_logs()
+  if is_deeper { design.set_levels(3, 1) }
   for (column, row, brush) in edits {
-    made.paint(at(made, column, row), brush) catch _ { continue }
+    design.paint(at(design, column, row), brush) catch _ { continue }
   }
 
-  told = judge(made)
+  told = judge(design)
   if told is :no_channel | :ring(_) | :stranded(_) { return }
-  start = made.start() else panic("nobody is stranded")
+  start = design.start() else panic("nobody is stranded")
   expect told == match Survey(start).changes_left(start) {
     none => :no_way
     some(0) => :swimming_wins
@@ -101,12 +101,12 @@ test "after any edits, a par is the fewest changes that win, and the hints win i
 }
 
 test "the tile that's marked is one that its arrows lead back to" (arrows: [Direction?; 12]) {
-  var made = design_of("0~M 0C")
+  var design = design_of("0~M 0C")
   for place, arrow in arrows {
-    made.paint(at(made, place % 4 + 1, place / 4 + 1), :current(arrow))
+    design.paint(at(design, place % 4 + 1, place / 4 + 1), :current(arrow))
   }
 
-  land = made.chart().forest
+  land = design.chart().forest
   marked = drift.find_ring(land) else return
   var tile = marked, passed = Set<Int>()
   while not passed.has(tile) {
