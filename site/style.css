@@ -314,7 +314,7 @@ body {
 .title { display: flex; align-items: start; justify-content: space-between; gap: 0.4rem }
 
 /* It has room for two lines, so that the brushes don't move as the verdict changes. */
-#judgment {
+#verdict {
   display: grid;
   align-items: center;
   height: 3.2rem;
@@ -325,7 +325,7 @@ body {
   line-height: 1.2;
 }
 
-#judgment.fit { color: var(--gold); font-size: 1.3rem; font-weight: 700 }
+#verdict.fit { color: var(--gold); font-size: 1.3rem; font-weight: 700 }
 
 .shelves { display: grid; flex: 1; align-content: start; gap: 0.7rem; margin: 0 -0.3rem; padding: 0.3rem; overflow-y: auto }
 .shelf { display: flex; flex: auto; flex-wrap: wrap; align-items: center; gap: 0.25rem }
@@ -374,7 +374,7 @@ body {
 .victory { width: min(23rem, 92vw); text-align: center }
 .victory::backdrop { background: rgb(4 24 28 / 0.35); backdrop-filter: none }
 .victory .stars { justify-content: center; margin-bottom: 0.5rem; font-size: 3rem }
-.victory .verdict { margin: 0.4rem 0 0; color: var(--mist); font-size: 1rem }
+.victory .summary { margin: 0.4rem 0 0; color: var(--mist); font-size: 1rem }
 .victory footer { justify-content: center; margin-top: 1.4rem }
 
 @media (prefers-reduced-motion: no-preference) {
@@ -465,7 +465,7 @@ body {
   .tally dd { font-size: 1.4rem }
   .shelves { gap: 0.35rem }
   .shelf button { min-height: 2.1rem }
-  #judgment { height: 2.6rem }
+  #verdict { height: 2.6rem }
 }
 
 /* On a phone that's held sideways, the panel is split between the two thumbs. It and the gaps take
@@ -503,7 +503,7 @@ body {
   .shelf button { font-size: 0.8rem }
   .shelf kbd, .making .actions svg { display: none }
   .levels { gap: 0.5rem }
-  #judgment { height: auto; min-height: 2.6rem; padding: 0.4rem 0.6rem }
+  #verdict { height: auto; min-height: 2.6rem; padding: 0.4rem 0.6rem }
 }
 
 /* Everything goes in one column in an upright window, and in one that's too narrow to have the
@@ -576,7 +576,7 @@ body {
   .making .controls { padding-top: 0.4rem }
   .making .tools { padding-bottom: 0.5rem; border: 0; border-radius: 0 }
   .making .place, .shelves .advice, .shelf kbd { display: none }
-  #judgment { height: 2.6rem; padding: 0 0.5rem; font-size: 0.78rem }
+  #verdict { height: 2.6rem; padding: 0 0.5rem; font-size: 0.78rem }
   .shelves { gap: 0.3rem }
   .shelf { flex-wrap: nowrap }
   .shelf > span { flex: none; width: 3.4rem }

@@ -11,29 +11,29 @@ import ./venue { Venue }
 import ./verdicts
 import ./words
 
-type Stage = idle | checking | turned_away(reason: Text)
+type LinkState = idle | checking | turned_away(reason: Text)
 
-var stage = Stage.idle
+var link_state = LinkState.idle
 
 task follow_link {
   restart on router.fragment()
 
-  @stage = :idle
+  @link_state = :idle
   if router.fragment().is_empty() { return }
   screens.close()
   forest = link.read(router.fragment()) else {
-    @stage = :turned_away("It has been cut short or altered. Ask for it to be sent again.")
+    @link_state = :turned_away("It has been cut short or altered. Ask for it to be sent again.")
     return
   }
 
-  @stage = :checking
+  @link_state = :checking
   told = await verdicts.work_out(forest.design)
   par = told.as_par() else {
-    @stage = :turned_away("Its forest has no par. {words.judgment(told, forest.design)}")
+    @link_state = :turned_away("Its forest has no par. {words.verdict(told, forest.design)}")
     return
   }
 
-  @stage = :idle
+  @link_state = :idle
   navigation.enter(Venue.made(forest, par))
 }
 
@@ -58,10 +58,10 @@ pub view Keep(takes_focus: Bool = false) {
 }
 
 pub view Arrival() {
-  if @stage != :idle {
+  if @link_state != :idle {
     <Dialog class="brief" aria-label="A shared forest" on.close={forget_link()}>
       <div role="status">
-        if @stage is :turned_away(reason) {
+        if @link_state is :turned_away(reason) {
           <h2>"That link can't be opened"</h2>
           <p>{reason}</p>
         } else {

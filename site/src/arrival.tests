@@ -82,5 +82,5 @@ test "where both dolphins have to stop a log, clicks on the hints' rings win in 
   click_at(tab, low_pixel_of(tab, 3, 3, water_at(2)))
   click_at(tab, low_pixel_of(tab, 1, 5, water_at(2)))
   wait(8s)
-  expect tab.texts(css(".verdict")) == ["1 change. It can't be done in fewer."]
+  expect tab.texts(css(".summary")) == ["1 change. It can't be done in fewer."]
 }

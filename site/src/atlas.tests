@@ -38,7 +38,7 @@ test "a worse win in a second tab doesn't replace the first tab's score" {
   press_all(second, "w s w w")
   win_first_forest(first, "w w")
   win_first_forest(second, "")
-  expect second.texts(css(".verdict"))
+  expect second.texts(css(".summary"))
     == ["4 changes. It can be done in 2.", "Your best here is 2."]
   first.reload()
   first.click("Forests")

@@ -1,7 +1,7 @@
 import test_tabs { BrowserTab, css }
 import ./helpers {
-  advice_box, canvas, changes, heading, hold, judgment, make_copy, message, open_copy, open_game,
-  paint, press_all, shown_advice, small_forest,
+  advice_box, canvas, changes, heading, hold, make_copy, message, open_copy, open_game, paint,
+  press_all, shown_advice, shown_verdict, small_forest,
 }
 
 with test_tabs
@@ -24,15 +24,16 @@ test "a forest is copied, edited and played by the keys alone" {
   expect tab.is_focused(canvas)
     and message(tab) == "Column 3, row 8. The main channel. The mother is here."
   press_all(tab, "up up up right right right g g g g g space")
-  expect message(tab) == "Column 6, row 5. Dry ground of height 1." and judgment(tab) == "Par 1"
+  expect message(tab) == "Column 6, row 5. Dry ground of height 1."
+    and shown_verdict(tab) == "Par 1"
 
   // Space presses a button that has the focus, and paints nothing.
   press_all(tab, "left")
   reach(tab, "Starting level 2", key: "space")
   expect message(tab) == "Column 5, row 5. Dry ground of height 2."
-  expect judgment(tab) == "Swimming alone wins."
+  expect shown_verdict(tab) == "Swimming alone wins."
   press_all(tab, "p z")
-  expect judgment(tab) == "Par 1"
+  expect shown_verdict(tab) == "Par 1"
   press_all(tab, "p w")
   expect (heading(tab), changes(tab)) == ("Copy of Over the Bank", "1")
 }
@@ -63,7 +64,7 @@ test "typing advice works no shortcut, and Ctrl+Z or Cmd+Z undoes in the maker a
   undo = each("ctrl+z", "meta+z")
   tab = open_copy("Over the Bank")
   paint(tab, "Ground of height 1", 6, 5, grid: small_forest)
-  expect judgment(tab) == "Par 1"
+  expect shown_verdict(tab) == "Par 1"
 
   // A stray space would now paint the tile back.
   tab.click("Ground of height 2")
@@ -71,11 +72,11 @@ test "typing advice works no shortcut, and Ctrl+Z or Cmd+Z undoes in the maker a
   press_all(tab, "{undo} z i g z a g , space p o p , space g o")
   expect tab.value(advice_box) == "zigzag, pop, go"
   tab.press("enter")
-  expect tab.count(css("dialog")) == 0 and judgment(tab) == "Par 1"
+  expect tab.count(css("dialog")) == 0 and shown_verdict(tab) == "Par 1"
   expect tab.attribute("Ground of height 2", "aria-pressed") == "true"
 
   tab.press(undo)
-  expect judgment(tab) == "Par 2"
+  expect shown_verdict(tab) == "Par 2"
   press_all(tab, "p w")
   expect (shown_advice(tab), changes(tab)) == ("zigzag, pop, go", "1")
   tab.press(undo)
@@ -101,9 +102,9 @@ test "a key that's held undoes one step, or turns the heights off once" {
   }
 
   hold(tab, "z")
-  expect judgment(tab) == "Par 1"
+  expect shown_verdict(tab) == "Par 1"
   tab.press("z")
-  expect judgment(tab) == "Par 2"
+  expect shown_verdict(tab) == "Par 2"
 }
 
 // Each row of the keys in How to play.

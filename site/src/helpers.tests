@@ -89,9 +89,9 @@ pub fn hold(tab: BrowserTab, key: Str) {
 }
 
 // The maker's verdict, once it has been worked out.
-pub fn judgment(tab: BrowserTab) -> Text {
+pub fn shown_verdict(tab: BrowserTab) -> Text {
   wait_for_verdict()
-  tab.texts(css("#judgment")).join("")
+  tab.texts(css("#verdict")).join("")
 }
 
 // Chooses a brush, and clicks a tile with it.

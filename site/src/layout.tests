@@ -1,8 +1,8 @@
 // How the page fits windows of different sizes. site/style.css says which layout each one gets.
 import test_tabs { BoundingBox, BrowserTab, css, wait }
 import ./helpers {
-  advice_box, canvas, give_advice, give_name, judgment, link_to, make_copy, open_copy, open_forest,
-  open_game, open_link, outwait_repeats, paint, pixel_of, press_all, shown_advice, small_forest,
+  advice_box, canvas, give_advice, give_name, link_to, make_copy, open_copy, open_forest, open_game,
+  open_link, outwait_repeats, paint, pixel_of, press_all, shown_advice, shown_verdict, small_forest,
   wait_for_verdict, water_at, win_by_keys, win_first_forest,
 }
 import ./rules/helpers as forests
@@ -94,7 +94,7 @@ test "the maker fits a window of any shape, and every button can be pressed" {
   window = resize(tab, each(phone, narrow_phone, sideways_phone, netbook))
   check_room(tab, width: 320.0, height: 220.0)
   check_no_sideways_scroll(tab, ".heading, .shelves, .shelf button, .actions")
-  always_in_view = ".actions button, .tools button, #judgment"
+  always_in_view = ".actions button, .tools button, #verdict"
   check_clear_of(tab, always_in_view, "#forest")
   check_inside(tab, always_in_view, window)
   for button in ["Main channel", "Calf", "Starting level 1"] {
@@ -176,13 +176,13 @@ test "in the smallest window, a forest is won by clicks alone, and its copy is p
   resize(tab, smallest_window)
   for _ in 0..2 { tab.click("Raise the river") }
   win_first_forest(tab, "")
-  expect tab.texts(css(".verdict")) == ["2 changes. It can't be done in fewer."]
+  expect tab.texts(css(".summary")) == ["2 changes. It can't be done in fewer."]
   tab.click("Next forest")
   outwait_repeats()
   make_copy(tab, "Over the Bank")
   outwait_repeats()
   paint(tab, "Ground of height 1", 6, 5, grid: small_forest)
-  expect judgment(tab) == "Par 1"
+  expect shown_verdict(tab) == "Par 1"
 }
 
 test "what's said about a tile isn't cut off in a short window" {

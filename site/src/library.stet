@@ -46,7 +46,7 @@ pub fn redraw(key: Str, design: Design) {
 pub fn delete(key: Str) {
   @entries.remove(key)
   for number in @wins.all.keys() {
-    if @wins.all.get(number)?.forest == key { @wins.remove(number) }
+    if @wins.all.get(number)?.forest_key == key { @wins.remove(number) }
   }
 }
 
@@ -66,5 +66,5 @@ pub fn best_in(key: Str, design: Design) -> Int? { scores.best_of(@wins.all.valu
 
 pub fn record_win(key: Str, design: Design, changes: Size) {
   if best_in(key, design) is some(best) and best <= changes { return }
-  @wins.set(page.uuid(), Win { forest: key, design, changes })
+  @wins.set(page.uuid(), Win { forest_key: key, design, changes })
 }

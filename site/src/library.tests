@@ -67,7 +67,7 @@ test "a worse win in a second tab doesn't replace the first tab's score in a mad
   press_all(second, "w s w w")
   win_first_forest(first, "w w")
   win_first_forest(second, "")
-  expect second.texts(css(".verdict"))
+  expect second.texts(css(".summary"))
     == ["4 changes. It can be done in 2.", "Your best here is 2."]
   first.reload()
   expect listed(first) == ["Bank: Best 2, par 2"]
@@ -98,7 +98,7 @@ test "a win by a link that has been kept already is saved, without another Keep"
   tab.visit(address)
   wait_for_verdict()
   win_first_forest(tab, "w s w w")
-  expect tab.texts(css(".verdict")) == ["4 changes. It can be done in 2."]
+  expect tab.texts(css(".summary")) == ["4 changes. It can be done in 2."]
   expect tab.texts(css(".victory .primary")) == ["Keep"]
   tab.reload()
   expect listed(tab) == ["Boto: Best 4, par 2"]

@@ -9,7 +9,7 @@ import ./rules/made { Made }
 import ./rules/scores
 import ./stage { Thumbnail }
 import ./tools { IconButton }
-import ./verdicts { Judgment }
+import ./verdicts { VerdictText }
 import ./victory { Stars }
 
 pub view MyForests() {
@@ -65,7 +65,7 @@ view Card(id: Str, forest: Made) {
       if @par is some(par) and best is some(changes) {
         "Best {changes}, par {par}"
       } else {
-        <Judgment design={forest.design}/>
+        <VerdictText design={forest.design}/>
       }
     </small>
     if @par is some(par) {

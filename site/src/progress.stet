@@ -1,4 +1,5 @@
-// What's kept in the browser between visits.
+// The twelve's scores and the forest to open next time, as the browser keeps them. My forests and
+// their scores are in library.stet, and each setting is in the file that uses it.
 import json { Json }
 import storage
 import ./puzzles/all { puzzles }

@@ -1,7 +1,7 @@
 import test_tabs { BrowserTab, css, wait }
 import ./helpers {
-  advice_box, canvas, click_at, heading, judgment, listed, low_pixel_of, message, open_copy,
-  open_game, outwait_repeats, shared_link, small_forest, wait_for_verdict, wait_for_victory,
+  advice_box, canvas, click_at, heading, listed, low_pixel_of, message, open_copy, open_game,
+  outwait_repeats, shared_link, shown_verdict, small_forest, wait_for_verdict, wait_for_victory,
   win_by_keys, win_first_forest,
 }
 
@@ -20,7 +20,7 @@ test "a double-click on Done closes the dialog, and paints nothing" {
   before = shared_link(tab)
   tab.click("Share")
   click_twice(tab, "Done")
-  expect tab.count(css("dialog")) == 0 and judgment(tab) == "Par 7" and tab.is_disabled("Undo")
+  expect tab.count(css("dialog")) == 0 and shown_verdict(tab) == "Par 7" and tab.is_disabled("Undo")
   tab.reload()
   expect shared_link(tab) == before
 }
@@ -69,10 +69,10 @@ test "a key that's pressed twice or held on Copy makes one copy, and paints only
     tab.press(key)
   }
 
-  expect judgment(tab) == "Par 4" and tab.is_disabled("Undo")
+  expect shown_verdict(tab) == "Par 4" and tab.is_disabled("Undo")
   wait(800ms)
   tab.press("enter")
-  expect judgment(tab) == "The mother would start stranded."
+  expect shown_verdict(tab) == "The mother would start stranded."
   expect listed(tab) == ["Copy of Driftwood: The mother would start stranded."]
 }
 
@@ -94,7 +94,7 @@ fn standing(tab: BrowserTab) -> List<Text> {
     tab.name_of(canvas),
     "{tab.count(css("dialog"))} dialogs, {tab.count(css(".refused, .hint"))} notices",
     "{tab.count(css(".actions button:disabled"))} disabled",
-  ] + tab.texts(css("#judgment, #changes, #my-forests strong, [aria-pressed=true]"))
+  ] + tab.texts(css("#verdict, #changes, #my-forests strong, [aria-pressed=true]"))
 }
 
 // The second press comes as late as a repeat can, and a finger's lands a little to one side.

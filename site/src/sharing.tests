@@ -1,7 +1,7 @@
 import test_tabs { BrowserTab, css, wait }
 import ./helpers {
-  advice_box, give_advice, give_name, heading, judgment, link_to, listed, open_copy, open_game,
-  open_link, paint, shared_link, shown_advice, small_forest, wait_for_verdict,
+  advice_box, give_advice, give_name, heading, link_to, listed, open_copy, open_game, open_link,
+  paint, shared_link, shown_advice, shown_verdict, small_forest, wait_for_verdict,
 }
 import ./rules/helpers as forests
 import ./words
@@ -14,7 +14,7 @@ test "a shared link opens the same forest in another browser, which can keep it 
   tab = open_copy("Over the Bank")
   paint(tab, "Ground of height 1", 6, 5, grid: small_forest)
   give_name(tab, "Copy of Over the Bank", name)
-  expect judgment(tab) == "Par 1"
+  expect shown_verdict(tab) == "Par 1"
   address = shared_link(tab)
 
   var design = forests.copy_of("Over the Bank")
@@ -32,10 +32,10 @@ test "a shared link opens the same forest in another browser, which can keep it 
 test "only a forest that has a par can be shared" {
   set_time_limit(120s)
   tab = open_copy("The Dam")
-  expect judgment(tab) == "Par 7" and tab.is_enabled("Share")
+  expect shown_verdict(tab) == "Par 7" and tab.is_enabled("Share")
   paint(tab, "Nothing on it", 6, 6)
   expect tab.is_disabled("Share")
-  expect judgment(tab) == "There's no way to win." and tab.is_disabled("Share")
+  expect shown_verdict(tab) == "There's no way to win." and tab.is_disabled("Share")
 }
 
 test "keeping a link again doesn't undo the edits to the forest that was kept from it" {

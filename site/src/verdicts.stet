@@ -22,7 +22,7 @@ pub fn work_out(take design: Design) -> Verdict {
 }
 
 // Shows the verdict on a design, and sees that it's worked out.
-pub view Judgment(design: Design) {
+pub view VerdictText(design: Design) {
   task check {
     restart on design
 
@@ -32,6 +32,6 @@ pub view Judgment(design: Design) {
   }
 
   <span>
-    if on(design) is some(told) { {words.judgment(told, design)} } else { "Checking…" }
+    if on(design) is some(told) { {words.verdict(told, design)} } else { "Checking…" }
   </span>
 }

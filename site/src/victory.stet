@@ -17,12 +17,12 @@ pub view Victory() {
   <Dialog class="victory" aria-label="Home together" on.close={screens.close()}>
     <Stars count={scores.stars(@changes, play.here.par)}/>
     <h2>"Home together"</h2>
-    <p class="verdict">{words.verdict(@changes, play.here.par)}</p>
+    <p class="summary">{words.win_summary(@changes, play.here.par)}</p>
     if play.best is some(best) and best < @changes {
-      <p class="verdict">"Your best here is {best}."</p>
+      <p class="summary">"Your best here is {best}."</p>
     }
     if play.here.origin is :given(_) and progress.total_stars == puzzles.size * most_stars {
-      <p class="verdict">"You've won every star. The whole river is yours."</p>
+      <p class="summary">"You've won every star. The whole river is yours."</p>
     }
     <footer>
       <button on.click={navigation.enter(play.here)}>"Play again"</button>

@@ -15,7 +15,7 @@ test "a win in par earns three stars, and leads on to the next forest" {
   tab = open_game()
   win_first_forest(tab, "w w")
   expect stars_shown(tab) == 3
-  expect tab.texts(css(".verdict")) == ["2 changes. It can't be done in fewer."]
+  expect tab.texts(css(".summary")) == ["2 changes. It can't be done in fewer."]
   tab.press("enter")
   expect tab.is_visible("Under the Boughs") and tab.is_disabled("Undo")
   expect (changes(tab), level(tab), message(tab)) == ("0", "3", "Swim to your calf.")
@@ -31,7 +31,7 @@ test "a worse win earns fewer stars, and leaves the best score alone" {
   tab.click("Play again")
   win_first_forest(tab, "w s w s w w")
   expect stars_shown(tab) == 1
-  expect tab.texts(css(".verdict")) == ["6 changes. It can be done in 2.", "Your best here is 4."]
+  expect tab.texts(css(".summary")) == ["6 changes. It can be done in 2.", "Your best here is 4."]
 }
 
 test "the dialog stays closed once it's dismissed, and there's still a way on" {
@@ -96,7 +96,7 @@ test "the last star is celebrated in the twelve, and not in a made forest" {
   expect tab.is_visible("Forest 12 of 12")
   win_by_hints(tab, puzzles[11].start())
   wait_for_victory(tab)
-  expect tab.texts(css(".verdict")) == [
+  expect tab.texts(css(".summary")) == [
     "12 changes. It can't be done in fewer.",
     "You've won every star. The whole river is yours.",
   ]
@@ -109,5 +109,5 @@ test "the last star is celebrated in the twelve, and not in a made forest" {
   wait_for_verdict()
   tab.click("Play")
   win_first_forest(tab, "w w")
-  expect tab.texts(css(".verdict")) == ["2 changes. It can't be done in fewer."]
+  expect tab.texts(css(".summary")) == ["2 changes. It can't be done in fewer."]
 }

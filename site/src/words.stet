@@ -27,14 +27,14 @@ pub table refusal(reason: Refusal, tide: Tide) -> Text {
 }
 
 // Collecting the calf too soon can lose a made forest, with no change yet to undo.
-pub fn hint(advice: Hint, mother: Int, has_changed: Bool = true) -> Text {
+pub fn hint(found: Hint, mother: Int, has_changed: Bool = true) -> Text {
   way_back = if has_changed {
     "Undo a change or two."
   } else {
     "Restart, and leave the calf waiting."
   }
 
-  match advice {
+  match found {
     :fetch_calf => "The way is open. Swim to your calf."
     :swim_home(_) => "The way is open. Swim to the ring."
     :dead_end => "There's no way to win from here. {way_back}"
@@ -50,7 +50,7 @@ pub fn hint(advice: Hint, mother: Int, has_changed: Bool = true) -> Text {
   }
 }
 
-pub fn verdict(changes: Int, par: Int) -> Text {
+pub fn win_summary(changes: Int, par: Int) -> Text {
   spent = changes.with_noun("change", "changes")
   if changes <= par {
     "{spent}. It can't be done in fewer."
@@ -60,7 +60,7 @@ pub fn verdict(changes: Int, par: Int) -> Text {
 }
 
 // What the maker makes of a forest.
-pub fn judgment(told: Verdict, design: Design) -> Text {
+pub fn verdict(told: Verdict, design: Design) -> Text {
   match told {
     :par(changes) => "Par {changes}"
     :no_channel => "There's no main channel."

@@ -1,7 +1,7 @@
 import test_tabs { BrowserTab, css, wait }
 import ../helpers {
-  advice_box, changes, choose_forest, give_advice, heading, judgment, listed, open_copy, open_game,
-  open_list, paint, press_all, shown_advice, wait_for_verdict, win_first_forest,
+  advice_box, changes, choose_forest, give_advice, heading, listed, open_copy, open_game, open_list,
+  paint, press_all, shown_advice, shown_verdict, wait_for_verdict, win_first_forest,
 }
 
 with test_tabs
@@ -22,7 +22,7 @@ test "advice is shown as plain text, outlasts a reload, and leaves the par and t
   tab = open_copy("The Dam")
   expect advice_in_play(tab) == usual
   give_advice(tab, "  Mind the gap. <b>100%</b> & 🐬  ")
-  expect judgment(tab) == "Par 7"
+  expect shown_verdict(tab) == "Par 7"
   tab.click("Play")
   expect shown_advice(tab) == "Mind the gap. <b>100%</b> & 🐬" and tab.count(css(".advice *")) == 0
   tab.reload()
@@ -62,7 +62,7 @@ test "advice is saved whatever the verdict, and Undo leaves it alone" {
 
   paint(tab, "Nothing on it", 6, 6)
   give_advice(tab, "Third.")
-  expect judgment(tab) == "There's no way to win."
+  expect shown_verdict(tab) == "There's no way to win."
   tab.reload()
   wait(300ms)
   tab.tap("Advice")

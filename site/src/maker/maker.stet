@@ -5,7 +5,7 @@ import ../navigation
 import ../rules/made { Made }
 import ../sharing { Share }
 import ../stage { Layers }
-import ../verdicts { Judgment }
+import ../verdicts { VerdictText }
 import ../words
 import ./advising { Advise }
 import ./dragging
@@ -19,8 +19,8 @@ pub view Maker(id: Str, forest: Made) {
   <header class="heading">
     <p class="place">"The maker"</p>
     <div class="title"><h2>{forest.name}</h2><Rename id={id} name={forest.name}/></div>
-    <p id="judgment" class.fit={@par is not none} role="status">
-      <Judgment design={forest.design}/>
+    <p id="verdict" class.fit={@par is not none} role="status">
+      <VerdictText design={forest.design}/>
     </p>
   </header>
   <div

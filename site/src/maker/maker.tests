@@ -1,7 +1,8 @@
 import test_tabs { BrowserTab, TestColor, css, wait }
 import ../helpers {
-  advice_box, any_height, canvas, give_name, heading, judgment, link_to, listed, low_pixel_of,
-  message, open_copy, open_game, open_list, paint, small_forest, wait_for_verdict, win_first_forest,
+  advice_box, any_height, canvas, give_name, heading, link_to, listed, low_pixel_of, message,
+  open_copy, open_game, open_list, paint, shown_verdict, small_forest, wait_for_verdict,
+  win_first_forest,
 }
 import ../picture/space { point }
 import ../rules/helpers as forests
@@ -18,20 +19,20 @@ fn told(tab: BrowserTab, column: Int, row: Int) -> Text {
 test "the verdict follows each edit and each undo, and the picture has the starting water" {
   set_time_limit(120s)
   tab = open_copy("Over the Bank")
-  expect judgment(tab) == "Par 2" and tab.is_disabled("Undo")
+  expect shown_verdict(tab) == "Par 2" and tab.is_disabled("Undo")
   paint(tab, "Ground of height 1", 6, 5, grid: small_forest)
-  expect judgment(tab) == "Par 1"
+  expect shown_verdict(tab) == "Par 1"
   tab.click("Starting level 2")
-  expect judgment(tab) == "Swimming alone wins."
+  expect shown_verdict(tab) == "Swimming alone wins."
   for _ in 0..2 { tab.click("Undo") }
-  expect judgment(tab) == "Par 2" and tab.is_disabled("Undo")
+  expect shown_verdict(tab) == "Par 2" and tab.is_disabled("Undo")
 
   // This is just above the bed of the calf's pool, so it's on that tile with or without the water.
   hollow = low_pixel_of(tab, 7, 3, 0.5, grid: small_forest)
   wait(1s)
   expect tab.color_at(css(".layer-ground"), hollow.x, hollow.y).b > 180
   tab.click("Highest level 2")
-  expect judgment(tab) == "The calf would start stranded."
+  expect shown_verdict(tab) == "The calf would start stranded."
   wait(1s)
   expect tab.color_at(css(".layer-ground"), hollow.x, hollow.y).b < 110
 }
@@ -39,16 +40,16 @@ test "the verdict follows each edit and each undo, and the picture has the start
 test "a forest that can't be won is saved, and can't be played until it's mended" {
   set_time_limit(120s)
   tab = open_copy("The Dam")
-  expect judgment(tab) == "Par 7" and tab.is_enabled("Play")
+  expect shown_verdict(tab) == "Par 7" and tab.is_enabled("Play")
   paint(tab, "Nothing on it", 6, 6)
-  expect tab.texts(css("#judgment")) == ["Checking…"] and tab.is_disabled("Play")
-  expect judgment(tab) == "There's no way to win." and tab.is_disabled("Play")
+  expect tab.texts(css("#verdict")) == ["Checking…"] and tab.is_disabled("Play")
+  expect shown_verdict(tab) == "There's no way to win." and tab.is_disabled("Play")
   tab.reload()
   expect listed(tab) == ["Copy of The Dam: There's no way to win."]
     and tab.is_disabled("Play Copy of The Dam")
   tab.click("Edit Copy of The Dam")
   paint(tab, "Log", 6, 6)
-  expect judgment(tab) == "Par 7"
+  expect shown_verdict(tab) == "Par 7"
 }
 
 fn has_warning(tab: BrowserTab, column: Int, row: Int) -> Bool {
@@ -60,11 +61,11 @@ test "a ring is marked until it's broken" {
   set_time_limit(120s)
   tab = open_copy("Driftwood")
   paint(tab, "Current to the north", 10, 5, grid: small_forest)
-  expect judgment(tab) == "Arrows run in a ring, at column 10, row 5."
+  expect shown_verdict(tab) == "Arrows run in a ring, at column 10, row 5."
   wait(1s)
   expect has_warning(tab, 10, 5) and not has_warning(tab, 9, 4)
   paint(tab, "Current to the east", 10, 5, grid: small_forest)
-  expect judgment(tab) == "Par 4"
+  expect shown_verdict(tab) == "Par 4"
   wait(1s)
   expect not has_warning(tab, 10, 5)
 }
@@ -79,14 +80,14 @@ test "an edit that's refused gives its reason, and changes nothing" {
   expect message(tab) == "That would remove the calf. Put the calf on another tile first."
   tab.click("Highest level 2")
   expect message(tab) == "The river can't start at 3 if its highest level is 2."
-  expect judgment(tab) == "Par 4" and tab.is_disabled("Undo")
+  expect shown_verdict(tab) == "Par 4" and tab.is_disabled("Undo")
 }
 
 test "a fourth log is taken, and a fifth isn't" {
   set_time_limit(120s)
   tab = open_copy("The Great Flood")
   paint(tab, "Log", 10, 2)
-  expect judgment(tab) == "Par 12" and message(tab).contains("The log")
+  expect shown_verdict(tab) == "Par 12" and message(tab).contains("The log")
   paint(tab, "Log", 11, 2)
   expect message(tab) == "A forest has at most 4 logs. Take one away first."
 }
@@ -179,15 +180,15 @@ test "a verdict that's overtaken by another edit is never shown" {
 
   // By now its search has begun, and has yet to answer.
   wait(85ms)
-  expect tab.texts(css("#judgment")) == ["Checking…"]
+  expect tab.texts(css("#verdict")) == ["Checking…"]
   always(
-    () => not tab.has_text(css("#judgment"), "no way"),
+    () => not tab.has_text(css("#verdict"), "no way"),
     () => {
       paint(tab, "Log", 7, 6)
       wait(1s)
     },
   )
-  expect judgment(tab) == "Par 7"
+  expect shown_verdict(tab) == "Par 7"
 }
 
 test "a tree in front of the tile that's being edited can be seen through" {
@@ -218,7 +219,7 @@ test "a forest of cliffs is drawn by the pointer, tile for tile" {
   }
 
   tab.pointer_up()
-  expect judgment(tab) == "There's no main channel."
+  expect shown_verdict(tab) == "There's no main channel."
   wanted = forests.two_logs()
   for tile, cell in wanted.cells {
     (column, row) = (tile % 12 + 1, tile / 12 + 1)
@@ -228,7 +229,7 @@ test "a forest of cliffs is drawn by the pointer, tile for tile" {
   }
 
   tab.click("Highest level 2")
-  expect judgment(tab) == "Par 1"
+  expect shown_verdict(tab) == "Par 1"
   tab.click("Share")
   expect tab.value("Link").ends_with(link_to(wanted, name: "New forest"))
 }
@@ -239,7 +240,7 @@ test "if the browser can't save an edit, the player is told" {
   wait(200ms)
   tab.set_storage_full(true)
   paint(tab, "Nothing on it", 6, 6)
-  expect judgment(tab) == "There's no way to win."
+  expect shown_verdict(tab) == "There's no way to win."
   expect tab.has_text(test_tabs.role(:alert), "Your changes couldn't be saved on this device.")
 }
 

@@ -1,8 +1,8 @@
 import random
 import test_tabs { BrowserTab, css, wait }
 import ../helpers {
-  any_height, canvas, judgment, low_pixel_of, message, open_copy, open_game, outwait_repeats, paint,
-  shared_link, small_forest, wait_for_verdict,
+  any_height, canvas, low_pixel_of, message, open_copy, open_game, outwait_repeats, paint,
+  shared_link, shown_verdict, small_forest, wait_for_verdict,
 }
 
 with test_tabs
@@ -19,7 +19,7 @@ test "a pinch paints nothing, even if one finger goes on alone" {
   tab.finger_up()
   tab.finger_move(canvas, right.x, right.y - 60.0, finger: 2)
   tab.finger_up(finger: 2)
-  expect judgment(tab) == "Par 7" and tab.is_disabled("Undo") and shared_link(tab) == before
+  expect shown_verdict(tab) == "Par 7" and tab.is_disabled("Undo") and shared_link(tab) == before
   tab.reload()
   expect shared_link(tab) == before
 }
@@ -34,7 +34,7 @@ test "a second finger cancels the stroke that's under way, and leaves the one be
   tab.click("Ground of height 1")
   tab.finger_down(canvas, bank.x, bank.y)
   tab.finger_up()
-  expect judgment(tab) == "Par 1"
+  expect shown_verdict(tab) == "Par 1"
   before = shared_link(tab)
 
   tab.finger_down(canvas, from.x, from.y)
@@ -44,7 +44,7 @@ test "a second finger cancels the stroke that's under way, and leaves the one be
   for finger in [1, 2] { tab.finger_up(finger: finger) }
   expect shared_link(tab) == before
   tab.click("Undo")
-  expect judgment(tab) == "Par 2" and tab.is_disabled("Undo")
+  expect shown_verdict(tab) == "Par 2" and tab.is_disabled("Undo")
 }
 
 // Puts down two to five fingers, some of them beside the forest, and moves and lifts them in any
@@ -59,7 +59,7 @@ fn pinch(tab: BrowserTab, seed: u64) {
       landed += 1
       down.push(landed)
       if landed == beside {
-        tab.finger_down(css("#judgment"), 20.0, 10.0, finger: landed)
+        tab.finger_down(css("#verdict"), 20.0, 10.0, finger: landed)
       } else {
         tab.finger_down(canvas, pixel.x, pixel.y, finger: landed)
       }
@@ -109,10 +109,10 @@ test "during a pinch the keys don't paint, but they still move and set the level
   for key in ["left", "space", "enter"] { tab.press_in(canvas, key) }
   expect message(tab) == "Column 2, row 8. The main channel." and tab.is_disabled("Undo")
   tab.press_in("Highest level 2", "enter")
-  expect judgment(tab) == "The calf would start stranded."
+  expect shown_verdict(tab) == "The calf would start stranded."
   tab.press("z")
   tab.press_in(canvas, "space")
-  expect judgment(tab) == "Par 2" and tab.is_disabled("Undo")
+  expect shown_verdict(tab) == "Par 2" and tab.is_disabled("Undo")
 
   for finger in [1, 2] { tab.finger_up(finger: finger) }
   tab.press_in(canvas, "space")

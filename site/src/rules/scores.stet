@@ -30,28 +30,29 @@ pub fn Scores.record(edit self, name: Str, changes: Size) {
   @fewest[name] = min(changes, @fewest.get(name) else changes)
 }
 
-// A win in one of My forests, which had this design at the time. `forest` is its key, and not its
-// name.
-pub data Win { forest: Text, design: Design, changes: Size }
-pub Win is Json
+// A win in one of My forests, which had this design at the time.
+pub data Win { forest_key: Text, design: Design, changes: Size }
 
-pub fn best_of(wins: [Win], forest: Str, design: Design) -> Int? {
+// The wins that have been saved call it this.
+pub Win is Json { forest_key as "forest" }
+
+pub fn best_of(wins: [Win], forest_key: Str, design: Design) -> Int? {
   // Only a win in this very forest counts, with the tiles and levels that it has now.
   claim if result is some(best) {
     any win in wins {
-      win.forest == forest and win.design == design and win.changes == best
+      win.forest_key == forest_key and win.design == design and win.changes == best
     }
   }
 
   claim every win in wins {
-    if win.forest == forest and win.design == design {
+    if win.forest_key == forest_key and win.design == design {
       result is some(best) and best <= win.changes
     }
   }
 
   var best: Int? = none
   for win in wins {
-    if win.forest == forest and win.design == design {
+    if win.forest_key == forest_key and win.design == design {
       best = min(win.changes, best else win.changes)
     }
   }

@@ -11,7 +11,13 @@ test "only a better score replaces the one that's there" {
 test "a made forest's best leaves out other forests, and other designs of its own" {
   (dam, creek) = (copy_of("The Dam"), copy_of("Driftwood"))
   wins = [("a", dam, 9), ("a", dam, 8), ("a", dam, 11), ("b", dam, 7), ("a", creek, 4)].map(
-    ((forest, design, changes)) => Win { forest, design, changes }
+    ((forest_key, design, changes)) => Win { forest_key, design, changes }
   )
   expect best_of(wins, "a", dam) == 8 and best_of(wins, "b", creek) is none
+}
+
+test "a win is saved with its forest's key under the name that it has always had" {
+  win = Win { forest_key: "a", design: copy_of("The Dam"), changes: 7 }
+  saved = `{"forest":"a","design":` + json.encode(win.design) + `,"changes":7}`
+  expect json.encode(win) == saved and json.try_decode<Win>(saved) == win
 }
