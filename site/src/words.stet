@@ -1,6 +1,7 @@
 // What the page says about the game.
 import ./rules/design { Breach, Brush, Design, most_logs }
 import ./rules/flood { Flood }
+import ./rules/forest { Height }
 import ./rules/game { Game, Refusal, Tide }
 import ./rules/solver { Hint }
 import ./rules/verdict { Verdict }
@@ -110,8 +111,9 @@ pub fn cell(design: Design, tile: Int) -> Text {
 
 // Why the mother can't swim to a tile.
 pub fn obstacle(water: Flood, tile: Int) -> Text {
-  // Water is promised only at a level that the river has, and at which it gets to the tile.
-  claim every level in 0..=9 {
+  // Water is promised only at a level that the river has, and at which it gets to the tile. Every
+  // level of any river is a Height.
+  claim every level: Height {
     if result == "That ground is dry. Water at level {level} would cover it." {
       level <= water.forest.highest_level and flood.is_connected(water.forest, level, tile)
     }

@@ -46,12 +46,6 @@ pub fn downstream(water: Flood, tile: Int) -> Int? {
   if can_drift_through(water, tile) and can_drift_through(water, next) { next } else { none }
 }
 
-// Each log has either stayed where it was, or gone one tile downstream.
-pub spec fn is_one_step(water: Flood, before: [Int], after: [Int]) -> Bool {
-  after.size == before.size
-    and every at, log in before { after[at] == log or downstream(water, log) == after[at] }
-}
-
 // The logs take turns, in their order in the list. In its turn a log goes one tile downstream,
 // unless that tile has a dolphin, a log that has had its turn, or one that's still waiting for it.
 pub spec fn is_one_round(water: Flood, dolphins: [Int], before: [Int], after: [Int]) -> Bool {
@@ -133,7 +127,7 @@ fn follow_arrows(forest: Forest, tile: Int, count: Size) -> Int? {
 // Moves each log in turn by one tile, unless another log or a dolphin is in its way.
 fn step(water: Flood, logs: [Int], dolphins: [Int]) -> List<Int> {
   proved require has_only_drifted(water, logs, dolphins)
-  claim has_only_drifted(water, result, dolphins) and is_one_step(water, logs, result)
+  claim has_only_drifted(water, result, dolphins)
   claim is_one_round(water, dolphins, logs, result)
 
   // Where two currents merge, a log never loses a free tile to one that's later in the list.
@@ -159,7 +153,6 @@ pub type Course = List<List<Int>>
 
 pub fn course(water: Flood, dolphins: [Int]) -> Course {
   claim result.size >= 1 and result[0] == water.logs
-  claim every at in 1..result.size { is_one_step(water, result[at - 1], result[at]) }
   claim every at in 1..result.size { is_one_round(water, dolphins, result[at - 1], result[at]) }
   claim every logs in result { has_only_drifted(water, logs, dolphins) }
 
@@ -175,8 +168,6 @@ pub fn course(water: Flood, dolphins: [Int]) -> Course {
       way_left(water.forest, steps[steps.size - 1]) + round
         <= water.logs.size * water.forest.grid.size
     }
-
-    invariant every at in 1..steps.size { is_one_step(water, steps[at - 1], steps[at]) }
 
     moved = step(water, steps[steps.size - 1], dolphins)
     if moved == steps[steps.size - 1] { break }

@@ -15,6 +15,13 @@ proof fn limit_is_idle(forest: Forest, tile: Int, limit: Int) {
   if pointed_at(forest, tile) is some(next) { limit_is_idle(forest, next, limit - 1) }
 }
 
+// Each log has either stayed where it was, or gone one tile downstream. A round implies this, and
+// unlike a round, it still holds when the last log is left out, as the lemma below needs.
+spec fn is_one_step(water: Flood, before: [Int], after: [Int]) -> Bool {
+  after.size == before.size
+    and every at, log in before { after[at] == log or downstream(water, log) == after[at] }
+}
+
 proof fn moving_shortens_way(water: Flood, before: [Int], after: [Int]) {
   require every log in before { water.forest.grid.has(log) }
   require is_one_step(water, before, after)
