@@ -19,7 +19,33 @@ body {
   background: var(--deep);
 }
 
-/* The frame */
+/* Which layout a window gets. The last of these rules that applies names it, and the end of this
+   file has what each layout changes.
+
+     panel              The panel is on the left, and the forest on the right.
+     split              The panel is split between two thumbs, as on a phone that's held sideways.
+     column upright     Everything is in one column.
+     column scrolling   The same, in a window that's wider than it's tall, which has to scroll.
+
+   The forest needs 220px of width. What's added to that below is the layout's other columns, its
+   gaps, and the padding of a window that isn't tall. A media query can't read variables, so keep
+   those in step with .game. */
+
+body { container: panel / inline-size }
+
+@media (height <= 480px), (width < calc(220px + 19.5rem + 0.5rem + 2 * 0.5rem)) {
+  body { container-name: column scrolling }
+}
+
+@media (height <= 480px) and (width >= calc(220px + 11rem + 11.5rem + 2 * 0.2rem + 2 * 0.5rem)) {
+  body { container-name: split }
+}
+
+@media (orientation: portrait) {
+  body { container-name: column upright }
+}
+
+/* The frame, in the panel layout */
 
 .game {
   display: grid;
@@ -451,9 +477,9 @@ body {
 .help dl { flex: 1 1 12rem; margin: 0; font-size: 0.85rem }
 .help kbd { color: var(--cream); font-size: 0.95rem; font-weight: 700 }
 
-/* A window that isn't tall keeps the panel, and tightens it. */
+/* Whatever its layout, a window that isn't tall is tightened. */
 
-@media (max-height: 700px) {
+@media (height <= 700px) {
   .game { padding: 0.5rem }
   .heading { padding: 0.8rem 1rem }
   .tools, .controls { padding-inline: 1rem }
@@ -468,11 +494,11 @@ body {
   #verdict { height: 2.6rem }
 }
 
-/* On a phone that's held sideways, the panel is split between the two thumbs. It and the gaps take
-   23.9rem of the width, and the forest needs 220px. */
+/* The split layout. A container query has to ask for some size, so those below ask for any. */
 
-@media (max-height: 480px) and (orientation: landscape) and (width >= calc(23.9rem + 220px)) {
-  .game {
+@container split (width > 0) {
+  .game,
+  .game.making {
     grid-template:
       "heading forest controls" minmax(0, 1fr)
       "tools message controls" 3.2rem
@@ -489,13 +515,7 @@ body {
   .actions { flex-wrap: wrap }
   .message { padding: 0.35rem 0.8rem; font-size: 0.85rem }
 
-  .game.making {
-    grid-template:
-      "heading forest controls" minmax(0, 1fr)
-      "tools message controls" 3.2rem
-      / 9.5rem minmax(220px, 1fr) minmax(0, 14.5rem);
-  }
-
+  .game.making { grid-template-columns: 9.5rem minmax(220px, 1fr) minmax(0, 14.5rem) }
   .making .controls { padding-block: 0.5rem; border: 1px solid var(--hairline); border-radius: 1.2rem }
   .making .tools { gap: 0.2rem; padding: 0 0.4rem 0.5rem }
   .making .tools button { padding: 0 }
@@ -506,17 +526,19 @@ body {
   #verdict { height: auto; min-height: 2.6rem; padding: 0.4rem 0.6rem }
 }
 
-/* Everything goes in one column in an upright window, and in one that's too narrow to have the
-   forest beside the split panel or the whole one. */
+/* Both column layouts */
 
-@media (orientation: portrait),
-  (max-height: 480px) and (width < calc(23.9rem + 220px)),
-  (width < calc(21rem + 220px)) {
+@container column (width > 0) {
   .game {
+    --message-height: 3.4rem;
+    --panel-padding: 0.6rem;
+    --tide-height: 2.9rem;
+    --tide-gap: 0.4rem;
+
     grid-template:
       "heading" auto
       "forest" minmax(14rem, 1fr)
-      "message" 3.4rem
+      "message" var(--message-height)
       "controls" auto
       "tools" auto
       / minmax(0, 1fr);
@@ -524,7 +546,7 @@ body {
     padding: 0;
   }
 
-  .heading, .tools, .controls { padding: 0.6rem 0.9rem; border: 0; border-radius: 0 }
+  .heading, .tools, .controls { padding: var(--panel-padding) 0.9rem; border: 0; border-radius: 0 }
   .heading { display: grid; grid-template-columns: 1fr auto; align-items: baseline }
   .heading h1 { margin: 0; padding: 0; border: 0; font-size: 1.05rem }
   .heading h1 span { display: inline; font-size: 0.9rem }
@@ -537,23 +559,16 @@ body {
 
   .controls {
     grid-template:
-      "gauge rise tally" 2.9rem
-      "gauge fall tally" 2.9rem
+      "gauge rise tally" var(--tide-height)
+      "gauge fall tally" var(--tide-height)
       "actions actions actions" auto
       / 3.8rem 1fr auto;
-    gap: 0.4rem 0.6rem;
+    gap: var(--tide-gap) 0.6rem;
     padding-bottom: 0.4rem;
-    container-type: inline-size;
   }
 
   .gauge-mark.current { font-size: 1.05rem }
-  .tide { justify-content: center }
-
-  /* In the narrowest windows, a scroll bar takes the room that these had to spare. */
-  @container (width < 18.1rem) {
-    .tide { padding: 0 0.3rem }
-  }
-
+  .tide { justify-content: center; padding: 0 0.3rem }
   .tally { flex-direction: column; justify-content: space-around }
   .tally div { justify-content: space-between }
   .tally dd { display: flex; justify-content: end; width: 1.2em; font-size: 1.5rem }
@@ -563,7 +578,7 @@ body {
     grid-template:
       "heading" auto
       "forest" minmax(14rem, 1fr)
-      "message" 3.4rem
+      "message" var(--message-height)
       "controls" minmax(9rem, auto)
       "tools" auto
       / minmax(0, 1fr);
@@ -582,17 +597,28 @@ body {
   .shelf > span { flex: none; width: 3.4rem }
   .shelf button { min-height: 2.2rem; font-size: 0.8rem }
   .levels { gap: 0.5rem }
+}
 
-  /* A window that's wider than it's tall has to scroll. The forest leaves room in view for the
-     message, Raise and Lower if it can, and in the maker for a finger to scroll by. */
-  @media (orientation: landscape) {
-    .game,
-    .game.making {
-      grid-template-rows: auto max(180px, 100dvh - 10.5rem) 3.4rem auto auto;
-      height: auto;
-      min-height: 0;
-    }
+/* The upright column. Raise and Lower have their usual padding, unless a scroll bar leaves less
+   than the smallest window's 20rem. The 0.1rem allows for rounding. */
 
-    .tide { padding: 0 0.3rem }
+@container upright (width >= calc(20rem - 0.1rem)) {
+  .tide { padding: 0 1rem }
+}
+
+/* The scrolling column. The forest has at least 180px. If it can, it leaves room in view for the
+   message, Raise and Lower, and in the maker for a finger to scroll by. */
+
+@container scrolling (width > 0) {
+  .game,
+  .game.making {
+    --spare: 0.3rem;
+    --kept-in-view: calc(
+      var(--message-height) + var(--panel-padding) + 2 * var(--tide-height) + var(--tide-gap) + var(--spare)
+    );
+
+    grid-template-rows: auto max(180px, 100dvh - var(--kept-in-view)) var(--message-height) auto auto;
+    height: auto;
+    min-height: 0;
   }
 }
