@@ -1,4 +1,4 @@
-import test_tabs { BrowserTab, css, wait }
+import test_tabs { BrowserTab, wait }
 import ./helpers { give_name, listed, open_game, open_list }
 
 with test_tabs

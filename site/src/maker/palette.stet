@@ -1,7 +1,7 @@
 // The maker's brushes, and the buttons for the river's levels.
 import icons { Icon }
 import ../picture/land
-import ../rules/design { Brush, Design, HighestLevel, StartingLevel }
+import ../rules/design { Brush, Design }
 import ../words
 import ./editing
 
